@@ -1,0 +1,38 @@
+// Steps that the scenario tests share. They run the real server on a simulated network, disk and
+// clock.
+import server/scenarios { Reply, TestClient, anonymous, as_user }
+import ../main
+
+// Starts a server whose first auditor is Audra.
+pub fn with_server(scene: fn()) {
+  scenarios.run(
+    main.main,
+    settings: ["AUDITOR_NAME=audra", "AUDITOR_PASSWORD=audra password"],
+    scene,
+  )
+}
+
+fn credentials(name: Str) -> Text { "name={name}&password={name}+password" }
+
+pub fn sign_up(name: Str) -> TestClient {
+  as_user(name).with_login(anonymous().post("/join", credentials(name), :form))
+}
+
+pub fn log_in(name: Str) -> TestClient {
+  as_user(name).with_login(anonymous().post("/login", credentials(name), :form))
+}
+
+pub fn set_role(auditor: TestClient, name: Str, role: Str) -> Reply {
+  auditor.put("/members/{name}/role", "\{\"role\":\"{role}\"}")
+}
+
+// Signs someone up, and has the auditor give them a role.
+pub fn admit(auditor: TestClient, name: Str, role: Str) -> TestClient {
+  client = sign_up(name)
+  expect set_role(auditor, name, role).status() == 204
+  client
+}
+
+pub fn is_refused(reply: Reply, status: Int, code: Str) -> Bool {
+  reply.status() == status and reply.text_at("error") == code
+}

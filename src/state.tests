@@ -1,0 +1,29 @@
+// These tests break each rule in `State.rules` on purpose. The routes never do, so nothing else
+// would notice if a rule were weakened.
+
+fn sample_state() -> State {
+  var state = State {}
+  state.roles.put("audra", :auditor)
+  state.roles.put("mill", :factory)
+  state.roles.put("bo", :buyer)
+  state
+}
+
+// Returns the name of the rule that stops this member's edit of the sample, or none if it's
+// allowed.
+fn broken_rule(member: Str, make_edit: fn(edit State)) -> Text? {
+  before = sample_state()
+  var after = copy before, tx = saved_state.fake_tx(member, Moment.epoch())
+  make_edit(edit after)
+  saved_state.run_rules(before, after, edit tx)
+  failure = try tx.broken_rule
+  "{failure}"
+}
+
+test "a role is changed only by an auditor, and not their own" {
+  rule = "a role is changed only by an auditor, and not their own"
+  expect broken_rule("audra", state => state.roles.put("new", :buyer)) is none
+  expect broken_rule("mill", state => state.roles.remove("bo")) == rule
+  expect broken_rule("new", state => state.roles.put("new", :auditor)) == rule
+  expect broken_rule("audra", state => state.roles.remove("audra")) == rule
+}
