@@ -6,11 +6,12 @@ import ./state { Role, State }
 // Who is asking, with the role that they have in the state being read or changed.
 pub check Viewer { pub readonly id: Text, pub readonly role: Role }
 
-pub type Action = admit
+pub type Action = admit | upload
 
 table may(role: Role, action: Action) -> Bool {
-  :auditor | :admit => true
-  _        | _      => false
+  :auditor | :admit  => true
+  :factory | :upload => true
+  _        | _       => false
 }
 
 // Fails with 403 unless the caller's role allows the action.

@@ -3,6 +3,7 @@
 import cores
 import settings
 import system
+import server/attachments
 import server/auth
 import server/config
 import server/http
@@ -10,9 +11,11 @@ import server/members
 import server/saved_state
 import ./accounts
 import ./state { database }
+import ./upload_routes
 
 fn add_routes(edit router: http.Router<Text>) {
   accounts.add_routes(edit router)
+  upload_routes.add_routes(edit router)
   router.health("/healthz", () => true)
 }
 
@@ -25,10 +28,11 @@ fn main() {
   host = settings.host("HOST") else "127.0.0.1"
   port = settings.port("PORT") else 8080
   http_config = http.Config { max_body: 65_536, logged_params: ["id"] }
+  files = attachments.Options { max_bytes_per_owner: 10 << 30 }
 
   // Check the settings first, since opening the data may upgrade it, and that can't be undone.
   http_config.validate(host)
-  with saved_state.Store = database.open() {
+  with saved_state.Store = database.open(saved_state.Options { files }) {
     accounts.add_first_auditor()
     cores.each(config.core_count(port), _ => {
       http.serve(

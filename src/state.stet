@@ -2,6 +2,8 @@
 import json
 import server/saved_state { Tx }
 import server/store
+import ./ledger { Ledger }
+import ./upload { Uploads }
 
 pub type Role = factory | buyer | auditor
 pub Role is json.Json
@@ -11,6 +13,8 @@ pub const founder_rank = 1
 
 pub type State {
   pub roles: store.Table<Text, Role> = store.Table(),  // by member id
+  pub uploads: Uploads = store.Table(),
+  pub ledger: Ledger = Ledger.new(),
 }
 
 pub State is store.Tables
@@ -19,10 +23,11 @@ pub const database = saved_state.Database<State>.new()
 
 pub State is saved_state.Stored {
   keeps_members = true
+  keeps_files = true
 
   fn rules(before: State, after: State, edit tx: Tx) {
     // A new table won't compile until it's listed here.
-    State { roles } = after
+    State { roles, uploads, ledger } = after
     role = before.roles.get(tx.user_id)
 
     // Since nobody changes their own role, there's always an auditor left.
@@ -35,5 +40,20 @@ pub State is saved_state.Stored {
     })
 
     tx.guard_rule("a role is changed only by an auditor, and not their own", by_auditor)
+
+    tx.guard_rule(
+      "an upload is never changed or removed",
+      uploads.all_old_rows(before.uploads, _ => false),
+    )
+
+    own_uploads = uploads.all_new_values(
+      before.uploads,
+      row => row.factory.id,
+      id => id == tx.user_id and role == :factory,
+    )
+    tx.guard_rule("an upload belongs to the factory that made it", own_uploads)
+
+    fixed_terms = ledger.certificates.all_old_rows(before.ledger.certificates, _ => false)
+    tx.guard_rule("a certificate keeps its terms", fixed_terms)
   }
 }

@@ -1,11 +1,31 @@
 // These tests break each rule in `State.rules` on purpose. The routes never do, so nothing else
 // would notice if a rule were weakened.
 
+import server/attachments
+import ./samples
+import ./upload { Party, Upload }
+
+fn upload_by(factory: Str) -> Upload {
+  Upload {
+    certificate: "a",
+    factory: Party { id: factory, name: factory },
+    issuer: "CU",
+    number: "a",
+    terms: samples.terms(100),
+    is_repeat: false,
+    document: attachments.fake_file(),
+    media_type: "application/pdf",
+    uploaded_at: Moment.epoch(),
+  }
+}
+
 fn sample_state() -> State {
   var state = State {}
   state.roles.put("audra", :auditor)
   state.roles.put("mill", :factory)
   state.roles.put("bo", :buyer)
+  state.ledger.register("a", "CU", "a", samples.terms(100))
+  state.uploads.put("a", upload_by("mill"))
   state
 }
 
@@ -26,4 +46,20 @@ test "a role is changed only by an auditor, and not their own" {
   expect broken_rule("mill", state => state.roles.remove("bo")) == rule
   expect broken_rule("new", state => state.roles.put("new", :auditor)) == rule
   expect broken_rule("audra", state => state.roles.remove("audra")) == rule
+}
+
+test "an upload is never changed or removed" {
+  rule = "an upload is never changed or removed"
+  expect broken_rule("mill", state => state.uploads.remove("a")) == rule
+  expect broken_rule("mill", state => state.uploads.put("a", Upload {
+    ..upload_by("mill"),
+    number: "b",
+  })) == rule
+}
+
+test "an upload belongs to the factory that made it" {
+  rule = "an upload belongs to the factory that made it"
+  expect broken_rule("mill", state => state.uploads.put("b", upload_by("mill"))) is none
+  expect broken_rule("mill", state => state.uploads.put("b", upload_by("other"))) == rule
+  expect broken_rule("bo", state => state.uploads.put("b", upload_by("bo"))) == rule
 }

@@ -36,3 +36,17 @@ pub fn admit(auditor: TestClient, name: Str, role: Str) -> TestClient {
 pub fn is_refused(reply: Reply, status: Int, code: Str) -> Bool {
   reply.status() == status and reply.text_at("error") == code
 }
+
+pub const all_year = "valid_from=2027-01-01&valid_until=2027-12-31"
+
+pub fn pdf(text: Str) -> Text { "%PDF-1.7\n{text}\n%%EOF\n" }
+
+pub fn post_upload(factory: TestClient, query: Str, document: Str) -> Reply {
+  factory.call_with_bytes("POST", "/uploads?{query}", document)
+}
+
+// Uploads the factory's own scan of a certificate that's valid for all of 2027.
+pub fn upload(factory: TestClient, number: Str, kilograms: Int) -> Reply {
+  query = "issuer=CU&number={number}&kilograms={kilograms}&{all_year}"
+  post_upload(factory, query, pdf("{factory.name}'s scan of {number}"))
+}

@@ -1,0 +1,52 @@
+// What a certificate certifies, and how to tell that two uploads are of the same one.
+import codec
+import json { Json }
+import sha256
+import time { Date }
+import unicode
+
+pub type Kilograms = Decimal(2)
+
+// The weight of a certificate or an order.
+pub type Weight = Kilograms where 0 < it <= 10_000_000
+
+pub data Terms { kilograms: Weight, valid_from: Date, valid_until: Date }
+  where valid_from <= valid_until
+
+pub Terms is Json
+
+// Whether the certificate can support an order of this date.
+pub fn Terms.covers(self, date: Date) -> Bool {
+  claim result == not (date < @valid_from or date > @valid_until)
+
+  @valid_from <= date <= @valid_until
+}
+
+// An issuer's name or a certificate's number, as someone typed it.
+pub type Label = Text
+  where it.size <= 200 and not essence(it).is_empty(),
+    "needs a letter or a digit, and at most 200 bytes"
+
+// `issuer` and `number` are spelled as in the first upload.
+pub data Certificate { issuer: Label, number: Label, terms: Terms }
+
+// Every spelling of an issuer and a number gives the same id, so a repeat can't make a second row.
+// Saved rows have these ids, so a change here or in `essence` needs a migration.
+pub fn id_for(issuer: Str, number: Str) -> Text {
+  codec.hex(sha256.sha256("{essence(issuer)}/{essence(number)}")[..16])
+}
+
+// Keeps only the letters and digits, without their case, accents or width. A digit of any script,
+// such as Bengali, becomes the ASCII one.
+fn essence(typed: Str) -> Text {
+  var kept = ""
+  for char in unicode.fold_full(unicode.nfkd(typed)).chars {
+    if unicode.digit_value(char) is some(digit) {
+      kept.add_int(digit)
+    } else if unicode.is_letter(char) and not unicode.is_default_ignorable(char) {
+      kept.push_char(char)
+    }
+  }
+
+  kept
+}

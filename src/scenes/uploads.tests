@@ -1,0 +1,67 @@
+import tasks
+import server/scenarios { kill, start }
+import ./steps { admit, all_year, is_refused, log_in, pdf, post_upload, upload, with_server }
+
+with scenarios
+
+test "repeated uploads are one certificate, and the first one's terms stand" {
+  with_server(() => {
+    audra = log_in("audra")
+    (mill, loom) = (admit(audra, "mill", "factory"), admit(audra, "loom", "factory"))
+    first = upload(mill, "TC-1", 1000)
+    expect first.status() == 201 and first.json_at("is_repeat") == "false"
+
+    kill()
+    start([])
+    (same, inflated) = (upload(mill, "TC-1", 1000), upload(loom, "tc.1", 10_000))
+    for repeat in [same, inflated] {
+      expect repeat.text_at("certificate") == first.text_at("certificate")
+      expect repeat.json_at("is_repeat") == "true"
+        and repeat.json_at("in_force.kilograms") == "1000.00"
+    }
+
+    expect same.json_at("is_disputed") == "false" and inflated.json_at("is_disputed") == "true"
+    expect upload(mill, "TC-2", 1000).text_at("certificate") != first.text_at("certificate")
+  })
+}
+
+test "of two first uploads at once, only one sets the terms" {
+  with_server(() => {
+    mill = admit(log_in("audra"), "mill", "factory")
+    replies = simulate(only: [], () => tasks.map_index(2, i => upload(mill, "TC-1", 1000 + i)))
+    expect replies.count(reply => reply.json_at("is_repeat") == "false") == 1
+    expect replies[0].json_at("in_force") == replies[1].json_at("in_force")
+  })
+}
+
+test "a file can't be passed off as a second certificate" {
+  with_server(() => {
+    mill = admit(log_in("audra"), "mill", "factory")
+    expect post_upload(mill, "issuer=CU&number=1&kilograms=5&{all_year}", pdf("a")).status() == 201
+    relabeled = post_upload(mill, "issuer=CU&number=2&kilograms=5&{all_year}", pdf("a"))
+    expect is_refused(relabeled, 409, "document_reused")
+    expect upload(mill, "2", 5).json_at("is_repeat") == "false"
+  })
+}
+
+test "an upload needs a factory, a document and sensible terms" {
+  with_server(() => {
+    audra = log_in("audra")
+    (mill, bo) = (admit(audra, "mill", "factory"), admit(audra, "bo", "buyer"))
+    expect upload(bo, "1", 5).status() == 403 and upload(audra, "1", 5).status() == 403
+    expect post_upload(mill, "issuer=CU&number=1&kilograms=5&{all_year}", "<html>").status() == 415
+
+    for query in [
+      "issuer=CU&number=1&kilograms=0&{all_year}",
+      "issuer=CU&number=1&kilograms=-5&{all_year}",
+      "issuer=CU&number=1&kilograms=0.001&{all_year}",
+      "issuer=CU&number=1&kilograms=10000000.01&{all_year}",
+      "issuer=--&number=1&kilograms=5&{all_year}",
+      "issuer=CU&kilograms=5&{all_year}",
+      "issuer=CU&number=1&kilograms=5&valid_from=2027-01-02&valid_until=2027-01-01",
+      "issuer=CU&number=1&kilograms=5&valid_from=2027-01-02&valid_until=2027-02-30",
+    ] {
+      expect post_upload(mill, query, pdf("a")).status() == 400
+    }
+  })
+}

@@ -1,0 +1,114 @@
+// Uploading certificates.
+import error
+import json { Json }
+import time { Date }
+import server/attachments
+import server/http { Created, Reply, Request, SignedIn }
+import server/rules
+import server/verbs { Verbs }
+import ./access
+import ./certificate { Label, Terms, Weight }
+import ./ids
+import ./state { database, State }
+import ./upload { Party, Upload }
+
+const max_document_bytes = 10_000_000
+
+pub fn add_routes(edit router: http.Router<Text>) {
+  router.with(http.Options { max_body: max_document_bytes, stream_body: true }, group => {
+    group.write_stream("POST /uploads", create)
+  })
+}
+
+// `stated` is what this upload says, and `in_force` is what counts for its certificate.
+data UploadView is Json {
+  id: Text,
+  certificate: Text,
+  factory: Text,
+  issuer: Text,
+  number: Text,
+  stated: Terms,
+  in_force: Terms,
+  is_repeat: Bool,
+  is_disputed: Bool,
+  sha256: Text,
+  uploaded_at: Moment,
+}
+
+fn view(state: State, id: Str, upload: Upload) -> UploadView {
+  in_force = state.ledger.certificate(upload.certificate).terms
+  UploadView {
+    id,
+    certificate: upload.certificate,
+    factory: upload.factory.name,
+    issuer: upload.issuer,
+    number: upload.number,
+    stated: upload.terms,
+    in_force,
+    is_repeat: upload.is_repeat,
+    is_disputed: upload.terms != in_force,
+    sha256: upload.document.sha256,
+    uploaded_at: upload.uploaded_at,
+  }
+}
+
+// The body is the document, so these come in the query string.
+data Statement is http.Query {
+  issuer: Label,
+  number: Label,
+  kilograms: Weight,
+  valid_from: Date,
+  valid_until: Date,
+}
+
+fn Statement.terms(self) -> Terms {
+  error.check(@valid_from <= @valid_until, "valid_until is before valid_from")
+  Terms { kilograms: @kilograms, valid_from: @valid_from, valid_until: @valid_until }
+}
+
+fn create(caller: SignedIn<Text>, edit out: http.Stream, request: Request, stated: Statement) {
+  terms = stated.terms()
+  certificate_id = certificate.id_for(stated.issuer, stated.number)
+  attachments.receive_only(
+    [:pdf, :png, :jpeg],
+    request,
+    rules.caller(caller),
+    database.upload_folder(),
+    max_document_bytes,
+    edit out,
+    database,
+    (state, _) => access.permit(state, caller, :upload).id,
+    (state, tx, document, file_type) => {
+      refuse_relabeled(state, document, certificate_id)
+      factory = error.found(tx.members.get(tx.user_id))
+      upload = Upload {
+        certificate: certificate_id,
+        factory: Party { id: factory.id, name: factory.name },
+        issuer: stated.issuer,
+        number: stated.number,
+        terms,
+        is_repeat: state.ledger.certificates.has(certificate_id),
+        document,
+        media_type: file_type.media_type,
+        uploaded_at: tx.now,
+      }
+
+      id = ids.random()
+      state.ledger.register(certificate_id, stated.issuer, stated.number, terms)
+      state.uploads.insert(id, upload)
+      Created(view(state, id, upload)).respond()
+    },
+  )
+}
+
+// Otherwise one file could be given many numbers, and its weight would count for each. All the
+// earlier uploads of a file are of one certificate, so it's enough to look at the first.
+fn refuse_relabeled(state: State, document: attachments.File, certificate_id: Str) {
+  earlier = state.uploads.all_with_key(it => it.sha256, document.sha256).limit(1).values()
+  if earlier.any(upload => upload.certificate != certificate_id) {
+    fail error.conflict(
+      "this file was uploaded under another issuer or number",
+      code: "document_reused",
+    )
+  }
+}
