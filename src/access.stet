@@ -2,16 +2,17 @@
 import error
 import server/http
 import ./state { Role, State }
+import ./upload { Upload, auditors }
 
 // Who is asking, with the role that they have in the state being read or changed.
 pub check Viewer { pub readonly id: Text, pub readonly role: Role }
 
-pub type Action = admit | upload
+pub type Action = admit | upload | see_uploads
 
 table may(role: Role, action: Action) -> Bool {
-  :auditor | :admit  => true
-  :factory | :upload => true
-  _        | _       => false
+  :auditor | :admit or :see_uploads  => true
+  :factory | :upload or :see_uploads => true
+  _        | _                       => false
 }
 
 // Fails with 403 unless the caller's role allows the action.
@@ -27,4 +28,24 @@ pub fn permit(state: State, caller: http.SignedIn<Text>, action: Action) -> View
   }
 
   Viewer { id: caller.id, role }
+}
+
+// The key that the viewer's rows have in a `reader` index.
+pub fn Viewer.reader(self) -> Str {
+  if @role is :auditor { auditors } else { @id }
+}
+
+// A buyer reaches an upload only through an order that cites it.
+pub fn Viewer.sees_upload(self, upload: Upload) -> Bool {
+  match @role {
+    :auditor => true
+    :factory => upload.factory.id == @id
+    :buyer => false
+  }
+}
+
+// Someone else's upload is none, as if it didn't exist.
+pub fn find_upload(state: State, viewer: Viewer, id: Str) -> Upload? {
+  upload = try state.uploads.get(id)
+  if viewer.sees_upload(upload) { upload } else { none }
 }

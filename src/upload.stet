@@ -6,6 +6,10 @@ import ./certificate { Label, Terms }
 // A factory or a buyer. `id` is their member id.
 pub data Party { id: Text, name: Text }
 
+// An index named `reader` lists a row under each member who may see it, and under this for all
+// auditors. No member has this id.
+pub const auditors: Text = ""
+
 pub data Upload {
   certificate: Text,
   factory: Party,
@@ -18,10 +22,19 @@ pub data Upload {
   uploaded_at: Moment,
 }
 
-pub data UploadIndexes { sha256: store.Index<Text> }
+pub data UploadIndexes { sha256: store.Index<Text>, reader: store.Index<(Text, Moment)> }
 
 pub UploadIndexes is store.Indexes<Text, Upload> {
-  fn add_keys(edit self, _id: Text, upload: Upload) { @sha256.add(upload.document.sha256) }
+  fn add_keys(edit self, _id: Text, upload: Upload) {
+    @sha256.add(upload.document.sha256)
+    for reader in [upload.factory.id, auditors] { @reader.add((reader, upload.uploaded_at)) }
+  }
 }
 
 pub type Uploads = store.Table<Text, Upload, store.InMemory, UploadIndexes>
+
+// The name to download it as. It has nothing that the factory typed.
+pub fn Upload.file_name(self) -> Text {
+  (_, extension) = @media_type.cut('/')
+  "{@certificate}.{extension else panic("a media type has a slash")}"
+}

@@ -1,4 +1,4 @@
-// Uploading certificates.
+// Uploading certificates, and looking through the uploads.
 import error
 import json { Json }
 import time { Date }
@@ -9,12 +9,15 @@ import server/verbs { Verbs }
 import ./access
 import ./certificate { Label, Terms, Weight }
 import ./ids
+import ./paging { Page, PageSize }
 import ./state { database, State }
 import ./upload { Party, Upload }
 
 const max_document_bytes = 10_000_000
 
 pub fn add_routes(edit router: http.Router<Text>) {
+  router.read("GET /uploads", list)
+  router.stream("GET /uploads/:id/document", download)
   router.with(http.Options { max_body: max_document_bytes, stream_body: true }, group => {
     group.write_stream("POST /uploads", create)
   })
@@ -111,4 +114,49 @@ fn refuse_relabeled(state: State, document: attachments.File, certificate_id: St
       code: "document_reused",
     )
   }
+}
+
+data Search is http.Query {
+  certificate: Text?,
+  disputed: Bool?,
+  from: Text = "",
+  limit: PageSize = 50,
+}
+
+fn Search.matches(self, upload: UploadView) -> Bool {
+  (@certificate is none or @certificate == upload.certificate)
+    and (@disputed is none or @disputed == upload.is_disputed)
+}
+
+fn list(caller: SignedIn<Text>, request: Request, search: Search) -> Page<UploadView> {
+  database.read(request, state => {
+    viewer = access.permit(state, caller, :see_uploads)
+    newest_first = state.uploads.all_by(it => it.reader).under(viewer.reader()).reversed()
+    page = newest_first.page(search.from, search.limit, (id, upload) => {
+      found = view(state, id, upload)
+      if viewer.sees_upload(upload) and search.matches(found) { some(found) } else { none }
+    })
+
+    Page { items: page.items, next: page.next }
+  })
+}
+
+fn download(caller: SignedIn<Text>, edit out: http.Stream, request: Request, id: Str) {
+  upload = database.read(request, state => {
+    error.found(access.find_upload(state, access.permit(state, caller, :see_uploads), id))
+  })
+
+  send_document(request, upload, edit out)
+}
+
+pub fn send_document(request: Request, upload: Upload, edit out: http.Stream) {
+  folder = database.upload_folder()
+  attachments.send(
+    request,
+    folder,
+    upload.document,
+    upload.media_type,
+    upload.file_name(),
+    edit out,
+  )
 }

@@ -1,5 +1,5 @@
 import tasks
-import server/scenarios { kill, start }
+import server/scenarios { kill, start, wait }
 import ./steps { admit, all_year, is_refused, log_in, pdf, post_upload, upload, with_server }
 
 with scenarios
@@ -63,5 +63,36 @@ test "an upload needs a factory, a document and sensible terms" {
     ] {
       expect post_upload(mill, query, pdf("a")).status() == 400
     }
+  })
+}
+
+test "a factory sees its own uploads, and an auditor finds the repeats and disputes among all" {
+  with_server(() => {
+    audra = log_in("audra")
+    (mill, loom) = (admit(audra, "mill", "factory"), admit(audra, "loom", "factory"))
+    certificate = upload(mill, "TC-1", 1000).text_at("certificate")
+    inflated = upload(loom, "TC-1", 9000).text_at("id")
+    wait(1s)
+    _ = upload(mill, "TC-2", 500)
+
+    newest = mill.get("/uploads?limit=1")
+    rest = mill.get("/uploads?from={newest.text_at("next")}")
+    expect newest.text_at("items.0.number") == "TC-2" and rest.text_at("items.0.number") == "TC-1"
+    expect rest.int_at("items.size") == 1 and rest.json_at("next") == "null"
+
+    expect audra.get("/uploads").int_at("items.size") == 3
+    expect audra.get("/uploads?certificate={certificate}").int_at("items.size") == 2
+    disputed = audra.get("/uploads?disputed=true")
+    expect disputed.int_at("items.size") == 1 and disputed.text_at("items.0.id") == inflated
+
+    document = "/uploads/{inflated}/document"
+    for reader in [loom, audra] {
+      reply = reader.get(document)
+      expect reply.body == pdf("loom's scan of TC-1")
+        and reply.header("content-type") == "application/pdf"
+    }
+
+    expect mill.get(document).status() == 404
+    expect admit(audra, "bo", "buyer").get(document).status() == 403
   })
 }
