@@ -1,18 +1,22 @@
 // Who may do what. Handlers don't test the caller themselves.
 import error
 import server/http
+import server/store
+import ./order { Order }
 import ./state { Role, State }
 import ./upload { Upload, auditors }
 
 // Who is asking, with the role that they have in the state being read or changed.
 pub check Viewer { pub readonly id: Text, pub readonly role: Role }
 
-pub type Action = admit | upload | see_uploads
+pub type Action = admit | upload | see_uploads | place_order | see_orders | withdraw_order
 
 table may(role: Role, action: Action) -> Bool {
-  :auditor | :admit or :see_uploads  => true
-  :factory | :upload or :see_uploads => true
-  _        | _                       => false
+  _        | :see_orders            => true
+  :auditor | :admit or :see_uploads => true
+  :factory | :upload or :see_uploads or :place_order or :withdraw_order => true
+  :buyer   | :withdraw_order        => true
+  _        | _                      => false
 }
 
 // Fails with 403 unless the caller's role allows the action.
@@ -48,4 +52,39 @@ pub fn Viewer.sees_upload(self, upload: Upload) -> Bool {
 pub fn find_upload(state: State, viewer: Viewer, id: Str) -> Upload? {
   upload = try state.uploads.get(id)
   if viewer.sees_upload(upload) { upload } else { none }
+}
+
+fn Viewer.sees_order(self, order: Order) -> Bool {
+  match @role {
+    :auditor => true
+    :factory => order.factory.id == @id
+    :buyer => order.buyer.id == @id
+  }
+}
+
+// Someone else's order is none, as if it didn't exist.
+pub fn find_order(state: State, viewer: Viewer, id: Str) -> Order? {
+  claim if viewer.role is :buyer and result is some(order) { order.buyer.id == viewer.id }
+
+  order = try state.ledger.all_orders().get(id)
+  if viewer.sees_order(order) { order } else { none }
+}
+
+// The viewer's orders with their ids, newest first.
+pub fn page_of_orders(
+  state: State,
+  viewer: Viewer,
+  from: Str,
+  limit: Int,
+) -> store.Page<(Text, Order)> {
+  claim if viewer.role is :buyer {
+    every item in result.items { item.1.buyer.id == viewer.id }
+  }
+
+  newest_first = state.ledger.all_orders().all_by(it => it.reader).under(viewer.reader()).reversed()
+  newest_first.page<(Text, Order)>(from, limit, (id, order) => if viewer.sees_order(order) {
+    some((id, order))
+  } else {
+    none
+  })
 }

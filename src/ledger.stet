@@ -1,11 +1,19 @@
-// The certificates. Only this module can edit them.
+// The certificates and the orders that cite them. Only this module can edit them.
 import server/store
 import ./certificate { Certificate, Label, Terms }
+import ./order { Order, Orders }
 
-pub type Ledger { pub readonly certificates: store.Table<Text, Certificate> = store.Table() }
+pub type Ledger {
+  pub readonly certificates: store.Table<Text, Certificate> = store.Table(),
+  orders: Orders = store.Table(),
+}
+
 pub Ledger is store.Tables
 
 pub fn Ledger.new() -> Ledger { Ledger {} }
+
+// Every buyer's orders. package.stet says which modules may call this.
+pub fn Ledger.all_orders(self) -> read Orders { @orders }
 
 // Returns a certificate that a saved row refers to.
 pub fn Ledger.certificate(self, id: Str) -> Certificate {
@@ -20,3 +28,7 @@ pub fn Ledger.register(edit self, id: Str, issuer: Label, number: Label, terms: 
     @certificates.insert(id, Certificate { issuer, number, terms })
   }
 }
+
+pub fn Ledger.place(edit self, id: Str, take order: Order) { @orders.insert(id, order) }
+
+pub fn Ledger.withdraw(edit self, id: Str) { @orders.remove(id) }

@@ -1,6 +1,8 @@
 // Values for the tests that need no server.
 import time { Date }
 import ./certificate { Kilograms, Terms, Weight }
+import ./order { Citation, Order }
+import ./upload { Party }
 
 pub fn weight(kilograms: Int) -> Weight {
   Weight.of(Kilograms(kilograms)) else panic("not a weight")
@@ -11,4 +13,17 @@ pub fn day(number: Int) -> Date { Date.of(2027, 1, number) else panic("not a day
 
 pub fn terms(kilograms: Int, from: Int = 1, until: Int = 31) -> Terms {
   Terms { kilograms: weight(kilograms), valid_from: day(from), valid_until: day(until) }
+}
+
+// Mill's order for Bo. Each certificate's upload has the certificate's id.
+pub fn order(kilograms: Int, certificates: [Str], on: Int = 15) -> Order {
+  Order {
+    factory: Party { id: "mill", name: "mill" },
+    buyer: Party { id: "bo", name: "bo" },
+    name: "shirts",
+    kilograms: weight(kilograms),
+    date: day(on),
+    citations: certificates.map(id => Citation { certificate: id, upload: id }),
+    placed_at: Moment.epoch(),
+  }
 }

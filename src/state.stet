@@ -55,5 +55,45 @@ pub State is saved_state.Stored {
 
     fixed_terms = ledger.certificates.all_old_rows(before.ledger.certificates, _ => false)
     tx.guard_rule("a certificate keeps its terms", fixed_terms)
+
+    guard_orders(before, after, edit tx)
   }
+}
+
+fn guard_orders(before: State, after: State, edit tx: Tx) {
+  (orders, old_orders) = (after.ledger.all_orders(), before.ledger.all_orders())
+  member = copy tx.user_id
+
+  by_its_parties = orders.all_changes(
+    old_orders,
+    (_, old_order, new_order) => match (old_order, new_order) {
+      (none, some(placed)) => placed.factory.id == member
+      (some(withdrawn), none) => withdrawn.factory.id == member or withdrawn.buyer.id == member
+      else => false
+    },
+  )
+  tx.guard_rule(
+    "an order is placed by its factory, and withdrawn by it or its buyer",
+    by_its_parties,
+  )
+
+  has_evidence = orders.all_new_values(
+    old_orders,
+    order => order.citations,
+    citations => {
+      citations.all(
+        cited => after.uploads.get(cited.upload) is some(upload)
+          and upload.certificate == cited.certificate
+          and upload.factory.id == member
+      )
+    },
+  )
+  tx.guard_rule("an order cites only its factory's uploads", has_evidence)
+
+  within_quota = orders.count_by(it => it.factory, member) <= 100_000
+  tx.guard_rule(
+    "a factory has at most 100,000 orders",
+    within_quota,
+    message: "You have too many orders.",
+  )
 }

@@ -26,6 +26,7 @@ fn sample_state() -> State {
   state.roles.put("bo", :buyer)
   state.ledger.register("a", "CU", "a", samples.terms(100))
   state.uploads.put("a", upload_by("mill"))
+  state.ledger.place("pending", samples.order(60, ["a"]))
   state
 }
 
@@ -62,4 +63,22 @@ test "an upload belongs to the factory that made it" {
   expect broken_rule("mill", state => state.uploads.put("b", upload_by("mill"))) is none
   expect broken_rule("mill", state => state.uploads.put("b", upload_by("other"))) == rule
   expect broken_rule("bo", state => state.uploads.put("b", upload_by("bo"))) == rule
+}
+
+test "an order is placed by its factory, and withdrawn by it or its buyer" {
+  rule = "an order is placed by its factory, and withdrawn by it or its buyer"
+  expect broken_rule("mill", state => state.ledger.place("new", samples.order(5, ["a"]))) is none
+  expect broken_rule("bo", state => state.ledger.place("new", samples.order(5, ["a"]))) == rule
+  expect broken_rule(each("mill", "bo"), state => state.ledger.withdraw("pending")) is none
+  expect broken_rule("audra", state => state.ledger.withdraw("pending")) == rule
+}
+
+test "an order cites only its factory's uploads" {
+  rule = "an order cites only its factory's uploads"
+  expect broken_rule("mill", state => state.ledger.place("new", samples.order(5, ["a", "z"])))
+    == rule
+
+  var copied = samples.order(5, ["a"])
+  copied.factory.id = "loom"
+  expect broken_rule("loom", state => state.ledger.place("new", copied)) == rule
 }

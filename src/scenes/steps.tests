@@ -1,5 +1,6 @@
 // Steps that the scenario tests share. They run the real server on a simulated network, disk and
 // clock.
+import json
 import server/scenarios { Reply, TestClient, anonymous, as_user }
 import ../main
 
@@ -49,4 +50,49 @@ pub fn post_upload(factory: TestClient, query: Str, document: Str) -> Reply {
 pub fn upload(factory: TestClient, number: Str, kilograms: Int) -> Reply {
   query = "issuer=CU&number={number}&kilograms={kilograms}&{all_year}"
   post_upload(factory, query, pdf("{factory.name}'s scan of {number}"))
+}
+
+// Like `upload`, but returns the upload's id.
+pub fn uploaded(factory: TestClient, number: Str, kilograms: Int) -> Text {
+  upload(factory, number, kilograms).text_at("id")
+}
+
+pub fn post_order(
+  factory: TestClient,
+  buyer: Str,
+  kilograms: Int,
+  uploads: [Text],
+  date: Str = "2027-06-01",
+) -> Reply {
+  order =
+    json.object().put("buyer", buyer).put("name", "shirts for {buyer}").put("kilograms", kilograms)
+  factory.post("/orders", order.put("date", date).put("uploads", uploads).finish())
+}
+
+// Places an order, and returns its path.
+pub fn place(factory: TestClient, buyer: TestClient, kilograms: Int, uploads: [Text]) -> Text {
+  "/orders/{post_order(factory, buyer.name, kilograms, uploads).text_at("id")}"
+}
+
+// An auditor, two factories and two buyers.
+pub data Cast {
+  audra: TestClient,
+  mill: TestClient,
+  loom: TestClient,
+  bo: TestClient,
+  cy: TestClient,
+}
+
+pub fn with_cast(scene: fn(Cast)) {
+  with_server(() => {
+    audra = log_in("audra")
+    (mill, loom) = (admit(audra, "mill", "factory"), admit(audra, "loom", "factory"))
+    scene(Cast {
+      audra,
+      mill,
+      loom,
+      bo: admit(audra, "bo", "buyer"),
+      cy: admit(audra, "cy", "buyer"),
+    })
+  })
 }

@@ -1,0 +1,38 @@
+// An order for cotton goods, and the certificates that its factory cites for it.
+import time { Date }
+import server/store
+import ./certificate { Weight }
+import ./upload { Party, auditors }
+
+pub type OrderName = Text
+  where not it.is_blank() and it.size <= 200, "can't be blank, or over 200 bytes"
+
+pub const max_citations = 50
+
+// An order names one upload of each certificate, so its buyer sees no copy that was made for
+// another order.
+pub data Citation { certificate: Text, upload: Text }
+
+pub data Order {
+  factory: Party,
+  buyer: Party,
+  name: OrderName,
+  kilograms: Weight,
+  date: Date,
+  citations: List<Citation>,
+  placed_at: Moment,
+}
+
+pub data OrderIndexes { reader: store.Index<(Text, Moment)>, factory: store.Index<Text> }
+
+pub OrderIndexes is store.Indexes<Text, Order> {
+  fn add_keys(edit self, _id: Text, order: Order) {
+    for reader in [order.factory.id, order.buyer.id, auditors] {
+      @reader.add((reader, order.placed_at))
+    }
+
+    @factory.add(order.factory.id)
+  }
+}
+
+pub type Orders = store.Table<Text, Order, store.InMemory, OrderIndexes>
