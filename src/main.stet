@@ -10,6 +10,7 @@ import server/http
 import server/members
 import server/saved_state
 import ./accounts
+import ./evidence
 import ./order_routes
 import ./state { database }
 import ./upload_routes
@@ -18,6 +19,7 @@ fn add_routes(edit router: http.Router<Text>) {
   accounts.add_routes(edit router)
   upload_routes.add_routes(edit router)
   order_routes.add_routes(edit router)
+  evidence.add_routes(edit router)
   router.health("/healthz", () => true)
 }
 

@@ -1,5 +1,7 @@
+import codec
+import sha256
 import server/scenarios
-import ./steps { Cast, is_refused, place, post_order, set_role, uploaded, with_cast }
+import ./steps { Cast, is_refused, pdf, place, post_order, set_role, uploaded, with_cast }
 
 with scenarios
 
@@ -43,5 +45,32 @@ test "only its factory or its buyer withdraws an order" {
       expect [loom, cy, audra, party, party].map(client => client.delete(order).status())
         == [404, 404, 403, 204, 404]
     }
+  })
+}
+
+test "a buyer downloads the evidence behind their own order, and no other" {
+  with_cast((Cast { audra, mill, loom, bo, cy }) => {
+    (looms, mills) = (uploaded(loom, "TC-1", 1000), uploaded(mill, "TC-1", 9000))
+    (for_bo, for_cy) = (place(mill, bo, 600, [mills]), place(loom, cy, 300, [looms]))
+
+    evidence = bo.get(for_bo)
+    expect evidence.text_at("order.name") == "shirts for bo"
+    expect evidence.json_at("certificates.0.stated.kilograms") == "9000.00"
+    expect evidence.json_at("certificates.0.in_force.kilograms") == "1000.00"
+    expect evidence.json_at("certificates.0.covers_order_date") == "true"
+
+    document = evidence.text_at("certificates.0.document")
+    scan = pdf("mill's scan of TC-1")
+    expect evidence.text_at("certificates.0.sha256") == codec.hex(sha256.sha256(scan))
+    for reader in [bo, mill, audra] {
+      expect reader.get(for_bo).body == evidence.body and reader.get(document).body == scan
+    }
+
+    for outsider in [cy, loom] {
+      expect outsider.get(for_bo).status() == 404 and outsider.get(document).status() == 404
+    }
+
+    // Cy's order cites the same certificate, but not this copy of it.
+    expect cy.get("{for_cy}/documents/{mills}").status() == 404
   })
 }

@@ -1,0 +1,75 @@
+// The evidence behind an order, which its buyer, its factory and auditors can download.
+import error
+import json { Json }
+import server/http { Request, SignedIn }
+import server/verbs { Verbs }
+import ./access { Viewer }
+import ./certificate { Terms }
+import ./order { Citation, Order }
+import ./order_routes { OrderView }
+import ./state { database, State }
+import ./upload { Upload }
+import ./upload_routes
+
+pub fn add_routes(edit router: http.Router<Text>) {
+  router.read("GET /orders/:id", show)
+  router.stream("GET /orders/:id/documents/:upload", download)
+}
+
+// This leaves out how much each certificate gives the order. If Bo's 600 kg were 400 from a 1,000
+// kg certificate and 200 from the next, he would know that someone else has ordered 600.
+pub data Evidence is Json { order: OrderView, certificates: List<CitedCertificate> }
+
+pub data CitedCertificate is Json {
+  id: Text,
+  issuer: Text,
+  number: Text,
+  stated: Terms,
+  in_force: Terms,
+  covers_order_date: Bool,
+  sha256: Text,
+  document: Text,  // the path to download it from
+}
+
+// Returns none if there's no such order, or the viewer may not see it.
+pub fn evidence_for(state: State, viewer: Viewer, id: Str) -> Evidence? {
+  order = try access.find_order(state, viewer, id)
+  Evidence {
+    order: order_routes.view(id, order),
+    certificates: order.citations.map(cited => describe(state, id, order, cited)),
+  }
+}
+
+fn describe(state: State, order_id: Str, order: Order, cited: Citation) -> CitedCertificate {
+  upload = upload_of(state, cited)
+  in_force = state.ledger.certificate(cited.certificate).terms
+  CitedCertificate {
+    id: cited.certificate,
+    issuer: upload.issuer,
+    number: upload.number,
+    stated: upload.terms,
+    in_force,
+    covers_order_date: in_force.covers(order.date),
+    sha256: upload.document.sha256,
+    document: "/orders/{order_id}/documents/{cited.upload}",
+  }
+}
+
+fn upload_of(state: State, cited: Citation) -> Upload {
+  state.uploads.get(cited.upload) else panic("an upload is never removed")
+}
+
+fn show(caller: SignedIn<Text>, request: Request, id: Str) -> Evidence {
+  database.read(request, state => {
+    error.found(evidence_for(state, access.permit(state, caller, :see_orders), id))
+  })
+}
+
+fn download(caller: SignedIn<Text>, edit out: http.Stream, request: Request, id: Str, upload: Str) {
+  found = database.read(request, state => {
+    order = error.found(access.find_order(state, access.permit(state, caller, :see_orders), id))
+    upload_of(state, error.found(order.citations.filter(cited => cited.upload == upload).first()))
+  })
+
+  upload_routes.send_document(request, found, edit out)
+}
