@@ -27,8 +27,9 @@ pub type Label = Text
   where it.size <= 200 and not essence(it).is_empty(),
     "needs a letter or a digit, and at most 200 bytes"
 
-// `issuer` and `number` are spelled as in the first upload.
-pub data Certificate { issuer: Label, number: Label, terms: Terms }
+// `issuer` and `number` are spelled as in the first upload. `allocated` is the total of every
+// order's share of it.
+pub data Certificate { issuer: Label, number: Label, terms: Terms, allocated: Kilograms = 0 }
 
 // Every spelling of an issuer and a number gives the same id, so a repeat can't make a second row.
 // Saved rows have these ids, so a change here or in `essence` needs a migration.

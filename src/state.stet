@@ -53,10 +53,14 @@ pub State is saved_state.Stored {
     )
     tx.guard_rule("an upload belongs to the factory that made it", own_uploads)
 
-    fixed_terms = ledger.certificates.all_old_rows(before.ledger.certificates, _ => false)
+    fixed_terms = ledger.certificates.all_changes(before.ledger.certificates, (_, was, now) => {
+      was is none or was?.terms == now?.terms
+    })
+
     tx.guard_rule("a certificate keeps its terms", fixed_terms)
 
     guard_orders(before, after, edit tx)
+    guard_allocations(before.ledger, ledger, edit tx)
   }
 }
 
@@ -96,4 +100,38 @@ fn guard_orders(before: State, after: State, edit tx: Tx) {
     within_quota,
     message: "You have too many orders.",
   )
+}
+
+fn guard_allocations(before: Ledger, after: Ledger, edit tx: Tx) {
+  (allocations, old_allocations) = (after.all_allocations(), before.all_allocations())
+  member = copy tx.user_id
+
+  within_weight = after.certificates.all_changes(before.certificates, (_, _, now) => {
+    now is some(certificate) and certificate.allocated <= certificate.terms.kilograms
+  })
+
+  tx.guard_rule("a certificate's allocated kilograms never exceed its weight", within_weight)
+
+  stays_supported = allocations.all_changes(old_allocations, (id, _, _) => is_supported(after, id))
+    and after.all_orders()
+      .all_changes(before.all_orders(), (id, _, _) => not before.is_confirmed(id))
+  tx.guard_rule("a confirmed order stays fully supported", stays_supported)
+
+  by_buyer = allocations.all_changes(old_allocations, (id, was, _) => {
+    was is not none or after.all_orders().get(id)?.buyer.id == member
+  })
+
+  tx.guard_rule("only its buyer confirms an order", by_buyer)
+}
+
+// Whether the order has its whole weight, from certificates that it cites and that cover its date.
+fn is_supported(ledger: Ledger, order_id: Str) -> Bool {
+  order = ledger.all_orders().get(order_id) else return false
+  allocation = ledger.all_allocations().get(order_id) else return false
+  allocation.shares.sum(share => share.kilograms) == order.kilograms
+    and allocation.shares.all(share => {
+      order.citations.any(cited => cited.certificate == share.certificate)
+        and ledger.certificates.get(share.certificate) is some(certificate)
+        and certificate.terms.covers(order.date)
+    })
 }

@@ -2,6 +2,7 @@
 // would notice if a rule were weakened.
 
 import server/attachments
+import ./allocation { Allocation, Share }
 import ./samples
 import ./upload { Party, Upload }
 
@@ -19,14 +20,27 @@ fn upload_by(factory: Str) -> Upload {
   }
 }
 
+fn shares(amounts: [(Str, Int)]) -> Allocation {
+  Allocation {
+    shares: amounts.map(((certificate, kilograms)) => Share {
+      certificate,
+      kilograms: samples.weight(kilograms),
+    }),
+  }
+}
+
 fn sample_state() -> State {
   var state = State {}
   state.roles.put("audra", :auditor)
   state.roles.put("mill", :factory)
   state.roles.put("bo", :buyer)
   state.ledger.register("a", "CU", "a", samples.terms(100))
+  state.ledger.register("b", "CU", "b", samples.terms(100, until: 20))
   state.uploads.put("a", upload_by("mill"))
   state.ledger.place("pending", samples.order(60, ["a"]))
+  state.ledger.place("late", samples.order(5, ["b"], on: 21))
+  state.ledger.place("confirmed", samples.order(50, ["a", "b"]))
+  state.ledger.allocate("confirmed", shares([("a", 50)]))
   state
 }
 
@@ -81,4 +95,35 @@ test "an order cites only its factory's uploads" {
   var copied = samples.order(5, ["a"])
   copied.factory.id = "loom"
   expect broken_rule("loom", state => state.ledger.place("new", copied)) == rule
+}
+
+fn confirm_pending(edit state: State) {
+  state.ledger.allocate("pending", shares([("a", 60)]))
+  state.ledger.allocate("confirmed", shares([("a", 40), ("b", 10)]))
+}
+
+test "a certificate's allocated kilograms never exceed its weight" {
+  rule = "a certificate's allocated kilograms never exceed its weight"
+  expect broken_rule("bo", state => state.ledger.allocate("pending", shares([("a", 60)]))) == rule
+  expect broken_rule("bo", state => state.ledger.allocate("pending", shares([
+    ("a", 30),
+    ("a", 30),
+  ]))) == rule
+  expect broken_rule("bo", state => confirm_pending(edit state)) is none
+}
+
+test "a confirmed order stays fully supported" {
+  rule = "a confirmed order stays fully supported"
+  expect broken_rule("bo", state => state.ledger.withdraw("confirmed")) == rule
+  expect broken_rule("bo", state => state.ledger.allocate("confirmed", shares([("a", 49)]))) == rule
+  expect broken_rule("bo", state => state.ledger.allocate("confirmed", shares([]))) == rule
+
+  // The first order doesn't cite this certificate, and the second is dated after it ends.
+  expect broken_rule("bo", state => state.ledger.allocate("pending", shares([("b", 60)]))) == rule
+  expect broken_rule("bo", state => state.ledger.allocate("late", shares([("b", 5)]))) == rule
+}
+
+test "only its buyer confirms an order" {
+  expect broken_rule(each("mill", "audra"), state => confirm_pending(edit state))
+    == "only its buyer confirms an order"
 }

@@ -1,0 +1,16 @@
+// The kilograms that support a confirmed order.
+import server/store
+import ./certificate { Weight }
+
+pub data Share { certificate: Text, kilograms: Weight }
+pub data Allocation { shares: List<Share> }
+
+pub data AllocationIndexes { certificate: store.Index<Text> }
+
+pub AllocationIndexes is store.Indexes<Text, Allocation> {
+  fn add_keys(edit self, _order_id: Text, allocation: Allocation) {
+    for share in allocation.shares { @certificate.add(share.certificate) }
+  }
+}
+
+pub type Allocations = store.Table<Text, Allocation, store.InMemory, AllocationIndexes>
