@@ -1,9 +1,17 @@
 // The kilograms that support a confirmed order.
 import server/store
-import ./certificate { Weight }
+import ./certificate { Kilograms, Weight }
 
 pub data Share { certificate: Text, kilograms: Weight }
 pub data Allocation { shares: List<Share> }
+
+pub fn Allocation.share_of(self, certificate: Str) -> Kilograms {
+  @shares.sum(share => if share.certificate == certificate {
+    share.kilograms
+  } else {
+    Kilograms(0)
+  })
+}
 
 pub data AllocationIndexes { certificate: store.Index<Text> }
 

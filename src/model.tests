@@ -1,0 +1,72 @@
+// A slow model, written from the spec. It has no flows: by Hall's theorem, some orders can all be
+// supported just when no subset of them wants more than the certificates that it's eligible for.
+
+pub data Paper { kilograms: Int, from: Int, until: Int }
+pub data Purchase { kilograms: Int, day: Int, cites: List<Size>, is_confirmed: Bool = false }
+pub data Model { papers: List<Paper> = [], purchases: List<Purchase> = [] }
+
+pub fn Model.is_eligible(self, purchase: Size, paper: Size) -> Bool {
+  day = @purchases[purchase].day
+  @purchases[purchase].cites.has(paper)
+    and @papers[paper].from <= day
+    and day <= @papers[paper].until
+}
+
+// A subset has a bit for each purchase.
+pub fn Model.members(self, subset: Int) -> List<Size> {
+  var found = List<Size>()
+  for purchase in 0..@purchases.size {
+    if (subset >> purchase) & 1 == 1 { found.push(purchase) }
+  }
+
+  found
+}
+
+// How much more these purchases want than exists for them.
+pub fn Model.excess(self, purchases: [Size]) -> Int {
+  var total = purchases.sum(purchase => @purchases[purchase].kilograms)
+  for number, paper in @papers {
+    if purchases.any(purchase => @is_eligible(purchase, number)) { total -= paper.kilograms }
+  }
+
+  total
+}
+
+// The worst excess of any subset of the confirmed purchases.
+pub fn Model.confirmed_shortfall(self) -> Int {
+  var worst = 0
+  for subset in 0..(1 << @purchases.size) {
+    purchases = @members(subset)
+    if purchases.all(purchase => @purchases[purchase].is_confirmed) {
+      worst = max(worst, @excess(purchases))
+    }
+  }
+
+  worst
+}
+
+// Generated inputs are small, so that orders often compete, tie and fall on a certificate's last
+// day.
+pub type Day = Int where 1 <= it <= 4
+pub type Supply = Int where 1 <= it <= 12
+pub type Want = Int where 1 <= it <= 6
+pub type PaperNumber = Int where 0 <= it < 4
+pub type PurchaseNumber = Int where 0 <= it < 7
+
+pub data AnyPaper { kilograms: Supply, days: (Day, Day)? }
+pub data AnyPurchase { kilograms: Want, day: Day, cites: [PaperNumber; 3] }
+pub data World { papers: [AnyPaper; 4], purchases: [AnyPurchase; 7] }
+
+pub fn AnyPaper.paper(self) -> Paper {
+  (a, b) = @days else (1, 4)
+  Paper { kilograms: @kilograms, from: min(a, b), until: max(a, b) }
+}
+
+pub fn World.model(self) -> Model {
+  purchases = @purchases.map(purchase => {
+    cites = Set.of(purchase.cites.map(paper => Size(paper))).keys()
+    Purchase { kilograms: purchase.kilograms, day: purchase.day, cites }
+  })
+
+  Model { papers: @papers.map(paper => paper.paper()), purchases }
+}

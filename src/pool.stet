@@ -1,0 +1,81 @@
+// A working copy of some orders and the certificates that they're eligible for, to run the flow on.
+// Confirmed orders that are outside the pool keep what they have.
+import time { Date }
+import ./allocation { Allocation, Share }
+import ./certificate { Certificate, Kilograms, Weight }
+import ./flow { Demand, Draw, Sharing }
+import ./ledger { Ledger }
+
+// An order's position in `order_ids` is that of its demand in `sharing`, and a certificate's in
+// `certificates` is that of its supply.
+pub type Pool {
+  pub readonly order_ids: List<Text> = [],
+  pub readonly certificates: List<(Text, Certificate)> = [],
+  pub readonly sharing: Sharing = Sharing {},
+  known_orders: Set<Text> = Set(),
+  supplies: Map<Text, Size> = Map(),
+}
+
+pub fn Pool.new() -> Pool { Pool {} }
+
+// Adds an order with what it holds now, unless it's already here.
+pub fn Pool.add(edit self, ledger: Ledger, order_id: Str) {
+  if not @known_orders.add(order_id) { return }
+  order = ledger.all_orders().get(order_id) else panic("only saved orders are pooled")
+  held = ledger.all_allocations().get(order_id) else Allocation { shares: [] }
+
+  var draws = List<Draw>()
+  for cited in order.citations {
+    supply = @supply_for(ledger, cited.certificate, order.date) else continue
+    draws.push(Draw { supply, kilograms: held.share_of(cited.certificate) })
+  }
+
+  @order_ids.push(order_id)
+  @sharing.demands.push(Demand { wanted: order.kilograms, draws })
+}
+
+// Returns the certificate's position, adding it if it's new, or none if it doesn't cover the date.
+fn Pool.supply_for(edit self, ledger: Ledger, certificate_id: Str, date: Date) -> Size? {
+  if @supplies.get(certificate_id) is some(known) {
+    return if @certificates[known].1.terms.covers(date) { known } else { none }
+  }
+
+  certificate = ledger.certificate(certificate_id)
+  if not certificate.terms.covers(date) { return none }
+  supply = @certificates.size
+  @supplies[certificate_id] = supply
+  @sharing.spare.push(certificate.terms.kilograms - certificate.allocated)
+  @certificates.push((certificate_id, certificate))
+  supply
+}
+
+// Adds the confirmed orders that hold the pool's certificates, nearest first, until it has `size`
+// orders. Returns false if there were none to add.
+pub fn Pool.widen(edit self, ledger: Ledger, size: Int) -> Bool {
+  size_before = @order_ids.size
+  var supply = 0
+  while supply < @certificates.size {
+    certificate_id = copy @certificates[supply].0
+    for holder in ledger.all_allocations().all_with_key(it => it.certificate, certificate_id) {
+      @add(ledger, holder.key())
+      if @order_ids.size >= size { return true }
+    }
+
+    supply += 1
+  }
+
+  @order_ids.size > size_before
+}
+
+// See `Sharing.maximize`.
+pub fn Pool.maximize(edit self) -> List<Bool> { @sharing.maximize() }
+
+pub fn Pool.missing(self) -> Kilograms { @sharing.demands.sum(demand => demand.missing()) }
+
+pub fn Pool.allocation_at(self, position: Size) -> Allocation {
+  shares = @sharing.demands[position].draws.filter(draw => draw.kilograms != 0).map(draw => {
+    Share { certificate: @certificates[draw.supply].0, kilograms: Weight(draw.kilograms) }
+  })
+
+  Allocation { shares }
+}
