@@ -2,6 +2,7 @@
 import error
 import server/http
 import server/store
+import ./allocation { Share }
 import ./order { Order }
 import ./state { Role, State }
 import ./upload { Upload, auditors }
@@ -9,14 +10,24 @@ import ./upload { Upload, auditors }
 // Who is asking, with the role that they have in the state being read or changed.
 pub check Viewer { pub readonly id: Text, pub readonly role: Role }
 
-pub type Action = admit | upload | see_uploads | place_order | see_orders | withdraw_order
+pub type Action =
+  | admit
+  | upload
+  | see_uploads
+  | place_order
+  | see_orders
+  | withdraw_order
+  | confirm_order
+  | see_support
 
 table may(role: Role, action: Action) -> Bool {
-  _        | :see_orders            => true
-  :auditor | :admit or :see_uploads => true
-  :factory | :upload or :see_uploads or :place_order or :withdraw_order => true
-  :buyer   | :withdraw_order        => true
-  _        | _                      => false
+  _                    | :see_orders                  => true
+  :auditor or :factory | :see_uploads or :see_support => true
+  :factory or :buyer   | :withdraw_order              => true
+  :auditor             | :admit                       => true
+  :factory             | :upload or :place_order      => true
+  :buyer               | :confirm_order               => true
+  _                    | _                            => false
 }
 
 // Fails with 403 unless the caller's role allows the action.
@@ -87,4 +98,12 @@ pub fn page_of_orders(
   } else {
     none
   })
+}
+
+// What each certificate gives an order. How it's split depends on other buyers' quantities.
+pub fn shares_of(state: State, viewer: Viewer, order_id: Str) -> List<Share> {
+  claim if viewer.role is :buyer { result.is_empty() }
+
+  if not may(viewer.role, :see_support) or find_order(state, viewer, order_id) is none { return [] }
+  state.ledger.all_allocations().get(order_id)?.shares else []
 }

@@ -35,7 +35,7 @@ pub data CitedCertificate is Json {
 pub fn evidence_for(state: State, viewer: Viewer, id: Str) -> Evidence? {
   order = try access.find_order(state, viewer, id)
   Evidence {
-    order: order_routes.view(id, order),
+    order: order_routes.view(state, id, order),
     certificates: order.citations.map(cited => describe(state, id, order, cited)),
   }
 }

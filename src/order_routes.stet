@@ -1,4 +1,4 @@
-// Placing, listing and withdrawing orders.
+// Placing, listing, confirming and withdrawing orders.
 import error
 import json { Json }
 import time { Date }
@@ -6,10 +6,12 @@ import server/http { Created, Reply, Request, Response, SignedIn }
 import server/saved_state
 import server/verbs { Verbs }
 import ./access { Viewer }
-import ./certificate { Weight }
+import ./allocation { Share }
+import ./certificate { Kilograms, Weight }
 import ./ids
 import ./order { Citation, Order, OrderName, max_citations }
 import ./paging { Page, PageSize }
+import ./planning { Unsupported }
 import ./state { database, State }
 import ./upload { Party }
 
@@ -17,6 +19,14 @@ pub fn add_routes(edit router: http.Router<Text>) {
   router.write("POST /orders", place)
   router.read("GET /orders", list)
   router.write("DELETE /orders/:id", withdraw)
+  router.write("POST /orders/:id/confirm", confirm)
+  router.read("GET /orders/:id/support", show_support)
+}
+
+pub type Status = pending | confirmed
+
+fn status_of(state: State, id: Str) -> Status {
+  if state.ledger.is_confirmed(id) { :confirmed } else { :pending }
 }
 
 // Buyers are sent this, so it has nothing that depends on another order.
@@ -28,9 +38,10 @@ pub data OrderView is Json {
   kilograms: Weight,
   date: Date,
   placed_at: Moment,
+  status: Status,
 }
 
-pub fn view(id: Str, order: Order) -> OrderView {
+pub fn view(state: State, id: Str, order: Order) -> OrderView {
   OrderView {
     id,
     name: order.name,
@@ -39,6 +50,7 @@ pub fn view(id: Str, order: Order) -> OrderView {
     kilograms: order.kilograms,
     date: order.date,
     placed_at: order.placed_at,
+    status: status_of(state, id),
   }
 }
 
@@ -69,7 +81,7 @@ fn place(caller: SignedIn<Text>, request: Request, new: NewOrder) -> Response {
 
     id = ids.random()
     state.ledger.place(id, order)
-    Created(view(id, order)).respond()
+    Created(view(state, id, order)).respond()
   })
 }
 
@@ -104,14 +116,53 @@ fn list(caller: SignedIn<Text>, request: Request, wanted: Wanted) -> Page<OrderV
   database.read(request, state => {
     viewer = access.permit(state, caller, :see_orders)
     page = access.page_of_orders(state, viewer, wanted.from, wanted.limit)
-    Page { items: page.items.map(((id, order)) => view(id, order)), next: page.next }
+    Page { items: page.items.map(((id, order)) => view(state, id, order)), next: page.next }
   })
 }
 
 fn withdraw(caller: SignedIn<Text>, request: Request, id: Str) -> Response {
   database.write(request, caller, (state, _) => {
     _ = error.found(access.find_order(state, access.permit(state, caller, :withdraw_order), id))
+    if state.ledger.is_confirmed(id) {
+      fail error.conflict("a confirmed order can't be withdrawn", code: "confirmed")
+    }
+
     state.ledger.withdraw(id)
     http.empty(204)
+  })
+}
+
+// Confirming an order a second time changes nothing, and gets the same reply.
+fn confirm(caller: SignedIn<Text>, request: Request, id: Str) -> Response {
+  database.write(request, caller, (state, _) => {
+    order = error.found(access.find_order(state, access.permit(state, caller, :confirm_order), id))
+
+    // The refusal mustn't say how much is missing, since that's a sum of other buyers' quantities.
+    planning.confirm(edit state.ledger, id) catch Unsupported(_) {
+      fail error.conflict("its certificates can't support this order", code: "unsupported")
+    }
+
+    http.json_of(200, view(state, id, order))
+  })
+}
+
+// A pending order has no shares yet. Its `supportable` is the most that it could be given now.
+data Support is Json {
+  status: Status,
+  kilograms: Weight,
+  supportable: Kilograms,
+  shares: List<Share>,
+}
+
+fn show_support(caller: SignedIn<Text>, request: Request, id: Str) -> Support {
+  database.read(request, state => {
+    viewer = access.permit(state, caller, :see_support)
+    order = error.found(access.find_order(state, viewer, id))
+    Support {
+      status: status_of(state, id),
+      kilograms: order.kilograms,
+      supportable: planning.supportable(state.ledger, id),
+      shares: access.shares_of(state, viewer, id),
+    }
   })
 }

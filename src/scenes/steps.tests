@@ -96,3 +96,5 @@ pub fn with_cast(scene: fn(Cast)) {
     })
   })
 }
+
+pub fn confirm(buyer: TestClient, order: Str) -> Reply { buyer.post("{order}/confirm", "") }
