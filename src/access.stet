@@ -19,12 +19,13 @@ pub type Action =
   | withdraw_order
   | confirm_order
   | see_support
+  | audit
 
 table may(role: Role, action: Action) -> Bool {
   _                    | :see_orders                  => true
   :auditor or :factory | :see_uploads or :see_support => true
   :factory or :buyer   | :withdraw_order              => true
-  :auditor             | :admit                       => true
+  :auditor             | :admit or :audit             => true
   :factory             | :upload or :place_order      => true
   :buyer               | :confirm_order               => true
   _                    | _                            => false

@@ -10,6 +10,7 @@ import server/http
 import server/members
 import server/saved_state
 import ./accounts
+import ./audit_routes
 import ./evidence
 import ./order_routes
 import ./state { database }
@@ -20,6 +21,7 @@ fn add_routes(edit router: http.Router<Text>) {
   upload_routes.add_routes(edit router)
   order_routes.add_routes(edit router)
   evidence.add_routes(edit router)
+  audit_routes.add_routes(edit router)
   router.health("/healthz", () => true)
 }
 

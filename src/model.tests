@@ -45,6 +45,28 @@ pub fn Model.confirmed_shortfall(self) -> Int {
   worst
 }
 
+// Takes the smallest subset with the worst excess, and splits it among those that share no paper.
+pub fn Model.overclaiming_groups(self) -> List<List<Size>> {
+  var worst = List<Size>()
+  for subset in 0..(1 << @purchases.size) {
+    purchases = @members(subset)
+    if (@excess(purchases), -purchases.size) > (@excess(worst), -worst.size) { worst = purchases }
+  }
+
+  var groups = List<List<Size>>()
+  for purchase in worst {
+    joined = groups.filter(group => group.any(other => @compete(purchase, other)))
+    groups.retain(group => not joined.has(group))
+    groups.push((joined.flat_map(group => group) + [purchase]).sorted())
+  }
+
+  groups.sorted()
+}
+
+fn Model.compete(self, a: Size, b: Size) -> Bool {
+  @purchases[a].cites.any(paper => @is_eligible(a, paper) and @is_eligible(b, paper))
+}
+
 // Generated inputs are small, so that orders often compete, tie and fall on a certificate's last
 // day.
 pub type Day = Int where 1 <= it <= 4

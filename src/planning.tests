@@ -1,22 +1,5 @@
 import ./model { Model, Paper, Purchase, PurchaseNumber, World }
-import ./samples
-
-fn ledger_of(model: Model) -> Ledger {
-  var ledger = Ledger()
-  for number, paper in model.papers {
-    ledger.register("{number}", "CU", "1", samples.terms(paper.kilograms, paper.from, paper.until))
-  }
-
-  for number, purchase in model.purchases {
-    cited = purchase.cites.map(paper => "{paper}")
-    ledger.place(
-      "{number}",
-      samples.order(purchase.kilograms, cited.map(id => id[..]), on: purchase.day),
-    )
-  }
-
-  ledger
-}
+import ./samples { ledger_of }
 
 // Adds up the ledger's shares afresh, and holds them against the model.
 fn expect_sound(ledger: Ledger, model: Model) {

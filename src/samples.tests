@@ -1,6 +1,8 @@
 // Values for the tests that need no server.
 import time { Date }
 import ./certificate { Kilograms, Terms, Weight }
+import ./ledger { Ledger }
+import ./model { Model }
 import ./order { Citation, Order }
 import ./upload { Party }
 
@@ -26,4 +28,19 @@ pub fn order(kilograms: Int, certificates: [Str], on: Int = 15) -> Order {
     citations: certificates.map(id => Citation { certificate: id, upload: id }),
     placed_at: Moment.epoch(),
   }
+}
+
+// Each certificate and order has its number in the model as its id. None is confirmed.
+pub fn ledger_of(model: Model) -> Ledger {
+  var ledger = Ledger()
+  for number, paper in model.papers {
+    ledger.register("{number}", "CU", "1", terms(paper.kilograms, paper.from, paper.until))
+  }
+
+  for number, purchase in model.purchases {
+    cited = purchase.cites.map(paper => "{paper}")
+    ledger.place("{number}", order(purchase.kilograms, cited.map(id => id[..]), on: purchase.day))
+  }
+
+  ledger
 }

@@ -1,0 +1,68 @@
+// What only auditors may do.
+import json { Json }
+import server/http { Request, SignedIn }
+import server/verbs { Verbs }
+import ./access { Viewer }
+import ./certificate { Kilograms, Terms }
+import ./order_routes { OrderView }
+import ./overclaims { Group }
+import ./state { database, State }
+
+pub fn add_routes(edit router: http.Router<Text>) {
+  // The report has every order in memory at once.
+  router.with(http.Options { time_limit: 60s, memory: 1 << 30 }, group => {
+    group.read("GET /overclaims", report)
+  })
+}
+
+data Report is Json { shortfall: Kilograms, groups: List<GroupView> }
+
+data GroupView is Json {
+  claimed: Kilograms,
+  available: Kilograms,
+  shortfall: Kilograms,
+  certificates: List<CertificateView>,
+  orders: List<OrderView>,
+}
+
+data CertificateView is Json {
+  id: Text,
+  issuer: Text,
+  number: Text,
+  in_force: Terms,
+  allocated: Kilograms,
+}
+
+fn report(caller: SignedIn<Text>, request: Request) -> Report {
+  database.read(request, state => {
+    auditor = access.permit(state, caller, :audit)
+    groups = overclaims.find(state.ledger).map(group => group_view(state, auditor, group))
+    Report { shortfall: groups.sum(group => group.shortfall), groups }
+  })
+}
+
+fn group_view(state: State, auditor: Viewer, group: Group) -> GroupView {
+  orders = group.orders.map(id => {
+    order = access.find_order(state, auditor, id) else panic("an auditor sees every order")
+    order_routes.view(state, id, order)
+  })
+
+  GroupView {
+    claimed: group.claimed,
+    available: group.available,
+    shortfall: group.shortfall(),
+    certificates: group.certificates.map(id => certificate_view(state, id)),
+    orders,
+  }
+}
+
+fn certificate_view(state: State, id: Str) -> CertificateView {
+  found = state.ledger.certificate(id)
+  CertificateView {
+    id,
+    issuer: found.issuer,
+    number: found.number,
+    in_force: found.terms,
+    allocated: found.allocated,
+  }
+}
