@@ -1,14 +1,18 @@
 // What only auditors may do.
+import error
 import json { Json }
-import server/http { Request, SignedIn }
+import server/http { Request, Response, SignedIn }
 import server/verbs { Verbs }
 import ./access { Viewer }
 import ./certificate { Kilograms, Terms }
 import ./order_routes { OrderView }
 import ./overclaims { Group }
+import ./planning { Unsupported }
 import ./state { database, State }
 
 pub fn add_routes(edit router: http.Router<Text>) {
+  router.write("PUT /certificates/:id/terms", correct)
+
   // The report has every order in memory at once.
   router.with(http.Options { time_limit: 60s, memory: 1 << 30 }, group => {
     group.read("GET /overclaims", report)
@@ -65,4 +69,16 @@ fn certificate_view(state: State, id: Str) -> CertificateView {
     in_force: found.terms,
     allocated: found.allocated,
   }
+}
+
+fn correct(caller: SignedIn<Text>, request: Request, id: Str, terms: Terms) -> Response {
+  database.write(request, caller, (state, _) => {
+    _ = access.permit(state, caller, :audit)
+    if not state.ledger.certificates.has(id) { fail error.not_found() }
+    planning.correct(edit state.ledger, id, terms) catch Unsupported(_) {
+      fail error.conflict("that would leave a confirmed order short", code: "unsupported")
+    }
+
+    http.json_of(200, certificate_view(state, id))
+  })
 }

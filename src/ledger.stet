@@ -36,6 +36,10 @@ pub fn Ledger.register(edit self, id: Str, issuer: Label, number: Label, terms: 
   }
 }
 
+pub fn Ledger.set_terms(edit self, certificate_id: Str, terms: Terms) {
+  @certificates.put(certificate_id, Certificate { ..@certificate(certificate_id), terms })
+}
+
 pub fn Ledger.place(edit self, id: Str, take order: Order) { @orders.insert(id, order) }
 
 pub fn Ledger.withdraw(edit self, id: Str) { @orders.remove(id) }

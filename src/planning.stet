@@ -1,6 +1,6 @@
 // Finds room for an order, by moving confirmed orders to their other certificates. It's not
 // trusted: `State.rules` checks whatever it comes up with before that's saved.
-import ./certificate { Kilograms }
+import ./certificate { Kilograms, Terms }
 import ./ledger { Ledger }
 import ./pool { Pool }
 
@@ -19,9 +19,18 @@ pub fn supportable(ledger: Ledger, order_id: Str) -> Kilograms {
 pub fn confirm(edit ledger: Ledger, order_id: Str) {
   var pool = Pool()
   pool.add(ledger, order_id)
-  fill(edit pool, ledger)
-  if pool.missing() > 0 { fail Unsupported {} }
-  save(pool, edit ledger)
+  settle(pool, edit ledger)
+}
+
+// Gives a certificate new terms and finds room again for the orders that hold it, or fails with
+// `Unsupported` and leaves it as it was.
+pub fn correct(edit ledger: Ledger, certificate_id: Str, terms: Terms) {
+  previous = ledger.certificate(certificate_id).terms
+  ledger.set_terms(certificate_id, terms)
+  settle(Pool.releasing(ledger, certificate_id), edit ledger) catch failure {
+    ledger.set_terms(certificate_id, previous)
+    fail failure
+  }
 }
 
 // Most orders fit without moving anyone, so the pool grows only while something is missing. It
@@ -33,7 +42,11 @@ fn fill(edit pool: Pool, ledger: Ledger) {
   }
 }
 
-fn save(pool: Pool, edit ledger: Ledger) {
+// Saves an allocation that gives every order in the pool its whole weight, if there is one.
+fn settle(take pool: Pool, edit ledger: Ledger) {
+  fill(edit pool, ledger)
+  if pool.missing() > 0 { fail Unsupported {} }
+
   for position, order_id in pool.order_ids {
     allocation = pool.allocation_at(position)
     if ledger.all_allocations().get(order_id) != allocation {

@@ -1,4 +1,4 @@
-import ./model { Model, Paper, Purchase, PurchaseNumber, World }
+import ./model { AnyPaper, Model, Paper, PaperNumber, Purchase, PurchaseNumber, World }
 import ./samples { ledger_of }
 
 // Adds up the ledger's shares afresh, and holds them against the model.
@@ -17,15 +17,17 @@ fn expect_sound(ledger: Ledger, model: Model) {
 
   for number, paper in model.papers {
     expect ledger.certificate("{number}").allocated == drawn[number]
+    expect ledger.certificate("{number}").terms
+      == samples.terms(paper.kilograms, paper.from, paper.until)
     expect drawn[number] <= Kilograms(paper.kilograms)
   }
 }
 
-type Action = confirm_order(PurchaseNumber)
+type Action = confirm_order(PurchaseNumber) | correct_terms(PaperNumber, AnyPaper)
 
-test "an order is confirmed just when the model says that it can be" (
+test "a confirmation or a correction is accepted just when the model allows it" (
   world: World,
-  actions: [Action; 16],
+  actions: [Action; 24],
 ) {
   var expected = world.model(), ledger = ledger_of(expected)
   for action in actions {
@@ -36,6 +38,18 @@ test "an order is confirmed just when the model says that it can be" (
         most = hoped.purchases[number].kilograms - hoped.confirmed_shortfall()
         expect supportable(ledger, "{number}") == Kilograms(most)
         confirm(edit ledger, "{number}") catch Unsupported(_) {
+          expect hoped.confirmed_shortfall() > 0
+          hoped = copy expected
+        }
+      }
+      :correct_terms(number, drawn) => {
+        paper = drawn.paper()
+        hoped.papers[number] = paper
+        correct(
+          edit ledger,
+          "{number}",
+          samples.terms(paper.kilograms, paper.from, paper.until),
+        ) catch Unsupported(_) {
           expect hoped.confirmed_shortfall() > 0
           hoped = copy expected
         }

@@ -18,6 +18,27 @@ pub type Pool {
 
 pub fn Pool.new() -> Pool { Pool {} }
 
+// A pool of the orders that hold a certificate, in which they've all given it back.
+pub fn Pool.releasing(ledger: Ledger, certificate_id: Str) -> Pool {
+  var pool = Pool {}
+  released = pool.add_supply(certificate_id, Certificate {
+    ..ledger.certificate(certificate_id),
+    allocated: 0,
+  })
+
+  for holder in ledger.all_allocations().all_with_key(it => it.certificate, certificate_id) {
+    pool.add(ledger, holder.key())
+  }
+
+  for edit demand in pool.sharing.demands {
+    for edit draw in demand.draws {
+      if draw.supply == released { draw.kilograms = 0 }
+    }
+  }
+
+  pool
+}
+
 // Adds an order with what it holds now, unless it's already here.
 pub fn Pool.add(edit self, ledger: Ledger, order_id: Str) {
   if not @known_orders.add(order_id) { return }
@@ -42,6 +63,10 @@ fn Pool.supply_for(edit self, ledger: Ledger, certificate_id: Str, date: Date) -
 
   certificate = ledger.certificate(certificate_id)
   if not certificate.terms.covers(date) { return none }
+  @add_supply(certificate_id, certificate)
+}
+
+fn Pool.add_supply(edit self, certificate_id: Str, take certificate: Certificate) -> Size {
   supply = @certificates.size
   @supplies[certificate_id] = supply
   @sharing.spare.push(certificate.terms.kilograms - certificate.allocated)

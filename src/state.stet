@@ -54,10 +54,10 @@ pub State is saved_state.Stored {
     tx.guard_rule("an upload belongs to the factory that made it", own_uploads)
 
     fixed_terms = ledger.certificates.all_changes(before.ledger.certificates, (_, was, now) => {
-      was is none or was?.terms == now?.terms
+      was is none or was?.terms == now?.terms or role == :auditor
     })
 
-    tx.guard_rule("a certificate keeps its terms", fixed_terms)
+    tx.guard_rule("only an auditor changes a certificate's terms", fixed_terms)
 
     guard_orders(before, after, edit tx)
     guard_allocations(before.ledger, ledger, edit tx)
@@ -115,6 +115,14 @@ fn guard_allocations(before: Ledger, after: Ledger, edit tx: Tx) {
   stays_supported = allocations.all_changes(old_allocations, (id, _, _) => is_supported(after, id))
     and after.all_orders()
       .all_changes(before.all_orders(), (id, _, _) => not before.is_confirmed(id))
+    and after.certificates.all_changes(before.certificates, (id, was, now) => {
+      was?.terms == now?.terms
+        or allocations
+          .all_with_key(it => it.certificate, id)
+          .keys()
+          .all(holder => is_supported(after, holder))
+    })
+
   tx.guard_rule("a confirmed order stays fully supported", stays_supported)
 
   by_buyer = allocations.all_changes(old_allocations, (id, was, _) => {

@@ -127,3 +127,16 @@ test "only its buyer confirms an order" {
   expect broken_rule(each("mill", "audra"), state => confirm_pending(edit state))
     == "only its buyer confirms an order"
 }
+
+test "only an auditor changes a certificate's terms, and not to a confirmed order's harm" {
+  expect broken_rule(
+    "audra",
+    state => state.ledger.set_terms("a", samples.terms(50, from: 15, until: 15)),
+  ) is none
+  expect broken_rule("mill", state => state.ledger.set_terms("a", samples.terms(900)))
+    == "only an auditor changes a certificate's terms"
+  expect broken_rule("audra", state => state.ledger.set_terms("a", samples.terms(49)))
+    == "a certificate's allocated kilograms never exceed its weight"
+  expect broken_rule("audra", state => state.ledger.set_terms("a", samples.terms(100, until: 14)))
+    == "a confirmed order stays fully supported"
+}

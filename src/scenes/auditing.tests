@@ -1,5 +1,7 @@
-import server/scenarios
-import ./steps { Cast, confirm, place, post_order, uploaded, with_cast }
+import json
+import tasks
+import server/scenarios { Reply, TestClient }
+import ./steps { Cast, confirm, is_refused, place, post_order, upload, uploaded, with_cast }
 
 with scenarios
 
@@ -37,5 +39,54 @@ test "a group has just the orders that compete, and goes when one is withdrawn" 
 
     expect mill.delete(first).status() == 204
     expect audra.get("/overclaims").json_at("shortfall") == "7.00"
+  })
+}
+
+fn correct(
+  auditor: TestClient,
+  certificate: Str,
+  kilograms: Int,
+  until: Str = "2027-12-31",
+) -> Reply {
+  terms = json.object()
+    .put("kilograms", kilograms)
+    .put("valid_from", "2027-01-01")
+    .put("valid_until", until)
+  auditor.put("/certificates/{certificate}/terms", terms.finish())
+}
+
+test "an auditor corrects an inflated certificate, as far as confirmed orders allow" {
+  with_cast((Cast { audra, mill, bo, .. }) => {
+    inflated = upload(mill, "A", 10_000)
+    id = inflated.text_at("certificate")
+    order = place(mill, bo, 1500, [inflated.text_at("id"), uploaded(mill, "B", 500)])
+    expect confirm(bo, order).status() == 200
+
+    expect correct(mill, id, 20_000).status() == 403
+      and correct(audra, "unknown", 5).status() == 404
+    expect correct(audra, id, 1000, until: "2026-01-01").status() == 400
+    expect is_refused(correct(audra, id, 999), 409, "unsupported")
+    expect is_refused(correct(audra, id, 10_000, until: "2027-05-31"), 409, "unsupported")
+    expect bo.get(order).json_at("certificates.0.in_force.kilograms") == "10000.00"
+
+    expect correct(audra, id, 1000).json_at("allocated") == "1000.00"
+    expect mill.get("{order}/support").json_at("shares.1.kilograms") == "500.00"
+    expect bo.get(order).json_at("certificates.0.in_force.kilograms") == "1000.00"
+    expect audra.get("/uploads?disputed=true").text_at("items.0.id") == inflated.text_at("id")
+  })
+}
+
+test "a correction and a confirmation at once don't both get the same cotton" {
+  with_cast((Cast { audra, mill, bo, .. }) => {
+    inflated = upload(mill, "A", 10_000)
+    order = place(mill, bo, 1500, [inflated.text_at("id")])
+    (confirmed, corrected) = simulate(only: [], () => {
+      tasks.all(
+        () => confirm(bo, order),
+        () => correct(audra, inflated.text_at("certificate"), 1000),
+      )
+    })
+
+    expect [confirmed.status(), corrected.status()].sorted() == [200, 409]
   })
 }
