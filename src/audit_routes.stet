@@ -11,11 +11,9 @@ import ./planning { Unsupported }
 import ./state { database, State }
 
 pub fn add_routes(edit router: http.Router<Text>) {
-  router.write("PUT /certificates/:id/terms", correct)
-
-  // The report has every order in memory at once.
-  router.with(http.Options { time_limit: 60s, memory: 1 << 30 }, group => {
+  router.with(order_routes.flow_limits, group => {
     group.read("GET /overclaims", report)
+    group.write("PUT /certificates/:id/terms", correct)
   })
 }
 

@@ -15,12 +15,19 @@ import ./planning { Unsupported }
 import ./state { database, State }
 import ./upload { Party }
 
+// For a route that may run the flow on all of the orders.
+pub const flow_limits = http.Options { time_limit: 60s, memory: 2 << 30 }
+
 pub fn add_routes(edit router: http.Router<Text>) {
   router.write("POST /orders", place)
   router.read("GET /orders", list)
   router.write("DELETE /orders/:id", withdraw)
-  router.write("POST /orders/:id/confirm", confirm)
-  router.read("GET /orders/:id/support", show_support)
+
+  // These may search through every order that's linked to this one by its certificates.
+  router.with(flow_limits, group => {
+    group.write("POST /orders/:id/confirm", confirm)
+    group.read("GET /orders/:id/support", show_support)
+  })
 }
 
 pub type Status = pending | confirmed
@@ -134,16 +141,25 @@ fn withdraw(caller: SignedIn<Text>, request: Request, id: Str) -> Response {
 
 // Confirming an order a second time changes nothing, and gets the same reply.
 fn confirm(caller: SignedIn<Text>, request: Request, id: Str) -> Response {
+  plan = database.read(request, state => {
+    _ = order_to_confirm(state, caller, id)
+    planning.plan_for(state.ledger, id) catch Unsupported(_) { fail unsupported() }
+  })
+
   database.write(request, caller, (state, _) => {
-    order = error.found(access.find_order(state, access.permit(state, caller, :confirm_order), id))
-
-    // The refusal mustn't say how much is missing, since that's a sum of other buyers' quantities.
-    planning.confirm(edit state.ledger, id) catch Unsupported(_) {
-      fail error.conflict("its certificates can't support this order", code: "unsupported")
-    }
-
+    order = order_to_confirm(state, caller, id)
+    planning.confirm(edit state.ledger, id, plan) catch Unsupported(_) { fail unsupported() }
     http.json_of(200, view(state, id, order))
   })
+}
+
+fn order_to_confirm(state: State, caller: SignedIn<Text>, id: Str) -> Order {
+  error.found(access.find_order(state, access.permit(state, caller, :confirm_order), id))
+}
+
+// This mustn't say how much is missing, since that would give away other buyers' quantities.
+fn unsupported() -> error.Error {
+  error.conflict("its certificates can't support this order", code: "unsupported")
 }
 
 // A pending order has no shares yet. Its `supportable` is the most that it could be given now.

@@ -30,7 +30,11 @@ test "the groups are the model's, whichever orders are confirmed" (
   }
 
   for number in to_confirm {
-    planning.confirm(edit ledger, "{number}") catch Unsupported(_) {}
+    planning.confirm(
+      edit ledger,
+      "{number}",
+      planning.plan_for(ledger, "{number}"),
+    ) catch Unsupported(_) {}
   }
 
   expect find(ledger) == groups

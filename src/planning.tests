@@ -23,21 +23,32 @@ fn expect_sound(ledger: Ledger, model: Model) {
   }
 }
 
-type Action = confirm_order(PurchaseNumber) | correct_terms(PaperNumber, AnyPaper)
+// A plan that was made ahead is used when its order is confirmed, whatever has happened since.
+type Action =
+  | plan_ahead(PurchaseNumber)
+  | confirm_order(PurchaseNumber)
+  | correct_terms(PaperNumber, AnyPaper)
 
 test "a confirmation or a correction is accepted just when the model allows it" (
   world: World,
-  actions: [Action; 24],
+  actions: [Action; 32],
 ) {
-  var expected = world.model(), ledger = ledger_of(expected)
+  var expected = world.model(), ledger = ledger_of(expected), plans = Map<Int, Plan>()
   for action in actions {
     var hoped = copy expected
     match action {
+      :plan_ahead(number) => plans[number] = plan_for(ledger, "{number}") catch Unsupported(_) {
+        continue
+      }
       :confirm_order(number) => {
         hoped.purchases[number].is_confirmed = true
         most = hoped.purchases[number].kilograms - hoped.confirmed_shortfall()
         expect supportable(ledger, "{number}") == Kilograms(most)
-        confirm(edit ledger, "{number}") catch Unsupported(_) {
+        confirm(
+          edit ledger,
+          "{number}",
+          plans.swap_remove(number) else plan_for(ledger, "{number}"),
+        ) catch Unsupported(_) {
           expect hoped.confirmed_shortfall() > 0
           hoped = copy expected
         }
@@ -75,10 +86,10 @@ test "an order at the end of a long chain moves every order in it" {
   var ledger = ledger_of(chain)
   for number in 0..=links {
     if number == links { expect ledger.certificate("{links}").allocated == 0 }
-    confirm(edit ledger, "{number}")
+    confirm(edit ledger, "{number}", plan_for(ledger, "{number}"))
     chain.purchases[number].is_confirmed = true
   }
 
-  expect confirm(edit ledger, "{links + 1}") fails Unsupported {}
+  expect plan_for(ledger, "{links + 1}") fails Unsupported {}
   expect_sound(ledger, chain)
 }
