@@ -10,3 +10,4 @@ limits src/main.stet
   only src/access, src/overclaims, src/planning, src/pool, src/state may use src/ledger.Ledger.all_orders, src/ledger.Ledger.all_allocations
   only src/audit_routes may use src/overclaims.find
   only src/overclaims, src/planning may use src/pool.stet
+  nobody may use saved_state.Tx.skip_proof

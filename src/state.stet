@@ -61,6 +61,11 @@ pub State is saved_state.Stored {
 
     guard_orders(before, after, edit tx)
     guard_allocations(before.ledger, ledger, edit tx)
+
+    // The rules above trust each certificate's stored total, so no route may let it drift.
+    if not tx.skips_proof {
+      proved require if before.ledger.is_balanced() { ledger.is_balanced() }
+    }
   }
 }
 
