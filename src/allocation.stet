@@ -17,7 +17,21 @@ pub data AllocationIndexes { certificate: store.Index<Text> }
 
 pub AllocationIndexes is store.Indexes<Text, Allocation> {
   fn add_keys(edit self, _order_id: Text, allocation: Allocation) {
-    for share in allocation.shares { @certificate.add(share.certificate) }
+    claim every key: Text {
+      @certificate.has(key)
+        == ((old @certificate).has(key)
+          or any share in allocation.shares { share.certificate == key })
+    }
+
+    for done, share in allocation.shares {
+      invariant every key: Text {
+        @certificate.has(key)
+          == ((old @certificate).has(key)
+            or any earlier in allocation.shares[..done] { earlier.certificate == key })
+      }
+
+      @certificate.add(share.certificate)
+    }
   }
 }
 

@@ -1,8 +1,10 @@
 // The certificates, the orders that cite them, and what each confirmed order has been allocated.
-// Only this module can edit them, so that each certificate's total stays right.
+// Only this module can edit them, and it checks every allocation that it's given.
+part soundness
+
 import server/store
 import ./allocation { Allocation, Allocations, Share }
-import ./certificate { Certificate, Kilograms, Label, Terms }
+import ./certificate { Certificate, Label, Terms }
 import ./order { Order, Orders }
 
 pub type Ledger {
@@ -14,28 +16,6 @@ pub type Ledger {
 pub Ledger is store.Tables
 
 pub fn Ledger.new() -> Ledger { Ledger {} }
-
-// All orders' shares of a certificate, added up afresh, in hundredths of a kilogram.
-pub spec fn Ledger.drawn(self, certificate_id: Text) -> Int {
-  @allocations.sum(allocation => units_of(allocation.shares, certificate_id))
-}
-
-spec fn units_of(shares: [Share], certificate_id: Text) -> Int {
-  shares.sum(share => if share.certificate == certificate_id { share.kilograms.units } else { 0 })
-}
-
-spec fn Ledger.total(self, certificate_id: Text) -> Int {
-  if @certificates.row(certificate_id) is some(certificate) {
-    certificate.allocated.units
-  } else {
-    0
-  }
-}
-
-// Each certificate's stored total is right, and nobody has a share of one that doesn't exist.
-pub spec fn Ledger.is_balanced(self) -> Bool {
-  every id: Text { @total(id) == @drawn(id) }
-}
 
 // These two have every buyer's rows, so package.stet says which modules may call them.
 pub fn Ledger.all_orders(self) -> read Orders { @orders }
@@ -52,27 +32,110 @@ pub fn Ledger.certificate(self, id: Str) -> Certificate {
 // Adds a certificate, unless it's already known. A repeat changes nothing, whatever its terms.
 pub fn Ledger.register(edit self, id: Str, issuer: Label, number: Label, terms: Terms) {
   claim if (old @certificates).row(id) is not none { identical(self, old self) }
-  claim if (old self).is_balanced() { @is_balanced() }
+  claim if (old self).is_sound() { @is_sound() and @keeps_confirmed(old self) }
 
   if not @certificates.has(id) {
     @certificates.insert(id, Certificate { issuer, number, terms })
   }
 }
 
-pub fn Ledger.set_terms(edit self, certificate_id: Str, terms: Terms) {
-  claim if (old self).is_balanced() { @is_balanced() }
+pub fn Ledger.place(edit self, id: Str, take order: Order) {
+  claim if (old self).is_sound() { @is_sound() and @keeps_confirmed(old self) }
 
-  @certificates.put(certificate_id, Certificate { ..@certificate(certificate_id), terms })
+  @orders.insert(id, order)
 }
 
-pub fn Ledger.place(edit self, id: Str, take order: Order) { @orders.insert(id, order) }
+// Returns false, and changes nothing, if the order is confirmed.
+pub fn Ledger.withdraw(edit self, id: Str) -> Bool {
+  claim if (old self).is_sound() { @is_sound() and @keeps_confirmed(old self) }
 
-pub fn Ledger.withdraw(edit self, id: Str) { @orders.remove(id) }
+  if @is_confirmed(id) { return false }
+  @orders.remove(id)
+  true
+}
 
-// Confirms an order, or rearranges one that's already confirmed. This may overdraw a certificate
-// until other orders have moved off it, and `State.rules` refuses a change that ends that way.
-pub fn Ledger.allocate(edit self, order_id: Str, allocation: Allocation) {
+// A new allocation for an order, which confirms it if it wasn't already.
+pub data Move { order_id: Text, allocation: Allocation }
+
+// Makes the moves together, so one may take what a later one gives up. Moves that leave an order
+// short or a certificate overdrawn can only come from a bug, so it panics and nothing is saved.
+pub fn Ledger.rearrange(edit self, moves: [Move]) {
+  claim if (old self).is_sound() { @is_sound() and @keeps_confirmed(old self) }
+
+  @make_moves(moves)
+}
+
+// Like `rearrange`, but it first gives a certificate new terms, which the moves have to allow for.
+pub fn Ledger.correct(edit self, certificate_id: Str, terms: Terms, moves: [Move]) {
+  claim if (old self).is_sound() { @is_sound() and @keeps_confirmed(old self) }
+
+  @certificates.put(certificate_id, Certificate { ..@certificate(certificate_id), terms })
+  @make_moves(moves)
+
+  if @is_overdrawn(certificate_id) { panic("a certificate would be overdrawn") }
+  holders = @allocations.all_with_key(it => it.certificate, certificate_id).keys()
+  if not holders.all(order_id => @has_full_support(order_id)) { panic("an order would be short") }
+}
+
+fn Ledger.make_moves(edit self, moves: [Move]) {
   claim if (old self).is_balanced() { @is_balanced() }
+  claim @keeps_confirmed(old self)
+  claim every id: Text { @terms(id) == (old self).terms(id) }
+  claim every id: Text {
+    @total(id) <= (old self).total(id) or @total(id) <= @weight(id)
+  }
+
+  claim every id: Text {
+    if (old self).is_supported(id) { @is_supported(id) }
+  }
+
+  claim every id: Text {
+    @allocations.row(id) == (old @allocations).row(id) or @is_supported(id)
+  }
+
+  var drawn_on = Set<Text>()
+  for move in moves {
+    invariant if (old self).is_balanced() { @is_balanced() }
+    invariant @keeps_confirmed(old self) and identical(@orders, old @orders)
+    invariant every id: Text { @terms(id) == (old self).terms(id) }
+    invariant every id: Text { @total(id) <= (old self).total(id) or drawn_on.has(id) }
+    invariant every id: Text {
+      @allocations.row(id) == (old @allocations).row(id) or @is_supported(id)
+    }
+
+    @allocate(move.order_id, move.allocation)
+    if not @has_full_support(move.order_id) { panic("an order would be short") }
+    drawn_on.extend(move.allocation.shares.map(share => share.certificate))
+  }
+
+  if drawn_on.any(id => @is_overdrawn(id)) { panic("a certificate would be overdrawn") }
+}
+
+fn Ledger.is_overdrawn(self, certificate_id: Str) -> Bool {
+  certificate = @certificate(certificate_id)
+  certificate.allocated > certificate.terms.kilograms
+}
+
+fn Ledger.has_full_support(self, order_id: Str) -> Bool {
+  claim if result { @is_supported(order_id) }
+
+  order = @orders.get(order_id) else return false
+  allocation = @allocations.get(order_id) else return false
+  allocation.shares.sum(share => share.kilograms) == order.kilograms
+    and allocation.shares.all(share => {
+      order.citations.any(cited => cited.certificate == share.certificate)
+        and @certificate(share.certificate).terms.covers(order.date)
+    })
+}
+
+fn Ledger.allocate(edit self, order_id: Str, allocation: Allocation) {
+  claim if (old self).is_balanced() { @is_balanced() }
+  claim @allocations.differs_only_at(old @allocations, order_id)
+    and @allocations.row(order_id) is not none
+  claim every id: Text { @terms(id) == (old self).terms(id) }
+  claim every id: Text {
+    @total(id) <= (old self).total(id) + units_of(allocation.shares, id)
+  }
 
   if @allocations.get(order_id) is some(previous) { @add_to_totals(previous.shares, sign: -1) }
   @add_to_totals(allocation.shares, sign: 1)
@@ -80,11 +143,13 @@ pub fn Ledger.allocate(edit self, order_id: Str, allocation: Allocation) {
 }
 
 fn Ledger.add_to_totals(edit self, shares: [Share], sign: Int) {
+  claim every id: Text { @terms(id) == (old self).terms(id) }
   claim every id: Text {
     @total(id) == (old self).total(id) + sign * units_of(shares, id)
   }
 
   for done, share in shares {
+    invariant every id: Text { @terms(id) == (old self).terms(id) }
     invariant every id: Text {
       @total(id) == (old self).total(id) + sign * units_of(shares[..done], id)
     }

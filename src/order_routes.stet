@@ -130,11 +130,10 @@ fn list(caller: SignedIn<Text>, request: Request, wanted: Wanted) -> Page<OrderV
 fn withdraw(caller: SignedIn<Text>, request: Request, id: Str) -> Response {
   database.write(request, caller, (state, _) => {
     _ = error.found(access.find_order(state, access.permit(state, caller, :withdraw_order), id))
-    if state.ledger.is_confirmed(id) {
+    if not state.ledger.withdraw(id) {
       fail error.conflict("a confirmed order can't be withdrawn", code: "confirmed")
     }
 
-    state.ledger.withdraw(id)
     http.empty(204)
   })
 }

@@ -2,7 +2,7 @@
 // Confirmed orders that are outside the pool keep what they have.
 import time { Date }
 import ./allocation { Allocation, Share }
-import ./certificate { Certificate, Kilograms, Weight }
+import ./certificate { Certificate, Kilograms, Terms, Weight }
 import ./flow { Demand, Draw, Sharing }
 import ./ledger { Ledger }
 
@@ -18,11 +18,13 @@ pub type Pool {
 
 pub fn Pool.new() -> Pool { Pool {} }
 
-// A pool of the orders that hold a certificate, in which they've all given it back.
-pub fn Pool.releasing(ledger: Ledger, certificate_id: Str) -> Pool {
+// A pool of the orders that hold a certificate, in which it has new terms, and they've all given
+// it back.
+pub fn Pool.releasing(ledger: Ledger, certificate_id: Str, terms: Terms) -> Pool {
   var pool = Pool {}
   released = pool.add_supply(certificate_id, Certificate {
     ..ledger.certificate(certificate_id),
+    terms,
     allocated: 0,
   })
 

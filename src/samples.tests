@@ -1,7 +1,8 @@
 // Values for the tests that need no server.
 import time { Date }
+import ./allocation { Allocation, Share }
 import ./certificate { Kilograms, Terms, Weight }
-import ./ledger { Ledger }
+import ./ledger { Ledger, Move }
 import ./model { Model }
 import ./order { Citation, Order }
 import ./upload { Party }
@@ -43,4 +44,10 @@ pub fn ledger_of(model: Model) -> Ledger {
   }
 
   ledger
+}
+
+pub fn move(order_id: Str, amounts: [(Str, Int)]) -> Move {
+  shares =
+    amounts.map(((certificate, kilograms)) => Share { certificate, kilograms: weight(kilograms) })
+  Move { order_id, allocation: Allocation { shares } }
 }

@@ -60,11 +60,12 @@ pub State is saved_state.Stored {
     tx.guard_rule("only an auditor changes a certificate's terms", fixed_terms)
 
     guard_orders(before, after, edit tx)
-    guard_allocations(before.ledger, ledger, edit tx)
 
-    // The rules above trust each certificate's stored total, so no route may let it drift.
+    // No route can overdraw a certificate, or take anything from a confirmed order.
     if not tx.skips_proof {
-      proved require if before.ledger.is_balanced() { ledger.is_balanced() }
+      proved require if before.ledger.is_sound() {
+        ledger.is_sound() and ledger.keeps_confirmed(before.ledger)
+      }
     }
   }
 }
@@ -99,52 +100,17 @@ fn guard_orders(before: State, after: State, edit tx: Tx) {
   )
   tx.guard_rule("an order cites only its factory's uploads", has_evidence)
 
+  by_buyer = after.ledger.all_allocations()
+    .all_changes(before.ledger.all_allocations(), (id, was, _) => {
+      was is not none or orders.get(id)?.buyer.id == member
+    })
+
+  tx.guard_rule("only its buyer confirms an order", by_buyer)
+
   within_quota = orders.count_by(it => it.factory, member) <= 100_000
   tx.guard_rule(
     "a factory has at most 100,000 orders",
     within_quota,
     message: "You have too many orders.",
   )
-}
-
-fn guard_allocations(before: Ledger, after: Ledger, edit tx: Tx) {
-  (allocations, old_allocations) = (after.all_allocations(), before.all_allocations())
-  member = copy tx.user_id
-
-  within_weight = after.certificates.all_changes(before.certificates, (_, _, now) => {
-    now is some(certificate) and certificate.allocated <= certificate.terms.kilograms
-  })
-
-  tx.guard_rule("a certificate's allocated kilograms never exceed its weight", within_weight)
-
-  stays_supported = allocations.all_changes(old_allocations, (id, _, _) => is_supported(after, id))
-    and after.all_orders()
-      .all_changes(before.all_orders(), (id, _, _) => not before.is_confirmed(id))
-    and after.certificates.all_changes(before.certificates, (id, was, now) => {
-      was?.terms == now?.terms
-        or allocations
-          .all_with_key(it => it.certificate, id)
-          .keys()
-          .all(holder => is_supported(after, holder))
-    })
-
-  tx.guard_rule("a confirmed order stays fully supported", stays_supported)
-
-  by_buyer = allocations.all_changes(old_allocations, (id, was, _) => {
-    was is not none or after.all_orders().get(id)?.buyer.id == member
-  })
-
-  tx.guard_rule("only its buyer confirms an order", by_buyer)
-}
-
-// Whether the order has its whole weight, from certificates that it cites and that cover its date.
-fn is_supported(ledger: Ledger, order_id: Str) -> Bool {
-  order = ledger.all_orders().get(order_id) else return false
-  allocation = ledger.all_allocations().get(order_id) else return false
-  allocation.shares.sum(share => share.kilograms) == order.kilograms
-    and allocation.shares.all(share => {
-      order.citations.any(cited => cited.certificate == share.certificate)
-        and ledger.certificates.get(share.certificate) is some(certificate)
-        and certificate.terms.covers(order.date)
-    })
 }

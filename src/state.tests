@@ -2,7 +2,6 @@
 // would notice if a rule were weakened.
 
 import server/attachments
-import ./allocation { Allocation, Share }
 import ./samples
 import ./upload { Party, Upload }
 
@@ -20,27 +19,14 @@ fn upload_by(factory: Str) -> Upload {
   }
 }
 
-fn shares(amounts: [(Str, Int)]) -> Allocation {
-  Allocation {
-    shares: amounts.map(((certificate, kilograms)) => Share {
-      certificate,
-      kilograms: samples.weight(kilograms),
-    }),
-  }
-}
-
 fn sample_state() -> State {
   var state = State {}
   state.roles.put("audra", :auditor)
   state.roles.put("mill", :factory)
   state.roles.put("bo", :buyer)
   state.ledger.register("a", "CU", "a", samples.terms(100))
-  state.ledger.register("b", "CU", "b", samples.terms(100, until: 20))
   state.uploads.put("a", upload_by("mill"))
   state.ledger.place("pending", samples.order(60, ["a"]))
-  state.ledger.place("late", samples.order(5, ["b"], on: 21))
-  state.ledger.place("confirmed", samples.order(50, ["a", "b"]))
-  state.ledger.allocate("confirmed", shares([("a", 50)]))
   state
 }
 
@@ -83,8 +69,8 @@ test "an order is placed by its factory, and withdrawn by it or its buyer" {
   rule = "an order is placed by its factory, and withdrawn by it or its buyer"
   expect broken_rule("mill", state => state.ledger.place("new", samples.order(5, ["a"]))) is none
   expect broken_rule("bo", state => state.ledger.place("new", samples.order(5, ["a"]))) == rule
-  expect broken_rule(each("mill", "bo"), state => state.ledger.withdraw("pending")) is none
-  expect broken_rule("audra", state => state.ledger.withdraw("pending")) == rule
+  expect broken_rule(each("mill", "bo"), state => { _ = state.ledger.withdraw("pending") }) is none
+  expect broken_rule("audra", state => { _ = state.ledger.withdraw("pending") }) == rule
 }
 
 test "an order cites only its factory's uploads" {
@@ -97,46 +83,15 @@ test "an order cites only its factory's uploads" {
   expect broken_rule("loom", state => state.ledger.place("new", copied)) == rule
 }
 
-fn confirm_pending(edit state: State) {
-  state.ledger.allocate("pending", shares([("a", 60)]))
-  state.ledger.allocate("confirmed", shares([("a", 40), ("b", 10)]))
-}
-
-test "a certificate's allocated kilograms never exceed its weight" {
-  rule = "a certificate's allocated kilograms never exceed its weight"
-  expect broken_rule("bo", state => state.ledger.allocate("pending", shares([("a", 60)]))) == rule
-  expect broken_rule("bo", state => state.ledger.allocate("pending", shares([
-    ("a", 30),
-    ("a", 30),
-  ]))) == rule
-  expect broken_rule("bo", state => confirm_pending(edit state)) is none
-}
-
-test "a confirmed order stays fully supported" {
-  rule = "a confirmed order stays fully supported"
-  expect broken_rule("bo", state => state.ledger.withdraw("confirmed")) == rule
-  expect broken_rule("bo", state => state.ledger.allocate("confirmed", shares([("a", 49)]))) == rule
-  expect broken_rule("bo", state => state.ledger.allocate("confirmed", shares([]))) == rule
-
-  // The first order doesn't cite this certificate, and the second is dated after it ends.
-  expect broken_rule("bo", state => state.ledger.allocate("pending", shares([("b", 60)]))) == rule
-  expect broken_rule("bo", state => state.ledger.allocate("late", shares([("b", 5)]))) == rule
-}
-
 test "only its buyer confirms an order" {
-  expect broken_rule(each("mill", "audra"), state => confirm_pending(edit state))
+  moves = [samples.move("pending", [("a", 60)])]
+  expect broken_rule("bo", state => state.ledger.rearrange(moves)) is none
+  expect broken_rule(each("mill", "audra"), state => state.ledger.rearrange(moves))
     == "only its buyer confirms an order"
 }
 
-test "only an auditor changes a certificate's terms, and not to a confirmed order's harm" {
-  expect broken_rule(
-    "audra",
-    state => state.ledger.set_terms("a", samples.terms(50, from: 15, until: 15)),
-  ) is none
-  expect broken_rule("mill", state => state.ledger.set_terms("a", samples.terms(900)))
+test "only an auditor changes a certificate's terms" {
+  expect broken_rule("audra", state => state.ledger.correct("a", samples.terms(900), [])) is none
+  expect broken_rule("mill", state => state.ledger.correct("a", samples.terms(900), []))
     == "only an auditor changes a certificate's terms"
-  expect broken_rule("audra", state => state.ledger.set_terms("a", samples.terms(49)))
-    == "a certificate's allocated kilograms never exceed its weight"
-  expect broken_rule("audra", state => state.ledger.set_terms("a", samples.terms(100, until: 14)))
-    == "a confirmed order stays fully supported"
 }

@@ -1,0 +1,55 @@
+// The planner never proposes a bad move, so these tests do.
+import sim
+import tasks
+import ./samples { move, order, terms }
+
+fn sample() -> Ledger {
+  var ledger = Ledger()
+  ledger.register("a", "CU", "a", terms(100))
+  ledger.register("b", "CU", "b", terms(100, until: 20))
+  ledger.place("pending", order(60, ["a"]))
+  ledger.place("late", order(5, ["b"], on: 21))
+  ledger.place("confirmed", order(50, ["a", "b"]))
+  ledger.rearrange([move("confirmed", [("a", 50)])])
+  ledger
+}
+
+fn panics(change: concurrent fn(edit Ledger)) -> Bool {
+  sim.allow_panics(1)
+  tasks.isolated(() => {
+    var ledger = sample()
+    change(edit ledger)
+    false
+  }) catch _ {
+    true
+  }
+}
+
+test "a move may take what a later one gives up" {
+  var ledger = sample()
+  ledger.rearrange([move("pending", [("a", 60)]), move("confirmed", [("a", 40), ("b", 10)])])
+  expect ledger.certificate("a").allocated == 100 and ledger.certificate("b").allocated == 10
+}
+
+test "a certificate's allocated kilograms never exceed its weight" {
+  bad = each(move("pending", [("a", 60)]), move("pending", [("a", 30), ("a", 30)]))
+  expect panics(ledger => ledger.rearrange([bad]))
+}
+
+test "a confirmed order stays fully supported" {
+  var unchanged = sample()
+  expect not unchanged.withdraw("confirmed")
+  bad = each(
+    move("confirmed", [("a", 49)]),
+    move("confirmed", []),
+    move("pending", [("b", 60)]),  // It doesn't cite this certificate.
+    move("late", [("b", 5)]),      // It's dated after this one ends.
+  )
+  expect panics(ledger => ledger.rearrange([bad]))
+}
+
+test "a correction can't harm a confirmed order" {
+  expect not panics(ledger => ledger.correct("a", terms(50, from: 15, until: 15), []))
+  harmful = each(terms(49), terms(100, until: 14))
+  expect panics(ledger => ledger.correct("a", harmful, []))
+}
