@@ -60,7 +60,9 @@ pub data Move { order_id: Text, allocation: Allocation }
 // Makes the moves together, so one may take what a later one gives up. Moves that leave an order
 // short or a certificate overdrawn can only come from a bug, so it panics and nothing is saved.
 pub fn Ledger.rearrange(edit self, moves: [Move]) {
-  claim if (old self).is_sound() { @is_sound() and @keeps_confirmed(old self) }
+  claim if (old self).is_sound() { @is_sound() }
+  claim @keeps_confirmed(old self)
+  claim every id: Text { @terms(id) == (old self).terms(id) }
 
   @make_moves(moves)
 }

@@ -13,6 +13,7 @@ import ./accounts
 import ./audit_routes
 import ./evidence
 import ./order_routes
+import ./privacy
 import ./state { database }
 import ./upload_routes
 

@@ -1,0 +1,82 @@
+import server/access_test { Customer }
+import server/request_search
+import server/scenarios { anonymous }
+import server/two_worlds
+import ./steps { admit, confirm, log_in, place, post_order, upload, uploaded, with_server }
+
+with scenarios
+
+// A customer is a factory and its buyer. Their orders compete for a small certificate, so that a
+// few requests can use it up.
+fn set_up_customer(name: Str) -> Customer {
+  audra = log_in("audra")
+  (factory, buyer) = (admit(audra, "{name}-mill", "factory"), admit(audra, "{name}-shop", "buyer"))
+  first = upload(factory, "{name}-1", 3)
+  both = [first.text_at("id"), uploaded(factory, "{name}-2", 2)]
+  expect confirm(buyer, place(factory, buyer, 2, both)).status() == 200
+  expect confirm(buyer, place(factory, buyer, 2, both[..1])).status() == 200
+  expect factory.delete(place(factory, buyer, 9, both)).status() == 204
+  pending = place(factory, buyer, 1, both)
+  expect buyer.get("{pending}/documents/{both[0]}").status() == 200
+
+  terms = `{"kilograms":4,"valid_from":"2027-01-01","valid_until":"2027-12-31"}`
+  expect audra.put("/certificates/{first.text_at("certificate")}/terms", terms).status() == 200
+
+  spare = admit(audra, "{name}-spare", "buyer")
+  _ = place(factory, spare, 1, both)
+  Customer {
+    people: [factory, buyer],
+    staff: [audra],
+    staff_only: ["/members/*", "/certificates/*", "/overclaims"],
+    refused: [(buyer, "GET POST /uploads/*"), (buyer, "GET /orders/:id/support")],
+    leavers: [(spare, audra.new_request("PUT", "/members/{name}-spare/role", `{"role":null}`))],
+  }
+}
+
+test "each route keeps customers apart" {
+  set_time_limit(5m)
+
+  // Any factory may place an order for any buyer, who can then withdraw it.
+  access_test.run(with_server, set_up_customer, [:shared_input("POST /orders", "buyer")])
+}
+
+// This sends thousands of generated requests, and fails if one breaks a rule, panics or gets a 500.
+test "no sequence of requests breaks a rule" (seed: request_search.Seed) {
+  set_time_limit(5m)
+  request_search.run(with_server, seed, set_up_customer)
+}
+
+// Cy's order exists in only one of two worlds, where it pushes Bo's onto its second certificate.
+// Bo and a guest then try every route, and have to be sent the same bytes in both.
+test "a buyer can't tell that another buyer's order shares their certificate" {
+  set_time_limit(5m)
+  two_worlds.run(with_server, worlds => {
+    audra = log_in("audra")
+    mill = admit(audra, "mill", "factory")
+    (bo, cy) = (admit(audra, "bo", "buyer"), admit(audra, "cy", "buyer"))
+    (a, b) = (uploaded(mill, "A", 1000), uploaded(mill, "B", 1000))
+    expect confirm(bo, place(mill, bo, 800, [a, b])).status() == 200
+    _ = place(mill, bo, 100, [a, b])
+    _ = worlds.secretly(owner: cy, outsiders: [bo, anonymous()], () => {
+      confirm(cy, place(mill, cy, 900, [uploaded(mill, "A", 1000)]))
+    })
+  })
+}
+
+test "a refused buyer can't tell how much is missing" {
+  set_time_limit(5m)
+  two_worlds.run(with_server, worlds => {
+    audra = log_in("audra")
+    mill = admit(audra, "mill", "factory")
+    (bo, cy) = (admit(audra, "bo", "buyer"), admit(audra, "cy", "buyer"))
+    a = uploaded(mill, "A", 1000)
+    order = place(mill, bo, 800, [a])
+    _ = worlds.secretly_either(
+      owner: cy,
+      outsiders: [bo],
+      () => confirm(cy, place(mill, cy, 300, [a])),
+      () => confirm(cy, place(mill, cy, 1000, [a])),
+    )
+    expect confirm(bo, order).status() == 409
+  })
+}
