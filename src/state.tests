@@ -95,3 +95,14 @@ test "only an auditor changes a certificate's terms" {
   expect broken_rule("mill", state => state.ledger.correct("a", samples.terms(900), []))
     == "only an auditor changes a certificate's terms"
 }
+
+fn place_orders(edit state: State, count: Int) {
+  for number in 0..count { state.ledger.place("{number}", samples.order(1, ["a"])) }
+}
+
+test "a factory has at most 100,000 orders" {
+  set_time_limit(120s)
+  expect broken_rule("mill", state => place_orders(edit state, 99_999)) is none
+  expect broken_rule("mill", state => place_orders(edit state, 100_000))
+    == "You have too many orders."
+}

@@ -1,0 +1,41 @@
+// These run many times, each with a different crash, power loss or disk fault inside `simulate`.
+import server/scenarios
+import ./steps { Cast, confirm, pdf, place, upload, uploaded, with_cast }
+
+with scenarios
+
+test "whatever fails, a confirmation and the moves that it needs are saved together" {
+  set_time_limit(120s)
+  with_cast((Cast { mill, bo, cy, .. }) => {
+    (a, b) = (uploaded(mill, "A", 1000), uploaded(mill, "B", 1000))
+    (flexible, rigid) = (place(mill, bo, 800, [a, b]), place(mill, cy, 900, [a]))
+    expect confirm(bo, flexible).status() == 200
+    reply = simulate(() => confirm(cy, rigid))
+
+    is_saved = cy.get(rigid).text_at("order.status") == "confirmed"
+    if reply.end is :status(200) { expect is_saved }
+    from_a = mill.get("{flexible}/support").json_at("shares.0.kilograms")
+    expect from_a == if is_saved { "100.00" } else { "800.00" }
+
+    // A buyer who got no reply tries again, and the weight is only taken once.
+    expect confirm(cy, rigid).status() == 200
+    probe = place(mill, bo, 2000, [a, b])
+    expect mill.get("{probe}/support").json_at("supportable") == "300.00"
+  })
+}
+
+test "whatever fails, an accepted upload keeps its document, and a retry doesn't save it twice" {
+  set_time_limit(120s)
+  with_cast((Cast { mill, .. }) => {
+    keyed = mill.with_header("idempotency-key", "first")
+    reply = simulate(() => upload(keyed, "A", 1000))
+    if reply.end is :status(201) {
+      expect mill.get("/uploads").text_at("items.0.id") == reply.text_at("id")
+    }
+
+    retry = upload(keyed, "A", 1000)
+    expect retry.status() == 201 and retry.json_at("is_repeat") == "false"
+    expect mill.get("/uploads").int_at("items.size") == 1
+    expect mill.get("/uploads/{retry.text_at("id")}/document").body == pdf("mill's scan of A")
+  })
+}
