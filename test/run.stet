@@ -1,0 +1,103 @@
+// Tries the built server at its largest sizes, on real sockets and files. It's given the program's
+// path in PROGRAM, a free port in PORT and its address in URL, and starts in an empty folder.
+import exec
+import json { Json }
+import settings
+import tasks
+import web
+
+const max_document_bytes = 10_000_000
+const max_citations = 50
+const small_orders = 10_000
+const password = "a long password"
+
+data Token is Json { token: Text }
+data Created is Json { id: Text }
+
+fn start() -> exec.Child {
+  program = settings.program("PROGRAM") else panic("PROGRAM isn't set")
+  options = exec.Start {
+    output: :pipe,
+    env: [
+      exec.Variable { name: "AUDITOR_NAME", value: "audra" },
+      exec.Variable { name: "AUDITOR_PASSWORD", value: password },
+    ],
+    overrides: exec.any_environment(),
+  }
+
+  :started(server) = exec.start(program, options) else panic("the server didn't start")
+  if Exec.stream(server, :output)?.next() is none { panic("the server didn't start") }
+  server
+}
+
+fn client(path: Url, name: Str) -> web.Client {
+  url = settings.url("URL") else panic("URL isn't set")
+  var api = web.Client { site: web.site(url) }
+  login = json.object().put("name", name).put("password", password).finish()
+  api.auth = web.bearer_from_secret(api.post_json<Token>(path, login).token, url)
+  api
+}
+
+fn admit(auditor: web.Client, name: Str, role: Str) -> web.Client {
+  member = client("/join", name)
+  body = json.object().put("role", role).finish()
+  _ = auditor.request("/members/{name}/role", web.Request { method: "PUT", body: :json(body) })
+  member
+}
+
+fn document(number: Int, size: Int) -> Text { "%PDF-1.7\n{number}".pad_end(size, '.') }
+
+fn upload(factory: web.Client, number: Int, size: Int) -> Text {
+  path: Url = "/uploads?issuer=CU&number={number}&kilograms={small_orders}&valid_from=2027-01-01&valid_until=2027-12-31"
+  factory.post(path, :bytes("application/pdf", document(number, size))).parse_json<Created>().id
+}
+
+fn place(factory: web.Client, kilograms: Int, uploads: [Text]) -> Text {
+  order = json.object().put("buyer", "bo").put("name", "shirts").put("kilograms", kilograms)
+  factory.post_json<Created>(
+    "/orders",
+    order.put("date", "2027-06-01").put("uploads", uploads).finish(),
+  ).id
+}
+
+fn confirm(buyer: web.Client, id: Str) { _ = buyer.post("/orders/{id}/confirm", :empty) }
+
+fn main() {
+  var server = start()
+  auditor = client("/login", "audra")
+  (factory, buyer) = (admit(auditor, "mill", "factory"), admit(auditor, "bo", "buyer"))
+
+  var uploads: List<Text> = [upload(factory, 0, max_document_bytes)]
+  for number in 1..max_citations { uploads.push(upload(factory, number, 100)) }
+
+  // The small orders fill the first certificate, and then a large one moves them all off it.
+  _ = tasks.map_index(10, _ => {
+    for _ in 0..small_orders / 10 { confirm(buyer, place(factory, 1, uploads)) }
+  })
+
+  large = place(factory, small_orders, uploads[..1])
+  confirm(buyer, large)
+
+  // It's all really on the disk.
+  _ = exec.stop(server, :kill, 0s)
+  server = start()
+  if buyer.get("/orders/{large}/documents/{uploads[0]}").body
+      != document(0, max_document_bytes).bytes {
+    panic("the document is damaged")
+  }
+
+  // One kilogram more than is left puts every order in one group.
+  too_much = place(factory, small_orders * (max_citations - 2) + 1, uploads)
+  refusal = buyer.send("/orders/{too_much}/confirm", web.Request { method: "POST" })
+  if refusal is not :response(web.Response { status: 409, .. }) {
+    panic("an order was confirmed beyond its certificates")
+  }
+
+  report = auditor.get("/overclaims").json()
+  if report.at("shortfall").float() != 1.0
+      or report.at("groups").item(0).at("orders").items().count() != small_orders + 2 {
+    panic("the report is wrong")
+  }
+
+  if exec.stop(server, :term, 10s) is not :exited(0) { panic("the server didn't stop cleanly") }
+}
