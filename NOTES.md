@@ -9,6 +9,11 @@
 - **Which upload is right when two disagree?** The first one's weight and dates stand. The others
   are kept and shown to auditors, who can correct the certificate. A correction that would leave a
   confirmed order short is refused, even if the correction is true.
+- **What if an issuer goes by two names?** "CU" and "Control Union" count as two issuers, so a fresh
+  scan under the other name is a new certificate. So is one whose number is mistyped. Catching those
+  needs a register of issuers, which the spec doesn't give.
+- **What if a document names other buyers?** Files aren't read or redacted. A buyer gets only the
+  copies that the factory cited for their order, and what's in them is up to the factory.
 - **Which orders are eligible?** Those that cite the certificate, and whose date is within its
   dates, both ends included. Today's date plays no part.
 - **Who says that someone is a factory or a buyer?** An auditor. Otherwise a stranger could use up
@@ -22,3 +27,22 @@
 5. A confirmation is refused for lack of cotton only if no rearrangement could support it.
 6. Auditors see every group of orders that claims more than exists, and no group that doesn't.
 7. Evidence that was accepted is never changed or lost.
+
+## Other rules
+- Two uploads are the same certificate if their issuers and numbers have the same letters and
+  digits. Case, accents, spaces, punctuation and the script of the digits are ignored.
+- A file that was uploaded as one certificate is refused as any other, with 409 `document_reused`.
+- An upload is disputed while its weight or dates differ from those in force.
+- Any factory may upload any certificate, and all who cite it share its one weight.
+- A weight is from 0.01 to 10,000,000 kg, with at most two decimal places.
+- An issuer, a number and an order's name have at most 200 bytes, and a document at most 10 MB.
+- An order cites 1 to 50 uploads, each of a different certificate, or it gets 400.
+- An order may cite a certificate that isn't valid on its date, but gets nothing from it.
+- An order can't be edited. Withdraw it, which deletes it, and place another.
+- A pending order reserves nothing, but counts in the auditors' groups.
+- A group leaves out an order that its other certificates could support. An order that's eligible
+  for no certificate is a group by itself.
+- A factory may have 100,000 orders, 100,000 uploads and 10 GiB of documents.
+- An auditor can't change their own role. A member whose role is taken away sees nothing, and their
+  uploads and orders stay.
+- Accounts can't be deleted or renamed, and a name can't have an @.

@@ -2,3 +2,93 @@
 
 An HTTP evidence store that recognizes reused cotton certificates, and checks whether the
 quantities that they certify can support all the orders citing them.
+
+Factories upload certificates and cite them for orders. Repeated uploads count as one certificate.
+A buyer can confirm an order only if a maximum flow finds its whole weight, which may move other
+confirmed orders to their other certificates. Buyers download the evidence behind their own orders,
+and auditors see the groups of orders that claim more than exists.
+
+## Running it
+
+    stet build
+    AUDITOR_NAME=audra AUDITOR_PASSWORD='a long password' tmp/main
+
+Those two settings add the first auditor. It listens on `HOST` and `PORT` (127.0.0.1:8080), and
+keeps its data in the folder `DATA` (data/). In another shell, cite one ton for two orders of 600 kg:
+
+```sh
+api=http://127.0.0.1:8080
+field() { python3 -c "import json, sys; print(json.load(sys.stdin)['$1'])"; }
+token() { curl -s $api/$1 -d "name=$2" -d 'password=a long password' | field token; }
+as() { who=$1 route=$2; shift 2; curl -s -w '\n' -H "Authorization: Bearer $who" "$api$route" "$@"; }
+
+audra=$(token login audra) mill=$(token join mill) bo=$(token join bo)
+as $audra /members/mill/role -X PUT --json '{"role": "factory"}'
+as $audra /members/bo/role -X PUT --json '{"role": "buyer"}'
+
+terms='kilograms=1000&valid_from=2027-01-01&valid_until=2027-12-31'
+for number in TC-1 tc1; do
+  upload=$(echo "%PDF-1.7 a scan of $number" |
+    as $mill "/uploads?issuer=CU&number=$number&$terms" --data-binary @- | field id)
+  order=$(as $mill /orders --json '{"buyer": "bo", "name": "Shirts", "kilograms": 600,
+    "date": "2027-06-01", "uploads": ["'$upload'"]}' | field id)
+  as $bo /orders/$order/confirm -X POST  # The first is confirmed, and the second is refused.
+done
+
+as $bo /orders/$order  # the evidence
+as $audra /overclaims  # one group: 1,200 kg claimed, and 1,000 kg available
+```
+
+## Routes
+
+| Route | Who | What it does |
+|-|-|-|
+| `POST /join`, `/login`, `/logout` | anyone | The first two take `name` and `password`, and return a bearer `token` |
+| `PUT /members/:name/role` | auditor | Sets `role` to `factory`, `buyer`, `auditor` or null |
+| `POST /uploads` | factory | The body is a PDF, PNG or JPEG. The query has `issuer`, `number`, `kilograms`, `valid_from` and `valid_until` |
+| `GET /uploads` | factory, auditor | Lists uploads. Filter with `certificate=ID` or `disputed=true` |
+| `GET /uploads/:id/document` | factory, auditor | Downloads an upload's file |
+| `POST /orders` | factory | Takes `buyer`, `name`, `kilograms`, `date` and the ids of the `uploads` that it cites |
+| `GET /orders` | any role | Lists orders |
+| `GET /orders/:id` | any role | The evidence: the order, its certificates, and each document's hash and path |
+| `GET /orders/:id/documents/:upload` | any role | Downloads a cited document |
+| `POST /orders/:id/confirm` | buyer | Confirms the order, or answers 409 `unsupported` |
+| `DELETE /orders/:id` | factory, buyer | Withdraws a pending order |
+| `GET /orders/:id/support` | factory, auditor | A confirmed order's shares, or the most that a pending one could get |
+| `GET /overclaims` | auditor | The groups of orders that claim more than exists, worst first |
+| `PUT /certificates/:id/terms` | auditor | Corrects `kilograms`, `valid_from` and `valid_until` |
+| `GET /healthz` | anyone | Says that the server is up |
+
+Factories and buyers reach only their own uploads and orders, and get 404 for others. Lists are
+newest first. They take `limit`, and `from` with the previous page's `next`. To retry a write
+safely, send an `idempotency-key` header.
+
+## How sure each rule is
+
+**Checked on every call, with a proof that no route gets around the check** (src/ledger.stet and
+src/soundness.stet). The flow itself isn't proved. The ledger tests what it proposes, and saves
+nothing if that's wrong.
+- All orders' shares of a certificate add up to no more than its weight.
+- A confirmed order has its whole weight, from certificates that it cites and that are valid on its
+  date.
+
+**Proved,** given that the store and sign-in libraries work as documented:
+- A confirmed order is never changed, withdrawn or made pending again.
+- Registering a certificate whose id is already known changes neither its weight nor any allocation.
+- The functions that find and list orders give a buyer only their own, and none of the shares.
+- The evidence that a buyer gets for an order is the same whatever other buyers' orders are placed,
+  and however other orders are confirmed or rearranged (src/privacy.stet).
+
+**Checked as each change is saved** (src/state.stet): uploads are never changed or removed, an order
+cites only its factory's uploads, only its buyer confirms it, and only auditors change roles and
+terms.
+
+**Only tested:**
+- That different spellings get the same id, and that one file can't be two certificates.
+- That a confirmation or a correction is refused only if no arrangement would do, and that the
+  auditors' groups are exactly right. Both are compared with a model that tries every subset.
+- That the routes, including their refusals and downloads, tell a buyer nothing more of other orders.
+- Requests at the same time, crashes and disk faults.
+
+With 100,000 linked orders, the slowest requests took under a second if each order cited 3
+certificates. If each cited 50, they took 2.6 s, and the server peaked at 1.5 GB.
