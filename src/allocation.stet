@@ -23,15 +23,7 @@ pub AllocationIndexes is store.Indexes<Text, Allocation> {
           or any share in allocation.shares { share.certificate == key })
     }
 
-    for done, share in allocation.shares {
-      invariant every key: Text {
-        @certificate.has(key)
-          == ((old @certificate).has(key)
-            or any earlier in allocation.shares[..done] { earlier.certificate == key })
-      }
-
-      @certificate.add(share.certificate)
-    }
+    for share in allocation.shares { @certificate.add(share.certificate) }
   }
 }
 

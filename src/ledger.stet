@@ -97,9 +97,6 @@ fn Ledger.make_moves(edit self, moves: [Move]) {
 
   var drawn_on = Set<Text>()
   for move in moves {
-    invariant if (old self).is_balanced() { @is_balanced() }
-    invariant @keeps_confirmed(old self) and identical(@orders, old @orders)
-    invariant every id: Text { @terms(id) == (old self).terms(id) }
     invariant every id: Text { @total(id) <= (old self).total(id) or drawn_on.has(id) }
     invariant every id: Text {
       @allocations.row(id) == (old @allocations).row(id) or @is_supported(id)
@@ -151,7 +148,6 @@ fn Ledger.add_to_totals(edit self, shares: [Share], sign: Int) {
   }
 
   for done, share in shares {
-    invariant every id: Text { @terms(id) == (old self).terms(id) }
     invariant every id: Text {
       @total(id) == (old self).total(id) + sign * units_of(shares[..done], id)
     }
