@@ -62,6 +62,7 @@ pub data Move { order_id: Text, allocation: Allocation }
 pub fn Ledger.rearrange(edit self, moves: [Move]) {
   claim if (old self).is_sound() { @is_sound() }
   claim @keeps_confirmed(old self)
+  claim @has_same_certificates(old self)
   claim every id: Text { @terms(id) == (old self).terms(id) }
 
   @make_moves(moves)
@@ -70,6 +71,7 @@ pub fn Ledger.rearrange(edit self, moves: [Move]) {
 // Like `rearrange`, but it first gives a certificate new terms, which the moves have to allow for.
 pub fn Ledger.correct(edit self, certificate_id: Str, terms: Terms, moves: [Move]) {
   claim if (old self).is_sound() { @is_sound() and @keeps_confirmed(old self) }
+  claim @has_same_certificates(old self)
 
   @certificates.put(certificate_id, Certificate { ..@certificate(certificate_id), terms })
   @make_moves(moves)
@@ -82,6 +84,7 @@ pub fn Ledger.correct(edit self, certificate_id: Str, terms: Terms, moves: [Move
 fn Ledger.make_moves(edit self, moves: [Move]) {
   claim if (old self).is_balanced() { @is_balanced() }
   claim @keeps_confirmed(old self)
+  claim @has_same_certificates(old self)
   claim every id: Text { @terms(id) == (old self).terms(id) }
   claim every id: Text {
     @total(id) <= (old self).total(id) or @total(id) <= @weight(id)
@@ -131,6 +134,7 @@ fn Ledger.allocate(edit self, order_id: Str, allocation: Allocation) {
   claim if (old self).is_balanced() { @is_balanced() }
   claim @allocations.differs_only_at(old @allocations, order_id)
     and @allocations.row(order_id) is not none
+  claim @has_same_certificates(old self)
   claim every id: Text { @terms(id) == (old self).terms(id) }
   claim every id: Text {
     @total(id) <= (old self).total(id) + units_of(allocation.shares, id)
@@ -142,6 +146,7 @@ fn Ledger.allocate(edit self, order_id: Str, allocation: Allocation) {
 }
 
 fn Ledger.add_to_totals(edit self, shares: [Share], sign: Int) {
+  claim @has_same_certificates(old self)
   claim every id: Text { @terms(id) == (old self).terms(id) }
   claim every id: Text {
     @total(id) == (old self).total(id) + sign * units_of(shares, id)

@@ -19,6 +19,14 @@ pub spec fn Ledger.keeps_confirmed(self, before: Ledger) -> Bool {
   }
 }
 
+// No certificate was added or removed, or given another issuer or number.
+pub spec fn Ledger.has_same_certificates(self, before: Ledger) -> Bool {
+  every id: Text {
+    @certificates.row(id)?.issuer == before.certificates.row(id)?.issuer
+      and @certificates.row(id)?.number == before.certificates.row(id)?.number
+  }
+}
+
 // If the order is confirmed, it has its whole weight, from certificates that it's eligible for.
 spec fn Ledger.is_supported(self, order_id: Text) -> Bool {
   if @allocations.row(order_id) is some(allocation) {

@@ -1,9 +1,13 @@
 // The stored data, and the rules that every change to it has to pass.
+part identity
+
 import json
 import server/saved_state { Tx }
 import server/store
+import ./certificate { Label, id_for }
 import ./ledger { Ledger }
-import ./upload { Uploads }
+import ./order { Citation }
+import ./upload { Upload, Uploads }
 
 pub type Role = factory | buyer | auditor
 pub Role is json.Json
@@ -66,6 +70,10 @@ pub State is saved_state.Stored {
       proved require if before.ledger.is_sound() {
         ledger.is_sound() and ledger.keeps_confirmed(before.ledger)
       }
+
+      // Nor can one make a certificate count twice, or change the evidence.
+      proved require if before.is_united() { after.is_united() }
+      proved require after.keeps_evidence(before)
     }
   }
 }

@@ -26,6 +26,10 @@ pub data UploadIndexes { sha256: store.Index<Text>, reader: store.Index<(Text, M
 
 pub UploadIndexes is store.Indexes<Text, Upload> {
   fn add_keys(edit self, _id: Text, upload: Upload) {
+    claim every key: Text {
+      @sha256.has(key) == ((old @sha256).has(key) or key == upload.document.sha256)
+    }
+
     @sha256.add(upload.document.sha256)
     for reader in [upload.factory.id, auditors] { @reader.add((reader, upload.uploaded_at)) }
   }

@@ -10,7 +10,7 @@ import ./access
 import ./certificate { Label, Terms, Weight }
 import ./ids
 import ./paging { Page, PageSize }
-import ./state { database, State }
+import ./state { database, is_id_of, State }
 import ./upload { Party, Upload }
 
 const max_document_bytes = 10_000_000
@@ -82,7 +82,6 @@ fn create(caller: SignedIn<Text>, edit out: http.Stream, request: Request, state
     database,
     (state, _) => access.permit(state, caller, :upload).id,
     (state, tx, document, file_type) => {
-      refuse_relabeled(state, document, certificate_id)
       factory = error.found(tx.members.get(tx.user_id))
       upload = Upload {
         certificate: certificate_id,
@@ -97,18 +96,35 @@ fn create(caller: SignedIn<Text>, edit out: http.Stream, request: Request, state
       }
 
       id = ids.random()
-      state.ledger.register(certificate_id, stated.issuer, stated.number, terms)
-      state.uploads.insert(id, upload)
+      save(edit state, id, upload)
       Created(view(state, id, upload)).respond()
     },
   )
 }
 
+fn save(edit state: State, id: Str, upload: Upload) {
+  claim if (old state).is_united() { fails == (old state).has_file_as_another(upload) }
+  claim if succeeds { identical(state.uploads.row(id), some(upload)) }
+  claim if (old state.ledger.certificates).row(upload.certificate) is not none {
+    identical(state.ledger, old state.ledger)
+  }
+
+  claim if (old state).is_united() and is_id_of(upload.certificate, upload.issuer, upload.number) {
+    state.is_united()
+  }
+
+  refuse_relabeled(state, upload)
+  state.ledger.register(upload.certificate, upload.issuer, upload.number, upload.terms)
+  state.uploads.insert(id, upload)
+}
+
 // Otherwise one file could be given many numbers, and its weight would count for each. All the
 // earlier uploads of a file are of one certificate, so it's enough to look at the first.
-fn refuse_relabeled(state: State, document: attachments.File, certificate_id: Str) {
-  earlier = state.uploads.all_with_key(it => it.sha256, document.sha256).limit(1).values()
-  if earlier.any(upload => upload.certificate != certificate_id) {
+fn refuse_relabeled(state: State, upload: Upload) {
+  claim if state.is_united() { fails == state.has_file_as_another(upload) }
+
+  earlier = state.uploads.all_with_key(it => it.sha256, upload.document.sha256).limit(1).values()
+  if earlier.any(first => first.certificate != upload.certificate) {
     fail error.conflict(
       "this file was uploaded under another issuer or number",
       code: "document_reused",

@@ -44,6 +44,25 @@ test "a file can't be passed off as a second certificate" {
   })
 }
 
+test "of two factories that give one file different numbers at once, one is refused for good" {
+  with_server(() => {
+    audra = log_in("audra")
+    factories = [admit(audra, "mill", "factory"), admit(audra, "loom", "factory")]
+    queries = [0, 1].map(number => "issuer=CU&number={number}&kilograms=5&{all_year}")
+    statuses = simulate(only: [], () => {
+      tasks.map_index(2, i => post_upload(factories[i], queries[i], pdf("a")).status())
+    })
+
+    expect statuses.sorted() == [201, 409]
+
+    kill()
+    start([])
+    for factory in factories {
+      expect queries.map(query => post_upload(factory, query, pdf("a")).status()) == statuses
+    }
+  })
+}
+
 test "an upload needs a factory, a document and sensible terms" {
   with_server(() => {
     audra = log_in("audra")

@@ -1,0 +1,90 @@
+// What makes a certificate count once, however often it's uploaded. None of this runs.
+// `State.rules` has it proved of every route.
+part of state
+
+// Each link from a file or a label to the ledger's row for it is right.
+pub spec fn State.is_united(self) -> Bool {
+  @ids_come_from_labels()
+    and @uploads_are_filed()
+    and @files_are_not_reused()
+    and @citations_match_uploads()
+}
+
+pub proof fn a_new_state_is_united() { claim State {}.is_united() }
+
+// Orders that cite the same issuer and number, or the same file, compete for one weight.
+pub proof fn repeats_share_one_weight(state: State, one: Citation, other: Citation) {
+  require state.is_united(), state.has_citation(one), state.has_citation(other)
+
+  claim state.uploads.row(one.upload) is some(first)
+    and state.uploads.row(other.upload) is some(second)
+    and if first.document.sha256 == second.document.sha256
+        or id_for(first.issuer, first.number) == id_for(second.issuer, second.number) {
+          one.certificate == other.certificate
+        }
+}
+
+spec fn State.has_citation(self, cited: Citation) -> Bool {
+  any id: Text {
+    @ledger.all_orders().row(id) is some(order) and order.citations.has(cited)
+  }
+}
+
+// No upload was changed or removed, and no certificate was removed or relabeled.
+spec fn State.keeps_evidence(self, before: State) -> Bool {
+  (every id: Text {
+    if before.uploads.row(id) is not none { identical(@uploads.row(id), before.uploads.row(id)) }
+  })
+    and (every id: Text {
+      if before.ledger.certificates.row(id) is some(was) {
+        @ledger.certificates.row(id) is some(now)
+          and now.issuer == was.issuer
+          and now.number == was.number
+      }
+    })
+}
+
+// Whether this upload's file is already saved as some other certificate.
+pub spec fn State.has_file_as_another(self, upload: Upload) -> Bool {
+  any id: Text {
+    @uploads.row(id) is some(saved)
+      and saved.document.sha256 == upload.document.sha256
+      and saved.certificate != upload.certificate
+  }
+}
+
+// A call of `id_for` that never returned would have saved nothing, so the `if` leaves out no row.
+pub spec fn is_id_of(id: Text, issuer: Label, number: Label) -> Bool {
+  if id_for(issuer, number) returns expected { id == expected }
+}
+
+spec fn State.ids_come_from_labels(self) -> Bool {
+  every id: Text {
+    if @ledger.certificates.row(id) is some(found) { is_id_of(id, found.issuer, found.number) }
+  }
+}
+
+spec fn State.uploads_are_filed(self) -> Bool {
+  every id: Text {
+    if @uploads.row(id) is some(upload) {
+      is_id_of(upload.certificate, upload.issuer, upload.number)
+        and @ledger.certificates.row(upload.certificate) is not none
+    }
+  }
+}
+
+spec fn State.files_are_not_reused(self) -> Bool {
+  every id: Text {
+    if @uploads.row(id) is some(upload) { not @has_file_as_another(upload) }
+  }
+}
+
+spec fn State.citations_match_uploads(self) -> Bool {
+  every id: Text {
+    if @ledger.all_orders().row(id) is some(order) {
+      every cited in order.citations {
+        @uploads.row(cited.upload)?.certificate == cited.certificate
+      }
+    }
+  }
+}
