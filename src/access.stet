@@ -82,6 +82,18 @@ pub fn find_order(state: State, viewer: Viewer, id: Str) -> Order? {
   if viewer.sees_order(order) { order } else { none }
 }
 
+pub type OrderWalk = store.Iter<Text, Order, store.InMemory, store.ByIndex<(Text, Moment)>>
+
+// The rows that the viewer's pages are cut from.
+pub fn orders_for(state: State, viewer: Viewer) -> OrderWalk {
+  orders = state.ledger.all_orders()
+  if viewer.role is :buyer {
+    return orders.all_by(it => it.buyer).under(viewer.id).reversed()
+  }
+
+  orders.all_by(it => it.reader).under(viewer.reader()).reversed()
+}
+
 // The viewer's orders with their ids, newest first.
 pub fn page_of_orders(
   state: State,
@@ -93,7 +105,9 @@ pub fn page_of_orders(
     every item in result.items { item.1.buyer.id == viewer.id }
   }
 
-  newest_first = state.ledger.all_orders().all_by(it => it.reader).under(viewer.reader()).reversed()
+  claim every (id, order) in result.items { state.ledger.all_orders().row(id) == order }
+
+  newest_first = orders_for(state, viewer)
   newest_first.page<(Text, Order)>(from, limit, (id, order) => if viewer.sees_order(order) {
     some((id, order))
   } else {

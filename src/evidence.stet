@@ -55,6 +55,12 @@ fn describe(state: State, order_id: Str, order: Order, cited: Citation) -> Cited
   }
 }
 
+// Returns none unless the viewer may see the order, and it cites this upload.
+pub fn cited_upload(state: State, viewer: Viewer, order_id: Str, upload_id: Str) -> Upload? {
+  order = try access.find_order(state, viewer, order_id)
+  upload_of(state, try order.citations.first_where(cited => cited.upload == upload_id))
+}
+
 fn upload_of(state: State, cited: Citation) -> Upload {
   state.uploads.get(cited.upload) else panic("an upload is never removed")
 }
@@ -67,8 +73,7 @@ fn show(caller: SignedIn<Text>, request: Request, id: Str) -> Evidence {
 
 fn download(caller: SignedIn<Text>, edit out: http.Stream, request: Request, id: Str, upload: Str) {
   found = database.read(request, state => {
-    order = error.found(access.find_order(state, access.permit(state, caller, :see_orders), id))
-    upload_of(state, error.found(order.citations.filter(cited => cited.upload == upload).first()))
+    error.found(cited_upload(state, access.permit(state, caller, :see_orders), id, upload))
   })
 
   upload_routes.send_document(request, found, edit out)

@@ -23,14 +23,19 @@ pub data Order {
   placed_at: Moment,
 }
 
-pub data OrderIndexes { reader: store.Index<(Text, Moment)>, factory: store.Index<Text> }
+// Buyers have an index of their own. In `reader`, one who used to be a factory would be walked past
+// other buyers' orders.
+pub data OrderIndexes {
+  buyer: store.Index<(Text, Moment)>,
+  reader: store.Index<(Text, Moment)>,
+  factory: store.Index<Text>,
+}
 
 pub OrderIndexes is store.Indexes<Text, Order> {
   fn add_keys(edit self, _id: Text, order: Order) {
-    for reader in [order.factory.id, order.buyer.id, auditors] {
-      @reader.add((reader, order.placed_at))
-    }
-
+    @buyer.add((order.buyer.id, order.placed_at))
+    @reader.add((order.factory.id, order.placed_at))
+    @reader.add((auditors, order.placed_at))
     @factory.add(order.factory.id)
   }
 }

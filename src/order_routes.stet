@@ -121,10 +121,21 @@ data Wanted is http.Query { from: Text = "", limit: PageSize = 50 }
 
 fn list(caller: SignedIn<Text>, request: Request, wanted: Wanted) -> Page<OrderView> {
   database.read(request, state => {
-    viewer = access.permit(state, caller, :see_orders)
-    page = access.page_of_orders(state, viewer, wanted.from, wanted.limit)
-    Page { items: page.items.map(((id, order)) => view(state, id, order)), next: page.next }
+    page_for(state, access.permit(state, caller, :see_orders), wanted.from, wanted.limit)
   })
+}
+
+pub fn page_for(state: State, viewer: Viewer, from: Str, limit: PageSize) -> Page<OrderView> {
+  // An item says no more than that order's evidence does.
+  claim if viewer.role is :buyer {
+    every item in result.items {
+      access.find_order(state, viewer, item.id) is some(order)
+        and item == view(state, item.id, order)
+    }
+  }
+
+  page = access.page_of_orders(state, viewer, from, limit)
+  Page { items: page.items.map(((id, order)) => view(state, id, order)), next: page.next }
 }
 
 fn withdraw(caller: SignedIn<Text>, request: Request, id: Str) -> Response {

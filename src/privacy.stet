@@ -1,35 +1,83 @@
-// A proof that other buyers' orders make no difference to the evidence that a buyer is sent.
-// Nothing calls these functions.
+// A proof that other buyers' orders make no difference to what a buyer is sent. Nothing calls these
+// functions.
 import ./access { Viewer }
-import ./evidence { evidence_for }
+import ./evidence
 import ./ledger { Move }
 import ./order { Order }
 import ./state { State }
+import ./upload { Upload }
+import ./upload_routes
 
-// Whatever a buyer asks for, they get the same answer after another buyer's order is placed.
-pub fn placing_is_hidden(
-  edit state: State,
-  viewer: Viewer,
-  asked: Str,
-  id: Str,
-  order: Order,
-) -> Bool {
+// Each way that a route changes orders or uploads. Add a case for a new one.
+pub type Event =
+  | uploaded(Text, Upload)
+  | placed(Text, Order)
+  | withdrawn(Text)
+  | rearranged(List<Move>)
+
+// Whatever order a buyer asks for, they get the same evidence after an event that isn't theirs.
+pub fn evidence_is_unchanged(edit state: State, buyer: Viewer, asked: Str, event: Event) -> Bool
+    fails nothing {
   claim result
 
-  if viewer.role is not :buyer or order.buyer.id == viewer.id { return true }
-  before = evidence_for(state, viewer, asked)
-  state.ledger.place(id, order)
-  evidence_for(state, viewer, asked) == before
+  before = evidence.evidence_for(state, buyer, asked)
+  not happens_unseen(edit state, buyer, asked, event)
+    or evidence.evidence_for(state, buyer, asked) == before
 }
 
-// The same after any rearrangement, unless that confirms the very order that they ask for.
-pub fn rearranging_is_hidden(edit state: State, viewer: Viewer, asked: Str, moves: [Move]) -> Bool {
+// The same for any document that they ask for.
+pub fn document_is_unchanged(
+  edit state: State,
+  buyer: Viewer,
+  asked: Str,
+  upload: Str,
+  event: Event,
+) -> ProofOnly<Bool> fails nothing {
   claim result
 
+  before = evidence.cited_upload(state, buyer, asked, upload)
+  if not happens_unseen(edit state, buyer, asked, event) { return proof_only(true) }
+  after = evidence.cited_upload(state, buyer, asked, upload)
+  proof_only(identical(before, after))
+}
+
+// A buyer's pages are cut from all of their own orders and no others, so no page is short, and no
+// cursor is made, because of someone else's.
+pub fn list_has_just_own_orders(state: State, buyer: Viewer, id: Text) -> Bool {
+  claim result
+
+  if buyer.role is not :buyer { return true }
+  access.orders_for(state, buyer).keys().has(id) == is_buyer_of(state, buyer, id)
+}
+
+// Applies the event, and returns whether it has to be hidden from a buyer who asks about this
+// order. It does unless the order is theirs, and the event placed, withdrew or confirmed it.
+fn happens_unseen(edit state: State, buyer: Viewer, asked: Str, event: Event) -> Bool {
+  was_own = is_buyer_of(state, buyer, asked)
   was_confirmed = state.ledger.is_confirmed(asked)
-  is_own = access.find_order(state, viewer, asked) is not none
-  before = evidence_for(state, viewer, asked)
-  state.ledger.rearrange(moves)
-  if is_own and not was_confirmed and state.ledger.is_confirmed(asked) { return true }
-  evidence_for(state, viewer, asked) == before
+  is_theirs = match event {
+    :uploaded(id, upload) => {
+      upload_routes.save(edit state, id, upload) catch _ {}
+      false
+    }
+    :placed(id, order) => {
+      state.ledger.place(id, order)
+      id == asked and order.buyer.id == buyer.id
+    }
+    :withdrawn(id) => {
+      _ = state.ledger.withdraw(id)
+      id == asked and was_own
+    }
+    :rearranged(moves) => {
+      state.ledger.rearrange(moves)
+      was_own and not was_confirmed and state.ledger.is_confirmed(asked)
+    }
+  }
+
+  buyer.role is :buyer and not is_theirs
+}
+
+// This doesn't ask src/access, or a mistake there would change the rule along with the code.
+fn is_buyer_of(state: State, buyer: Viewer, order_id: Str) -> Bool {
+  state.ledger.all_orders().get(order_id)?.buyer.id == buyer.id
 }

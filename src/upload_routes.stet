@@ -102,7 +102,7 @@ fn create(caller: SignedIn<Text>, edit out: http.Stream, request: Request, state
   )
 }
 
-fn save(edit state: State, id: Str, upload: Upload) {
+pub fn save(edit state: State, id: Str, upload: Upload) {
   claim if (old state).is_united() { fails == (old state).has_file_as_another(upload) }
   claim if succeeds { identical(state.uploads.row(id), some(upload)) }
   claim if (old state.ledger.certificates).row(upload.certificate) is not none {
