@@ -1,8 +1,8 @@
 import server/access_test { Customer }
 import server/request_search
-import server/scenarios { anonymous }
+import server/scenarios { anonymous, wait }
 import server/two_worlds
-import ./steps { admit, confirm, log_in, place, post_order, upload, uploaded, with_server }
+import ./steps { admit, confirm, log_in, pages, place, set_role, upload, uploaded, with_server }
 
 with scenarios
 
@@ -78,5 +78,38 @@ test "a refused buyer can't tell how much is missing" {
       () => confirm(cy, place(mill, cy, 1000, [a])),
     )
     expect confirm(bo, order).status() == 409
+  })
+}
+
+// Cy has an order before, between and after Bo's, and in one world withdraws them all. They'd ask
+// for more than the certificate has, and Bo may have placed them himself, when he was a factory.
+test "a buyer can't tell that other buyers' orders were withdrawn, on any page" {
+  set_time_limit(5m)
+  was_factory = each(false, true)
+  two_worlds.run(with_server, worlds => {
+    audra = log_in("audra")
+    (mill, cy) = (admit(audra, "mill", "factory"), admit(audra, "cy", "buyer"))
+    bo = admit(audra, "bo", "factory")
+    placer = if was_factory { bo } else { mill }
+    (a, placers_a) = (uploaded(mill, "A", 1000), uploaded(placer, "A", 1000))
+    var hidden = List<Text>()
+    for round in 0..3 {
+      expect set_role(audra, "bo", "factory").status() == 204
+      hidden.push(place(placer, cy, 900, [placers_a]))
+      expect set_role(audra, "bo", "buyer").status() == 204
+      wait(1s)
+      if round < 2 { _ = place(mill, bo, 400, [a]) }
+      wait(1s)
+    }
+
+    cursors = [bo, cy, audra].map(reader => pages(reader, 1)[0].text_at("next"))
+    _ = worlds.secretly(owner: cy, outsiders: [bo, anonymous()], () => {
+      for order in hidden[1..] { expect cy.delete(order).status() == 204 }
+      cy.delete(hidden[0])
+    })
+
+    expect pages(bo, 1).size == 2 and pages(bo, 2).size == 1
+    for order in hidden { expect bo.get(order).status() == 404 }
+    worlds.also_get(cursors.map(from => "/orders?limit=1&from={from}"))
   })
 }

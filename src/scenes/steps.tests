@@ -98,3 +98,14 @@ pub fn with_cast(scene: fn(Cast)) {
 }
 
 pub fn confirm(buyer: TestClient, order: Str) -> Reply { buyer.post("{order}/confirm", "") }
+
+// Follows the cursors through a client's list of orders, and returns each page's reply.
+pub fn pages(client: TestClient, limit: Int) -> List<Reply> {
+  var replies = List<Reply>(), from = ""
+  loop {
+    reply = client.get("/orders?limit={limit}&from={from}")
+    replies.push(reply)
+    if reply.json_at("next") == "null" { return replies }
+    from = reply.text_at("next")
+  }
+}
