@@ -1,10 +1,10 @@
 // The certificates, the orders that cite them, and what each confirmed order has been allocated.
 // Only this module can edit them, and it checks every allocation that it's given.
-part soundness
+part refusals, soundness, tally
 
 import server/store
 import ./allocation { Allocation, Allocations, Share }
-import ./certificate { Certificate, Label, Terms }
+import ./certificate { Certificate, Kilograms, Label, Terms }
 import ./order { Order, Orders }
 
 pub type Ledger {
@@ -72,6 +72,7 @@ pub fn Ledger.rearrange(edit self, moves: [Move]) {
 pub fn Ledger.correct(edit self, certificate_id: Str, terms: Terms, moves: [Move]) {
   claim if (old self).is_sound() { @is_sound() and @keeps_confirmed(old self) }
   claim @has_same_certificates(old self)
+  claim if (old self).is_sound() { @is_corrected_from(old self, certificate_id, terms) }
 
   @certificates.put(certificate_id, Certificate { ..@certificate(certificate_id), terms })
   @make_moves(moves)

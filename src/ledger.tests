@@ -1,4 +1,4 @@
-// The planner never proposes a bad move, so these tests do.
+// The planner never proposes a bad move or a needless refusal, so these tests do.
 import sim
 import tasks
 import ./samples { move, order, terms }
@@ -52,4 +52,30 @@ test "a correction can't harm a confirmed order" {
   expect not panics(ledger => ledger.correct("a", terms(50, from: 15, until: 15), []))
   harmful = each(terms(49), terms(100, until: 14))
   expect panics(ledger => ledger.correct("a", harmful, []))
+}
+
+fn ids(names: [Str]) -> Set<Text> { Set.of(names.map(name => copy name)) }
+
+test "an order is ruled out only by confirmed orders that have nowhere else to go" {
+  var ledger = sample()
+  ledger.place("rigid", order(41, ["a"]))
+  expect ledger.rules_out_order("late", ids(["late"]))
+  expect not ledger.rules_out_order("pending", ids(["pending", "confirmed"]))
+  expect not ledger.rules_out_order("pending", ids(["pending", "rigid"]))
+
+  ledger.rearrange([move("rigid", [("a", 41)])])
+  expect ledger.rules_out_order("pending", ids(["pending", "rigid"]))
+}
+
+test "new terms are ruled out only if confirmed orders wouldn't fit" {
+  var ledger = sample()
+  ledger.place("rigid", order(41, ["a"]))
+  ledger.rearrange([move("rigid", [("a", 41)])])
+  expect ledger.rules_out_terms("a", each(terms(40), terms(100, until: 14)), ids(["rigid"]))
+  expect not ledger.rules_out_terms(
+    "a",
+    terms(41),
+    ids(each(["rigid"][..], ["rigid", "confirmed"], ["rigid", "pending"])),
+  )
+  expect ledger.certificate("a").terms == terms(100)
 }

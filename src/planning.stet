@@ -1,5 +1,5 @@
 // Finds room for an order, by moving confirmed orders to their other certificates. It's not
-// trusted: the ledger checks whatever it comes up with before that's saved.
+// trusted: the ledger checks whatever it comes up with, before that's saved or anyone is refused.
 import ./allocation { Allocation }
 import ./certificate { Certificate, Kilograms, Terms }
 import ./ledger { Ledger, Move }
@@ -12,7 +12,7 @@ pub data Unsupported {}
 pub fn supportable(ledger: Ledger, order_id: Str) -> Kilograms {
   var pool = Pool()
   pool.add(ledger, order_id)
-  fill(edit pool, ledger)
+  _ = fill(edit pool, ledger)
   pool.sharing.demands[0].wanted - pool.missing()
 }
 
@@ -27,41 +27,66 @@ pub type Plan {
 // Works out how to confirm an order, or fails with `Unsupported`. The search can be long, so this
 // is apart from `confirm`, which other writers have to wait for.
 pub fn plan_for(ledger: Ledger, order_id: Str) -> Plan {
+  claim if fails { not ledger.can_confirm(order_id) }
+
   var pool = Pool()
   pool.add(ledger, order_id)
-  solve(pool, ledger)
+  if fill(edit pool, ledger) is some(rivals) {
+    if not ledger.rules_out_order(order_id, rivals) { panic("the search gave up too soon") }
+    fail Unsupported {}
+  }
+
+  plan_from(pool, ledger)
 }
 
 // Confirms an order by a plan that `plan_for` made for it earlier. If that's out of date, it plans
 // again, and may fail with `Unsupported` and change nothing.
 pub fn confirm(edit ledger: Ledger, order_id: Str, plan: Plan) {
+  claim if (old ledger).is_sound() { succeeds == (old ledger).can_confirm(order_id) }
+  claim if succeeds { ledger.is_confirmed(order_id) } else { identical(ledger, old ledger) }
+
   if plan.is_current(ledger) {
     ledger.rearrange(plan.moves)
   } else {
     ledger.rearrange(plan_for(ledger, order_id).moves)
   }
+
+  if not ledger.is_confirmed(order_id) { panic("the plan left out its order") }
+  prove if (old ledger).is_sound() { ledger.is_rearranged_from(old ledger) }
 }
 
 // Gives a certificate new terms and finds room again for the orders that hold it, or fails with
 // `Unsupported` and leaves it as it was.
 pub fn correct(edit ledger: Ledger, certificate_id: Str, terms: Terms) {
-  plan = solve(Pool.releasing(ledger, certificate_id, terms), ledger)
-  ledger.correct(certificate_id, terms, plan.moves)
+  claim if (old ledger).is_sound() { succeeds == (old ledger).can_correct(certificate_id, terms) }
+  claim if fails { identical(ledger, old ledger) }
+
+  var pool = Pool.releasing(ledger, certificate_id, terms)
+  if fill(edit pool, ledger) is some(rivals) {
+    if not ledger.rules_out_terms(certificate_id, terms, rivals) {
+      panic("the search gave up too soon")
+    }
+
+    fail Unsupported {}
+  }
+
+  ledger.correct(certificate_id, terms, plan_from(pool, ledger).moves)
 }
 
+// Gives the pool's orders all that it can. If one is still short, returns the orders that together
+// want more than there is.
+//
 // Most orders fit without moving anyone, so the pool grows only while something is missing. It
 // grows by a factor, so all the rounds together cost little more than the last.
-fn fill(edit pool: Pool, ledger: Ledger) {
+fn fill(edit pool: Pool, ledger: Ledger) -> Set<Text>? {
   loop {
-    _ = pool.maximize()
-    if pool.missing() == 0 or not pool.widen(ledger, pool.order_ids.size * 8) { return }
+    is_contested = pool.maximize()
+    if pool.missing() == 0 { return none }
+    if not pool.widen(ledger, pool.order_ids.size * 8) { return pool.orders_where(is_contested) }
   }
 }
 
-fn solve(take pool: Pool, ledger: Ledger) -> Plan {
-  fill(edit pool, ledger)
-  if pool.missing() > 0 { fail Unsupported {} }
-
+fn plan_from(pool: Pool, ledger: Ledger) -> Plan {
   var plan = Plan {}
   for position, order_id in pool.order_ids {
     (previous, allocation) = (ledger.all_allocations().get(order_id), pool.allocation_at(position))

@@ -97,6 +97,16 @@ pub fn Pool.widen(edit self, ledger: Ledger, size: Int) -> Bool {
 // See `Sharing.maximize`.
 pub fn Pool.maximize(edit self) -> List<Bool> { @sharing.maximize() }
 
+// The ids of the orders that `maximize` marked.
+pub fn Pool.orders_where(self, is_marked: [Bool]) -> Set<Text> {
+  var ids = Set<Text>()
+  for position, id in @order_ids {
+    if is_marked[position] { ids.add(id) }
+  }
+
+  ids
+}
+
 pub fn Pool.missing(self) -> Kilograms { @sharing.demands.sum(demand => demand.missing()) }
 
 pub fn Pool.allocation_at(self, position: Size) -> Allocation {

@@ -1,0 +1,170 @@
+// The check that comes before a refusal, and a proof that it passes only if no arrangement would
+// do.
+part of ledger
+
+// Whether these rivals, which may include the order itself, show that it can't be confirmed.
+pub fn Ledger.rules_out_order(self, order_id: Str, rivals: Set<Text>) -> Bool {
+  claim if result { not @can_confirm(order_id) }
+
+  if not rivals.all(id => id == order_id or @is_confirmed(id)) { return false }
+  tally = @tally(rivals)
+  prove every other: Ledger {
+    if other.is_rearranged_from(self) and other.is_confirmed(order_id) {
+      tally.claimed <= tally.available
+    }
+  } by {
+    a_shortfall_is_final(self, tally, other)
+  }
+
+  tally.shortfall() > 0
+}
+
+// Whether these rivals show that a certificate can't be given these terms.
+pub fn Ledger.rules_out_terms(self, certificate_id: Str, terms: Terms, rivals: Set<Text>) -> Bool {
+  claim if result { not @can_correct(certificate_id, terms) }
+
+  if not rivals.all(id => @is_confirmed(id)) { return false }
+  var corrected = copy self
+
+  // allow(lost-edit): the new terms are only being tried.
+  corrected.certificates.put(certificate_id, Certificate { ..@certificate(certificate_id), terms })
+  tally = corrected.tally(rivals)
+  prove every other: Ledger {
+    if other.is_corrected_from(self, certificate_id, terms) { tally.claimed <= tally.available }
+  } by {
+    a_shortfall_is_final(corrected, tally, other)
+  }
+
+  tally.shortfall() > 0
+}
+
+// None of the rest runs.
+pub spec fn Ledger.can_confirm(self, order_id: Text) -> Bool {
+  any other: Ledger {
+    other.is_rearranged_from(self) and other.is_confirmed(order_id)
+  }
+}
+
+pub spec fn Ledger.can_correct(self, certificate_id: Text, terms: Terms) -> Bool {
+  any other: Ledger { other.is_corrected_from(self, certificate_id, terms) }
+}
+
+pub spec fn Ledger.is_rearranged_from(self, before: Ledger) -> Bool {
+  @supports_orders_of(before) and every id: Text { @terms(id) == before.terms(id) }
+}
+
+pub spec fn Ledger.is_corrected_from(
+  self,
+  before: Ledger,
+  certificate_id: Text,
+  terms: Terms,
+) -> Bool {
+  @supports_orders_of(before) and every id: Text {
+    @terms(id) == if id == certificate_id { some(terms) } else { before.terms(id) }
+  }
+}
+
+// It has the same orders, gives each confirmed one its whole weight, and overdraws nothing.
+spec fn Ledger.supports_orders_of(self, before: Ledger) -> Bool {
+  @is_sound()
+    and @keeps_confirmed(before)
+    and every id: Text { @orders.row(id) == before.orders.row(id) }
+}
+
+// If a sound ledger has confirmed all of a tally's orders, they claim no more than is available.
+// Add up what they hold by order, and then by certificate.
+proof fn a_shortfall_is_final(ledger: Ledger, tally: Tally, other: Ledger) {
+  require ledger.adds_up_to(tally), other.is_sound()
+  require every id: Text {
+    other.orders.row(id) == ledger.orders.row(id) and other.terms(id) == ledger.terms(id)
+  }
+
+  require every id in tally.orders { other.allocations.row(id) is not none }
+
+  claim tally.claimed <= tally.available
+
+  prove every id in tally.orders {
+    ledger.wanted(id) <= tally.certificates.sum(c => other.held(id, c))
+  } by {
+    if other.allocations.row(id) is some(allocation) {
+      prove every share in allocation.shares { ledger.may_draw(id, share.certificate) }
+      shares_add_up(allocation.shares, tally.certificates)
+      sum_same(tally.certificates, c => units_of(allocation.shares, c), c => other.held(id, c))
+    }
+  }
+
+  prove every c in tally.certificates {
+    tally.orders.sum(id => other.held(id, c)) <= ledger.weight(c)
+  } by {
+    some_hold_no_more_than_all(other, tally.orders, c)
+  }
+
+  sum_by_rows_or_columns(
+    tally.orders,
+    tally.certificates,
+    (id, c) => other.held(id, c),
+    id => tally.certificates.sum(c => other.held(id, c)),
+    c => tally.orders.sum(id => other.held(id, c)),
+  )
+  sum_le(
+    tally.orders,
+    id => ledger.wanted(id),
+    id => tally.certificates.sum(c => other.held(id, c)),
+  )
+  sum_le(tally.certificates, c => tally.orders.sum(id => other.held(id, c)), c => ledger.weight(c))
+}
+
+spec fn Ledger.held(self, order_id: Text, certificate_id: Text) -> Int {
+  if @allocations.row(order_id) is some(allocation) {
+    units_of(allocation.shares, certificate_id)
+  } else {
+    0
+  }
+}
+
+proof fn shares_add_up(shares: [Share], certificate_ids: [Text]) {
+  require every share in shares { certificate_ids.has(share.certificate) }
+  claim shares.sum(share => share.kilograms).units
+    <= certificate_ids.sum(id => units_of(shares, id))
+
+  prove every share in shares {
+    share.kilograms.units
+      <= certificate_ids.sum(id => if share.certificate == id { share.kilograms.units } else { 0 })
+  }
+
+  sum_by_rows_or_columns(
+    shares,
+    certificate_ids,
+    (share, id) => if share.certificate == id { share.kilograms.units } else { 0 },
+    share => certificate_ids.sum(id => if share.certificate == id {
+      share.kilograms.units
+    } else {
+      0
+    }),
+    id => units_of(shares, id),
+  )
+}
+
+proof fn some_hold_no_more_than_all(ledger: Ledger, order_ids: [Text], certificate_id: Text) {
+  require has_no_repeats(order_ids)
+  claim order_ids.sum(id => ledger.held(id, certificate_id)) <= ledger.drawn(certificate_id)
+
+  some_rows_at_most_all(ledger.allocations.contents(), order_ids, certificate_id)
+}
+
+proof fn some_rows_at_most_all(
+  rows: SpecMap<Text, Allocation>,
+  order_ids: [Text],
+  certificate_id: Text,
+) {
+  require has_no_repeats(order_ids)
+  claim order_ids.sum(id => if rows.get(id) is some(row) {
+    units_of(row.shares, certificate_id)
+  } else {
+    0
+  }) <= rows.entry_list().sum(entry => units_of(entry.value.shares, certificate_id))
+
+  if order_ids.last() is some(last) {
+    some_rows_at_most_all(rows.without(last), order_ids[..order_ids.size - 1], certificate_id)
+  }
+}
