@@ -1,24 +1,16 @@
 // Finds the groups of orders that together claim more than their certificates certify.
 import graph
-import ./certificate { Kilograms }
-import ./ledger { Ledger }
+import ./ledger { Ledger, Tally }
 import ./pool { Pool }
 
-// `certificates` has every one that any of the orders is eligible for, and `available` is their
-// total weight. Both lists have ids, in ascending order.
-pub data Group {
-  orders: List<Text>,
-  certificates: List<Text>,
-  claimed: Kilograms,
-  available: Kilograms,
-} where claimed > available
-
-pub fn Group.shortfall(self) -> Kilograms { @claimed - @available }
+pub type Group = Tally where it.claimed > it.available
 
 // Returns the groups among all orders, pending or confirmed, with the worst first. They're the
 // connected pieces of the minimum cut's contested side. That's the same for every maximum flow, so
 // it doesn't matter which orders happen to be confirmed.
 pub fn find(ledger: Ledger) -> List<Group> {
+  claim every group in result { ledger.adds_up_to(group) and group.claimed > group.available }
+
   var pool = Pool()
   for row in ledger.all_orders().all() { pool.add(ledger, row.key()) }
   is_contested = pool.maximize()
@@ -38,18 +30,13 @@ pub fn find(ledger: Ledger) -> List<Group> {
   // A piece's nodes are in ascending order, so it starts with an order if it has one.
   groups = pieces
     .filter(nodes => nodes[0] < order_count and is_contested[nodes[0]])
-    .map(nodes => group_of(pool, nodes))
+    .map(nodes => group_of(ledger, pool, nodes))
   groups.sorted_by(group => -group.shortfall())
 }
 
-fn group_of(pool: Pool, nodes: [Int]) -> Group {
-  order_count = pool.order_ids.size
-  positions = nodes.filter(node => node < order_count)
-  certificates = nodes[positions.size..].map(node => pool.certificates[node - order_count])
-  Group {
-    orders: positions.map(position => pool.order_ids[position]),
-    certificates: certificates.map(((id, _)) => id).sorted(),
-    claimed: positions.sum(position => pool.sharing.demands[position].wanted),
-    available: certificates.sum(((_, certificate)) => certificate.terms.kilograms),
-  }
+fn group_of(ledger: Ledger, pool: Pool, nodes: [Int]) -> Group {
+  claim ledger.adds_up_to(result)
+
+  order_ids = nodes.filter(node => node < pool.order_ids.size).map(node => pool.order_ids[node])
+  Group.of(ledger.tally(Set.of(order_ids))) else panic("a group claims no more than exists")
 }

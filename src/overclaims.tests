@@ -1,6 +1,7 @@
 import ./model { World }
 import ./planning { Unsupported }
 import ./samples
+import ./certificate { Kilograms }
 
 fn numbers(ids: [Text]) -> List<Size> {
   ids.map(id => Size(id.to_int() else panic("not a number")))
