@@ -1,8 +1,9 @@
 // A slow model, written from the spec. It has no flows: by Hall's theorem, some orders can all be
 // supported just when no subset of them wants more than the certificates that it's eligible for.
+import ./certificate { Kilograms }
 
-pub data Paper { kilograms: Int, from: Int, until: Int }
-pub data Purchase { kilograms: Int, day: Int, cites: List<Size>, is_confirmed: Bool = false }
+pub data Paper { kilograms: Kilograms, from: Int, until: Int }
+pub data Purchase { kilograms: Kilograms, day: Int, cites: List<Size>, is_confirmed: Bool = false }
 pub data Model { papers: List<Paper> = [], purchases: List<Purchase> = [] }
 
 pub fn Model.is_eligible(self, purchase: Size, paper: Size) -> Bool {
@@ -23,7 +24,7 @@ pub fn Model.members(self, subset: Int) -> List<Size> {
 }
 
 // How much more these purchases want than exists for them.
-pub fn Model.excess(self, purchases: [Size]) -> Int {
+pub fn Model.excess(self, purchases: [Size]) -> Kilograms {
   var total = purchases.sum(purchase => @purchases[purchase].kilograms)
   for number, paper in @papers {
     if purchases.any(purchase => @is_eligible(purchase, number)) { total -= paper.kilograms }
@@ -33,8 +34,8 @@ pub fn Model.excess(self, purchases: [Size]) -> Int {
 }
 
 // The worst excess of any subset of the confirmed purchases.
-pub fn Model.confirmed_shortfall(self) -> Int {
-  var worst = 0
+pub fn Model.confirmed_shortfall(self) -> Kilograms {
+  var worst = Kilograms(0)
   for subset in 0..(1 << @purchases.size) {
     purchases = @members(subset)
     if purchases.all(purchase => @purchases[purchase].is_confirmed) {
@@ -45,7 +46,7 @@ pub fn Model.confirmed_shortfall(self) -> Int {
   worst
 }
 
-// Takes the smallest subset with the worst excess, and splits it among those that share no paper.
+// Takes the smallest subset with the worst excess, and splits it.
 pub fn Model.overclaiming_groups(self) -> List<List<Size>> {
   var worst = List<Size>()
   for subset in 0..(1 << @purchases.size) {
@@ -53,8 +54,13 @@ pub fn Model.overclaiming_groups(self) -> List<List<Size>> {
     if (@excess(purchases), -purchases.size) > (@excess(worst), -worst.size) { worst = purchases }
   }
 
+  @split(worst)
+}
+
+// Puts purchases in one group if they share a paper, directly or through others.
+pub fn Model.split(self, purchases: [Size]) -> List<List<Size>> {
   var groups = List<List<Size>>()
-  for purchase in worst {
+  for purchase in purchases {
     joined = groups.filter(group => group.any(other => @compete(purchase, other)))
     groups.retain(group => not joined.has(group))
     groups.push((joined.flat_map(group => group) + [purchase]).sorted())
@@ -81,13 +87,13 @@ pub data World { papers: [AnyPaper; 4], purchases: [AnyPurchase; 7] }
 
 pub fn AnyPaper.paper(self) -> Paper {
   (a, b) = @days else (1, 4)
-  Paper { kilograms: @kilograms, from: min(a, b), until: max(a, b) }
+  Paper { kilograms: Kilograms(@kilograms), from: min(a, b), until: max(a, b) }
 }
 
 pub fn World.model(self) -> Model {
   purchases = @purchases.map(purchase => {
     cites = Set.of(purchase.cites.map(paper => Size(paper))).keys()
-    Purchase { kilograms: purchase.kilograms, day: purchase.day, cites }
+    Purchase { kilograms: Kilograms(purchase.kilograms), day: purchase.day, cites }
   })
 
   Model { papers: @papers.map(paper => paper.paper()), purchases }

@@ -1,5 +1,9 @@
+import random
+import ./crowd
 import ./model { AnyPaper, Model, Paper, PaperNumber, Purchase, PurchaseNumber, World }
+import ./plain_flow
 import ./samples { ledger_of }
+import ./order { Order }
 
 // Adds up the ledger's shares afresh, and holds them against the model.
 fn expect_sound(ledger: Ledger, model: Model) {
@@ -7,7 +11,7 @@ fn expect_sound(ledger: Ledger, model: Model) {
   for number, purchase in model.purchases {
     expect ledger.is_confirmed("{number}") == purchase.is_confirmed
     allocation = ledger.all_allocations().get("{number}") else continue
-    expect allocation.shares.sum(share => share.kilograms) == Kilograms(purchase.kilograms)
+    expect allocation.shares.sum(share => share.kilograms) == purchase.kilograms
     for share in allocation.shares {
       paper = Size(share.certificate.to_int() else panic("not a paper"))
       expect model.is_eligible(number, paper)
@@ -17,9 +21,8 @@ fn expect_sound(ledger: Ledger, model: Model) {
 
   for number, paper in model.papers {
     expect ledger.certificate("{number}").allocated == drawn[number]
-    expect ledger.certificate("{number}").terms
-      == samples.terms(paper.kilograms, paper.from, paper.until)
-    expect drawn[number] <= Kilograms(paper.kilograms)
+    expect ledger.certificate("{number}").terms == samples.terms_of(paper)
+    expect drawn[number] <= paper.kilograms
   }
 }
 
@@ -43,7 +46,7 @@ test "a confirmation or a correction is accepted just when the model allows it" 
       :confirm_order(number) => {
         hoped.purchases[number].is_confirmed = true
         most = hoped.purchases[number].kilograms - hoped.confirmed_shortfall()
-        expect supportable(ledger, "{number}") == Kilograms(most)
+        expect supportable(ledger, "{number}") == most
         confirm(
           edit ledger,
           "{number}",
@@ -56,11 +59,7 @@ test "a confirmation or a correction is accepted just when the model allows it" 
       :correct_terms(number, drawn) => {
         paper = drawn.paper()
         hoped.papers[number] = paper
-        correct(
-          edit ledger,
-          "{number}",
-          samples.terms(paper.kilograms, paper.from, paper.until),
-        ) catch Unsupported(_) {
+        correct(edit ledger, "{number}", samples.terms_of(paper)) catch Unsupported(_) {
           expect hoped.confirmed_shortfall() > 0
           hoped = copy expected
         }
@@ -92,4 +91,79 @@ test "an order at the end of a long chain moves every order in it" {
 
   expect plan_for(ledger, "{links + 1}") fails Unsupported {}
   expect_sound(ledger, chain)
+}
+
+fn try_confirm(edit ledger: Ledger, order_id: Str) -> Bool {
+  confirm(edit ledger, order_id, plan_for(ledger, order_id)) catch Unsupported(_) { return false }
+  true
+}
+
+// The search stops to try what it has at 8, 64 and 512 orders, which here is partway through one
+// certificate's holders. Only one of them can move, and by no more than a hundredth of a kilogram.
+test "the one order that can make room is found, wherever the search pauses" {
+  (holders, movable) = (600, each(0, 6, 7, 8, 62, 63, 64, 510, 511, 512, 599))
+  var ledger = Ledger()
+  ledger.register("full", "CU", "1", samples.terms(holders))
+  ledger.register("spare", "CU", "2", samples.terms_of(Paper {
+    kilograms: 0.01,
+    from: 1,
+    until: 31,
+  }))
+
+  for number in 0..holders {
+    id = number.zero_pad(3)
+    ledger.place(
+      id,
+      samples.order(1, if number == movable { ["full", "spare"][..] } else { ["full"] }),
+    )
+    ledger.rearrange([samples.move(id, [("full", 1)])])
+  }
+
+  ledger.place("too much", Order { ..samples.order(1, ["full"]), kilograms: 0.02 })
+  ledger.place("just enough", Order { ..samples.order(1, ["full"]), kilograms: 0.01 })
+  expect supportable(ledger, "too much") == 0.01
+  expect not try_confirm(edit ledger, "too much") and try_confirm(edit ledger, "just enough")
+}
+
+// Confirms a crowd's orders in turn, with a correction now and then. Returns the most orders that
+// a search had to take in before it found room.
+fn compare_crowd(seed: u64) -> Int {
+  var rng = random.new(seed), expected = crowd.model(edit rng, papers: 30, purchases: 360)
+  var ledger = ledger_of(expected), widest = 0
+  for number in 0..expected.purchases.size {
+    var pool = Pool()
+    pool.add(ledger, "{number}")
+    if fill(edit pool, ledger) is none { widest = max(widest, pool.order_ids.size) }
+
+    most = plain_flow.supportable(expected, number)
+    fits = most == expected.purchases[number].kilograms
+    expect supportable(ledger, "{number}") == most
+    expect try_confirm(edit ledger, "{number}") == fits
+    expected.purchases[number].is_confirmed = fits
+
+    if rng.below(10) == 0 {
+      (paper, corrected) = crowd.correction(edit rng, expected)
+      is_accepted = {
+        correct(edit ledger, "{paper}", samples.terms_of(corrected.papers[paper]))
+        true
+      } catch Unsupported(_) {
+        false
+      }
+
+      expect is_accepted == (plain_flow.confirmed_shortfall(corrected) == 0)
+      if is_accepted { expected = corrected }
+    }
+  }
+
+  expect_sound(ledger, expected)
+  widest
+}
+
+test "in a crowd, a confirmation or a correction is accepted just when there's room" (seed: u64) {
+  set_time_limit(120s)
+  _ = compare_crowd(seed)
+}
+
+test "crowds are tight enough that room is only found in a search's fourth round" {
+  expect compare_crowd(each(1, 2, 3)) > 64
 }

@@ -3,7 +3,7 @@ import time { Date }
 import ./allocation { Allocation, Share }
 import ./certificate { Kilograms, Terms, Weight }
 import ./ledger { Ledger, Move }
-import ./model { Model }
+import ./model { Model, Paper, Purchase }
 import ./order { Citation, Order }
 import ./upload { Party }
 
@@ -31,17 +31,23 @@ pub fn order(kilograms: Int, certificates: [Str], on: Int = 15) -> Order {
   }
 }
 
+pub fn terms_of(paper: Paper) -> Terms {
+  Terms { ..terms(1, paper.from, paper.until), kilograms: Weight(paper.kilograms) }
+}
+
+fn order_of(purchase: Purchase) -> Order {
+  cited = purchase.cites.map(paper => "{paper}")
+  Order {
+    ..order(1, cited.map(id => id[..]), on: purchase.day),
+    kilograms: Weight(purchase.kilograms),
+  }
+}
+
 // Each certificate and order has its number in the model as its id. None is confirmed.
 pub fn ledger_of(model: Model) -> Ledger {
   var ledger = Ledger()
-  for number, paper in model.papers {
-    ledger.register("{number}", "CU", "1", terms(paper.kilograms, paper.from, paper.until))
-  }
-
-  for number, purchase in model.purchases {
-    cited = purchase.cites.map(paper => "{paper}")
-    ledger.place("{number}", order(purchase.kilograms, cited.map(id => id[..]), on: purchase.day))
-  }
+  for number, paper in model.papers { ledger.register("{number}", "CU", "1", terms_of(paper)) }
+  for number, purchase in model.purchases { ledger.place("{number}", order_of(purchase)) }
 
   ledger
 }
