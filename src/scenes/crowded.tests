@@ -1,0 +1,145 @@
+// The real server against the model, on enough orders that a search takes several rounds.
+import json
+import random
+import server/scenarios { Reply, TestClient, power_loss, start }
+import ../certificate { Kilograms }
+import ../crowd
+import ../model { Model, Paper, Purchase }
+import ../plain_flow
+import ./steps { Cast, confirm, is_refused, pdf, post_upload, with_cast }
+
+with scenarios
+
+fn date(day: Int) -> Text { "2027-01-{day.zero_pad(2)}" }
+
+fn upload(factory: TestClient, number: Str, paper: Paper) -> Reply {
+  terms =
+    "kilograms={paper.kilograms}&valid_from={date(paper.from)}&valid_until={date(paper.until)}"
+  post_upload(factory, "issuer=CU&number={number}&{terms}", pdf(number))
+}
+
+fn place(factory: TestClient, buyer: TestClient, purchase: Purchase, uploads: [Text]) -> Text {
+  order = json.object()
+    .put("buyer", buyer.name)
+    .put("name", "shirts")
+    .put("kilograms", purchase.kilograms)
+    .put("date", date(purchase.day))
+    .put("uploads", purchase.cites.map(paper => uploads[paper]))
+  factory.post("/orders", order.finish()).text_at("id")
+}
+
+fn correct(auditor: TestClient, certificate: Str, paper: Paper) -> Reply {
+  terms = json.object()
+    .put("kilograms", paper.kilograms)
+    .put("valid_from", date(paper.from))
+    .put("valid_until", date(paper.until))
+  auditor.put("/certificates/{certificate}/terms", terms.finish())
+}
+
+fn position(ids: [Text], id: Text) -> Size { ids.find(id) else panic("an unknown id") }
+
+data SentShare is json.Json { certificate: Text, kilograms: Kilograms }
+
+// Adds up the shares that the server shows.
+fn expect_supported(auditor: TestClient, model: Model, certificates: [Text], orders: [Text]) {
+  var left = model.papers.map(paper => paper.kilograms)
+  for number, purchase in model.purchases {
+    support = auditor.get("/orders/{orders[number]}/support")
+    shares = json.decode<List<SentShare>>(support.json_at("shares"))
+    expect (support.text_at("status") == "confirmed") == purchase.is_confirmed
+    expect shares.sum(share => share.kilograms)
+      == if purchase.is_confirmed { purchase.kilograms } else { 0 }
+    for share in shares {
+      paper = position(certificates, share.certificate)
+      left[paper] -= share.kilograms
+      expect model.is_eligible(number, paper) and left[paper] >= 0
+    }
+  }
+}
+
+data SentId is json.Json { id: Text }
+
+data SentGroup is json.Json {
+  claimed: Kilograms,
+  available: Kilograms,
+  shortfall: Kilograms,
+  orders: List<SentId>,
+}
+
+data SentReport is json.Json { shortfall: Kilograms, groups: List<SentGroup> }
+
+fn expect_groups(auditor: TestClient, model: Model, orders: [Text]) {
+  report = json.decode<SentReport>(auditor.get("/overclaims").body)
+  groups =
+    report.groups.map(group => group.orders.map(order => position(orders, order.id)).sorted())
+  expect groups.sorted() == plain_flow.overclaiming_groups(model)
+  expect report.shortfall == groups.sum(purchases => model.excess(purchases))
+  for number, group in report.groups {
+    expect group.claimed == groups[number].sum(purchase => model.purchases[purchase].kilograms)
+    expect group.shortfall == model.excess(groups[number])
+    expect group.available == group.claimed - group.shortfall
+  }
+}
+
+test "the server confirms, refuses and reports a crowd's orders as the model does" (seed: u64) {
+  set_time_limit(5m)
+  with_cast((Cast { audra, mill, loom, bo, cy }) => {
+    var rng = random.new(seed)
+    planned = crowd.model(edit rng, papers: 10, purchases: 120)
+
+    // Loom uploads each of Mill's certificates again, spelled another way and at its most inflated.
+    var certificates = List<Text>(), mills = List<Text>(), looms = List<Text>()
+    for number, paper in planned.papers {
+      first = upload(mill, "TC-{number}", paper)
+      certificates.push(first.text_at("certificate"))
+      mills.push(first.text_at("id"))
+      looms.push(
+        upload(loom, "tc{number}", Paper { kilograms: 10_000_000, from: 1, until: 4 }).text_at("id")
+      )
+    }
+
+    var expected = Model { papers: planned.papers }, orders = List<Text>()
+    for step, purchase in planned.purchases {
+      buyer = if rng.below(2) == 0 { bo } else { cy }
+      id = if rng.below(2) == 0 {
+        place(mill, buyer, purchase, mills)
+      } else {
+        place(loom, buyer, purchase, looms)
+      }
+
+      number = orders.size
+      orders.push(id)
+      expected.purchases.push(purchase)
+
+      most = plain_flow.supportable(expected, number)
+      expect audra.get("/orders/{id}/support").json_at("supportable") == "{most}"
+      if rng.below(12) == 0 {
+        // It stays pending, so it reserves nothing, but counts in the groups.
+      } else if most == purchase.kilograms {
+        expect confirm(buyer, "/orders/{id}").text_at("status") == "confirmed"
+        expected.purchases[number].is_confirmed = true
+      } else {
+        expect is_refused(confirm(buyer, "/orders/{id}"), 409, "unsupported")
+        if rng.below(3) == 0 {
+          expect buyer.delete("/orders/{id}").status() == 204
+          _ = (orders.pop(), expected.purchases.pop())
+        }
+      }
+
+      if rng.below(10) == 0 {
+        (paper, corrected) = crowd.correction(edit rng, expected)
+        fits = plain_flow.confirmed_shortfall(corrected) == 0
+        expect correct(audra, certificates[paper], corrected.papers[paper]).status()
+          == if fits { 200 } else { 409 }
+        if fits { expected = corrected }
+      }
+
+      if step % 40 == 39 {
+        power_loss()
+        start([])
+        expect_supported(audra, expected, certificates, orders)
+        expect_groups(audra, expected, orders)
+      }
+    }
+  })
+}
