@@ -57,6 +57,13 @@ fn describe(state: State, order_id: Str, order: Order, cited: Citation) -> Cited
 
 // Returns none unless the viewer may see the order, and it cites this upload.
 pub fn cited_upload(state: State, viewer: Viewer, order_id: Str, upload_id: Str) -> Upload? {
+  claim if access.find_order(state, viewer, order_id) is some(order)
+      and order.citations.any(cited => cited.upload == upload_id) {
+    identical(result, state.uploads.row(upload_id))
+  } else {
+    result is none
+  }
+
   order = try access.find_order(state, viewer, order_id)
   upload_of(state, try order.citations.first_where(cited => cited.upload == upload_id))
 }

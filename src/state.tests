@@ -71,6 +71,12 @@ test "an order is placed by its factory, and withdrawn by it or its buyer" {
   expect broken_rule("bo", state => state.ledger.place("new", samples.order(5, ["a"]))) == rule
   expect broken_rule(each("mill", "bo"), state => { _ = state.ledger.withdraw("pending") }) is none
   expect broken_rule("audra", state => { _ = state.ledger.withdraw("pending") }) == rule
+
+  // Putting another order under its id would change what a buyer is about to confirm.
+  expect broken_rule("mill", state => {
+    _ = state.ledger.withdraw("pending")
+    state.ledger.place("pending", samples.order(61, ["a"]))
+  }) == rule
 }
 
 test "an order cites only its factory's uploads" {

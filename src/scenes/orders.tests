@@ -1,7 +1,10 @@
 import codec
+import json
 import sha256
 import server/scenarios
-import ./steps { Cast, is_refused, pdf, place, post_order, set_role, uploaded, with_cast }
+import ./steps {
+  Cast, is_refused, pdf, place, post_order, post_upload, set_role, uploaded, with_cast,
+}
 
 with scenarios
 
@@ -72,5 +75,34 @@ test "a buyer downloads the evidence behind their own order, and no other" {
 
     // Cy's order cites the same certificate, but not this copy of it.
     expect cy.get("{for_cy}/documents/{mills}").status() == 404
+  })
+}
+
+test "each citation has its own document, and is judged by the dates in force" {
+  with_cast((Cast { mill, loom, bo, .. }) => {
+    expired = "issuer=CU&number=A&kilograms=5&valid_from=2026-01-01&valid_until=2026-12-31"
+    expect post_upload(loom, expired, pdf("the original")).status() == 201
+    evidence = bo.get(place(mill, bo, 5, [uploaded(mill, "A", 5), uploaded(mill, "B", 5)]))
+
+    expect [0, 1].map(i => evidence.json_at("certificates.{i}.covers_order_date"))
+      == ["false", "true"]
+    expect [0, 1].map(i => bo.get(evidence.text_at("certificates.{i}.document")).body)
+      == [pdf("mill's scan of A"), pdf("mill's scan of B")]
+  })
+}
+
+test "an order has at most 50 citations, and a name of at most 200 bytes" {
+  with_cast((Cast { mill, .. }) => {
+    uploads = List.filled_by(51, number => uploaded(mill, "{number}", 5))
+    expect post_order(mill, "bo", 5, uploads[..50]).status() == 201
+    expect post_order(mill, "bo", 5, uploads).text_at("field") == "uploads"
+
+    statuses = ["a".repeat(200), "a".repeat(201), " "].map(name => {
+      order = json.object().put("buyer", "bo").put("name", name).put("kilograms", 5)
+      mill.post("/orders", order.put("date", "2027-06-01").put("uploads", uploads[..1]).finish())
+        .status()
+    })
+
+    expect statuses == [201, 400, 400]
   })
 }

@@ -2,7 +2,9 @@ import server/access_test { Customer }
 import server/request_search
 import server/scenarios { anonymous, wait }
 import server/two_worlds
-import ./steps { admit, confirm, log_in, pages, place, set_role, upload, uploaded, with_server }
+import ./steps {
+  admit, confirm, log_in, pages, place, post_order, set_role, upload, uploaded, with_server,
+}
 
 with scenarios
 
@@ -111,5 +113,19 @@ test "a buyer can't tell that other buyers' orders were withdrawn, on any page" 
     expect pages(bo, 1).size == 2 and pages(bo, 2).size == 1
     for order in hidden { expect bo.get(order).status() == 404 }
     worlds.also_get(cursors.map(from => "/orders?limit=1&from={from}"))
+  })
+}
+
+test "a factory that becomes a buyer can't get another buyer's order back by repeating a request" {
+  with_server(() => {
+    audra = log_in("audra")
+    (mill, _) = (admit(audra, "mill", "factory"), admit(audra, "cy", "buyer"))
+    (keyed, uploads) = (mill.with_header("idempotency-key", "first"), [uploaded(mill, "A", 1000)])
+    for _ in 0..2 {
+      expect post_order(keyed, "cy", 900, uploads).contains("shirts for cy")
+    }
+
+    expect set_role(audra, "mill", "buyer").status() == 204
+    expect not post_order(keyed, "cy", 900, uploads).contains("shirts for cy")
   })
 }

@@ -85,6 +85,14 @@ test "an upload needs a factory, a document and sensible terms" {
   })
 }
 
+test "a document of over 10 MB is refused" {
+  with_server(() => {
+    mill = admit(log_in("audra"), "mill", "factory")
+    document = pdf("").pad_end(10_000_001, '.')
+    expect post_upload(mill, "issuer=CU&number=1&kilograms=5&{all_year}", document).status() == 413
+  })
+}
+
 test "a factory sees its own uploads, and an auditor finds the repeats and disputes among all" {
   with_server(() => {
     audra = log_in("audra")
