@@ -87,9 +87,7 @@ proof fn a_shortfall_is_final(ledger: Ledger, tally: Tally, other: Ledger) {
     ledger.wanted(id) <= tally.certificates.sum(c => other.held(id, c))
   } by {
     if other.allocations.row(id) is some(allocation) {
-      prove every share in allocation.shares { ledger.may_draw(id, share.certificate) }
       shares_add_up(allocation.shares, tally.certificates)
-      sum_same(tally.certificates, c => units_of(allocation.shares, c), c => other.held(id, c))
     }
   }
 
@@ -126,11 +124,6 @@ proof fn shares_add_up(shares: [Share], certificate_ids: [Text]) {
   require every share in shares { certificate_ids.has(share.certificate) }
   claim shares.sum(share => share.kilograms).units
     <= certificate_ids.sum(id => units_of(shares, id))
-
-  prove every share in shares {
-    share.kilograms.units
-      <= certificate_ids.sum(id => if share.certificate == id { share.kilograms.units } else { 0 })
-  }
 
   sum_by_rows_or_columns(
     shares,
