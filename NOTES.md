@@ -12,6 +12,7 @@
 - **What if an issuer goes by two names?** "CU" and "Control Union" count as two issuers, so a fresh
   scan under the other name is a new certificate. So is one whose number is mistyped. Catching those
   needs a register of issuers, which the spec doesn't give.
+  It can go the other way too: numbers "1-23" and "12-3" from one issuer count as one certificate.
 - **What if a document names other buyers?** Files aren't read or redacted. A buyer gets only the
   copies that the factory cited for their order, and what's in them is up to the factory.
 - **Which orders are eligible?** Those that cite the certificate, and whose date is within its
@@ -30,7 +31,8 @@
 
 ## Other rules
 - Two uploads are the same certificate if their issuers and numbers have the same letters and
-  digits. Case, accents, spaces, punctuation and the script of the digits are ignored.
+  digits. Case, accents, Bengali vowel signs, spaces, punctuation and the script of the digits are
+  ignored.
 - A file that was uploaded as one certificate is refused as any other, with 409 `document_reused`.
 - An upload is disputed while its weight or dates differ from those in force.
 - Any factory may upload any certificate, and all who cite it share its one weight.

@@ -65,30 +65,51 @@ safely, send an `idempotency-key` header.
 
 ## How sure each rule is
 
-**Checked on every call, with a proof that no route gets around the check** (src/ledger.stet and
-src/soundness.stet). The flow itself isn't proved. The ledger tests what it proposes, and saves
-nothing if that's wrong.
-- All orders' shares of a certificate add up to no more than its weight.
+The proofs take it that the store and sign-in libraries work as documented. Those about saved data
+start from an empty store and follow every route. Rows on the disk aren't checked again.
+
+**Checked on every call, with a proof that the check is enough.** The flow itself isn't proved. The
+ledger tests what it proposes, and if that's wrong, the request gets 500 and nothing is saved.
+- All orders' shares of a certificate add up to no more than its weight. No route gets around this
+  check or the next (src/ledger.stet and src/soundness.stet).
 - A confirmed order has its whole weight, from certificates that it cites and that are valid on its
   date.
+- The planner refuses a confirmation or a correction only if no arrangement of the confirmed orders
+  would allow it (src/refusals.stet).
+- Each group that's found for auditors claims more than all the certificates that it's eligible for,
+  and both totals are right (src/tally.stet).
 
-**Proved,** given that the store and sign-in libraries work as documented:
+**Proved of every route** (src/state.stet and src/identity.stet):
 - A confirmed order is never changed, withdrawn or made pending again.
-- Registering a certificate whose id is already known changes neither its weight nor any allocation.
-- The functions that find and list orders give a buyer only their own, and none of the shares.
-- The evidence that a buyer gets for an order is the same whatever other buyers' orders are placed,
-  and however other orders are confirmed or rearranged (src/privacy.stet).
+- An upload's certificate is the one whose id comes from its issuer and number, and all uploads of
+  one file are of one certificate. So orders that cite the same issuer and number, or the same file,
+  compete for one weight.
+- An upload's record is never changed or removed, and a certificate is never removed or relabeled.
 
-**Checked as each change is saved** (src/state.stet): uploads are never changed or removed, an order
-cites only its factory's uploads, only its buyer confirms it, and only auditors change roles and
-terms.
+**Proved of the functions that the routes call:**
+- Saving a repeated upload changes neither the certificate's terms nor any allocation. An upload is
+  refused as reused only if its file is saved as another certificate (src/upload_routes.stet).
+- The functions that find and list orders give a buyer only their own, and none of the shares.
+- The evidence and the documents that a buyer gets for an order are the same whatever is uploaded,
+  and however other orders are placed, withdrawn, confirmed or rearranged (src/privacy.stet).
+- A buyer's pages are cut from all of their own orders and no others, and an item says no more than
+  that order's evidence does. The cutting is the store's, and is only tested.
+
+**Checked as each change is saved** (src/state.stet): an order cites only its factory's uploads, only
+its parties withdraw it, only its buyer confirms it, and only auditors change roles and terms.
 
 **Only tested:**
-- That different spellings get the same id, and that one file can't be two certificates.
-- That a confirmation or a correction is refused only if no arrangement would do, and that the
-  auditors' groups are exactly right. Both are compared with a model that tries every subset.
-- That the routes, including their refusals and downloads, tell a buyer nothing more of other orders.
+- That different spellings get the same id, and different certificates get different ones.
+- That the search always finds an arrangement or a reason to refuse, and never ends in a 500. That
+  `supportable` is right, and that the groups leave out no order and have none to spare. These are
+  compared with a model that tries every subset of 7 orders, and with a plain flow in hundredths of a
+  kilogram, on 360 orders below the routes and 120 through them.
+- That each route passes on the real caller and sends what those functions return, and that a stored
+  file's bytes come back.
+- That a buyer's pages, cursors and refusals, and their replies to a confirmation or a withdrawal,
+  tell them nothing more of other orders. How long a reply takes is neither proved nor tested.
 - Requests at the same time, crashes and disk faults.
 
 With 100,000 linked orders, the slowest requests took under a second if each order cited 3
-certificates. If each cited 50, they took 2.6 s, and the server peaked at 1.5 GB.
+certificates. If each cited 50, they took 2.6 s, and the server peaked at 1.5 GB. That last run was
+before refusals and groups were checked, which added up to a quarter at 3 citations.
