@@ -1,6 +1,8 @@
 import tasks
 import server/scenarios { power_loss, start }
-import ./steps { Cast, confirm, is_refused, place, post_order, uploaded, with_cast }
+import ./steps {
+  Cast, all_year, confirm, is_refused, pdf, place, post_order, post_upload, uploaded, with_cast,
+}
 
 with scenarios
 
@@ -16,6 +18,18 @@ test "a ton supports one ton of shirts, however often it's uploaded" {
     expect cy.get(too_much).text_at("order.status") == "pending"
     for _ in 0..2 { expect confirm(cy, rest).status() == 200 }
     expect loom.get("{too_much}/support").json_at("supportable") == "0.00"
+  })
+}
+
+test "a Turkish issuer's ton is still one ton when its name is typed in capitals" {
+  with_cast((Cast { mill, bo, .. }) => {
+    statuses = ["Ekolojik Tarım", "EKOLOJİK TARIM"].map(issuer => {
+      query = "issuer={issuer.percent_encode()}&number=1&kilograms=1000&{all_year}"
+      upload = post_upload(mill, query, pdf(issuer)).text_at("id")
+      confirm(bo, place(mill, bo, 1000, [upload])).status()
+    })
+
+    expect statuses == [200, 409]
   })
 }
 
