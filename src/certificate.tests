@@ -25,6 +25,36 @@ test "case and punctuation never make a new certificate" (issuer: Text, number: 
   expect id_for("{issuer.upper_ascii()}.", "#{number.lower_ascii()}") == id_for(issuer, number)
 }
 
+// Other ways to write a text: in another case, or with other code points for the same characters.
+fn respellings(typed: Str) -> List<Text> {
+  [
+    unicode.upper(typed),
+    unicode.lower(typed),
+    unicode.fold_full(typed),
+    unicode.nfd(typed),
+    unicode.nfkc(typed),
+  ]
+}
+
+test "no character makes a new certificate in another case or form" {
+  set_time_limit(120s)
+  var splitting = List<Char>()
+  for code in 0..=0x10ffff {
+    char = Char.of(u32(code)) else continue
+    if not unicode.is_printable(char) { continue }
+    typed = "{char}"
+    others = respellings(typed).filter(other => other != typed)
+    if others.any(other => id_for(other, other) != id_for(typed, typed)) { splitting.push(char) }
+  }
+
+  expect splitting == []
+}
+
+test "no label makes a new certificate in another case or form" (issuer: Text, number: Text) {
+  for other in respellings(issuer) { expect id_for(other, number) == id_for(issuer, number) }
+  for other in respellings(number) { expect id_for(issuer, other) == id_for(issuer, number) }
+}
+
 // If these changed, every saved certificate could be uploaded again as a new one. They're the first
 // 16 bytes of the SHA-256 of "controlunion/tc202701" and "বটএমএ/12", worked out by another program.
 test "ids are the ones that saved rows have" {
