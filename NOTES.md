@@ -33,6 +33,8 @@
 - Two uploads are the same certificate if their issuers and numbers have the same letters and
   digits. Case, accents, Bengali vowel signs, spaces, punctuation and the script of the digits are
   ignored.
+- If an earlier release saved two spellings as two certificates, each keeps its weight and its
+  orders, and every new upload joins the same one of them.
 - A file that was uploaded as one certificate is refused as any other, with 409 `document_reused`.
 - An upload is disputed while its weight or dates differ from those in force.
 - Any factory may upload any certificate, and all who cite it share its one weight.

@@ -32,7 +32,7 @@ pub type Label = Text
 pub data Certificate { issuer: Label, number: Label, terms: Terms, allocated: Kilograms = 0 }
 
 // Every spelling of an issuer and a number gives the same id, so a repeat can't make a second row.
-// Saved rows have these ids, so a change here or in `essence` needs a migration.
+// A saved certificate keeps its id if this changes, and is then found through its uploads.
 pub fn id_for(issuer: Str, number: Str) -> Text {
   codec.hex(sha256.sha256("{essence(issuer)}/{essence(number)}")[..16])
 }
@@ -40,8 +40,11 @@ pub fn id_for(issuer: Str, number: Str) -> Text {
 // Keeps only the letters and digits, without their case, accents or width. A digit of any script,
 // such as Bengali, becomes the ASCII one.
 fn essence(typed: Str) -> Text {
+  // Folding alone would keep the Turkish "ı" apart from its capital, "I".
+  caseless = unicode.fold_full(unicode.upper(unicode.nfkd(typed)))
+
   var kept = ""
-  for char in unicode.fold_full(unicode.nfkd(typed)).chars {
+  for char in caseless.chars {
     if unicode.digit_value(char) is some(digit) {
       kept.add_int(digit)
     } else if unicode.is_letter(char) and not unicode.is_default_ignorable(char) {

@@ -55,8 +55,8 @@ test "no label makes a new certificate in another case or form" (issuer: Text, n
   for other in respellings(number) { expect id_for(issuer, other) == id_for(issuer, number) }
 }
 
-// If these changed, every saved certificate could be uploaded again as a new one. They're the first
-// 16 bytes of the SHA-256 of "controlunion/tc202701" and "বটএমএ/12", worked out by another program.
+// They're the first 16 bytes of the SHA-256 of "controlunion/tc202701" and "বটএমএ/12", worked out
+// by another program.
 test "ids are the ones that saved rows have" {
   expect id_for("Contról Union", "TC-2027-01") == "04a0b6d3a8660f419a7cdeb07b793ab2"
   expect id_for("বিটিএমএ", "১২") == "4466ff8b287c1de31c64646b3c6b5dce"

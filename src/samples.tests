@@ -1,11 +1,12 @@
 // Values for the tests that need no server.
 import time { Date }
+import server/attachments
 import ./allocation { Allocation, Share }
 import ./certificate { Kilograms, Terms, Weight }
 import ./ledger { Ledger, Move }
 import ./model { Model, Paper, Purchase }
 import ./order { Citation, Order }
-import ./upload { Party }
+import ./upload { Party, Upload }
 
 pub fn weight(kilograms: Int) -> Weight {
   Weight.of(Kilograms(kilograms)) else panic("not a weight")
@@ -16,6 +17,20 @@ pub fn day(number: Int) -> Date { Date.of(2027, 1, number) else panic("not a day
 
 pub fn terms(kilograms: Int, from: Int = 1, until: Int = 31) -> Terms {
   Terms { kilograms: weight(kilograms), valid_from: day(from), valid_until: day(until) }
+}
+
+pub fn upload_by(factory: Str) -> Upload {
+  Upload {
+    certificate: "a",
+    factory: Party { id: factory, name: factory },
+    issuer: "CU",
+    number: "a",
+    terms: terms(100),
+    is_repeat: false,
+    document: attachments.fake_file(),
+    media_type: "application/pdf",
+    uploaded_at: Moment.epoch(),
+  }
 }
 
 // Mill's order for Bo. Each certificate's upload has the certificate's id.

@@ -1,23 +1,8 @@
 // These tests break each rule in `State.rules` on purpose. The routes never do, so nothing else
 // would notice if a rule were weakened.
 
-import server/attachments
-import ./samples
-import ./upload { Party, Upload }
-
-fn upload_by(factory: Str) -> Upload {
-  Upload {
-    certificate: "a",
-    factory: Party { id: factory, name: factory },
-    issuer: "CU",
-    number: "a",
-    terms: samples.terms(100),
-    is_repeat: false,
-    document: attachments.fake_file(),
-    media_type: "application/pdf",
-    uploaded_at: Moment.epoch(),
-  }
-}
+import ./samples { upload_by }
+import ./upload { Upload }
 
 fn sample_state() -> State {
   var state = State {}

@@ -1,7 +1,7 @@
 // One factory's copy of a certificate: the document, and what the factory says is in it.
 import server/attachments
 import server/store
-import ./certificate { Label, Terms }
+import ./certificate { Label, Terms, id_for }
 
 // A factory or a buyer. `id` is their member id.
 pub data Party { id: Text, name: Text }
@@ -22,14 +22,24 @@ pub data Upload {
   uploaded_at: Moment,
 }
 
-pub data UploadIndexes { sha256: store.Index<Text>, reader: store.Index<(Text, Moment)> }
+// The store builds these at each start, so `labels` follows today's `id_for` even for old rows.
+pub data UploadIndexes {
+  labels: store.Index<Text>,
+  sha256: store.Index<Text>,
+  reader: store.Index<(Text, Moment)>,
+}
 
 pub UploadIndexes is store.Indexes<Text, Upload> {
   fn add_keys(edit self, _id: Text, upload: Upload) {
     claim every key: Text {
+      @labels.has(key) == ((old @labels).has(key) or key == id_for(upload.issuer, upload.number))
+    }
+
+    claim every key: Text {
       @sha256.has(key) == ((old @sha256).has(key) or key == upload.document.sha256)
     }
 
+    @labels.add(id_for(upload.issuer, upload.number))
     @sha256.add(upload.document.sha256)
     for reader in [upload.factory.id, auditors] { @reader.add((reader, upload.uploaded_at)) }
   }

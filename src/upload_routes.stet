@@ -71,7 +71,6 @@ fn Statement.terms(self) -> Terms {
 
 fn create(caller: SignedIn<Text>, edit out: http.Stream, request: Request, stated: Statement) {
   terms = stated.terms()
-  certificate_id = certificate.id_for(stated.issuer, stated.number)
   attachments.receive_only(
     [:pdf, :png, :jpeg],
     request,
@@ -83,6 +82,7 @@ fn create(caller: SignedIn<Text>, edit out: http.Stream, request: Request, state
     (state, _) => access.permit(state, caller, :upload).id,
     (state, tx, document, file_type) => {
       factory = error.found(tx.members.get(tx.user_id))
+      certificate_id = certificate_named(state, stated.issuer, stated.number)
       upload = Upload {
         certificate: certificate_id,
         factory: Party { id: factory.id, name: factory.name },
@@ -100,6 +100,16 @@ fn create(caller: SignedIn<Text>, edit out: http.Stream, request: Request, state
       Created(view(state, id, upload)).respond()
     },
   )
+}
+
+// The id of the certificate that has this issuer and number, or that a new one would get. The two
+// differ only for a certificate that was saved when `id_for` read its labels another way.
+fn certificate_named(state: State, issuer: Label, number: Label) -> Text {
+  claim if state.is_united() { is_id_of(result, issuer, number) }
+
+  id = certificate.id_for(issuer, number)
+  earlier = state.uploads.all_with_key(it => it.labels, id).limit(1).values()
+  earlier.first()?.certificate else id
 }
 
 pub fn save(edit state: State, id: Str, upload: Upload) {
