@@ -1,14 +1,13 @@
-// The flow's time and memory on large ledgers. The limits are several times what it needs.
+// The flow's time and memory on large ledgers. A test counts CPU time in steps, so the limits
+// don't depend on the machine.
 import random { Rng }
 import tasks
+import ./certificate { Kilograms, Weight }
+import ./flow { Demand, Draw, Sharing }
 import ./ledger { Ledger }
 import ./order { Order }
 import ./overclaims
 import ./samples
-
-fn within(limits: tasks.Limits, work: fn() -> Bool) -> Bool {
-  tasks.isolated(limits: limits, work) catch tasks.StopReport(report) { panic("stopped: {report}") }
-}
 
 // Orders are walked by id, and the routes make those at random.
 fn new_id(edit rng: Rng) -> Text { "{rng.below(1 << 53)}" }
@@ -23,7 +22,8 @@ test "auditors get their report when each order spills over into the next certif
     ledger.place(new_id(edit rng), Order { ..order, kilograms: 1000.01 })
   }
 
-  expect within(tasks.Limits { cpu: :total(5s) }, () => overclaims.find(ledger).is_empty())
+  limits = tasks.Limits { cpu: :total(5s) }
+  expect tasks.isolated(limits: limits, () => overclaims.find(ledger)).is_empty()
 }
 
 // Three factories at their quota have 15 million citations, and the route has 2 GiB. This is a
@@ -38,5 +38,82 @@ test "auditors get their report when factories cite all that they may" {
     for number in 0..2000 { ledger.place("{factory}-{number}", order) }
   }
 
-  expect within(tasks.Limits { memory: (2 << 30) / 50 }, () => overclaims.find(ledger).size == 3)
+  limits = tasks.Limits { memory: (2 << 30) / 50 }
+  expect tasks.isolated(limits: limits, () => overclaims.find(ledger)).size == 3
+}
+
+// Where a row of supplies has its extra demand, or its extra room.
+type Spread = first | last | everywhere | first_half | last_half | scattered
+
+// The hundredths of a kilogram that fall at a place in the row. They come to about `size` in all.
+fn Spread.at(self, place: Int, size: Int, edit rng: Rng) -> Kilograms {
+  Kilograms.units(match self {
+    :first => if place == 0 { size } else { 0 }
+    :last => if place == size - 1 { size } else { 0 }
+    :everywhere => 1
+    :first_half => if place < size / 2 { 2 } else { 0 }
+    :last_half => if place < size / 2 { 0 } else { 2 }
+    :scattered => if rng.below(50) == 0 { rng.below(100) } else { 0 }
+  })
+}
+
+// A ton is wanted and a ton exists at each place, besides the extras. A demand may use the supplies
+// that are these steps further on. If `is_held`, it starts with its own ton, as a confirmed order
+// would.
+fn row(size: Int, steps: [Int], wants: Spread, has: Spread, is_held: Bool) -> Sharing {
+  var sharing = Sharing {}, rng = random.new(1)
+  held = Kilograms(if is_held { 1000 } else { 0 })
+  for place in 0..size {
+    draws = steps.filter(step => 0 <= place + step < size).map(step => {
+      Draw { supply: Size(place + step), kilograms: if step == 0 { held } else { 0 } }
+    })
+
+    sharing.demands.push(Demand { wanted: Weight(wants.at(place, size, edit rng) + 1000), draws })
+    sharing.spare.push(has.at(place, size, edit rng) + 1000 - held)
+  }
+
+  rng.shuffle(edit sharing.demands)
+  sharing
+}
+
+// No sharing could do better, since all that's missing is what the contested demands want beyond
+// everything that they may use.
+fn expect_best(before: Sharing, after: Sharing, is_contested: [Bool]) {
+  var weights = copy before.spare
+  for draw in before.demands.flat_map(demand => demand.draws) {
+    weights[draw.supply] += draw.kilograms
+  }
+
+  var left = copy weights, wanted = Kilograms(0), usable = Set<Size>()
+  for position, demand in after.demands {
+    expect 0 <= demand.missing() <= before.demands[position].missing()
+    expect demand.draws.all(draw => draw.kilograms >= 0)
+    for draw in demand.draws { left[draw.supply] -= draw.kilograms }
+    if is_contested[position] {
+      wanted += demand.wanted
+      usable.extend(demand.draws.map(draw => draw.supply))
+    }
+  }
+
+  expect left == after.spare and left.all(spare => spare >= 0)
+  expect after.demands.sum(demand => demand.missing())
+    == wanted - usable.keys().sum(supply => weights[supply])
+}
+
+// The report, a confirmation and a correction all wait for this.
+test "sharing is quick and small, however far the room is from the orders that need it" {
+  set_time_limit(120s)
+  size = 20_000
+  chain: List<Int> = [0, 1]
+  steps = each(chain, [1, 0, -1], [0, 1, 2, 3], [0, 1, 100])
+  before = row(size, steps, each(Spread.all), each(Spread.all), is_held: each(false, true))
+
+  limits = tasks.Limits { cpu: :total(5s), memory: size * (steps.size * 60 + 300) }
+  (after, is_contested) = tasks.isolated(limits: limits, () => {
+    var sharing = copy before
+    is_marked = sharing.maximize()
+    (sharing, is_marked)
+  })
+
+  expect_best(before, after, is_contested)
 }
