@@ -1,6 +1,7 @@
 // What only auditors may do.
 import error
 import json { Json }
+import system
 import server/http { Request, Response, SignedIn }
 import server/verbs { Verbs }
 import ./access { Viewer }
@@ -11,10 +12,14 @@ import ./planning { Unsupported }
 import ./state { database, State }
 
 pub fn add_routes(edit router: http.Router<Text>) {
-  router.with(order_routes.flow_limits, group => {
-    group.read("GET /overclaims", report)
-    group.write("PUT /certificates/:id/terms", correct)
-  })
+  router.with(
+    order_routes.flow_limits,
+    group => group.write("PUT /certificates/:id/terms", correct),
+  )
+
+  // The report takes in every factory's orders, so only the server's own memory limits it.
+  report_limits = http.Options { ..order_routes.flow_limits, memory: system.no_limit }
+  router.with(report_limits, group => group.read("GET /overclaims", report))
 }
 
 data Report is Json { shortfall: Kilograms, groups: List<GroupView> }

@@ -1,6 +1,6 @@
 // Shares supplies among demands by maximum flow. It knows nothing of certificates or orders.
-import graph
 import ./certificate { Kilograms, Weight }
+import ./network { Network }
 
 // A supply that a demand may use, and how much it takes from it now.
 pub data Draw { supply: Size, kilograms: Kilograms = 0 }
@@ -19,43 +19,49 @@ pub data Sharing { demands: List<Demand> = [], spare: List<Kilograms> = [] }
 // that a short one could use, directly or by moving others. Together the contested demands want
 // more than all of their supplies have, by just the amount that's missing.
 pub fn Sharing.maximize(edit self) -> List<Bool> {
-  // The nodes are the demands, then the supplies, and then the source and the sink.
-  first_supply = @demands.size
-  source = first_supply + @spare.size
-  sink = source + 1
+  // What's missing is carried toward what's spare, in hundredths of a kilogram.
+  var network = @network()
+  missing = @demands.map(demand => demand.missing().units)
+  var balances = missing + @spare.map(spare => -spare.units)
+  network.settle(edit balances)
+  is_reached = network.reach_of_surpluses(balances)
 
-  // Each draw has two edges, to take more and to give some back. The first never fills up, because
-  // no weight comes near its capacity.
-  var edges = Edges {}
-  for node, demand in @demands {
-    for draw in demand.draws {
-      edges.add(node, first_supply + draw.supply, u32.max_value())
-      edges.add(first_supply + draw.supply, node, u32(draw.kilograms.units))
+  // What found nothing may have stopped anywhere, so it goes back to the demands that were short.
+  for node, edit balance in balances {
+    balance = if node < missing.size { balance - missing[node] } else { max(balance, 0) }
+  }
+
+  network.settle(edit balances)
+
+  for node, edit demand in @demands {
+    for link, edit draw in demand.draws {
+      drawn = Kilograms.units(network.room_into(node, link))
+      @spare[draw.supply] -= drawn - draw.kilograms
+      draw.kilograms = drawn
     }
   }
 
-  for node, demand in @demands { edges.add(source, node, u32(demand.missing().units)) }
-  for supply, spare in @spare { edges.add(first_supply + supply, sink, u32(spare.units)) }
-
-  network = graph.Network.from_edges(sink + 1, edges.ends) else panic("the network is too large")
-  flow = network.max_flow(source, sink, edges.capacities)
-
-  var edge = 0
-  for edit demand in @demands {
-    for edit draw in demand.draws {
-      gain = Kilograms.units(Int(flow.edge_flows[edge]) - Int(flow.edge_flows[edge + 1]))
-      draw.kilograms += gain
-      @spare[draw.supply] -= gain
-      edge += 2
-    }
-  }
-
-  copy flow.is_source_side[..first_supply]
+  copy is_reached[..@demands.size]
 }
 
-type Edges { ends: List<(Int, Int)> = [], capacities: List<u32> = [] }
+// The nodes are the demands, and then the supplies. Each draw is a link, along which a demand can
+// take more, or give back what it has.
+fn Sharing.network(self) -> Network {
+  first_supply = @demands.size
+  var link_counts: List<Size> = @demands.map(demand => demand.draws.size)
+  link_counts.grow_by(@spare.size, 0)
+  for demand in @demands {
+    for draw in demand.draws { link_counts[first_supply + draw.supply] += 1 }
+  }
 
-fn Edges.add(edit self, from: Int, to: Int, capacity: u32) {
-  @ends.push((from, to))
-  @capacities.push(capacity)
+  // There's always room to take more, because no weight comes near the limit.
+  var network = Network(link_counts)
+  for node, demand in @demands {
+    for draw in demand.draws {
+      held = u32(draw.kilograms.units)
+      network.link(node, first_supply + draw.supply, u32.max_value() - held, room_back: held)
+    }
+  }
+
+  network
 }
