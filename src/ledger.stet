@@ -31,7 +31,12 @@ pub fn Ledger.certificate(self, id: Str) -> Certificate {
 
 // Adds a certificate, unless it's already known. A repeat changes nothing, whatever its terms.
 pub fn Ledger.register(edit self, id: Str, issuer: Label, number: Label, terms: Terms) {
-  claim if (old @certificates).row(id) is not none { identical(self, old self) }
+  claim if (old @certificates).row(id) is not none {
+    identical(self, old self)
+  } else {
+    @certificates.row(id)?.terms == terms
+  }
+
   claim if (old self).is_sound() { @is_sound() and @keeps_confirmed(old self) }
 
   if not @certificates.has(id) {

@@ -117,6 +117,8 @@ pub fn save(edit state: State, id: Str, upload: Upload) {
   claim if succeeds { identical(state.uploads.row(id), some(upload)) }
   claim if (old state.ledger.certificates).row(upload.certificate) is not none {
     identical(state.ledger, old state.ledger)
+  } else if succeeds {
+    state.ledger.certificates.row(upload.certificate)?.terms == upload.terms
   }
 
   claim if (old state).is_united() and is_id_of(upload.certificate, upload.issuer, upload.number) {
