@@ -74,7 +74,7 @@ data NewOrder is Json {
 fn place(caller: SignedIn<Text>, request: Request, new: NewOrder) -> Response {
   database.write(request, caller, (state, tx) => {
     viewer = access.permit(state, caller, :place_order)
-    factory = error.found(tx.members.get(viewer.id))
+    factory = tx.members.get(viewer.id) else panic("an account is never deleted")
     buyer = error.check_field("buyer", buyer_named(state, tx, new.buyer), "isn't a buyer's name")
     order = Order {
       factory: Party { id: factory.id, name: factory.name },

@@ -81,7 +81,7 @@ fn create(caller: SignedIn<Text>, edit out: http.Stream, request: Request, state
     database,
     (state, _) => access.permit(state, caller, :upload).id,
     (state, tx, document, file_type) => {
-      factory = error.found(tx.members.get(tx.user_id))
+      factory = tx.members.get(tx.user_id) else panic("an account is never deleted")
       certificate_id = certificate_named(state, stated.issuer, stated.number)
       upload = Upload {
         certificate: certificate_id,
