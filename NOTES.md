@@ -1,24 +1,39 @@
 # Notes
 
 ## Open questions
+- **What if an inflated certificate is found after its orders are confirmed?** A correction that
+  would leave a confirmed order short is refused, even if it's true. So if one ton is uploaded as
+  ten, and ten tons are confirmed, an auditor can't record the real weight, and sees no group. The
+  alternatives are to let an auditor revoke confirmations, or to have one approve each certificate
+  before it supports anything.
+- **Which upload is right when two disagree?** The first one's weight and dates stand. The others
+  are kept and shown to auditors as disputed, and they can correct the certificate. Until then, an
+  order can be confirmed for more than its own upload states. A factory can also block another's
+  certificate, by uploading its number first with 1 kg. The alternative is to hold confirmations
+  while an upload is disputed, but then any factory could hold up any certificate.
+- **Are "1-23" and "12-3" one certificate?** Here they are, as are issuers that differ only in
+  Bengali vowel signs, such as "তুলা" and "তেল". Nobody can separate them, and the second gets the
+  first one's weight: a 100 kg "12-3" supports 5,000 kg after a 10,000 kg "1-23". The alternative is
+  to keep the breaks between digits, but then "TC-2027-01" and "TC202701" would count twice.
+- **What if a certificate goes by two names?** A fresh scan counts again, unseen, under "CU" and
+  "Control Union", "TC-008" and "TC-8", a mistyped number, or letters that only look alike, such as
+  a Cyrillic "ТС". Changing one byte makes a fresh scan. Nobody can merge the two, and a file that
+  went in under a wrong number is refused under the right one. Catching those needs a register of
+  issuers, or a way for auditors to merge certificates.
+- **Can a buyer learn nothing at all?** A confirmation has to say whether the cotton is there. That
+  yes or no is all that a buyer gets, but it can be enough. One who is refused 364 kg of a ton, and
+  then confirms 363 kg, knows that others hold about 637 kg, though not who or in how many orders.
+  A factory that uploads the same number is told just what's left. The alternative is for auditors
+  to confirm orders, in batches.
 - **Who confirms an order?** The spec doesn't say. Here its buyer does, so a factory can't tie up a
   certificate with orders that nobody placed. A confirmation is final.
-- **Can a buyer learn nothing at all?** A refused confirmation has to say that the cotton isn't
-  there, which puts a bound on what other orders hold. That yes or no is all that a buyer gets: no
-  allocated, remaining or missing kilograms.
-- **Which upload is right when two disagree?** The first one's weight and dates stand. The others
-  are kept and shown to auditors, who can correct the certificate. A correction that would leave a
-  confirmed order short is refused, even if the correction is true.
-- **What if an issuer goes by two names?** "CU" and "Control Union" count as two issuers, so a fresh
-  scan under the other name is a new certificate. So is one whose number is mistyped. Catching those
-  needs a register of issuers, which the spec doesn't give.
-  It can go the other way too: numbers "1-23" and "12-3" from one issuer count as one certificate.
 - **What if a document names other buyers?** Files aren't read or redacted. A buyer gets only the
   copies that the factory cited for their order, and what's in them is up to the factory.
 - **Which orders are eligible?** Those that cite the certificate, and whose date is within its
   dates, both ends included. Today's date plays no part.
 - **Who says that someone is a factory or a buyer?** An auditor. Otherwise a stranger could use up
-  any certificate, or take a buyer's name.
+  any certificate, or take a buyer's name. The auditor goes by the name alone, and anyone can sign
+  up with one that looks like another's.
 
 ## Rules that must always hold
 1. A certificate's allocated kilograms never exceed its weight, however often it is uploaded.

@@ -66,7 +66,9 @@ safely, send an `idempotency-key` header.
 ## How sure each rule is
 
 The proofs take it that the store and sign-in libraries work as documented. Those about saved data
-start from an empty store and follow every route. Rows on the disk aren't checked again.
+start from an empty store and follow every route. Rows on the disk aren't checked again. A
+certificate's weight and dates are what its first upload states, until an auditor corrects them, and
+nothing compares them with the document. NOTES.md has the ways that this can go wrong.
 
 **Checked on every call, with a proof that the check is enough.** The flow itself isn't proved. The
 ledger tests what it proposes, and if that's wrong, the request gets 500 and nothing is saved.
@@ -82,13 +84,14 @@ ledger tests what it proposes, and if that's wrong, the request gets 500 and not
 **Proved of every route** (src/state.stet and src/identity.stet):
 - A confirmed order is never changed, withdrawn or made pending again.
 - An upload's certificate is the one whose id comes from its issuer and number, and all uploads of
-  one file are of one certificate. So orders that cite the same issuer and number, or the same file,
-  compete for one weight.
+  one file are of one certificate. So orders that cite the same issuer and number, or the same file
+  byte for byte, compete for one weight.
 - An upload's record is never changed or removed, and a certificate is never removed or relabeled.
 
 **Proved of the functions that the routes call:**
-- Saving a repeated upload changes neither the certificate's terms nor any allocation. An upload is
-  refused as reused only if its file is saved as another certificate (src/upload_routes.stet).
+- A first upload sets its certificate's terms, and a repeat changes neither those nor any
+  allocation. An upload is refused as reused only if its file is saved as another certificate
+  (src/upload_routes.stet).
 - The functions that find and list orders give a buyer only their own, and none of the shares.
 - The evidence and the documents that a buyer gets for an order are the same whatever is uploaded,
   and however other orders are placed, withdrawn, confirmed or rearranged (src/privacy.stet).
@@ -99,7 +102,10 @@ ledger tests what it proposes, and if that's wrong, the request gets 500 and not
 its parties withdraw it, only its buyer confirms it, and only auditors change roles and terms.
 
 **Only tested:**
-- That different spellings get the same id, and different certificates get different ones.
+- Which spellings count as the same issuer and number. Every printable character is tried in upper
+  and lower case.
+- That a repeat finds a certificate that an earlier release saved under another id.
+- That confirming one of a buyer's orders confirms none of their others.
 - That the search always finds an arrangement or a reason to refuse, and never ends in a 500. That
   `supportable` is right, and that the groups leave out no order and have none to spare. These are
   compared with a model that tries every subset of 7 orders, and with a plain flow in hundredths of a
@@ -107,9 +113,12 @@ its parties withdraw it, only its buyer confirms it, and only auditors change ro
 - That each route passes on the real caller and sends what those functions return, and that a stored
   file's bytes come back.
 - That a buyer's pages, cursors and refusals, and their replies to a confirmation or a withdrawal,
-  tell them nothing more of other orders. How long a reply takes is neither proved nor tested.
+  tell them nothing of other orders but whether their own fits. That does put a bound on the others'
+  total. How long a reply takes is neither proved nor tested.
+- That the flow is quick, on 288 shapes of 20,000 orders. Some other shape could still be slow.
 - Requests at the same time, crashes and disk faults.
 
-With 100,000 linked orders, the slowest requests took under a second if each order cited 3
-certificates. If each cited 50, they took 2.6 s, and the server peaked at 1.5 GB. That last run was
-before refusals and groups were checked, which added up to a quarter at 3 citations.
+With 100,000 orders that all cite the same certificates, the slowest requests took 0.6 s at 3
+citations each, and 1.2 s at 50, when the server peaked at 1 GB. On chains of 100,000 certificates,
+the flow took up to 5 s. The auditors' report took 18 s for 700,000 orders of 50 citations. It gets
+504 after a minute, and 503 or 507 if the server hasn't the memory for it.
