@@ -1,7 +1,8 @@
-import json
 import tasks
-import server/scenarios { Reply, TestClient }
-import ./steps { Cast, confirm, is_refused, place, post_order, upload, uploaded, with_cast }
+import server/scenarios { wait }
+import ./steps {
+  Cast, confirm, correct, is_refused, place, post_order, upload, uploaded, with_cast,
+}
 
 with scenarios
 
@@ -42,19 +43,6 @@ test "a group has just the orders that compete, and goes when one is withdrawn" 
   })
 }
 
-fn correct(
-  auditor: TestClient,
-  certificate: Str,
-  kilograms: Int,
-  until: Str = "2027-12-31",
-) -> Reply {
-  terms = json.object()
-    .put("kilograms", kilograms)
-    .put("valid_from", "2027-01-01")
-    .put("valid_until", until)
-  auditor.put("/certificates/{certificate}/terms", terms.finish())
-}
-
 test "an auditor corrects an inflated certificate, as far as confirmed orders allow" {
   with_cast((Cast { audra, mill, bo, .. }) => {
     inflated = upload(mill, "A", 10_000)
@@ -73,6 +61,25 @@ test "an auditor corrects an inflated certificate, as far as confirmed orders al
     expect mill.get("{order}/support").json_at("shares.1.kilograms") == "500.00"
     expect bo.get(order).json_at("certificates.0.in_force.kilograms") == "1000.00"
     expect audra.get("/uploads?disputed=true").text_at("items.0.id") == inflated.text_at("id")
+  })
+}
+
+test "a refused correction names the confirmed orders that are in its way" {
+  with_cast((Cast { audra, mill, bo, cy, .. }) => {
+    inflated = upload(mill, "TC-1", 10_000)
+    cited = [inflated.text_at("id")]
+    for (buyer, kilograms) in [(bo, 4000), (cy, 4000), (bo, 600)] {
+      expect confirm(buyer, place(mill, buyer, kilograms, cited)).status() == 200
+      wait(1s)
+    }
+
+    confirmed = audra.get("/orders").json_at("items")
+    pending = place(mill, bo, 400, cited)
+
+    refusal = correct(audra, inflated.text_at("certificate"), 1000)
+    expect is_refused(refusal, 409, "unsupported")
+    expect refusal.json_at("shortfall") == "7600.00" and refusal.json_at("orders") == confirmed
+    expect bo.get(pending).json_at("certificates.0.in_force.kilograms") == "10000.00"
   })
 }
 

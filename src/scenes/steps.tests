@@ -99,6 +99,19 @@ pub fn with_cast(scene: fn(Cast)) {
 
 pub fn confirm(buyer: TestClient, order: Str) -> Reply { buyer.post("{order}/confirm", "") }
 
+pub fn correct(
+  auditor: TestClient,
+  certificate: Str,
+  kilograms: Int,
+  until: Str = "2027-12-31",
+) -> Reply {
+  terms = json.object()
+    .put("kilograms", kilograms)
+    .put("valid_from", "2027-01-01")
+    .put("valid_until", until)
+  auditor.put("/certificates/{certificate}/terms", terms.finish())
+}
+
 // Follows the cursors through a client's list of orders, and returns each page's reply.
 pub fn pages(client: TestClient, limit: Int) -> List<Reply> {
   var replies = List<Reply>(), from = ""
