@@ -75,9 +75,17 @@ pub fn supportable(model: Model, purchase: Size) -> Kilograms {
   model.purchases[purchase].kilograms - shares.missing
 }
 
+pub fn overclaiming_groups(model: Model) -> List<List<Size>> { groups_among(model, _ => true) }
+
+// The orders of all the groups, if only confirmed ones counted.
+pub fn confirmed_overclaimers(model: Model) -> List<Size> {
+  groups = groups_among(model, number => model.purchases[number].is_confirmed)
+  groups.flat_map(group => group).sorted()
+}
+
 // The purchases that are short, and whoever holds something that one of those could use, and so on.
-pub fn overclaiming_groups(model: Model) -> List<List<Size>> {
-  shares = share_out(model, _ => true)
+fn groups_among(model: Model, includes: fn(Size) -> Bool) -> List<List<Size>> {
+  shares = share_out(model, includes)
   var contested = copy shares.short, at = 0
   while at < contested.size {
     purchase = contested[at]

@@ -81,6 +81,29 @@ fn expect_groups(auditor: TestClient, model: Model, orders: [Text]) {
   }
 }
 
+// Returns whether the server took the corrected terms of one paper. A refusal has to say which
+// orders are in the way, and by how much.
+fn try_correct(
+  auditor: TestClient,
+  certificate: Str,
+  paper: Size,
+  corrected: Model,
+  orders: [Text],
+) -> Bool {
+  reply = correct(auditor, certificate, corrected.papers[paper])
+  shortfall = plain_flow.confirmed_shortfall(corrected)
+  if shortfall == 0 {
+    expect reply.status() == 200
+    return true
+  }
+
+  expect is_refused(reply, 409, "unsupported") and reply.json_at("shortfall") == "{shortfall}"
+  named = json.decode<List<SentId>>(reply.json_at("orders"))
+  expect named.map(order => position(orders, order.id)).sorted()
+    == plain_flow.confirmed_overclaimers(corrected)
+  false
+}
+
 test "the server confirms, refuses and reports a crowd's orders as the model does" (seed: u64) {
   set_time_limit(5m)
   with_cast((Cast { audra, mill, loom, bo, cy }) => {
@@ -128,10 +151,9 @@ test "the server confirms, refuses and reports a crowd's orders as the model doe
 
       if rng.below(10) == 0 {
         (paper, corrected) = crowd.correction(edit rng, expected)
-        fits = plain_flow.confirmed_shortfall(corrected) == 0
-        expect correct(audra, certificates[paper], corrected.papers[paper]).status()
-          == if fits { 200 } else { 409 }
-        if fits { expected = corrected }
+        if try_correct(audra, certificates[paper], paper, corrected, orders) {
+          expected = corrected
+        }
       }
 
       if step % 40 == 39 {
