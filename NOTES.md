@@ -61,6 +61,9 @@
 - A pending order reserves nothing, but counts in the auditors' groups.
 - A group leaves out an order that its other certificates could support. An order that's eligible
   for no certificate is a group by itself.
+- A correction that would leave a confirmed order short changes nothing, even if it's true. Its 409
+  has the `shortfall` and the `orders`, newest first, of all the groups that there would be under
+  its terms if only confirmed orders counted.
 - A factory may have 100,000 orders, 100,000 uploads and 10 GiB of documents.
 - An auditor can't change their own role. A member whose role is taken away sees nothing, and their
   uploads and orders stay.

@@ -56,7 +56,7 @@ as $audra /overclaims  # one group: 1,200 kg claimed, and 1,000 kg available
 | `DELETE /orders/:id` | factory, buyer | Withdraws a pending order |
 | `GET /orders/:id/support` | factory, auditor | A confirmed order's shares, or the most that a pending one could get |
 | `GET /overclaims` | auditor | The groups of orders that claim more than exists, worst first |
-| `PUT /certificates/:id/terms` | auditor | Corrects `kilograms`, `valid_from` and `valid_until` |
+| `PUT /certificates/:id/terms` | auditor | Corrects `kilograms`, `valid_from` and `valid_until`, or answers 409 `unsupported` with the `shortfall` and the confirmed `orders` in its way |
 | `GET /healthz` | anyone | Says that the server is up |
 
 Factories and buyers reach only their own uploads and orders, and get 404 for others. Lists are

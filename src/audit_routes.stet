@@ -6,9 +6,10 @@ import server/http { Request, Response, SignedIn }
 import server/verbs { Verbs }
 import ./access { Viewer }
 import ./certificate { Kilograms, Terms }
+import ./ledger { Tally }
 import ./order_routes { OrderView }
 import ./overclaims { Group }
-import ./planning { Unsupported }
+import ./planning { Overclaimed }
 import ./state { database, State }
 
 pub fn add_routes(edit router: http.Router<Text>) {
@@ -48,18 +49,20 @@ fn report(caller: SignedIn<Text>, request: Request) -> Report {
   })
 }
 
-fn group_view(state: State, auditor: Viewer, group: Group) -> GroupView {
-  orders = group.orders.map(id => {
+fn order_views(state: State, auditor: Viewer, ids: [Text]) -> List<OrderView> {
+  ids.map(id => {
     order = access.find_order(state, auditor, id) else panic("an auditor sees every order")
     order_routes.view(state, id, order)
   })
+}
 
+fn group_view(state: State, auditor: Viewer, group: Group) -> GroupView {
   GroupView {
     claimed: group.claimed,
     available: group.available,
     shortfall: group.shortfall(),
     certificates: group.certificates.map(id => certificate_view(state, id)),
-    orders,
+    orders: order_views(state, auditor, group.orders),
   }
 }
 
@@ -76,12 +79,27 @@ fn certificate_view(state: State, id: Str) -> CertificateView {
 
 fn correct(caller: SignedIn<Text>, request: Request, id: Str, terms: Terms) -> Response {
   database.write(request, caller, (state, _) => {
-    _ = access.permit(state, caller, :audit)
+    auditor = access.permit(state, caller, :audit)
     if not state.ledger.certificates.has(id) { fail error.not_found() }
-    planning.correct(edit state.ledger, id, terms) catch Unsupported(_) {
-      fail error.conflict("that would leave a confirmed order short", code: "unsupported")
+    planning.correct(edit state.ledger, id, terms) catch Overclaimed(overclaimed) {
+      return refusal(state, auditor, overclaimed.tally)
     }
 
     http.json_of(200, certificate_view(state, id))
   })
+}
+
+// It has the fields of any other error, and the confirmed orders that are in a correction's way.
+data Refusal is Json { error: Text, message: Text, shortfall: Kilograms, orders: List<OrderView> }
+
+fn refusal(state: State, auditor: Viewer, tally: Tally) -> Response {
+  var orders = order_views(state, auditor, tally.orders)
+  orders.sort_by(order => (order.placed_at, order.id[..]))
+  orders.reverse()
+  http.json(409, json.encode(Refusal {
+    error: "unsupported",
+    message: "that would leave a confirmed order short",
+    shortfall: tally.shortfall(),
+    orders,
+  }))
 }

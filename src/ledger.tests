@@ -71,11 +71,12 @@ test "new terms are ruled out only if confirmed orders wouldn't fit" {
   var ledger = sample()
   ledger.place("rigid", order(41, ["a"]))
   ledger.rearrange([move("rigid", [("a", 41)])])
-  expect ledger.rules_out_terms("a", each(terms(40), terms(100, until: 14)), ids(["rigid"]))
-  expect not ledger.rules_out_terms(
+  expect ledger.case_against("a", terms(40), ids(["rigid"]))?.shortfall() == 1
+  expect ledger.case_against("a", terms(100, until: 14), ids(["rigid"]))?.shortfall() == 41
+  expect ledger.case_against(
     "a",
     terms(41),
     ids(each(["rigid"][..], ["rigid", "confirmed"], ["rigid", "pending"])),
-  )
+  ) is none
   expect ledger.certificate("a").terms == terms(100)
 }

@@ -2,11 +2,14 @@
 // trusted: the ledger checks whatever it comes up with, before that's saved or anyone is refused.
 import ./allocation { Allocation }
 import ./certificate { Certificate, Kilograms, Terms }
-import ./ledger { Ledger, Move }
+import ./ledger { Ledger, Move, Tally }
 import ./pool { Pool }
 
 // Confirmed orders hold too much of what's needed, however they're arranged.
 pub data Unsupported {}
+
+// The confirmed orders that would claim more than exists under a certificate's new terms.
+pub data Overclaimed { tally: Tally }
 
 // The most that an order could be given while every confirmed order stays fully supported.
 pub fn supportable(ledger: Ledger, order_id: Str) -> Kilograms {
@@ -55,18 +58,16 @@ pub fn confirm(edit ledger: Ledger, order_id: Str, plan: Plan) {
 }
 
 // Gives a certificate new terms and finds room again for the orders that hold it, or fails with
-// `Unsupported` and leaves it as it was.
+// `Overclaimed` and leaves it as it was.
 pub fn correct(edit ledger: Ledger, certificate_id: Str, terms: Terms) {
   claim if (old ledger).is_sound() { succeeds == (old ledger).can_correct(certificate_id, terms) }
   claim if fails { identical(ledger, old ledger) }
 
   var pool = Pool.releasing(ledger, certificate_id, terms)
   if fill(edit pool, ledger) is some(rivals) {
-    if not ledger.rules_out_terms(certificate_id, terms, rivals) {
-      panic("the search gave up too soon")
-    }
-
-    fail Unsupported {}
+    tally =
+      ledger.case_against(certificate_id, terms, rivals) else panic("the search gave up too soon")
+    fail Overclaimed { tally }
   }
 
   ledger.correct(certificate_id, terms, plan_from(pool, ledger).moves)

@@ -26,6 +26,12 @@ fn expect_sound(ledger: Ledger, model: Model) {
   }
 }
 
+fn expect_in_the_way(tally: Tally, corrected: Model) {
+  expect tally.shortfall() == plain_flow.confirmed_shortfall(corrected)
+  expect tally.orders.sorted()
+    == plain_flow.confirmed_overclaimers(corrected).map(number => "{number}").sorted()
+}
+
 // A plan that was made ahead is used when its order is confirmed, whatever has happened since.
 type Action =
   | plan_ahead(PurchaseNumber)
@@ -59,8 +65,9 @@ test "a confirmation or a correction is accepted just when the model allows it" 
       :correct_terms(number, drawn) => {
         paper = drawn.paper()
         hoped.papers[number] = paper
-        correct(edit ledger, "{number}", samples.terms_of(paper)) catch Unsupported(_) {
+        correct(edit ledger, "{number}", samples.terms_of(paper)) catch Overclaimed(refusal) {
           expect hoped.confirmed_shortfall() > 0
+          expect_in_the_way(refusal.tally, hoped)
           hoped = copy expected
         }
       }
@@ -146,7 +153,8 @@ fn compare_crowd(seed: u64) -> Int {
       is_accepted = {
         correct(edit ledger, "{paper}", samples.terms_of(corrected.papers[paper]))
         true
-      } catch Unsupported(_) {
+      } catch Overclaimed(refusal) {
+        expect_in_the_way(refusal.tally, corrected)
         false
       }
 

@@ -19,11 +19,12 @@ pub fn Ledger.rules_out_order(self, order_id: Str, rivals: Set<Text>) -> Bool {
   tally.shortfall() > 0
 }
 
-// Whether these rivals show that a certificate can't be given these terms.
-pub fn Ledger.rules_out_terms(self, certificate_id: Str, terms: Terms, rivals: Set<Text>) -> Bool {
-  claim if result { not @can_correct(certificate_id, terms) }
+// If these rivals show that a certificate can't be given these terms, returns their tally under
+// those terms.
+pub fn Ledger.case_against(self, certificate_id: Str, terms: Terms, rivals: Set<Text>) -> Tally? {
+  claim if result is not none { not @can_correct(certificate_id, terms) }
 
-  if not rivals.all(id => @is_confirmed(id)) { return false }
+  if not rivals.all(id => @is_confirmed(id)) { return none }
   var corrected = copy self
 
   // allow(lost-edit): the new terms are only being tried.
@@ -35,7 +36,7 @@ pub fn Ledger.rules_out_terms(self, certificate_id: Str, terms: Terms, rivals: S
     a_shortfall_is_final(corrected, tally, other)
   }
 
-  tally.shortfall() > 0
+  if tally.shortfall() > 0 { tally } else { none }
 }
 
 // None of the rest runs.
