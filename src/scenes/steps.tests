@@ -99,6 +99,8 @@ pub fn with_cast(scene: fn(Cast)) {
 
 pub fn confirm(buyer: TestClient, order: Str) -> Reply { buyer.post("{order}/confirm", "") }
 
+pub fn revoke(auditor: TestClient, order: Str) -> Reply { auditor.post("{order}/revoke", "") }
+
 pub fn correct(
   auditor: TestClient,
   certificate: Str,

@@ -1,0 +1,60 @@
+import json
+import server/scenarios { Reply, power_loss, start, wait }
+import ./steps { Cast, confirm, correct, is_refused, pdf, place, revoke, upload, with_cast }
+
+with scenarios
+
+data SentId is json.Json { id: Text }
+
+// The paths of the orders that a refused correction names.
+fn in_the_way(refusal: Reply) -> Set<Text> {
+  Set.of(json.decode<List<SentId>>(refusal.json_at("orders")).map(order => "/orders/{order.id}"))
+}
+
+test "an auditor revokes orders until a certificate's true weight can be recorded" {
+  with_cast((Cast { audra, mill, bo, cy, .. }) => {
+    inflated = upload(mill, "TC-1", 10_000)
+    (certificate, cited) = (inflated.text_at("certificate"), [inflated.text_at("id")])
+    a = place(mill, bo, 4000, cited)
+    wait(1s)
+    (b, c) = (place(mill, cy, 4000, cited), place(mill, bo, 600, cited))
+    d = place(mill, bo, 400, cited)
+    for (buyer, order) in [(bo, a), (cy, b), (bo, c)] {
+      expect confirm(buyer, order).status() == 200
+    }
+
+    expect in_the_way(correct(audra, certificate, 1000)) == Set.of([a, b, c])
+
+    revoked = revoke(audra, a)
+    expect revoked.status() == 200 and revoked.text_at("status") == "revoked"
+    refusal = correct(audra, certificate, 1000)
+    expect is_refused(refusal, 409, "unsupported") and refusal.json_at("shortfall") == "3600.00"
+    expect in_the_way(refusal) == Set.of([b, c])
+
+    expect revoke(audra, b).status() == 200 and correct(audra, certificate, 1000).status() == 200
+    expect bo.get(c).text_at("order.status") == "confirmed"
+    expect audra.get("/overclaims").json_at("groups") == "[]"
+    expect is_refused(revoke(audra, d), 409, "pending")
+    expect revoke(audra, "/orders/unknown").status() == 404
+    expect confirm(bo, d).status() == 200
+
+    more = json.object().put("buyer", "bo").put("name", "a shirt").put("kilograms", 0.01)
+    placed = mill.post("/orders", more.put("date", "2027-06-01").put("uploads", cited).finish())
+    expect is_refused(confirm(bo, "/orders/{placed.text_at("id")}"), 409, "unsupported")
+
+    power_loss()
+    start([])
+    expect bo.get("/orders").json_at("items.3") == revoked.body
+    expect bo.get(bo.get(a).text_at("certificates.0.document")).body == pdf("mill's scan of TC-1")
+    expect mill.get("{a}/support").body
+      == `{"status":"revoked","kilograms":4000.00,"supportable":0.00,"shares":[]}`
+    for reply in [confirm(bo, a), bo.delete(a), mill.delete(a)] {
+      expect is_refused(reply, 409, "revoked")
+    }
+
+    again = revoke(audra, a)
+    expect again.status() == 200 and again.body == revoked.body
+    for party in [bo, mill] { expect revoke(party, c).status() == 403 }
+    expect cy.get(a).status() == 404 and confirm(cy, a).status() == 404
+  })
+}
