@@ -3,8 +3,15 @@
 import ./certificate { Kilograms }
 
 pub data Paper { kilograms: Kilograms, from: Int, until: Int }
-pub data Purchase { kilograms: Kilograms, day: Int, cites: List<Size>, is_confirmed: Bool = false }
+pub type Status = pending | confirmed | revoked
+pub data Purchase { kilograms: Kilograms, day: Int, cites: List<Size>, status: Status = :pending }
 pub data Model { papers: List<Paper> = [], purchases: List<Purchase> = [] }
+
+pub fn Model.is_confirmed(self, purchase: Size) -> Bool {
+  @purchases[purchase].status is :confirmed
+}
+
+pub fn Model.is_revoked(self, purchase: Size) -> Bool { @purchases[purchase].status is :revoked }
 
 pub fn Model.is_eligible(self, purchase: Size, paper: Size) -> Bool {
   day = @purchases[purchase].day
@@ -38,9 +45,7 @@ pub fn Model.confirmed_shortfall(self) -> Kilograms {
   var worst = Kilograms(0)
   for subset in 0..(1 << @purchases.size) {
     purchases = @members(subset)
-    if purchases.all(purchase => @purchases[purchase].is_confirmed) {
-      worst = max(worst, @excess(purchases))
-    }
+    if purchases.all(purchase => @is_confirmed(purchase)) { worst = max(worst, @excess(purchases)) }
   }
 
   worst
@@ -51,6 +56,7 @@ pub fn Model.overclaiming_groups(self) -> List<List<Size>> {
   var worst = List<Size>()
   for subset in 0..(1 << @purchases.size) {
     purchases = @members(subset)
+    if purchases.any(purchase => @is_revoked(purchase)) { continue }
     if (@excess(purchases), -purchases.size) > (@excess(worst), -worst.size) { worst = purchases }
   }
 

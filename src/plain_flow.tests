@@ -1,7 +1,7 @@
 // The model's answers, for worlds with too many subsets to try. It shares the cotton out afresh
 // each time, one order after another, and uses none of the program's code.
 import ./certificate { Kilograms }
-import ./model { Model, World }
+import ./model { Model, Status, World }
 
 // `held` has, for each paper, what each purchase takes from it.
 type Shares {
@@ -66,20 +66,23 @@ fn Shares.give(
 }
 
 pub fn confirmed_shortfall(model: Model) -> Kilograms {
-  share_out(model, number => model.purchases[number].is_confirmed).missing
+  share_out(model, number => model.is_confirmed(number)).missing
 }
 
 // The most that a purchase could have beside the confirmed ones.
 pub fn supportable(model: Model, purchase: Size) -> Kilograms {
-  shares = share_out(model, number => number == purchase or model.purchases[number].is_confirmed)
+  if model.is_revoked(purchase) { return 0 }
+  shares = share_out(model, number => number == purchase or model.is_confirmed(number))
   model.purchases[purchase].kilograms - shares.missing
 }
 
-pub fn overclaiming_groups(model: Model) -> List<List<Size>> { groups_among(model, _ => true) }
+pub fn overclaiming_groups(model: Model) -> List<List<Size>> {
+  groups_among(model, number => not model.is_revoked(number))
+}
 
 // The orders of all the groups, if only confirmed ones counted.
 pub fn confirmed_overclaimers(model: Model) -> List<Size> {
-  groups = groups_among(model, number => model.purchases[number].is_confirmed)
+  groups = groups_among(model, number => model.is_confirmed(number))
   groups.flat_map(group => group).sorted()
 }
 
@@ -103,9 +106,9 @@ fn groups_among(model: Model, includes: fn(Size) -> Bool) -> List<List<Size>> {
   model.split(contested)
 }
 
-test "the plain flow agrees with trying every subset" (world: World, is_confirmed: [Bool; 7]) {
+test "the plain flow agrees with trying every subset" (world: World, statuses: [Status; 7]) {
   var small = world.model()
-  for number, edit purchase in small.purchases { purchase.is_confirmed = is_confirmed[number] }
+  for number, edit purchase in small.purchases { purchase.status = statuses[number] }
 
   expect confirmed_shortfall(small) == small.confirmed_shortfall()
   expect overclaiming_groups(small) == small.overclaiming_groups()

@@ -9,7 +9,7 @@ import ./order { Order }
 fn expect_sound(ledger: Ledger, model: Model) {
   var drawn = List.filled(model.papers.size, Kilograms(0))
   for number, purchase in model.purchases {
-    expect ledger.is_confirmed("{number}") == purchase.is_confirmed
+    expect ledger.is_confirmed("{number}") == model.is_confirmed(number)
     allocation = ledger.all_allocations().get("{number}") else continue
     expect allocation.shares.sum(share => share.kilograms) == purchase.kilograms
     for share in allocation.shares {
@@ -50,7 +50,7 @@ test "a confirmation or a correction is accepted just when the model allows it" 
         continue
       }
       :confirm_order(number) => {
-        hoped.purchases[number].is_confirmed = true
+        hoped.purchases[number].status = :confirmed
         most = hoped.purchases[number].kilograms - hoped.confirmed_shortfall()
         expect supportable(ledger, "{number}") == most
         confirm(
@@ -93,7 +93,7 @@ test "an order at the end of a long chain moves every order in it" {
   for number in 0..=links {
     if number == links { expect ledger.certificate("{links}").allocated == 0 }
     confirm(edit ledger, "{number}", plan_for(ledger, "{number}"))
-    chain.purchases[number].is_confirmed = true
+    chain.purchases[number].status = :confirmed
   }
 
   expect plan_for(ledger, "{links + 1}") fails Unsupported {}
@@ -146,7 +146,7 @@ fn compare_crowd(seed: u64) -> Int {
     fits = most == expected.purchases[number].kilograms
     expect supportable(ledger, "{number}") == most
     expect try_confirm(edit ledger, "{number}") == fits
-    expected.purchases[number].is_confirmed = fits
+    if fits { expected.purchases[number].status = :confirmed }
 
     if rng.below(10) == 0 {
       (paper, corrected) = crowd.correction(edit rng, expected)

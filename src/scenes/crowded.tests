@@ -6,7 +6,7 @@ import ../certificate { Kilograms }
 import ../crowd
 import ../model { Model, Paper, Purchase }
 import ../plain_flow
-import ./steps { Cast, confirm, is_refused, pdf, post_upload, with_cast }
+import ./steps { Cast, confirm, is_refused, pdf, post_upload, revoke, with_cast }
 
 with scenarios
 
@@ -46,9 +46,10 @@ fn expect_supported(auditor: TestClient, model: Model, certificates: [Text], ord
   for number, purchase in model.purchases {
     support = auditor.get("/orders/{orders[number]}/support")
     shares = json.decode<List<SentShare>>(support.json_at("shares"))
-    expect (support.text_at("status") == "confirmed") == purchase.is_confirmed
+    expect support.text_at("status") == purchase.status.name
     expect shares.sum(share => share.kilograms)
-      == if purchase.is_confirmed { purchase.kilograms } else { 0 }
+      == if model.is_confirmed(number) { purchase.kilograms } else { 0 }
+    if model.is_revoked(number) { expect support.json_at("supportable") == "0.00" }
     for share in shares {
       paper = position(certificates, share.certificate)
       left[paper] -= share.kilograms
@@ -140,7 +141,7 @@ test "the server confirms, refuses and reports a crowd's orders as the model doe
         // It stays pending, so it reserves nothing, but counts in the groups.
       } else if most == purchase.kilograms {
         expect confirm(buyer, "/orders/{id}").text_at("status") == "confirmed"
-        expected.purchases[number].is_confirmed = true
+        expected.purchases[number].status = :confirmed
       } else {
         expect is_refused(confirm(buyer, "/orders/{id}"), 409, "unsupported")
         if rng.below(3) == 0 {
@@ -151,8 +152,20 @@ test "the server confirms, refuses and reports a crowd's orders as the model doe
 
       if rng.below(10) == 0 {
         (paper, corrected) = crowd.correction(edit rng, expected)
-        if try_correct(audra, certificates[paper], paper, corrected, orders) {
-          expected = corrected
+        var hoped = corrected
+
+        // An auditor who insists can always record the terms, by revoking orders that are named.
+        insists = rng.below(2) == 0
+        loop {
+          if try_correct(audra, certificates[paper], paper, hoped, orders) {
+            expected = hoped
+            break
+          }
+
+          if not insists { break }
+          chosen = rng.choice(plain_flow.confirmed_overclaimers(hoped)) else panic("none is named")
+          expect revoke(audra, "/orders/{orders[chosen]}").text_at("status") == "revoked"
+          hoped.purchases[chosen].status = :revoked
         }
       }
 
