@@ -1,11 +1,6 @@
 # Notes
 
 ## Open questions
-- **What if an inflated certificate is found after its orders are confirmed?** A correction that
-  would leave a confirmed order short is refused, even if it's true. So if one ton is uploaded as
-  ten, and ten tons are confirmed, an auditor can't record the real weight, and sees no group. The
-  alternatives are to let an auditor revoke confirmations, or to have one approve each certificate
-  before it supports anything.
 - **Which upload is right when two disagree?** The first one's weight and dates stand. The others
   are kept and shown to auditors as disputed, and they can correct the certificate. Until then, an
   order can be confirmed for more than its own upload states. A factory can also block another's
@@ -26,7 +21,7 @@
   A factory that uploads the same number is told just what's left. The alternative is for auditors
   to confirm orders, in batches.
 - **Who confirms an order?** The spec doesn't say. Here its buyer does, so a factory can't tie up a
-  certificate with orders that nobody placed. A confirmation is final.
+  certificate with orders that nobody placed.
 - **What if a document names other buyers?** Files aren't read or redacted. A buyer gets only the
   copies that the factory cited for their order, and what's in them is up to the factory.
 - **Which orders are eligible?** Those that cite the certificate, and whose date is within its
@@ -37,7 +32,8 @@
 
 ## Rules that must always hold
 1. A certificate's allocated kilograms never exceed its weight, however often it is uploaded.
-2. An order already confirmed stays fully supported when allocations are rearranged.
+2. A confirmed order stays confirmed and fully supported, however allocations are rearranged, unless
+   an auditor revokes that very order. A revoked order never holds cotton again.
 3. Buyers never learn the names or quantities of other buyers' orders.
 4. An order is supported only by certificates that it cites and that are valid on its date.
 5. A confirmation is refused for lack of cotton only if no rearrangement could support it.
@@ -64,6 +60,9 @@
 - A correction that would leave a confirmed order short changes nothing, even if it's true. Its 409
   has the `shortfall` and the `orders`, newest first, of all the groups that there would be under
   its terms if only confirmed orders counted.
+- A revoked order has no shares, a `supportable` of 0 and no group. It stays in the lists, keeps its
+  evidence and counts toward its factory's quota. Confirming or withdrawing it gets 409 `revoked`,
+  and revoking it again gets the same 200.
 - A factory may have 100,000 orders, 100,000 uploads and 10 GiB of documents.
 - An auditor can't change their own role. A member whose role is taken away sees nothing, and their
   uploads and orders stay.

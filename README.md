@@ -53,6 +53,7 @@ as $audra /overclaims  # one group: 1,200 kg claimed, and 1,000 kg available
 | `GET /orders/:id` | any role | The evidence: the order, its certificates, and each document's hash and path |
 | `GET /orders/:id/documents/:upload` | any role | Downloads a cited document |
 | `POST /orders/:id/confirm` | buyer | Confirms the order, or answers 409 `unsupported` |
+| `POST /orders/:id/revoke` | auditor | Undoes a confirmation for good, and frees its cotton. A pending order gets 409 `pending` |
 | `DELETE /orders/:id` | factory, buyer | Withdraws a pending order |
 | `GET /orders/:id/support` | factory, auditor | A confirmed order's shares, or the most that a pending one could get |
 | `GET /overclaims` | auditor | The groups of orders that claim more than exists, worst first |

@@ -9,7 +9,7 @@ import ./upload { Party }
 type Member = bo | bob | cy
 type Second = Int where 0 <= it < 4
 type Limit = Int where 1 <= it <= 3
-type Fate = pending | confirmed | withdrawn
+type Fate = pending | confirmed | revoked | withdrawn
 data Placed { buyer: Member, factory: Member, second: Second, fate: Fate }
 
 fn state_with(orders: [Placed], keeps: fn(Placed) -> Bool) -> State {
@@ -28,6 +28,10 @@ fn state_with(orders: [Placed], keeps: fn(Placed) -> Bool) -> State {
     match placed.fate {
       :pending => {}
       :confirmed => state.ledger.rearrange([samples.move(id, [("a", 1)])])
+      :revoked => {
+        state.ledger.rearrange([samples.move(id, [("a", 1)])])
+        state.ledger.revoke(id)
+      }
       :withdrawn => expect state.ledger.withdraw(id)
     }
   }

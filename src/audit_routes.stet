@@ -13,6 +13,7 @@ import ./planning { Overclaimed }
 import ./state { database, State }
 
 pub fn add_routes(edit router: http.Router<Text>) {
+  router.write("POST /orders/:id/revoke", revoke)
   router.with(
     order_routes.flow_limits,
     group => group.write("PUT /certificates/:id/terms", correct),
@@ -102,4 +103,17 @@ fn refusal(state: State, auditor: Viewer, tally: Tally) -> Response {
     shortfall: tally.shortfall(),
     orders,
   }))
+}
+
+// Revoking an order a second time changes nothing, and gets the same reply.
+fn revoke(caller: SignedIn<Text>, request: Request, id: Str) -> Response {
+  database.write(request, caller, (state, _) => {
+    order = error.found(access.find_order(state, access.permit(state, caller, :audit), id))
+    if state.ledger.status(id) is :pending {
+      fail error.conflict("only a confirmed order can be revoked", code: "pending")
+    }
+
+    state.ledger.revoke(id)
+    http.json_of(200, order_routes.view(state, id, order))
+  })
 }

@@ -5,24 +5,39 @@ part refusals, soundness, tally
 import server/store
 import ./allocation { Allocation, Allocations, Share }
 import ./certificate { Certificate, Kilograms, Label, Terms }
-import ./order { Order, Orders }
+import ./order { Order, Orders, Revocation, Revocations, Status }
 
 pub type Ledger {
   pub readonly certificates: store.Table<Text, Certificate> = store.Table(),
   orders: Orders = store.Table(),
   allocations: Allocations = store.Table(),  // by order id, for confirmed orders only
+  revocations: Revocations = store.Table(),  // by order id
 }
 
 pub Ledger is store.Tables
 
 pub fn Ledger.new() -> Ledger { Ledger {} }
 
-// These two have every buyer's rows, so package.stet says which modules may call them.
+// These three have every buyer's rows, so package.stet says which modules may call them.
 pub fn Ledger.all_orders(self) -> read Orders { @orders }
 
 pub fn Ledger.all_allocations(self) -> read Allocations { @allocations }
 
+pub fn Ledger.all_revocations(self) -> read Revocations { @revocations }
+
 pub fn Ledger.is_confirmed(self, order_id: Str) -> Bool { @allocations.has(order_id) }
+
+pub fn Ledger.is_revoked(self, order_id: Str) -> Bool { @revocations.has(order_id) }
+
+pub fn Ledger.status(self, order_id: Str) -> Status {
+  if @is_confirmed(order_id) {
+    :confirmed
+  } else if @is_revoked(order_id) {
+    :revoked
+  } else {
+    :pending
+  }
+}
 
 // Returns a certificate that a saved row refers to.
 pub fn Ledger.certificate(self, id: Str) -> Certificate {
@@ -50,20 +65,41 @@ pub fn Ledger.place(edit self, id: Str, take order: Order) {
   @orders.insert(id, order)
 }
 
-// Returns false, and changes nothing, if the order is confirmed.
+// Returns false, and changes nothing, unless the order is pending.
 pub fn Ledger.withdraw(edit self, id: Str) -> Bool {
   claim if (old self).is_sound() { @is_sound() and @keeps_confirmed(old self) }
 
-  if @is_confirmed(id) { return false }
+  if @status(id) is not :pending { return false }
   @orders.remove(id)
   true
+}
+
+// Frees what a confirmed order holds, for good. Any other order is left as it is.
+pub fn Ledger.revoke(edit self, id: Str) {
+  claim if (old self).is_sound() { @is_sound() }
+  claim if (old self).is_confirmed(id) {
+    @status(id) is :revoked
+  } else {
+    identical(self, old self)
+  }
+
+  claim @allocations.differs_only_at(old @allocations, id)
+    and @revocations.differs_only_at(old @revocations, id)
+  claim @has_same_certificates(old self)
+  claim every other: Text { @terms(other) == (old self).terms(other) }
+
+  allocation = @allocations.get(id) else return
+  @add_to_totals(allocation.shares, sign: -1)
+  @allocations.remove(id)
+  @revocations.insert(id, Revocation {})
 }
 
 // A new allocation for an order, which confirms it if it wasn't already.
 pub data Move { order_id: Text, allocation: Allocation }
 
 // Makes the moves together, so one may take what a later one gives up. Moves that leave an order
-// short or a certificate overdrawn can only come from a bug, so it panics and nothing is saved.
+// short or a certificate overdrawn, or that give a revoked order anything, can only come from a
+// bug, so it panics and nothing is saved.
 pub fn Ledger.rearrange(edit self, moves: [Move]) {
   claim if (old self).is_sound() { @is_sound() }
   claim @keeps_confirmed(old self)
@@ -129,7 +165,8 @@ fn Ledger.has_full_support(self, order_id: Str) -> Bool {
 
   order = @orders.get(order_id) else return false
   allocation = @allocations.get(order_id) else return false
-  allocation.shares.sum(share => share.kilograms) == order.kilograms
+  not @is_revoked(order_id)
+    and allocation.shares.sum(share => share.kilograms) == order.kilograms
     and allocation.shares.all(share => {
       order.citations.any(cited => cited.certificate == share.certificate)
         and @certificate(share.certificate).terms.covers(order.date)

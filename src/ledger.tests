@@ -48,6 +48,16 @@ test "a confirmed order stays fully supported" {
   expect panics(ledger => ledger.rearrange([bad]))
 }
 
+test "a revoked order frees what it held, and never holds anything again" {
+  var revoked = sample()
+  revoked.revoke("confirmed")
+  expect revoked.certificate("a").allocated == 0 and not revoked.withdraw("confirmed")
+  expect panics(ledger => {
+    ledger.revoke("confirmed")
+    ledger.rearrange([move("confirmed", [("a", 50)])])
+  })
+}
+
 test "a correction can't harm a confirmed order" {
   expect not panics(ledger => ledger.correct("a", terms(50, from: 15, until: 15), []))
   harmful = each(terms(49), terms(100, until: 14))

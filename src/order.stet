@@ -41,3 +41,10 @@ pub OrderIndexes is store.Indexes<Text, Order> {
 }
 
 pub type Orders = store.Table<Text, Order, store.InMemory, OrderIndexes>
+
+// A pending order is confirmed by its buyer, and a confirmed one is revoked by an auditor, for
+// good.
+pub type Status = pending | confirmed | revoked
+
+pub data Revocation {}
+pub type Revocations = store.Table<Text, Revocation>

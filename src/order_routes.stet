@@ -9,7 +9,7 @@ import ./access { Viewer }
 import ./allocation { Share }
 import ./certificate { Kilograms, Weight }
 import ./ids
-import ./order { Citation, Order, OrderName, max_citations }
+import ./order { Citation, Order, OrderName, Status, max_citations }
 import ./paging { Page, PageSize }
 import ./planning { Unsupported }
 import ./state { database, State }
@@ -28,12 +28,6 @@ pub fn add_routes(edit router: http.Router<Text>) {
     group.write("POST /orders/:id/confirm", confirm)
     group.read("GET /orders/:id/support", show_support)
   })
-}
-
-pub type Status = pending | confirmed
-
-fn status_of(state: State, id: Str) -> Status {
-  if state.ledger.is_confirmed(id) { :confirmed } else { :pending }
 }
 
 // Buyers are sent this, so it has nothing that depends on another order.
@@ -57,7 +51,7 @@ pub fn view(state: State, id: Str, order: Order) -> OrderView {
     kilograms: order.kilograms,
     date: order.date,
     placed_at: order.placed_at,
-    status: status_of(state, id),
+    status: state.ledger.status(id),
   }
 }
 
@@ -141,6 +135,7 @@ pub fn page_for(state: State, viewer: Viewer, from: Str, limit: PageSize) -> Pag
 fn withdraw(caller: SignedIn<Text>, request: Request, id: Str) -> Response {
   database.write(request, caller, (state, _) => {
     _ = error.found(access.find_order(state, access.permit(state, caller, :withdraw_order), id))
+    refuse_revoked(state, id)
     if not state.ledger.withdraw(id) {
       fail error.conflict("a confirmed order can't be withdrawn", code: "confirmed")
     }
@@ -164,7 +159,15 @@ fn confirm(caller: SignedIn<Text>, request: Request, id: Str) -> Response {
 }
 
 fn order_to_confirm(state: State, caller: SignedIn<Text>, id: Str) -> Order {
-  error.found(access.find_order(state, access.permit(state, caller, :confirm_order), id))
+  order = error.found(access.find_order(state, access.permit(state, caller, :confirm_order), id))
+  refuse_revoked(state, id)
+  order
+}
+
+fn refuse_revoked(state: State, id: Str) {
+  if state.ledger.is_revoked(id) {
+    fail error.conflict("an auditor has revoked this order", code: "revoked")
+  }
 }
 
 // This mustn't say how much is missing, since that would give away other buyers' quantities.
@@ -185,7 +188,7 @@ fn show_support(caller: SignedIn<Text>, request: Request, id: Str) -> Support {
     viewer = access.permit(state, caller, :see_support)
     order = error.found(access.find_order(state, viewer, id))
     Support {
-      status: status_of(state, id),
+      status: state.ledger.status(id),
       kilograms: order.kilograms,
       supportable: planning.supportable(state.ledger, id),
       shares: access.shares_of(state, viewer, id),

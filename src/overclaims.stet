@@ -5,14 +5,17 @@ import ./pool { Pool }
 
 pub type Group = Tally where it.claimed > it.available
 
-// Returns the groups among all orders, pending or confirmed, with the worst first. They're the
+// Returns the groups among the pending and confirmed orders, with the worst first. They're the
 // connected pieces of the minimum cut's contested side. That's the same for every maximum flow, so
 // it doesn't matter which orders happen to be confirmed.
 pub fn find(ledger: Ledger) -> List<Group> {
   claim every group in result { ledger.adds_up_to(group) and group.claimed > group.available }
 
   var pool = Pool()
-  for row in ledger.all_orders().all() { pool.add(ledger, row.key()) }
+  for row in ledger.all_orders().all() {
+    if not ledger.is_revoked(row.key()) { pool.add(ledger, row.key()) }
+  }
+
   is_contested = pool.maximize()
 
   // The nodes are the pool's orders, and then its certificates.

@@ -25,11 +25,12 @@ fn expect_groups(groups: [Group], model: Model, expected: List<List<Size>>) {
 
 test "an empty ledger has no groups" { expect find(Ledger()).is_empty() }
 
-test "the groups are the model's, whichever orders are confirmed" (
+test "the groups are the model's, whichever orders are confirmed or revoked" (
   world: World,
   to_confirm: List<model.PurchaseNumber>,
+  to_revoke: List<model.PurchaseNumber>,
 ) {
-  expected = world.model()
+  var expected = world.model()
   var ledger = samples.ledger_of(expected)
   groups = find(ledger)
   expect_groups(groups, expected, expected.overclaiming_groups())
@@ -43,6 +44,13 @@ test "the groups are the model's, whichever orders are confirmed" (
   }
 
   expect find(ledger) == groups
+
+  for number in to_revoke {
+    if ledger.is_confirmed("{number}") { expected.purchases[number].status = :revoked }
+    ledger.revoke("{number}")
+  }
+
+  expect_groups(find(ledger), expected, expected.overclaiming_groups())
 }
 
 test "a crowd's groups are the plain flow's, before and after its orders are confirmed" (

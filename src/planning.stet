@@ -13,6 +13,7 @@ pub data Overclaimed { tally: Tally }
 
 // The most that an order could be given while every confirmed order stays fully supported.
 pub fn supportable(ledger: Ledger, order_id: Str) -> Kilograms {
+  if ledger.is_revoked(order_id) { return 0 }
   var pool = Pool()
   pool.add(ledger, order_id)
   _ = fill(edit pool, ledger)

@@ -9,7 +9,7 @@ import ./order { Order }
 fn expect_sound(ledger: Ledger, model: Model) {
   var drawn = List.filled(model.papers.size, Kilograms(0))
   for number, purchase in model.purchases {
-    expect ledger.is_confirmed("{number}") == model.is_confirmed(number)
+    expect ledger.status("{number}").name == purchase.status.name
     allocation = ledger.all_allocations().get("{number}") else continue
     expect allocation.shares.sum(share => share.kilograms) == purchase.kilograms
     for share in allocation.shares {
@@ -36,11 +36,12 @@ fn expect_in_the_way(tally: Tally, corrected: Model) {
 type Action =
   | plan_ahead(PurchaseNumber)
   | confirm_order(PurchaseNumber)
+  | revoke_order(PurchaseNumber)
   | correct_terms(PaperNumber, AnyPaper)
 
 test "a confirmation or a correction is accepted just when the model allows it" (
   world: World,
-  actions: [Action; 32],
+  actions: [Action; 44],
 ) {
   var expected = world.model(), ledger = ledger_of(expected), plans = Map<Int, Plan>()
   for action in actions {
@@ -49,6 +50,13 @@ test "a confirmation or a correction is accepted just when the model allows it" 
       :plan_ahead(number) => plans[number] = plan_for(ledger, "{number}") catch Unsupported(_) {
         continue
       }
+      :revoke_order(number) => {
+        ledger.revoke("{number}")
+        if hoped.is_confirmed(number) { hoped.purchases[number].status = :revoked }
+      }
+      // The route refuses this before it plans.
+      :confirm_order(number) if hoped.is_revoked(number) =>
+        expect supportable(ledger, "{number}") == 0
       :confirm_order(number) => {
         hoped.purchases[number].status = :confirmed
         most = hoped.purchases[number].kilograms - hoped.confirmed_shortfall()

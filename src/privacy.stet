@@ -13,6 +13,7 @@ pub type Event =
   | uploaded(Text, Upload)
   | placed(Text, Order)
   | withdrawn(Text)
+  | revoked(Text)
   | rearranged(List<Move>)
 
 // Whatever order a buyer asks for, they get the same evidence after an event that isn't theirs.
@@ -51,7 +52,8 @@ pub fn list_has_just_own_orders(state: State, buyer: Viewer, id: Text) -> Bool {
 }
 
 // Applies the event, and returns whether it has to be hidden from a buyer who asks about this
-// order. It does unless the order is theirs, and the event placed, withdrew or confirmed it.
+// order. It does unless the order is theirs, and the event placed, withdrew, revoked or confirmed
+// it.
 fn happens_unseen(edit state: State, buyer: Viewer, asked: Str, event: Event) -> Bool {
   was_own = is_buyer_of(state, buyer, asked)
   was_confirmed = state.ledger.is_confirmed(asked)
@@ -66,6 +68,10 @@ fn happens_unseen(edit state: State, buyer: Viewer, asked: Str, event: Event) ->
     }
     :withdrawn(id) => {
       _ = state.ledger.withdraw(id)
+      id == asked and was_own
+    }
+    :revoked(id) => {
+      state.ledger.revoke(id)
       id == asked and was_own
     }
     :rearranged(moves) => {

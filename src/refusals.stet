@@ -65,11 +65,12 @@ pub spec fn Ledger.is_corrected_from(
   }
 }
 
-// It has the same orders, gives each confirmed one its whole weight, and overdraws nothing.
+// It has the same orders and revocations, gives each confirmed one its whole weight, and overdraws
+// nothing.
 spec fn Ledger.supports_orders_of(self, before: Ledger) -> Bool {
-  @is_sound()
-    and @keeps_confirmed(before)
-    and every id: Text { @orders.row(id) == before.orders.row(id) }
+  @is_sound() and @keeps_confirmed(before) and every id: Text {
+    @orders.row(id) == before.orders.row(id) and @is_revoked(id) == before.is_revoked(id)
+  }
 }
 
 // If a sound ledger has confirmed all of a tally's orders, they claim no more than is available.

@@ -19,6 +19,16 @@ pub spec fn Ledger.keeps_confirmed(self, before: Ledger) -> Bool {
   }
 }
 
+// Each order that was confirmed or revoked is the same order, and still has that status, unless it
+// went from confirmed to revoked.
+pub spec fn Ledger.keeps_or_revokes(self, before: Ledger) -> Bool {
+  every id: Text {
+    if before.orders.row(id) is some(order) and before.status(id) is not :pending {
+      @orders.row(id) == order and (@status(id) == before.status(id) or @status(id) is :revoked)
+    }
+  }
+}
+
 // No certificate was added or removed, or given another issuer or number.
 pub spec fn Ledger.has_same_certificates(self, before: Ledger) -> Bool {
   every id: Text {
@@ -27,10 +37,12 @@ pub spec fn Ledger.has_same_certificates(self, before: Ledger) -> Bool {
   }
 }
 
-// If the order is confirmed, it has its whole weight, from certificates that it's eligible for.
+// If the order holds anything, it was never revoked, and it has its whole weight, from certificates
+// that it's eligible for.
 spec fn Ledger.is_supported(self, order_id: Text) -> Bool {
   if @allocations.row(order_id) is some(allocation) {
-    @orders.row(order_id) is some(order)
+    @revocations.row(order_id) is none
+      and @orders.row(order_id) is some(order)
       and allocation.shares.sum(share => share.kilograms) == order.kilograms
       and every share in allocation.shares { @is_eligible(order, share.certificate) }
   } else {

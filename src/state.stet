@@ -63,12 +63,17 @@ pub State is saved_state.Stored {
 
     tx.guard_rule("only an auditor changes a certificate's terms", fixed_terms)
 
+    auditor_revokes = ledger.all_revocations()
+      .all_changes(before.ledger.all_revocations(), (_, _, _) => role == :auditor)
+    tx.guard_rule("only an auditor revokes an order", auditor_revokes)
+
     guard_orders(before, after, edit tx)
 
-    // No route can overdraw a certificate, or take anything from a confirmed order.
+    // No route can overdraw a certificate, take anything from a confirmed order without revoking
+    // it, or give anything to a revoked one.
     if not tx.skips_proof {
       proved require if before.ledger.is_sound() {
-        ledger.is_sound() and ledger.keeps_confirmed(before.ledger)
+        ledger.is_sound() and ledger.keeps_or_revokes(before.ledger)
       }
 
       // Nor can one make a certificate count twice, or change the evidence.

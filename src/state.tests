@@ -12,6 +12,8 @@ fn sample_state() -> State {
   state.ledger.register("a", "CU", "a", samples.terms(100))
   state.uploads.put("a", upload_by("mill"))
   state.ledger.place("pending", samples.order(60, ["a"]))
+  state.ledger.place("confirmed", samples.order(10, ["a"]))
+  state.ledger.rearrange([samples.move("confirmed", [("a", 10)])])
   state
 }
 
@@ -81,6 +83,12 @@ test "only its buyer confirms an order" {
     == "only its buyer confirms an order"
 }
 
+test "only an auditor revokes an order" {
+  expect broken_rule("audra", state => state.ledger.revoke("confirmed")) is none
+  expect broken_rule(each("mill", "bo"), state => state.ledger.revoke("confirmed"))
+    == "only an auditor revokes an order"
+}
+
 test "only an auditor changes a certificate's terms" {
   expect broken_rule("audra", state => state.ledger.correct("a", samples.terms(900), [])) is none
   expect broken_rule("mill", state => state.ledger.correct("a", samples.terms(900), []))
@@ -93,7 +101,7 @@ fn place_orders(edit state: State, count: Int) {
 
 test "a factory has at most 100,000 orders" {
   set_time_limit(120s)
-  expect broken_rule("mill", state => place_orders(edit state, 99_999)) is none
-  expect broken_rule("mill", state => place_orders(edit state, 100_000))
+  expect broken_rule("mill", state => place_orders(edit state, 99_998)) is none
+  expect broken_rule("mill", state => place_orders(edit state, 99_999))
     == "You have too many orders."
 }

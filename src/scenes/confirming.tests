@@ -62,7 +62,7 @@ test "a certificate supports orders from its first day to its last" {
   })
 }
 
-test "only its buyer confirms an order, for good, and doesn't see how it's supported" {
+test "only its buyer confirms an order, can't take that back, and doesn't see how it's supported" {
   with_cast((Cast { audra, mill, loom, bo, cy }) => {
     order = place(mill, bo, 5, [uploaded(mill, "TC-1", 1000)])
     expect [mill, audra, cy, bo].map(client => confirm(client, order).status())

@@ -1,6 +1,6 @@
 // These run many times, each with a different crash, power loss or disk fault inside `simulate`.
 import server/scenarios
-import ./steps { Cast, confirm, pdf, place, upload, uploaded, with_cast }
+import ./steps { Cast, confirm, pdf, place, revoke, upload, uploaded, with_cast }
 
 with scenarios
 
@@ -21,6 +21,24 @@ test "whatever fails, a confirmation and the moves that it needs are saved toget
     expect confirm(cy, rigid).status() == 200
     probe = place(mill, bo, 2000, [a, b])
     expect mill.get("{probe}/support").json_at("supportable") == "300.00"
+  })
+}
+
+test "whatever fails, an order is revoked and its cotton freed together, and only once" {
+  set_time_limit(120s)
+  with_cast((Cast { audra, mill, bo, .. }) => {
+    cited = [uploaded(mill, "A", 1000)]
+    (order, probe) = (place(mill, bo, 800, cited), place(mill, bo, 2000, cited))
+    expect confirm(bo, order).status() == 200
+    reply = simulate(() => revoke(audra, order))
+
+    is_saved = bo.get(order).text_at("order.status") == "revoked"
+    if reply.end is :status(200) { expect is_saved }
+    left = mill.get("{probe}/support").json_at("supportable")
+    expect left == if is_saved { "1000.00" } else { "200.00" }
+
+    expect revoke(audra, order).status() == 200
+    expect mill.get("{probe}/support").json_at("supportable") == "1000.00"
   })
 }
 

@@ -3,7 +3,7 @@ import server/request_search
 import server/scenarios { anonymous, wait }
 import server/two_worlds
 import ./steps {
-  admit, confirm, log_in, pages, place, post_order, set_role, upload, uploaded, with_server,
+  admit, confirm, log_in, pages, place, post_order, revoke, set_role, upload, uploaded, with_server,
 }
 
 with scenarios
@@ -18,6 +18,8 @@ fn set_up_customer(name: Str) -> Customer {
   expect confirm(buyer, place(factory, buyer, 2, both)).status() == 200
   expect confirm(buyer, place(factory, buyer, 2, both[..1])).status() == 200
   expect factory.delete(place(factory, buyer, 9, both)).status() == 204
+  revoked = place(factory, buyer, 1, both)
+  expect confirm(buyer, revoked).status() == 200 and revoke(audra, revoked).status() == 200
   pending = place(factory, buyer, 1, both)
   expect buyer.get("{pending}/documents/{both[0]}").status() == 200
 
@@ -29,7 +31,7 @@ fn set_up_customer(name: Str) -> Customer {
   Customer {
     people: [factory, buyer],
     staff: [audra],
-    staff_only: ["/members/*", "/certificates/*", "/overclaims"],
+    staff_only: ["/members/*", "/certificates/*", "/overclaims", "/orders/:id/revoke"],
     refused: [(buyer, "GET POST /uploads/*"), (buyer, "GET /orders/:id/support")],
     leavers: [(spare, audra.new_request("PUT", "/members/{name}-spare/role", `{"role":null}`))],
   }
@@ -57,7 +59,8 @@ test "a buyer can't tell that another buyer's order shares their certificate" {
     mill = admit(audra, "mill", "factory")
     (bo, cy) = (admit(audra, "bo", "buyer"), admit(audra, "cy", "buyer"))
     (a, b) = (uploaded(mill, "A", 1000), uploaded(mill, "B", 1000))
-    expect confirm(bo, place(mill, bo, 800, [a, b])).status() == 200
+    order = place(mill, bo, 800, [a, b])
+    expect confirm(bo, order).status() == 200 and revoke(bo, order).status() == 403
     _ = place(mill, bo, 100, [a, b])
     _ = worlds.secretly(owner: cy, outsiders: [bo, anonymous()], () => {
       confirm(cy, place(mill, cy, 900, [uploaded(mill, "A", 1000)]))
@@ -79,7 +82,7 @@ test "a refused buyer can't tell how much is missing" {
       () => confirm(cy, place(mill, cy, 300, [a])),
       () => confirm(cy, place(mill, cy, 1000, [a])),
     )
-    expect confirm(bo, order).status() == 409
+    expect confirm(bo, order).status() == 409 and revoke(bo, order).status() == 403
   })
 }
 
@@ -111,7 +114,10 @@ test "a buyer can't tell that other buyers' orders were withdrawn, on any page" 
     })
 
     expect pages(bo, 1).size == 2 and pages(bo, 2).size == 1
-    for order in hidden { expect bo.get(order).status() == 404 }
+    for order in hidden {
+      expect bo.get(order).status() == 404 and revoke(bo, order).status() == 403
+    }
+
     worlds.also_get(cursors.map(from => "/orders?limit=1&from={from}"))
   })
 }

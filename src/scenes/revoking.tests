@@ -1,6 +1,9 @@
 import json
+import tasks
 import server/scenarios { Reply, power_loss, start, wait }
-import ./steps { Cast, confirm, correct, is_refused, pdf, place, revoke, upload, with_cast }
+import ./steps {
+  Cast, confirm, correct, is_refused, pdf, place, revoke, upload, uploaded, with_cast,
+}
 
 with scenarios
 
@@ -56,5 +59,39 @@ test "an auditor revokes orders until a certificate's true weight can be recorde
     expect again.status() == 200 and again.body == revoked.body
     for party in [bo, mill] { expect revoke(party, c).status() == 403 }
     expect cy.get(a).status() == 404 and confirm(cy, a).status() == 404
+  })
+}
+
+// The slower confirmation's plan may be made before the faster one, and used after the revocation.
+test "an order that's confirmed twice and revoked at once never comes back" {
+  with_cast((Cast { audra, mill, bo, .. }) => {
+    cited = [uploaded(mill, "TC-1", 1000)]
+    (order, other) = (place(mill, bo, 700, cited), place(mill, bo, 1000, cited))
+    (late, _) = simulate(
+      only: [],
+      () => tasks.all(
+        () => confirm(bo, order),
+        () => expect confirm(bo, order).status() == 200 and revoke(audra, order).status() == 200,
+      ),
+    )
+
+    expect late.status() == 200 or is_refused(late, 409, "revoked")
+    expect bo.get(order).text_at("order.status") == "revoked"
+    expect mill.get("{other}/support").json_at("supportable") == "1000.00"
+  })
+}
+
+test "an order that's revoked while another pushes it aside holds nothing afterward" {
+  with_cast((Cast { audra, mill, bo, cy, .. }) => {
+    (a, b) = (uploaded(mill, "A", 1000), uploaded(mill, "B", 1000))
+    (flexible, rigid) = (place(mill, bo, 800, [a, b]), place(mill, cy, 900, [a]))
+    expect confirm(bo, flexible).status() == 200
+    statuses = simulate(only: [], () => {
+      tasks.all(() => confirm(cy, rigid).status(), () => revoke(audra, flexible).status())
+    })
+
+    expect statuses == (200, 200)
+    expect mill.get("{flexible}/support").json_at("shares") == "[]"
+    expect mill.get("{place(mill, bo, 2000, [a, b])}/support").json_at("supportable") == "1100.00"
   })
 }
