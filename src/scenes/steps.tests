@@ -70,8 +70,8 @@ pub fn post_order(
 }
 
 // Places an order, and returns its path.
-pub fn place(factory: TestClient, buyer: TestClient, kilograms: Int, uploads: [Text]) -> Text {
-  "/orders/{post_order(factory, buyer.name, kilograms, uploads).text_at("id")}"
+pub fn place(factory: TestClient, buyer: TestClient, kilograms: Int, uploads: [Text], date: Str = "2027-06-01") -> Text {
+  "/orders/{post_order(factory, buyer.name, kilograms, uploads, date).text_at("id")}"
 }
 
 // An auditor, two factories and two buyers.
