@@ -39,6 +39,15 @@ pub fn correction(edit rng: Rng, crowd: Model) -> (Size, Model) {
   (number, corrected)
 }
 
+// What another upload might state of a paper. It's often just off, one way or the other.
+pub fn restatement(edit rng: Rng, paper: Paper) -> Paper {
+  Paper {
+    kilograms: paper.kilograms + Kilograms.units(rng.below(4) - 1),
+    from: 1 + rng.below(2),
+    until: 3 + rng.below(2),
+  }
+}
+
 // From half of these hundredths to half as many again.
 fn around(edit rng: Rng, hundredths: Int) -> Kilograms {
   Kilograms.units(1 + hundredths / 2 + rng.below(hundredths))

@@ -41,7 +41,7 @@ pub fn evidence_for(state: State, viewer: Viewer, id: Str) -> Evidence? {
 }
 
 fn describe(state: State, order_id: Str, order: Order, cited: Citation) -> CitedCertificate {
-  upload = upload_of(state, cited)
+  upload = state.upload_of(cited)
   in_force = state.ledger.certificate(cited.certificate).terms
   CitedCertificate {
     id: cited.certificate,
@@ -65,11 +65,7 @@ pub fn cited_upload(state: State, viewer: Viewer, order_id: Str, upload_id: Str)
   }
 
   order = try access.find_order(state, viewer, order_id)
-  upload_of(state, try order.citations.first_where(cited => cited.upload == upload_id))
-}
-
-fn upload_of(state: State, cited: Citation) -> Upload {
-  state.uploads.get(cited.upload) else panic("an upload is never removed")
+  state.upload_of(try order.citations.first_where(cited => cited.upload == upload_id))
 }
 
 fn show(caller: SignedIn<Text>, request: Request, id: Str) -> Evidence {

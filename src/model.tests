@@ -20,6 +20,17 @@ pub fn Model.is_eligible(self, purchase: Size, paper: Size) -> Bool {
     and day <= @papers[paper].until
 }
 
+// `stated` has what the uploads that the purchase may cite say of each paper.
+pub fn Model.is_held(self, purchase: Size, stated: [Paper]) -> Bool {
+  day = @purchases[purchase].day
+  eligible = @purchases[purchase].cites.filter(paper => @is_eligible(purchase, paper))
+  @purchases[purchase].status is :pending and eligible.any(paper => {
+    stated[paper].kilograms < @papers[paper].kilograms
+      or day < stated[paper].from
+      or day > stated[paper].until
+  })
+}
+
 // A subset has a bit for each purchase.
 pub fn Model.members(self, subset: Int) -> List<Size> {
   var found = List<Size>()

@@ -1,12 +1,13 @@
 // The stored data, and the rules that every change to it has to pass.
-part identity
+part holds, identity
 
 import json
 import server/saved_state { Tx }
 import server/store
+import ./allocation { Share }
 import ./certificate { Label, id_for }
 import ./ledger { Ledger }
-import ./order { Citation }
+import ./order { Citation, Order }
 import ./upload { Upload, Uploads }
 
 pub type Role = factory | buyer | auditor
@@ -119,6 +120,13 @@ fn guard_orders(before: State, after: State, edit tx: Tx) {
     })
 
   tx.guard_rule("only its buyer confirms an order", by_buyer)
+
+  undisputed = after.ledger.all_allocations()
+    .all_changes(before.ledger.all_allocations(), (id, was, _) => {
+      was is not none or (orders.get(id) is some(order) and not after.is_disputed(order))
+    })
+
+  tx.guard_rule("no order becomes confirmed while it's held", undisputed)
 
   within_quota = orders.count_by(it => it.factory, member) <= 100_000
   tx.guard_rule(

@@ -12,6 +12,12 @@ fn sample_state() -> State {
   state.ledger.register("a", "CU", "a", samples.terms(100))
   state.uploads.put("a", upload_by("mill"))
   state.ledger.place("pending", samples.order(60, ["a"]))
+  state.uploads.put("small", Upload { ..upload_by("mill"), terms: samples.terms(99) })
+  state.ledger.place("held", Order {
+    ..samples.order(1, []),
+    citations: [Citation { certificate: "a", upload: "small" }],
+  })
+
   state.ledger.place("confirmed", samples.order(10, ["a"]))
   state.ledger.rearrange([samples.move("confirmed", [("a", 10)])])
   state
@@ -83,6 +89,11 @@ test "only its buyer confirms an order" {
     == "only its buyer confirms an order"
 }
 
+test "no order becomes confirmed while it's held" {
+  expect broken_rule("bo", state => state.ledger.rearrange([samples.move("held", [("a", 1)])]))
+    == "no order becomes confirmed while it's held"
+}
+
 test "only an auditor revokes an order" {
   expect broken_rule("audra", state => state.ledger.revoke("confirmed")) is none
   expect broken_rule(each("mill", "bo"), state => state.ledger.revoke("confirmed"))
@@ -101,7 +112,7 @@ fn place_orders(edit state: State, count: Int) {
 
 test "a factory has at most 100,000 orders" {
   set_time_limit(120s)
-  expect broken_rule("mill", state => place_orders(edit state, 99_998)) is none
-  expect broken_rule("mill", state => place_orders(edit state, 99_999))
+  expect broken_rule("mill", state => place_orders(edit state, 99_997)) is none
+  expect broken_rule("mill", state => place_orders(edit state, 99_998))
     == "You have too many orders."
 }

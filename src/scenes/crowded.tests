@@ -18,6 +18,25 @@ fn upload(factory: TestClient, number: Str, paper: Paper) -> Reply {
   post_upload(factory, "issuer=CU&number={number}&{terms}", pdf(number))
 }
 
+// One factory's upload of each paper, with what it stated and the ids that it got.
+data Batch {
+  factory: TestClient,
+  stated: List<Paper>,
+  uploads: List<Text>,
+  certificates: List<Text>,
+}
+
+fn upload_all(factory: TestClient, prefix: Str, stated: List<Paper>) -> Batch {
+  var replies = List<Reply>()
+  for number, paper in stated { replies.push(upload(factory, "{prefix}{number}", paper)) }
+  Batch {
+    factory,
+    stated,
+    uploads: replies.map(reply => reply.text_at("id")),
+    certificates: replies.map(reply => reply.text_at("certificate")),
+  }
+}
+
 fn place(factory: TestClient, buyer: TestClient, purchase: Purchase, uploads: [Text]) -> Text {
   order = json.object()
     .put("buyer", buyer.name)
@@ -109,33 +128,30 @@ test "the server confirms, refuses and reports a crowd's orders as the model doe
   set_time_limit(5m)
   with_cast((Cast { audra, mill, loom, bo, cy }) => {
     var rng = random.new(seed)
-    planned = crowd.model(edit rng, papers: 10, purchases: 120)
+    planned = crowd.model(edit rng, papers: 10, purchases: 140)
 
-    // Loom uploads each of Mill's certificates again, spelled another way and at its most inflated.
-    var certificates = List<Text>(), mills = List<Text>(), looms = List<Text>()
-    for number, paper in planned.papers {
-      first = upload(mill, "TC-{number}", paper)
-      certificates.push(first.text_at("certificate"))
-      mills.push(first.text_at("id"))
-      looms.push(
-        upload(loom, "tc{number}", Paper { kilograms: 10_000_000, from: 1, until: 4 }).text_at("id")
-      )
-    }
+    // Loom uploads each of Mill's certificates twice more, spelled another way: at its most
+    // inflated, and with terms that may fall short.
+    inflated = planned.papers.map(_ => Paper { kilograms: 10_000_000, from: 1, until: 4 })
+    restated = planned.papers.map(paper => crowd.restatement(edit rng, paper))
+    batches = [
+      upload_all(mill, "TC-", planned.papers),
+      upload_all(loom, "tc", inflated),
+      upload_all(loom, "T.C.", restated),
+    ]
+    certificates = batches[0].certificates
 
     var expected = Model { papers: planned.papers }, orders = List<Text>()
     for step, purchase in planned.purchases {
       buyer = if rng.below(2) == 0 { bo } else { cy }
-      id = if rng.below(2) == 0 {
-        place(mill, buyer, purchase, mills)
-      } else {
-        place(loom, buyer, purchase, looms)
-      }
-
+      batch = if rng.below(6) == 0 { batches[2] } else { batches[rng.below(2)] }
+      id = place(batch.factory, buyer, purchase, batch.uploads)
       number = orders.size
       orders.push(id)
       expected.purchases.push(purchase)
 
-      most = plain_flow.supportable(expected, number)
+      is_held = expected.is_held(number, batch.stated)
+      most = if is_held { Kilograms(0) } else { plain_flow.supportable(expected, number) }
       expect audra.get("/orders/{id}/support").json_at("supportable") == "{most}"
       if rng.below(12) == 0 {
         // It stays pending, so it reserves nothing, but counts in the groups.
@@ -143,7 +159,8 @@ test "the server confirms, refuses and reports a crowd's orders as the model doe
         expect confirm(buyer, "/orders/{id}").text_at("status") == "confirmed"
         expected.purchases[number].status = :confirmed
       } else {
-        expect is_refused(confirm(buyer, "/orders/{id}"), 409, "unsupported")
+        code = if is_held { "disputed" } else { "unsupported" }
+        expect is_refused(confirm(buyer, "/orders/{id}"), 409, code)
         if rng.below(3) == 0 {
           expect buyer.delete("/orders/{id}").status() == 204
           _ = (orders.pop(), expected.purchases.pop())
@@ -169,7 +186,7 @@ test "the server confirms, refuses and reports a crowd's orders as the model doe
         }
       }
 
-      if step % 40 == 39 {
+      if step % 35 == 34 {
         power_loss()
         start([])
         expect_supported(audra, expected, certificates, orders)

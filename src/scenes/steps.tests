@@ -70,7 +70,13 @@ pub fn post_order(
 }
 
 // Places an order, and returns its path.
-pub fn place(factory: TestClient, buyer: TestClient, kilograms: Int, uploads: [Text], date: Str = "2027-06-01") -> Text {
+pub fn place(
+  factory: TestClient,
+  buyer: TestClient,
+  kilograms: Int,
+  uploads: [Text],
+  date: Str = "2027-06-01",
+) -> Text {
   "/orders/{post_order(factory, buyer.name, kilograms, uploads, date).text_at("id")}"
 }
 

@@ -1,0 +1,43 @@
+// An order's own uploads may state less than the terms in force, which can come from someone
+// else's. Then it's held, since its evidence doesn't back what it would be given.
+part of state
+
+pub fn State.is_held(self, order_id: Str, order: Order) -> Bool {
+  @ledger.status(order_id) is :pending and @is_disputed(order)
+}
+
+// Whether the order is eligible for a certificate that it cites through an upload with a smaller
+// weight than is in force, or with dates that leave it out.
+fn State.is_disputed(self, order: Order) -> Bool {
+  order.citations.any(cited => {
+    in_force = @ledger.certificate(cited.certificate).terms
+    stated = @upload_of(cited).terms
+    in_force.covers(order.date)
+      and (stated.kilograms < in_force.kilograms or not stated.covers(order.date))
+  })
+}
+
+pub fn State.upload_of(self, cited: Citation) -> Upload {
+  @uploads.get(cited.upload) else panic("an upload is never removed")
+}
+
+// The harm that a hold prevents. `State.rules` checks that an order is undisputed as it's
+// confirmed.
+pub proof fn an_undisputed_order_is_backed_by_its_own_uploads(
+  state: State,
+  order_id: Text,
+  order: Order,
+  share: Share,
+) {
+  require state.ledger.is_sound(), state.ledger.all_orders().row(order_id) == order
+  require state.ledger.all_allocations().row(order_id) is some(given) and given.shares.has(share)
+
+  claim if not state.is_disputed(order) {
+    any cited in order.citations {
+      cited.certificate == share.certificate
+        and state.uploads.row(cited.upload) is some(upload)
+        and share.kilograms <= upload.terms.kilograms
+        and upload.terms.valid_from <= order.date <= upload.terms.valid_until
+    }
+  }
+}
