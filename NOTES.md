@@ -2,13 +2,12 @@
 
 ## Open questions
 - **Which upload is right when two disagree?** The first one's weight and dates stand. The others
-  are kept and shown to auditors as disputed, and they can correct the certificate. Until then, an
-  order can be confirmed for more than its own upload states. A factory can also block another's
+  are kept and shown to auditors as disputed, and they can correct the certificate. A
+  factory can block another's
   certificate, by uploading its number first with 1 kg. The alternative is to hold confirmations
   while an upload is disputed, but then any factory could hold up any certificate.
 - **Are "1-23" and "12-3" one certificate?** Here they are, as are issuers that differ only in
-  Bengali vowel signs, such as "তুলা" and "তেল". Nobody can separate them, and the second gets the
-  first one's weight: a 100 kg "12-3" supports 5,000 kg after a 10,000 kg "1-23". The alternative is
+  Bengali vowel signs, such as "তুলা" and "তেল". Nobody can separate them. The alternative is
   to keep the breaks between digits, but then "TC-2027-01" and "TC202701" would count twice.
 - **What if a certificate goes by two names?** A fresh scan counts again, unseen, under "CU" and
   "Control Union", "TC-008" and "TC-8", a mistyped number, or letters that only look alike, such as
@@ -39,6 +38,7 @@
 5. A confirmation is refused for lack of cotton only if no rearrangement could support it.
 6. Auditors see every group of orders that claims more than exists, and no group that doesn't.
 7. Evidence that was accepted is never changed or lost.
+8. No order becomes confirmed while it's held.
 
 ## Other rules
 - Two uploads are the same certificate if their issuers and numbers have the same letters and
@@ -54,6 +54,10 @@
 - An order cites 1 to 50 uploads, each of a different certificate, or it gets 400.
 - An order may cite a certificate that isn't valid on its date, but gets nothing from it.
 - An order can't be edited. Withdraw it, which deletes it, and place another.
+- A pending order is held while any certificate that it's eligible for is cited through an upload
+  that states a smaller weight than is in force, or dates that leave out the order's date.
+  Confirming it gets 409 `disputed`, whether or not there's cotton for it, and its `supportable` is
+  0. It counts in the groups, and can be withdrawn. A confirmed order is never held.
 - A pending order reserves nothing, but counts in the auditors' groups.
 - A group leaves out an order that its other certificates could support. An order that's eligible
   for no certificate is a group by itself.

@@ -5,8 +5,10 @@ quantities that they certify can support all the orders citing them.
 
 Factories upload certificates and cite them for orders. Repeated uploads count as one certificate.
 A buyer can confirm an order only if a maximum flow finds its whole weight, which may move other
-confirmed orders to their other certificates. Buyers download the evidence behind their own orders,
-and auditors see the groups of orders that claim more than exists.
+confirmed orders to their other certificates. An order is held, and can't be confirmed, while its
+own uploads fall short of the weight or dates in force. Buyers download the evidence behind their
+own orders. Auditors see the groups of orders that claim more than exists, correct certificates, and
+revoke the confirmations that are in a correction's way.
 
 ## Running it
 
@@ -52,7 +54,7 @@ as $audra /overclaims  # one group: 1,200 kg claimed, and 1,000 kg available
 | `GET /orders` | any role | Lists orders |
 | `GET /orders/:id` | any role | The evidence: the order, its certificates, and each document's hash and path |
 | `GET /orders/:id/documents/:upload` | any role | Downloads a cited document |
-| `POST /orders/:id/confirm` | buyer | Confirms the order, or answers 409 `unsupported` |
+| `POST /orders/:id/confirm` | buyer | Confirms the order, or answers 409: `unsupported` if there's no cotton for it, `disputed` if it's held, or `revoked` |
 | `POST /orders/:id/revoke` | auditor | Undoes a confirmation for good, and frees its cotton. A pending order gets 409 `pending` |
 | `DELETE /orders/:id` | factory, buyer | Withdraws a pending order |
 | `GET /orders/:id/support` | factory, auditor | A confirmed order's shares, or the most that a pending one could get |

@@ -161,6 +161,13 @@ fn confirm(caller: SignedIn<Text>, request: Request, id: Str) -> Response {
 fn order_to_confirm(state: State, caller: SignedIn<Text>, id: Str) -> Order {
   order = error.found(access.find_order(state, access.permit(state, caller, :confirm_order), id))
   refuse_revoked(state, id)
+  if state.is_held(id, order) {
+    fail error.conflict(
+      "an upload that it cites falls short of the terms in force",
+      code: "disputed",
+    )
+  }
+
   order
 }
 
@@ -190,7 +197,11 @@ fn show_support(caller: SignedIn<Text>, request: Request, id: Str) -> Support {
     Support {
       status: state.ledger.status(id),
       kilograms: order.kilograms,
-      supportable: planning.supportable(state.ledger, id),
+      supportable: if state.is_held(id, order) {
+        0
+      } else {
+        planning.supportable(state.ledger, id)
+      },
       shares: access.shares_of(state, viewer, id),
     }
   })

@@ -1,3 +1,4 @@
+import tasks
 import server/scenarios
 import ./steps {
   Cast, confirm, correct, is_refused, pdf, place, post_upload, upload, uploaded, with_cast,
@@ -49,5 +50,22 @@ test "a correction upward holds new orders on the first upload, but not confirme
     expect confirm(bo, blocked).status() == 200 and confirm(bo, early).status() == 200
     expect mill.get("{early}/support").json_at("supportable") == "1.00"
     expect is_refused(confirm(bo, place(mill, bo, 1, [first.text_at("id")])), 409, "disputed")
+  })
+}
+
+test "a confirmation that a correction overtakes is held, and one that's ahead of it stands" {
+  with_cast((Cast { audra, mill, bo, .. }) => {
+    first = upload(mill, "TC-1", 100)
+    order = place(mill, bo, 50, [first.text_at("id")])
+    (confirmed, corrected) = simulate(only: [], () => {
+      tasks.all(() => confirm(bo, order), () => correct(audra, first.text_at("certificate"), 101))
+    })
+
+    status = bo.get(order).text_at("order.status")
+    if corrected.json_at("allocated") == "0.00" {
+      expect is_refused(confirmed, 409, "disputed") and status == "pending"
+    } else {
+      expect confirmed.status() == 200 and status == "confirmed"
+    }
   })
 }

@@ -26,6 +26,9 @@ fn set_up_customer(name: Str) -> Customer {
   terms = `{"kilograms":4,"valid_from":"2027-01-01","valid_until":"2027-12-31"}`
   expect audra.put("/certificates/{first.text_at("certificate")}/terms", terms).status() == 200
 
+  // That holds the pending order. This one's evidence agrees, so it can still be confirmed.
+  _ = place(factory, buyer, 1, [uploaded(factory, "{name}-1", 4), both[1]])
+
   spare = admit(audra, "{name}-spare", "buyer")
   _ = place(factory, spare, 1, both)
   Customer {
