@@ -1,0 +1,58 @@
+import server/scenarios { TestClient }
+import ../main
+import ./steps { Cast, admit, confirm, is_refused, log_in, pdf, place, revoke, upload, with_cast }
+
+with scenarios
+
+test "a ton is still one ton when its number has zeros in front" {
+  with_cast((Cast { mill, loom, bo, .. }) => {
+    first = upload(mill, "TC-008", 1000)
+    expect confirm(bo, place(mill, bo, 600, [first.text_at("id")])).status() == 200
+    for number in ["tc 8", "TC-০৮"] {
+      repeat = upload(loom, number.percent_encode(), 1000)
+      expect repeat.json_at("is_repeat") == "true"
+        and repeat.text_at("certificate") == first.text_at("certificate")
+      expect is_refused(
+        confirm(bo, place(loom, bo, 600, [repeat.text_at("id")])),
+        409,
+        "unsupported",
+      )
+    }
+
+    others = ["TC-80", "TC-88", "TC-808", "TC-0", "TC"].map(number => upload(loom, number, 1000))
+    expect others.all(other => other.json_at("is_repeat") == "false")
+    expect upload(loom, "TC-000", 1000).text_at("certificate") == others[3].text_at("certificate")
+  })
+}
+
+// The data folder of the last build that told "TC-7" from "TC-007". It has three certificates of
+// the issuer CU, with a confirmed order of 600 kg on each: Mill's "TC-009" of 1,000 kg, and then
+// Loom's "TC-007" of 1,000 kg and "TC-7" of 700 kg.
+const saved_files = embed "saved_with_zeros/"
+const tc_009 = "d1d422bcfef0c13bc434a3e88b3565a2"
+
+// The scene is given an auditor, a factory and a buyer. They're new members, because a scene can't
+// check a password that a real server hashed.
+fn with_saved_data(scene: fn(TestClient, TestClient, TestClient)) {
+  paths = saved_files.map(((name, _)) => "data/{name}")
+  files = List.filled_by(paths.size, i => (paths[i][..], saved_files[i].1[..]))
+  settings = ["AUDITOR_NAME=alex", "AUDITOR_PASSWORD=alex password"]
+  scenarios.run(main.main, settings: settings, files: files, () => {
+    alex = log_in("alex")
+    scene(alex, admit(alex, "gin", "factory"), admit(alex, "di", "buyer"))
+  })
+}
+
+test "a certificate that was saved with zeros keeps its id and its orders, and is found without" {
+  with_saved_data((alex, gin, di) => {
+    old_order = "/orders/{alex.get("/orders").text_at("items.2.id")}"
+    repeat = upload(gin, "TC-9", 1000)
+    expect repeat.json_at("is_repeat") == "true" and repeat.text_at("certificate") == tc_009
+
+    new_order = place(gin, di, 600, [repeat.text_at("id")])
+    expect is_refused(confirm(di, new_order), 409, "unsupported")
+    expect revoke(alex, old_order).status() == 200 and confirm(di, new_order).status() == 200
+    expect alex.get(alex.get(old_order).text_at("certificates.0.document")).body
+      == pdf("mill's scan of TC-009")
+  })
+}
