@@ -55,6 +55,50 @@ test "no label makes a new certificate in another case or form" (issuer: Text, n
   for other in respellings(number) { expect id_for(issuer, other) == id_for(issuer, number) }
 }
 
+type Zeros = Int where 0 <= it <= 3
+type Value = Int where 0 <= it <= 1100
+
+// One way to type a run of digits: how many zeros lead it, and what comes between its digits.
+data Style { zeros: Zeros, is_bengali: Bool, is_spaced: Bool }
+
+fn Style.write(self, value: Value) -> Text {
+  zero = if @is_bengali { '০' } else { '0' }
+  digits = ("0".repeat(@zeros) + "{value}").bytes.map(digit => {
+    "{Char.of(u32(Int(zero) + digit - '0')) else panic("not a digit")}"
+  })
+
+  digits.join(if @is_spaced { " -" } else { "" })
+}
+
+// A number with a run of digits at its start, in its middle and at its end.
+fn id_of(values: [Value; 3], styles: [Style; 3]) -> Text {
+  id_for("CU", List.filled_by(3, i => styles[i].write(values[i])).join("x"))
+}
+
+test "zeros that lead a run of digits never make a new certificate" (
+  values: [Value; 3],
+  styles: [Style; 3],
+  other_styles: [Style; 3],
+) {
+  expect id_of(values, styles) == id_of(values, other_styles)
+}
+
+test "runs of digits with different values are different certificates" (style: Style) {
+  place = each(0..3)
+  ids = List.filled_by(1101, value => {
+    var values: [Value; 3] = [0, 0, 0]
+    values[place] = Value(value)
+    id_of(values, [style; 3])
+  })
+
+  expect Set.of(ids).size == ids.size
+}
+
+test "a run of zeros is still a digit, and an issuer's zeros all count" {
+  expect id_for("CU", "0x0x0") != id_for("CU", each("x0x0", "0xx0", "0x0x"))
+  expect id_for("CU 01", "1") != id_for("CU 1", "1")
+}
+
 // They're the first 16 bytes of the SHA-256 of "controlunion/tc202701" and "বটএমএ/12", worked out
 // by another program.
 test "ids are the ones that saved rows have" {
