@@ -10,7 +10,7 @@
   Bengali vowel signs, such as "তুলা" and "তেল". Nobody can separate them. The alternative is
   to keep the breaks between digits, but then "TC-2027-01" and "TC202701" would count twice.
 - **What if a certificate goes by two names?** A fresh scan counts again, unseen, under "CU" and
-  "Control Union", "TC-008" and "TC-8", a mistyped number, or letters that only look alike, such as
+  "Control Union", a mistyped number, or letters that only look alike, such as
   a Cyrillic "ТС". Changing one byte makes a fresh scan. Nobody can merge the two, and a file that
   went in under a wrong number is refused under the right one. Catching those needs a register of
   issuers, or a way for auditors to merge certificates.
@@ -43,7 +43,8 @@
 ## Other rules
 - Two uploads are the same certificate if their issuers and numbers have the same letters and
   digits. Case, accents, Bengali vowel signs, spaces, punctuation and the script of the digits are
-  ignored.
+  ignored. Then, in a number but not an issuer, so are the zeros that begin a run of digits, though
+  a run that's all zeros keeps one. So "TC-008" is "TC-8", and "TC-000" is "TC-0" but not "TC".
 - If an earlier release saved two spellings as two certificates, each keeps its weight and its
   orders, and every new upload joins the same one of them.
 - A file that was uploaded as one certificate is refused as any other, with 409 `document_reused`.

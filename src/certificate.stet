@@ -34,7 +34,7 @@ pub data Certificate { issuer: Label, number: Label, terms: Terms, allocated: Ki
 // Every spelling of an issuer and a number gives the same id, so a repeat can't make a second row.
 // A saved certificate keeps its id if this changes, and is then found through its uploads.
 pub fn id_for(issuer: Str, number: Str) -> Text {
-  codec.hex(sha256.sha256("{essence(issuer)}/{essence(number)}")[..16])
+  codec.hex(sha256.sha256("{essence(issuer)}/{without_leading_zeros(essence(number))}")[..16])
 }
 
 // Keeps only the letters and digits, without their case, accents or width. A digit of any script,
@@ -50,6 +50,19 @@ fn essence(typed: Str) -> Text {
     } else if unicode.is_letter(char) and not unicode.is_default_ignorable(char) {
       kept.push_char(char)
     }
+  }
+
+  kept
+}
+
+// Drops the zeros that begin each run of digits, but keeps one of a run that's all zeros.
+fn without_leading_zeros(number: Str) -> Text {
+  var kept = "", ends_in_lone_zero = false
+  for char in number.chars {
+    if ends_in_lone_zero and char.is_digit() { _ = kept.pop() }
+    starts_run = kept.bytes.last() is not some('0'..='9')
+    ends_in_lone_zero = starts_run and char == '0'
+    kept.push_char(char)
   }
 
   kept

@@ -1,4 +1,4 @@
-import server/scenarios { TestClient }
+import server/scenarios { TestClient, kill, start }
 import ../main
 import ./steps { Cast, admit, confirm, is_refused, log_in, pdf, place, revoke, upload, with_cast }
 
@@ -30,6 +30,8 @@ test "a ton is still one ton when its number has zeros in front" {
 // Loom's "TC-007" of 1,000 kg and "TC-7" of 700 kg.
 const saved_files = embed "saved_with_zeros/"
 const tc_009 = "d1d422bcfef0c13bc434a3e88b3565a2"
+const tc_007 = "ba206dfe0aa89dcdb4aeadf521b2e4ec"
+const tc_7 = "39ceec8aa7e7b28b9324f4bc9344ac4f"
 
 // The scene is given an auditor, a factory and a buyer. They're new members, because a scene can't
 // check a password that a real server hashed.
@@ -54,5 +56,25 @@ test "a certificate that was saved with zeros keeps its id and its orders, and i
     expect revoke(alex, old_order).status() == 200 and confirm(di, new_order).status() == 200
     expect alex.get(alex.get(old_order).text_at("certificates.0.document")).body
       == pdf("mill's scan of TC-009")
+  })
+}
+
+test "a pair that was saved as two stays two, and every new upload joins the same one" {
+  with_saved_data((alex, gin, _) => {
+    first = upload(gin, "TC-07", 1000).text_at("certificate")
+    expect first == tc_007 or first == tc_7
+    kill()
+    start([])
+    for number in ["TC-7", "TC-007", "tc0007"] {
+      expect upload(gin, number, 1000).text_at("certificate") == first
+    }
+
+    orders = alex.get("/orders")
+    for at, (certificate, weight) in [(tc_7, "700.00"), (tc_007, "1000.00")] {
+      order = "/orders/{orders.text_at("items.{at}.id")}"
+      expect alex.get(order).json_at("certificates.0.in_force.kilograms") == weight
+      expect alex.get("{order}/support").json_at("shares")
+        == "[\{\"certificate\":\"{certificate}\",\"kilograms\":600.00\}]"
+    }
   })
 }
