@@ -32,12 +32,15 @@ pub proof fn an_undisputed_order_is_backed_by_its_own_uploads(
   require state.ledger.is_sound(), state.ledger.all_orders().row(order_id) == order
   require state.ledger.all_allocations().row(order_id) is some(given) and given.shares.has(share)
 
-  claim if not state.is_disputed(order) {
-    any cited in order.citations {
+  // A check that never returned would have saved nothing.
+  claim if state.is_disputed(order) returns is_disputed {
+    is_disputed or any cited in order.citations {
       cited.certificate == share.certificate
         and state.uploads.row(cited.upload) is some(upload)
         and share.kilograms <= upload.terms.kilograms
         and upload.terms.valid_from <= order.date <= upload.terms.valid_until
     }
   }
+
+  ledger.a_share_is_within_the_terms(state.ledger, order_id, order, share)
 }

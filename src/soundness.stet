@@ -10,6 +10,23 @@ pub spec fn Ledger.is_sound(self) -> Bool {
 
 pub proof fn a_new_ledger_is_sound() { claim Ledger.new().is_sound() }
 
+pub proof fn a_share_is_within_the_terms(
+  ledger: Ledger,
+  order_id: Text,
+  order: Order,
+  share: Share,
+) {
+  require ledger.is_sound(), ledger.all_orders().row(order_id) == order
+  require ledger.all_allocations().row(order_id) is some(given) and given.shares.has(share)
+
+  claim any cited in order.citations { cited.certificate == share.certificate }
+  claim ledger.certificates.row(share.certificate) is some(found)
+    and share.kilograms <= found.terms.kilograms
+    and found.terms.valid_from <= order.date <= found.terms.valid_until
+
+  some_hold_no_more_than_all(ledger, [order_id], share.certificate)
+}
+
 // Each order that was confirmed is still confirmed, and is the same order.
 pub spec fn Ledger.keeps_confirmed(self, before: Ledger) -> Bool {
   every id: Text {
