@@ -99,5 +99,19 @@ fn main() {
     panic("the report is wrong")
   }
 
+  // With all the cotton confirmed, every order is in a correction's way until one is revoked.
+  rest = place(factory, small_orders * (max_citations - 2), uploads)
+  confirm(buyer, rest)
+  second = auditor.get("/orders/{rest}").json().at("certificates").item(1).at("id").text()
+  terms = `{"kilograms":1,"valid_from":"2027-01-01","valid_until":"2027-12-31"}`
+  correction = web.Request { method: "PUT", body: :json(terms) }
+  :response(refused) = auditor.send("/certificates/{second}/terms", correction)
+    else panic("the correction got no reply")
+  in_the_way = refused.json().at("orders").items().count()
+  if refused.status != 409 or in_the_way != small_orders + 2 { panic("the refusal is wrong") }
+
+  _ = auditor.post("/orders/{large}/revoke", :empty)
+  _ = auditor.request("/certificates/{second}/terms", correction)
+
   if exec.stop(server, :term, 10s) is not :exited(0) { panic("the server didn't stop cleanly") }
 }
