@@ -1,6 +1,9 @@
 import server/scenarios { TestClient, kill, start }
 import ../main
-import ./steps { Cast, admit, confirm, is_refused, log_in, pdf, place, revoke, upload, with_cast }
+import ./steps {
+  Cast, admit, all_year, confirm, is_refused, log_in, pdf, place, post_upload, revoke, upload,
+  with_cast,
+}
 
 with scenarios
 
@@ -75,6 +78,24 @@ test "a pair that was saved as two stays two, and every new upload joins the sam
       expect alex.get(order).json_at("certificates.0.in_force.kilograms") == weight
       expect alex.get("{order}/support").json_at("shares")
         == "[\{\"certificate\":\"{certificate}\",\"kilograms\":600.00\}]"
+    }
+  })
+}
+
+test "any saved file can be sent again under its number, and stays the certificate that it was" {
+  with_saved_data((alex, gin, _) => {
+    saved = alex.get("/uploads")
+    joined = upload(gin, "TC-07", 1000).text_at("certificate")
+    for round in 0..20 {
+      for at in 0..saved.int_at("items.size") {
+        document = alex.get("/uploads/{saved.text_at("items.{at}.id")}/document").body
+        query = "issuer=CU&number={saved.text_at("items.{at}.number")}&kilograms=5&{all_year}"
+        expect post_upload(gin, query, document).text_at("certificate")
+          == saved.text_at("items.{at}.certificate")
+      }
+
+      // That doesn't change which of a pair a fresh scan joins.
+      expect upload(gin, "TC-{"0".repeat(round)}7", 1000).text_at("certificate") == joined
     }
   })
 }
