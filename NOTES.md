@@ -46,7 +46,7 @@
   ignored. Then, in a number but not an issuer, so are the zeros that begin a run of digits, though
   a run that's all zeros keeps one. So "TC-008" is "TC-8", and "TC-000" is "TC-0" but not "TC".
 - If an earlier release saved two spellings as two certificates, each keeps its weight and its
-  orders, and every new upload joins the same one of them.
+  orders, and every new file joins the same one of them. A file that's saved as one stays with it.
 - A file that was uploaded as one certificate is refused as any other, with 409 `document_reused`.
 - An upload is disputed while its weight or dates differ from those in force.
 - Any factory may upload any certificate, and all who cite it share its one weight.

@@ -23,6 +23,7 @@ pub data Upload {
 }
 
 // The store builds these at each start, so `labels` follows today's `id_for` even for old rows.
+// It leaves out repeats, so that a new upload never changes what it finds first.
 pub data UploadIndexes {
   labels: store.Index<Text>,
   sha256: store.Index<Text>,
@@ -32,14 +33,16 @@ pub data UploadIndexes {
 pub UploadIndexes is store.Indexes<Text, Upload> {
   fn add_keys(edit self, _id: Text, upload: Upload) {
     claim every key: Text {
-      @labels.has(key) == ((old @labels).has(key) or key == id_for(upload.issuer, upload.number))
+      @labels.has(key)
+        == ((old @labels).has(key)
+          or (not upload.is_repeat and key == id_for(upload.issuer, upload.number)))
     }
 
     claim every key: Text {
       @sha256.has(key) == ((old @sha256).has(key) or key == upload.document.sha256)
     }
 
-    @labels.add(id_for(upload.issuer, upload.number))
+    if not upload.is_repeat { @labels.add(id_for(upload.issuer, upload.number)) }
     @sha256.add(upload.document.sha256)
     for reader in [upload.factory.id, auditors] { @reader.add((reader, upload.uploaded_at)) }
   }

@@ -82,7 +82,7 @@ fn create(caller: SignedIn<Text>, edit out: http.Stream, request: Request, state
     (state, _) => access.permit(state, caller, :upload).id,
     (state, tx, document, file_type) => {
       factory = tx.members.get(tx.user_id) else panic("an account is never deleted")
-      certificate_id = certificate_named(state, stated.issuer, stated.number)
+      certificate_id = certificate_named(state, stated.issuer, stated.number, document.sha256)
       upload = Upload {
         certificate: certificate_id,
         factory: Party { id: factory.id, name: factory.name },
@@ -103,11 +103,17 @@ fn create(caller: SignedIn<Text>, edit out: http.Stream, request: Request, state
 }
 
 // The id of the certificate that has this issuer and number, or that a new one would get. The two
-// differ only for a certificate that was saved when `id_for` read its labels another way.
-fn certificate_named(state: State, issuer: Label, number: Label) -> Text {
+// differ only for a certificate that was saved when `id_for` read its labels another way. If
+// two were, a file that's saved as one of them stays with it.
+fn certificate_named(state: State, issuer: Label, number: Label, sha256: Str) -> Text {
   claim if state.is_united() { is_id_of(result, issuer, number) }
 
   id = certificate.id_for(issuer, number)
+  if first_with_file(state, sha256) is some(saved)
+      and certificate.id_for(saved.issuer, saved.number) == id {
+    return saved.certificate
+  }
+
   earlier = state.uploads.all_with_key(it => it.labels, id).limit(1).values()
   earlier.first()?.certificate else id
 }
@@ -130,13 +136,17 @@ pub fn save(edit state: State, id: Str, upload: Upload) {
   state.uploads.insert(id, upload)
 }
 
-// Otherwise one file could be given many numbers, and its weight would count for each. All the
-// earlier uploads of a file are of one certificate, so it's enough to look at the first.
+// All the uploads of a file are of one certificate, so it's enough to look at the first.
+fn first_with_file(state: State, sha256: Str) -> Upload? {
+  state.uploads.all_with_key(it => it.sha256, sha256).limit(1).values().first()
+}
+
+// Otherwise one file could be given many numbers, and its weight would count for each.
 fn refuse_relabeled(state: State, upload: Upload) {
   claim if state.is_united() { fails == state.has_file_as_another(upload) }
 
-  earlier = state.uploads.all_with_key(it => it.sha256, upload.document.sha256).limit(1).values()
-  if earlier.any(first => first.certificate != upload.certificate) {
+  if first_with_file(state, upload.document.sha256) is some(first)
+      and first.certificate != upload.certificate {
     fail error.conflict(
       "this file was uploaded under another issuer or number",
       code: "document_reused",

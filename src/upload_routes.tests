@@ -6,8 +6,8 @@ test "a certificate that was saved under another id is found by any of its spell
   save(edit state, "first", saved)
 
   for issuer in ["Tarım", "TARIM", "tarim"] {
-    expect certificate_named(state, Label(issuer), "#1") == "old"
+    expect certificate_named(state, Label(issuer), "#1", "a new file") == "old"
   }
 
-  expect certificate_named(state, "Tarım", "2") == certificate.id_for("Tarım", "2")
+  expect certificate_named(state, "Tarım", "2", "a new file") == certificate.id_for("Tarım", "2")
 }
