@@ -57,7 +57,7 @@ as $audra /overclaims  # one group: 1,200 kg claimed, and 1,000 kg available
 | `POST /orders/:id/confirm` | buyer | Confirms the order, or answers 409: `unsupported` if there's no cotton for it, `disputed` if it's held, or `revoked` |
 | `POST /orders/:id/revoke` | auditor | Undoes a confirmation for good, and frees its cotton. A pending order gets 409 `pending` |
 | `DELETE /orders/:id` | factory, buyer | Withdraws a pending order |
-| `GET /orders/:id/support` | factory, auditor | A confirmed order's shares, or the most that a pending one could get |
+| `GET /orders/:id/support` | factory, auditor | A confirmed order's shares, or the most that a pending one could get, which is 0 while it's held |
 | `GET /overclaims` | auditor | The groups of orders that claim more than exists, worst first |
 | `PUT /certificates/:id/terms` | auditor | Corrects `kilograms`, `valid_from` and `valid_until`, or answers 409 `unsupported` with the `shortfall` and the confirmed `orders` in its way |
 | `GET /healthz` | anyone | Says that the server is up |
@@ -66,12 +66,28 @@ Factories and buyers reach only their own uploads and orders, and get 404 for ot
 newest first. They take `limit`, and `from` with the previous page's `next`. To retry a write
 safely, send an `idempotency-key` header.
 
+## Limits
+
+- **The first upload's terms stand until an auditor corrects them.** Nothing compares them with the
+  document. So a factory can inflate a certificate, or block another's by uploading its number first
+  with 1 kg. If a correction holds an order, its factory uploads the certificate again with the
+  right terms, and places a new order.
+- **Breaks between digits and Bengali vowel signs don't tell certificates apart.** "1-23" and "12-3"
+  are one number, and "তুলা" and "তেল" are one issuer. Nobody can separate them.
+- **Look-alike letters, an issuer's other name or a mistyped number make another certificate.** A
+  fresh scan counts again under a Cyrillic "ТС", or under "CU" and "Control Union". Nobody can merge
+  the two, and a file that went in under a wrong number is refused under the right one.
+- **A buyer learns whether their own order fits, which bounds the others' total.** That is allowed.
+  One who is refused 364 kg of a ton, and then confirms 363, knows that others hold about 637 kg,
+  though not who, or in how many orders.
+- **An auditor has to check who is behind a name before giving it a role.** Anyone can sign up, with
+  a name that looks like another's.
+
 ## How sure each rule is
 
 The proofs take it that the store and sign-in libraries work as documented. Those about saved data
 start from an empty store and follow every route. Rows on the disk aren't checked again. A
-certificate's weight and dates are what its first upload states, until an auditor corrects them, and
-nothing compares them with the document. NOTES.md has the ways that this can go wrong.
+certificate's weight and dates are those in force, within the limits above.
 
 **Checked on every call, with a proof that the check is enough.** The flow itself isn't proved. The
 ledger tests what it proposes, and if that's wrong, the request gets 500 and nothing is saved.
@@ -79,13 +95,17 @@ ledger tests what it proposes, and if that's wrong, the request gets 500 and not
   check or the next (src/ledger.stet and src/soundness.stet).
 - A confirmed order has its whole weight, from certificates that it cites and that are valid on its
   date.
+- No order becomes confirmed while it's held. So when it's confirmed, each of its shares is within
+  the weight and dates that its own upload states (src/state.stet and src/holds.stet). A later
+  correction or rearrangement can change that.
 - The planner refuses a confirmation or a correction only if no arrangement of the confirmed orders
   would allow it (src/refusals.stet).
 - Each group that's found for auditors claims more than all the certificates that it's eligible for,
   and both totals are right (src/tally.stet).
 
 **Proved of every route** (src/state.stet and src/identity.stet):
-- A confirmed order is never changed, withdrawn or made pending again.
+- A confirmed order is never changed or withdrawn, and stays confirmed unless it's revoked.
+- A revoked order stays revoked, is never changed or withdrawn, and never holds cotton again.
 - An upload's certificate is the one whose id comes from its issuer and number, and all uploads of
   one file are of one certificate. So orders that cite the same issuer and number, or the same file
   byte for byte, compete for one weight.
@@ -95,33 +115,40 @@ ledger tests what it proposes, and if that's wrong, the request gets 500 and not
 - A first upload sets its certificate's terms, and a repeat changes neither those nor any
   allocation. An upload is refused as reused only if its file is saved as another certificate
   (src/upload_routes.stet).
+- Revoking one order changes no other's status or shares (src/ledger.stet).
 - The functions that find and list orders give a buyer only their own, and none of the shares.
 - The evidence and the documents that a buyer gets for an order are the same whatever is uploaded,
-  and however other orders are placed, withdrawn, confirmed or rearranged (src/privacy.stet).
+  and however other orders are placed, withdrawn, confirmed, revoked or rearranged
+  (src/privacy.stet).
 - A buyer's pages are cut from all of their own orders and no others, and an item says no more than
   that order's evidence does. The cutting is the store's, and is only tested.
 
 **Checked as each change is saved** (src/state.stet): an order cites only its factory's uploads, only
-its parties withdraw it, only its buyer confirms it, and only auditors change roles and terms.
+its parties withdraw it, only its buyer confirms it, and only auditors revoke orders and change
+roles and terms.
 
 **Only tested:**
 - Which spellings count as the same issuer and number. Every printable character is tried in upper
-  and lower case.
-- That a repeat finds a certificate that an earlier release saved under another id.
+  and lower case, and numbers are drawn with zeros in front.
+- That a repeat finds a certificate that an earlier release saved under another id. The scenes start
+  on a data folder that such a release wrote.
 - That confirming one of a buyer's orders confirms none of their others.
 - That the search always finds an arrangement or a reason to refuse, and never ends in a 500. That
-  `supportable` is right, and that the groups leave out no order and have none to spare. These are
-  compared with a model that tries every subset of 7 orders, and with a plain flow in hundredths of a
-  kilogram, on 360 orders below the routes and 120 through them.
-- That each route passes on the real caller and sends what those functions return, and that a stored
-  file's bytes come back.
+  `supportable` is right, that the groups leave out no order and have none to spare, and that a
+  refused correction has the right orders and shortfall. These are compared with a model that tries
+  every subset of 7 orders, and with a plain flow in hundredths of a kilogram, on 360 orders below
+  the routes and 140 through them.
+- That an order is held only when its uploads fall short, which is compared with the same model.
+- That each route passes on the real caller and the order that was named, and sends what those
+  functions return. That a stored file's bytes come back.
 - That a buyer's pages, cursors and refusals, and their replies to a confirmation or a withdrawal,
   tell them nothing of other orders but whether their own fits. That does put a bound on the others'
   total. How long a reply takes is neither proved nor tested.
 - That the flow is quick, on 288 shapes of 20,000 orders. Some other shape could still be slow.
 - Requests at the same time, crashes and disk faults.
 
-With 100,000 orders that all cite the same certificates, the slowest requests took 0.6 s at 3
-citations each, and 1.2 s at 50, when the server peaked at 1 GB. On chains of 100,000 certificates,
-the flow took up to 5 s. The auditors' report took 18 s for 700,000 orders of 50 citations. It gets
-504 after a minute, and 503 or 507 if the server hasn't the memory for it.
+With 100,000 orders that all cite the same certificates, most requests took at most 0.6 s at 3
+citations each, and 1.2 s at 50, when the server peaked at 1 GB. A refused correction that named
+them all took 1.5 s, or 4.5 s for 300,000, and other writes wait for it. On chains of 100,000
+certificates, the flow took up to 5 s. The auditors' report took 18 s for 700,000 orders of 50
+citations. It gets 504 after a minute, and 503 or 507 if the server hasn't the memory for it.
