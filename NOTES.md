@@ -1,7 +1,9 @@
 # Notes
 
 ## Open questions
-None.
+- An earlier release may have saved two spellings, such as "TC-7" and "TC-007", as two certificates.
+  If just one of them is made an alias of a third, which does a fresh scan join? Its spelling fits
+  both. For now it joins the union, since "any spelling of an alias" is a repeat of the kept one.
 
 ## Rules that must always hold
 1. A certificate's allocated kilograms never exceed its weight, however often it is uploaded.
@@ -13,6 +15,10 @@ None.
 6. Auditors see every group of orders that claims more than exists, and no group that doesn't.
 7. Evidence that was accepted is never changed or lost.
 8. No order becomes confirmed while it's held.
+9. United certificates count once. All the orders that cite any of them are together allocated no
+   more of them than the kept one's weight, whatever is uploaded or united later.
+10. A union changes no order's status, leaves every confirmed order fully supported, and loses no
+    evidence. It's refused for lack of cotton only if no arrangement would do.
 
 ## Other rules
 - Two uploads are the same certificate if their issuers and numbers have the same letters and
@@ -20,8 +26,10 @@ None.
   ignored. Then, in a number but not an issuer, so are the zeros that begin a run of digits, though
   a run that's all zeros keeps one. So "TC-008" is "TC-8", and "TC-000" is "TC-0" but not "TC".
 - If an earlier release saved two spellings as two certificates, each keeps its weight and its
-  orders. Every new file joins the same one of them, and a file that's saved as one stays with it.
-- A file that was uploaded as one certificate is refused as any other, with 409 `document_reused`.
+  orders until they're united. Every new file joins the same one of them, which is an alias if
+  either is, and a file that's saved as one stays with it.
+- A file that was uploaded as one certificate is refused as any other, with 409 `document_reused`,
+  unless the two have been united.
 - An upload is disputed while its weight or dates differ from those in force. One that states more
   holds no order.
 - Any factory may upload any certificate, and all who cite it share its one weight.
@@ -29,7 +37,8 @@ None.
   order, and what's in them is up to the factory.
 - A weight is from 0.01 to 10,000,000 kg, with at most two decimal places.
 - An issuer, a number and an order's name have at most 200 bytes, and a document at most 10 MB.
-- An order cites 1 to 50 uploads, each of a different certificate, or it gets 400.
+- An order cites 1 to 50 uploads, each of a different certificate, or it gets 400. United
+  certificates are one.
 - An order is eligible for a certificate that it cites if its date is within the dates in force,
   both ends included. Today's date plays no part. It may cite others, but gets nothing from them.
 - An order can't be edited. Withdraw it, which deletes it, and place another.
@@ -43,7 +52,24 @@ None.
   for no certificate is a group by itself.
 - A correction that would leave a confirmed order short changes nothing, even if it's true. Its 409
   has the `shortfall` and the `orders`, newest first, of all the groups that there would be under
-  its terms if only confirmed orders counted.
+  its terms if only confirmed orders counted. A union is refused in the same way.
+- `/lookalikes` has a set for each value that two or more certificates share. For `terms`, that's
+  the weight and both dates in force. For `digits`, it's the number as it's compared above, less its
+  letters, whatever the issuer. So "A1-B02" matches "12", "0A7" doesn't match "7", and a number with
+  no digits matches nothing. A set holds or refuses nothing.
+- Sets with the most `allocated` in total come first, and a set's certificates go by id. A kept
+  certificate also matches by its aliases' numbers, and is in a set once. An alias is never listed.
+- A union keeps the `into` certificate's id, issuer, number and terms. The other becomes its alias,
+  along with any aliases of its own, and their weights and dates no longer count. Uniting two that
+  are already one changes nothing, and gets 200.
+- An alias's id stands for the kept certificate in a path, in `into` and in the uploads' filter. An
+  unknown `:id` gets 404, and after that an unknown or missing `into` gets 400.
+- Uploads, evidence, shares and groups give the kept certificate's id and terms, and disputes,
+  eligibility and holds go by those terms. An upload keeps its own issuer, number, stated terms,
+  `is_repeat` and file, down to the file's name. A new one under any spelling of an alias is a
+  repeat of the kept certificate.
+- An order that cited two certificates before they were united keeps both documents. It has at most
+  one share of the kept one, and while pending is held if either upload falls short.
 - A revoked order has no shares, a `supportable` of 0 and no group. It stays in the lists, keeps its
   evidence and counts toward its factory's quota. Confirming or withdrawing it gets 409 `revoked`,
   and revoking it again gets the same 200.
