@@ -59,6 +59,7 @@ as $audra /overclaims  # one group: 1,200 kg claimed, and 1,000 kg available
 | `DELETE /orders/:id` | factory, buyer | Withdraws a pending order |
 | `GET /orders/:id/support` | factory, auditor | A confirmed order's shares, or the most that a pending one could get, which is 0 while it's held |
 | `GET /overclaims` | auditor | The groups of orders that claim more than exists, worst first |
+| `GET /lookalikes` | auditor | The `sets` of certificates that share their numbers' `digits` or their `terms`, with the most allocated first |
 | `PUT /certificates/:id/terms` | auditor | Corrects `kilograms`, `valid_from` and `valid_until`, or answers 409 `unsupported` with the `shortfall` and the confirmed `orders` in its way |
 | `GET /healthz` | anyone | Says that the server is up |
 

@@ -7,6 +7,7 @@ import server/verbs { Verbs }
 import ./access { Viewer }
 import ./certificate { Kilograms, Terms }
 import ./ledger { Tally }
+import ./lookalikes { Reason }
 import ./order_routes { OrderView }
 import ./overclaims { Group }
 import ./planning { Overclaimed }
@@ -19,9 +20,12 @@ pub fn add_routes(edit router: http.Router<Text>) {
     group => group.write("PUT /certificates/:id/terms", correct),
   )
 
-  // The report takes in every factory's orders, so only the server's own memory limits it.
+  // These take in every factory's rows, so only the server's own memory limits them.
   report_limits = http.Options { ..order_routes.flow_limits, memory: system.no_limit }
-  router.with(report_limits, group => group.read("GET /overclaims", report))
+  router.with(report_limits, group => {
+    group.read("GET /overclaims", report)
+    group.read("GET /lookalikes", list_lookalikes)
+  })
 }
 
 data Report is Json { shortfall: Kilograms, groups: List<GroupView> }
@@ -76,6 +80,21 @@ fn certificate_view(state: State, id: Str) -> CertificateView {
     in_force: found.terms,
     allocated: found.allocated,
   }
+}
+
+data SetList is Json { sets: List<SetView> }
+data SetView is Json { reason: Reason, certificates: List<CertificateView> }
+
+fn list_lookalikes(caller: SignedIn<Text>, request: Request) -> SetList {
+  database.read(request, state => {
+    _ = access.permit(state, caller, :audit)
+    sets = lookalikes.find(state.ledger).map(set => SetView {
+      reason: set.reason,
+      certificates: set.certificates.map(id => certificate_view(state, id)),
+    })
+
+    SetList { sets }
+  })
 }
 
 fn correct(caller: SignedIn<Text>, request: Request, id: Str, terms: Terms) -> Response {

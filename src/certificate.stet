@@ -37,6 +37,16 @@ pub fn id_for(issuer: Str, number: Str) -> Text {
   codec.hex(sha256.sha256("{essence(issuer)}/{without_leading_zeros(essence(number))}")[..16])
 }
 
+// A number as `id_for` compares it, less its letters, or none if it has no digits.
+pub fn digits_of(number: Str) -> Text? {
+  var digits = ""
+  for char in without_leading_zeros(essence(number)).chars {
+    if char.is_digit() { digits.push_char(char) }
+  }
+
+  if digits.is_empty() { none } else { digits }
+}
+
 // Keeps only the letters and digits, without their case, accents or width. A digit of any script,
 // such as Bengali, becomes the ASCII one.
 fn essence(typed: Str) -> Text {

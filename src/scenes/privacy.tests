@@ -34,7 +34,9 @@ fn set_up_customer(name: Str) -> Customer {
   Customer {
     people: [factory, buyer],
     staff: [audra],
-    staff_only: ["/members/*", "/certificates/*", "/overclaims", "/orders/:id/revoke"],
+    staff_only: [
+      "/members/*", "/certificates/*", "/overclaims", "/lookalikes", "/orders/:id/revoke",
+    ],
     refused: [(buyer, "GET POST /uploads/*"), (buyer, "GET /orders/:id/support")],
     leavers: [(spare, audra.new_request("PUT", "/members/{name}-spare/role", `{"role":null}`))],
   }

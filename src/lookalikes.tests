@@ -1,0 +1,56 @@
+import ./certificate { Label }
+import ./samples
+
+// Each number's digits were worked out by hand.
+table Number | typed: Str  | digits: Str {
+  plain      | "TC-5512"   | "5512"
+  padded     | "No. 05512" | "5512"
+  bengali    | "৫৫-১২"     | "5512"
+  misread    | "TC-55I2"   | "552"
+  inner_zero | "55x02"     | "552"
+  zero       | "TC-000"    | "0"
+  zero_first | "0x552"     | "0552"
+  letters    | "TC"        | ""
+  word       | "Lot"       | ""
+}
+
+type Choice = Int where 0 <= it <= 1
+type Held = Int where 0 <= it <= 3
+data Drawn { number: Number, heavier: Choice, later: Choice, longer: Choice, held: Held }
+
+fn Drawn.terms(self) -> Terms { samples.terms(50 + @heavier, 1 + @later, 30 + @longer) }
+
+// Each certificate has its position as its id, and an issuer of its own.
+fn ledger_of(drawn: [Drawn]) -> Ledger {
+  var ledger = Ledger()
+  for at, one in reverse drawn {
+    id = "{at}"
+    ledger.register(id, Label(id), Label(one.number.typed), one.terms())
+    if one.held == 0 { continue }
+    ledger.place(id, samples.order(one.held, [id]))
+    ledger.rearrange([samples.move(id, [(id, one.held)])])
+  }
+
+  ledger
+}
+
+test "an empty ledger has no sets" { expect find(Ledger()).is_empty() }
+
+test "there's one set for each shared value, with the most allocated first" (drawn: [Drawn; 7]) {
+  all = List.filled_by(drawn.size, at => Size(at))
+  var expected = List<(Text, List<Size>)>()
+  for digits in ["5512", "552", "0", "0552"] {
+    expected.push(("digits", all.filter(at => drawn[at].number.digits == digits)))
+  }
+
+  for one in drawn {
+    expected.push_unique(("terms", all.filter(at => drawn[at].terms() == one.terms())))
+  }
+
+  found = find(ledger_of(drawn)).map(set => {
+    (copy set.reason.name, set.certificates.map(id => Size(id.to_int() else panic("not an id"))))
+  })
+
+  expect found.sorted() == expected.filter(((_, members)) => members.size >= 2).sorted()
+  expect found.map(((_, members)) => -members.sum(at => drawn[at].held)).is_sorted()
+}
