@@ -3,12 +3,14 @@
 part refusals, soundness, tally
 
 import server/store
+import ./alias { Alias, Aliases }
 import ./allocation { Allocation, Allocations, Share }
 import ./certificate { Certificate, Kilograms, Label, Terms }
 import ./order { Order, Orders, Revocation, Revocations, Status }
 
 pub type Ledger {
   pub readonly certificates: store.Table<Text, Certificate> = store.Table(),
+  pub readonly aliases: Aliases = store.Table(),  // by certificate id
   orders: Orders = store.Table(),
   allocations: Allocations = store.Table(),  // by order id, for confirmed orders only
   revocations: Revocations = store.Table(),  // by order id
@@ -42,6 +44,14 @@ pub fn Ledger.status(self, order_id: Str) -> Status {
 // Returns a certificate that a saved row refers to.
 pub fn Ledger.certificate(self, id: Str) -> Certificate {
   @certificates.get(id) else panic("a certificate is never removed")
+}
+
+// The certificate that an id stands for, which is its own unless it's an alias.
+pub fn Ledger.kept_id(self, id: Str) -> Text { @aliases.get(id)?.kept else id }
+
+// The ids of a certificate's aliases, in ascending order.
+pub fn Ledger.aliases_of(self, id: Str) -> List<Text> {
+  @aliases.all_with_key(it => it.kept, id).keys()
 }
 
 // Adds a certificate, unless it's already known. A repeat changes nothing, whatever its terms.
@@ -123,6 +133,32 @@ pub fn Ledger.correct(edit self, certificate_id: Str, terms: Terms, moves: [Move
   if not holders.all(order_id => @has_full_support(order_id)) { panic("an order would be short") }
 }
 
+// Makes one certificate an alias of another. The moves have to find other room for all that it
+// held, and can't confirm an order.
+pub fn Ledger.unite(edit self, alias: Str, kept: Str, moves: [Move]) {
+  if not moves.all(move => @is_confirmed(move.order_id)) { panic("an order would be confirmed") }
+  @add_alias(alias, kept)
+  @make_moves(moves)
+
+  if @allocations.count_by(it => it.certificate, alias) > 0 { panic("an alias would hold cotton") }
+}
+
+// Whether these are two different certificates, and neither is an alias.
+pub fn Ledger.are_apart(self, one: Str, other: Str) -> Bool {
+  one != other
+    and @certificates.has(one)
+    and @certificates.has(other)
+    and not @aliases.has(one)
+    and not @aliases.has(other)
+}
+
+fn Ledger.add_alias(edit self, alias: Str, kept: Str) {
+  require @are_apart(alias, kept)
+
+  for id in @aliases_of(alias) { @aliases.put(id, Alias { kept }) }
+  @aliases.insert(alias, Alias { kept })
+}
+
 fn Ledger.make_moves(edit self, moves: [Move]) {
   claim if (old self).is_balanced() { @is_balanced() }
   claim @keeps_confirmed(old self)
@@ -168,7 +204,7 @@ fn Ledger.has_full_support(self, order_id: Str) -> Bool {
   not @is_revoked(order_id)
     and allocation.shares.sum(share => share.kilograms) == order.kilograms
     and allocation.shares.all(share => {
-      order.citations.any(cited => cited.certificate == share.certificate)
+      order.citations.any(cited => @kept_id(cited.certificate) == share.certificate)
         and @certificate(share.certificate).terms.covers(order.date)
     })
 }

@@ -64,6 +64,39 @@ test "a correction can't harm a confirmed order" {
   expect panics(ledger => ledger.correct("a", harmful, []))
 }
 
+test "a union moves what an alias held, and brings along its own aliases" {
+  var ledger = sample()
+  ledger.register("c", "CU", "c", terms(50))
+  ledger.unite("a", "b", [move("confirmed", [("b", 50)])])
+  ledger.unite("b", "c", [move("confirmed", [("c", 50)])])
+  expect ["a", "b", "c"].map(id => ledger.kept_id(id)) == ["c", "c", "c"]
+  expect ["a", "b", "c"].map(id => ledger.certificate(id).allocated) == [0, 0, 50]
+  expect ledger.aliases_of("c") == ["a", "b"] and ledger.aliases_of("b").is_empty()
+}
+
+test "a union can't leave an order short, leave cotton on an alias or confirm an order" {
+  expect panics(ledger => ledger.unite("a", "b", []))
+  expect panics(ledger => ledger.unite("a", "b", [move("confirmed", [("b", 49)])]))
+  expect panics(ledger => ledger.unite("b", "a", [move("late", [("a", 5)])]))
+}
+
+test "an alias's weight never counts again" {
+  is_refused = panics(ledger => {
+    ledger.unite("a", "b", [move("confirmed", [("b", 50)])])
+    ledger.rearrange([move("pending", [("a", 60)])])
+  })
+
+  expect is_refused
+}
+
+test "aliases never form a chain or a ring" {
+  (alias, kept) = each(("a", "a"), ("a", "b"), ("b", "a"), ("a", "unknown"))
+  expect panics(ledger => {
+    ledger.unite("b", "a", [])
+    ledger.unite(alias, kept, [])
+  })
+}
+
 fn ids(names: [Str]) -> Set<Text> { Set.of(names.map(name => copy name)) }
 
 test "an order is ruled out only by confirmed orders that have nowhere else to go" {

@@ -64,6 +64,10 @@ pub State is saved_state.Stored {
 
     tx.guard_rule("only an auditor changes a certificate's terms", fixed_terms)
 
+    auditor_unites =
+      ledger.aliases.all_changes(before.ledger.aliases, (_, _, _) => role == :auditor)
+    tx.guard_rule("only an auditor unites certificates", auditor_unites)
+
     auditor_revokes = ledger.all_revocations()
       .all_changes(before.ledger.all_revocations(), (_, _, _) => role == :auditor)
     tx.guard_rule("only an auditor revokes an order", auditor_revokes)

@@ -106,6 +106,17 @@ test "only an auditor changes a certificate's terms" {
     == "only an auditor changes a certificate's terms"
 }
 
+test "only an auditor unites certificates" {
+  member = each("audra", "mill", "bo")
+  broken = broken_rule(member, state => {
+    state.ledger.register("b", "CU", "b", samples.terms(100))
+    state.ledger.unite("b", "a", [])
+  })
+
+  expect broken
+    == if member == "audra" { none } else { some("only an auditor unites certificates") }
+}
+
 fn place_orders(edit state: State, count: Int) {
   for number in 0..count { state.ledger.place("{number}", samples.order(1, ["a"])) }
 }
