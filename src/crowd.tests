@@ -28,7 +28,7 @@ pub fn model(edit rng: Rng, papers: Int, purchases: Int) -> Model {
 // Picks a paper, and returns it with the model that has its weight or its last day corrected.
 pub fn correction(edit rng: Rng, crowd: Model) -> (Size, Model) {
   var corrected = copy crowd
-  number = Size(rng.below(crowd.papers.size))
+  number = crowd.kept(Size(rng.below(crowd.papers.size)))
   edit paper = corrected.papers[number]
   if rng.below(3) == 0 {
     paper.until = 2 + rng.below(3)
@@ -37,6 +37,13 @@ pub fn correction(edit rng: Rng, crowd: Model) -> (Size, Model) {
   }
 
   (number, corrected)
+}
+
+// Picks a paper, and one to unite it into. That's often the next, which many orders cite with it.
+pub fn union(edit rng: Rng, crowd: Model) -> (Size, Size) {
+  paper = rng.below(crowd.papers.size)
+  step = if rng.below(2) == 0 { 1 } else { rng.below(crowd.papers.size) }
+  (Size(paper), Size((paper + step) % crowd.papers.size))
 }
 
 // What another upload might state of a paper. It's often just off, one way or the other.

@@ -143,6 +143,13 @@ pub fn Ledger.unite(edit self, alias: Str, kept: Str, moves: [Move]) {
   if @allocations.count_by(it => it.certificate, alias) > 0 { panic("an alias would hold cotton") }
 }
 
+// A copy to plan a union on. The alias's holders still have to be moved, so it can't be saved.
+pub fn Ledger.as_if_united(self, alias: Str, kept: Str) -> Ledger {
+  var united = copy self
+  united.add_alias(alias, kept)
+  united
+}
+
 // Whether these are two different certificates, and neither is an alias.
 pub fn Ledger.are_apart(self, one: Str, other: Str) -> Bool {
   one != other

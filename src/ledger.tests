@@ -123,3 +123,13 @@ test "new terms are ruled out only if confirmed orders wouldn't fit" {
   ) is none
   expect ledger.certificate("a").terms == terms(100)
 }
+
+test "a union is ruled out only if confirmed orders wouldn't fit" {
+  var ledger = sample()
+  ledger.place("rigid", order(51, ["b"]))
+  expect ledger.case_against_union("a", "b", ids(["confirmed", "rigid"])) is none
+
+  ledger.rearrange([move("rigid", [("b", 51)])])
+  expect ledger.case_against_union("a", "b", ids(["confirmed", "rigid"]))?.shortfall() == 1
+  expect ledger.case_against_union("a", "b", ids(["rigid"])) is none
+}

@@ -5,7 +5,25 @@ import ./certificate { Kilograms }
 pub data Paper { kilograms: Kilograms, from: Int, until: Int }
 pub type Status = pending | confirmed | revoked
 pub data Purchase { kilograms: Kilograms, day: Int, cites: List<Size>, status: Status = :pending }
-pub data Model { papers: List<Paper> = [], purchases: List<Purchase> = [] }
+
+// `unions` has each alias and the paper that it went into, in the order that they were united.
+pub data Model {
+  papers: List<Paper> = [],
+  purchases: List<Purchase> = [],
+  unions: List<(Size, Size)> = [],
+}
+
+// The paper that this one stands for.
+pub fn Model.kept(self, paper: Size) -> Size {
+  var kept = paper
+  for (alias, into) in @unions {
+    if kept == alias { kept = into }
+  }
+
+  kept
+}
+
+pub fn Model.unite(edit self, paper: Size, into: Size) { @unions.push((@kept(paper), @kept(into))) }
 
 pub fn Model.is_confirmed(self, purchase: Size) -> Bool {
   @purchases[purchase].status is :confirmed
@@ -15,17 +33,23 @@ pub fn Model.is_revoked(self, purchase: Size) -> Bool { @purchases[purchase].sta
 
 pub fn Model.is_eligible(self, purchase: Size, paper: Size) -> Bool {
   day = @purchases[purchase].day
-  @purchases[purchase].cites.has(paper)
+  @purchases[purchase].cites.any(cited => @kept(cited) == paper)
     and @papers[paper].from <= day
     and day <= @papers[paper].until
+}
+
+// It has a paper twice if the purchase cites two that were united.
+pub fn Model.eligible_papers(self, purchase: Size) -> List<Size> {
+  cited = @purchases[purchase].cites.map(paper => @kept(paper))
+  cited.filter(paper => @is_eligible(purchase, paper))
 }
 
 // `stated` has what the uploads that the purchase may cite say of each paper.
 pub fn Model.is_held(self, purchase: Size, stated: [Paper]) -> Bool {
   day = @purchases[purchase].day
-  eligible = @purchases[purchase].cites.filter(paper => @is_eligible(purchase, paper))
+  eligible = @purchases[purchase].cites.filter(paper => @is_eligible(purchase, @kept(paper)))
   @purchases[purchase].status is :pending and eligible.any(paper => {
-    stated[paper].kilograms < @papers[paper].kilograms
+    stated[paper].kilograms < @papers[@kept(paper)].kilograms
       or day < stated[paper].from
       or day > stated[paper].until
   })
@@ -87,7 +111,7 @@ pub fn Model.split(self, purchases: [Size]) -> List<List<Size>> {
 }
 
 fn Model.compete(self, a: Size, b: Size) -> Bool {
-  @purchases[a].cites.any(paper => @is_eligible(a, paper) and @is_eligible(b, paper))
+  @eligible_papers(a).any(paper => @is_eligible(b, paper))
 }
 
 // Generated inputs are small, so that orders often compete, tie and fall on a certificate's last

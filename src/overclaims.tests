@@ -53,6 +53,20 @@ test "the groups are the model's, whichever orders are confirmed or revoked" (
   expect_groups(find(ledger), expected, expected.overclaiming_groups())
 }
 
+test "the groups are the model's after any unions" (
+  world: World,
+  unions: [(model.PaperNumber, model.PaperNumber); 3],
+) {
+  var expected = world.model()
+  var ledger = samples.ledger_of(expected)
+  for (paper, into) in unions {
+    (alias, kept) = (ledger.kept_id("{paper}"), ledger.kept_id("{into}"))
+    if alias != kept { planning.unite(edit ledger, alias, kept) }
+    expected.unite(paper, into)
+    expect_groups(find(ledger), expected, expected.overclaiming_groups())
+  }
+}
+
 test "a crowd's groups are the plain flow's, before and after its orders are confirmed" (
   seed: u64,
 ) {

@@ -1,7 +1,7 @@
 // The model's answers, for worlds with too many subsets to try. It shares the cotton out afresh
 // each time, one order after another, and uses none of the program's code.
 import ./certificate { Kilograms }
-import ./model { Model, Status, World }
+import ./model { Model, PaperNumber, Status, World }
 
 // `held` has, for each paper, what each purchase takes from it.
 type Shares {
@@ -43,7 +43,7 @@ fn Shares.give(
   wanted: Kilograms,
   edit tried: Set<Size>,
 ) -> Kilograms {
-  papers = model.purchases[purchase].cites.filter(paper => model.is_eligible(purchase, paper))
+  papers = model.eligible_papers(purchase)
   for paper in papers.sorted_by(paper => -@left[paper]) {
     if not tried.add(paper) { continue }
     for holder, holds in copy @held[paper] {
@@ -92,9 +92,7 @@ fn groups_among(model: Model, includes: fn(Size) -> Bool) -> List<List<Size>> {
   var contested = copy shares.short, at = 0
   while at < contested.size {
     purchase = contested[at]
-    for paper in model.purchases[purchase].cites.filter(
-      paper => model.is_eligible(purchase, paper)
-    ) {
+    for paper in model.eligible_papers(purchase) {
       for holder, holds in shares.held[paper] {
         if holds > 0 { contested.push_unique(holder) }
       }
@@ -106,8 +104,13 @@ fn groups_among(model: Model, includes: fn(Size) -> Bool) -> List<List<Size>> {
   model.split(contested)
 }
 
-test "the plain flow agrees with trying every subset" (world: World, statuses: [Status; 7]) {
+test "the plain flow agrees with trying every subset" (
+  world: World,
+  statuses: [Status; 7],
+  unions: [(PaperNumber, PaperNumber)?; 2],
+) {
   var small = world.model()
+  for (paper, into) in unions.filter_map(union => union) { small.unite(paper, into) }
   for number, edit purchase in small.purchases { purchase.status = statuses[number] }
 
   expect confirmed_shortfall(small) == small.confirmed_shortfall()

@@ -8,7 +8,7 @@ import ./pool { Pool }
 // Confirmed orders hold too much of what's needed, however they're arranged.
 pub data Unsupported {}
 
-// The confirmed orders that would claim more than exists under a certificate's new terms.
+// The confirmed orders that would claim more than exists after a correction or a union.
 pub data Overclaimed { tally: Tally }
 
 // The most that an order could be given while every confirmed order stays fully supported.
@@ -74,6 +74,20 @@ pub fn correct(edit ledger: Ledger, certificate_id: Str, terms: Terms) {
   ledger.correct(certificate_id, terms, plan_from(pool, ledger).moves)
 }
 
+// Makes one certificate an alias of another and finds room again for the orders that hold it, or
+// fails with `Overclaimed` and leaves them apart.
+pub fn unite(edit ledger: Ledger, alias: Str, kept: Str) {
+  united = ledger.as_if_united(alias, kept)
+  var pool = Pool()
+  pool.add_holders(united, alias)
+  if fill(edit pool, united) is some(rivals) {
+    tally = ledger.case_against_union(alias, kept, rivals) else panic("the search gave up too soon")
+    fail Overclaimed { tally }
+  }
+
+  ledger.unite(alias, kept, plan_from(pool, ledger).moves)
+}
+
 // Gives the pool's orders all that it can. If one is still short, returns the orders that together
 // want more than there is.
 //
@@ -105,5 +119,7 @@ fn plan_from(pool: Pool, ledger: Ledger) -> Plan {
 
 fn Plan.is_current(self, ledger: Ledger) -> Bool {
   @allocations.all((id, seen) => ledger.all_allocations().get(id) == seen)
-    and @certificates.all((id, seen) => ledger.certificate(id) == seen)
+    and @certificates.all(
+      (id, seen) => ledger.certificate(id) == seen and not ledger.aliases.has(id)
+    )
 }

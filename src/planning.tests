@@ -12,6 +12,7 @@ fn expect_sound(ledger: Ledger, model: Model) {
     expect ledger.status("{number}").name == purchase.status.name
     allocation = ledger.all_allocations().get("{number}") else continue
     expect allocation.shares.sum(share => share.kilograms) == purchase.kilograms
+    expect Set.of(allocation.shares.map(share => share.certificate)).size == allocation.shares.size
     for share in allocation.shares {
       paper = Size(share.certificate.to_int() else panic("not a paper"))
       expect model.is_eligible(number, paper)
@@ -22,6 +23,7 @@ fn expect_sound(ledger: Ledger, model: Model) {
   for number, paper in model.papers {
     expect ledger.certificate("{number}").allocated == drawn[number]
     expect ledger.certificate("{number}").terms == samples.terms_of(paper)
+    expect ledger.kept_id("{number}") == "{model.kept(number)}"
     expect drawn[number] <= paper.kilograms
   }
 }
@@ -32,6 +34,20 @@ fn expect_in_the_way(tally: Tally, corrected: Model) {
     == plain_flow.confirmed_overclaimers(corrected).map(number => "{number}").sorted()
 }
 
+// Unites two papers in both the ledger and the model, if there's room, or else in neither.
+fn compare_union(edit ledger: Ledger, edit expected: Model, paper: Size, into: Size) {
+  var hoped = copy expected
+  hoped.unite(paper, into)
+  (alias, kept) = (ledger.kept_id("{paper}"), ledger.kept_id("{into}"))
+  if alias == kept { return }
+  unite(edit ledger, alias, kept) catch Overclaimed(refusal) {
+    expect plain_flow.confirmed_shortfall(hoped) > 0
+    return expect_in_the_way(refusal.tally, hoped)
+  }
+
+  expected = hoped
+}
+
 // A plan that was made ahead is used when its order is confirmed, whatever has happened since.
 type Action =
   | plan_ahead(PurchaseNumber)
@@ -39,12 +55,22 @@ type Action =
   | revoke_order(PurchaseNumber)
   | correct_terms(PaperNumber, AnyPaper)
 
-test "a confirmation or a correction is accepted just when the model allows it" (
+// There are only a few unions, or the papers would soon all be one.
+type Step = Int where 0 <= it < 44
+data Union { before: Step, paper: PaperNumber, into: PaperNumber }
+
+test "a confirmation, a correction or a union is accepted just when the model allows it" (
   world: World,
   actions: [Action; 44],
+  unions: [Union?; 5],
 ) {
   var expected = world.model(), ledger = ledger_of(expected), plans = Map<Int, Plan>()
-  for action in actions {
+  for step, action in actions {
+    for union in unions.filter_map(union => union).filter(union => union.before == step) {
+      compare_union(edit ledger, edit expected, union.paper, union.into)
+      expect_sound(ledger, expected)
+    }
+
     var hoped = copy expected
     match action {
       :plan_ahead(number) => plans[number] = plan_for(ledger, "{number}") catch Unsupported(_) {
@@ -70,8 +96,8 @@ test "a confirmation or a correction is accepted just when the model allows it" 
           hoped = copy expected
         }
       }
-      :correct_terms(number, drawn) => {
-        paper = drawn.paper()
+      :correct_terms(named, drawn) => {
+        (number, paper) = (hoped.kept(named), drawn.paper())
         hoped.papers[number] = paper
         correct(edit ledger, "{number}", samples.terms_of(paper)) catch Overclaimed(refusal) {
           expect hoped.confirmed_shortfall() > 0
@@ -84,6 +110,16 @@ test "a confirmation or a correction is accepted just when the model allows it" 
     expected = hoped
     expect_sound(ledger, expected)
   }
+}
+
+test "a plan that drew on a certificate is made again once that's an alias" {
+  var ledger = Ledger()
+  for id in ["a", "b"] { ledger.register(id, "CU", "1", samples.terms(100)) }
+  ledger.place("order", samples.order(60, ["a"]))
+  plan = plan_for(ledger, "order")
+  unite(edit ledger, "a", "b")
+  confirm(edit ledger, "order", plan)
+  expect ledger.certificate("b").allocated == 60
 }
 
 test "an order at the end of a long chain moves every order in it" {
@@ -140,8 +176,8 @@ test "the one order that can make room is found, wherever the search pauses" {
   expect not try_confirm(edit ledger, "too much") and try_confirm(edit ledger, "just enough")
 }
 
-// Confirms a crowd's orders in turn, with a correction now and then. Returns the most orders that
-// a search had to take in before it found room.
+// Confirms a crowd's orders in turn, with a correction or a union now and then. Returns the most
+// orders that a search had to take in before it found room.
 fn compare_crowd(seed: u64) -> Int {
   var rng = random.new(seed), expected = crowd.model(edit rng, papers: 30, purchases: 360)
   var ledger = ledger_of(expected), widest = 0
@@ -169,13 +205,20 @@ fn compare_crowd(seed: u64) -> Int {
       expect is_accepted == (plain_flow.confirmed_shortfall(corrected) == 0)
       if is_accepted { expected = corrected }
     }
+
+    if number % 40 == 39 {
+      (paper, into) = crowd.union(edit rng, expected)
+      compare_union(edit ledger, edit expected, paper, into)
+    }
   }
 
   expect_sound(ledger, expected)
   widest
 }
 
-test "in a crowd, a confirmation or a correction is accepted just when there's room" (seed: u64) {
+test "in a crowd, a confirmation, a correction or a union is accepted just when there's room" (
+  seed: u64,
+) {
   set_time_limit(120s)
   _ = compare_crowd(seed)
 }

@@ -7,7 +7,7 @@ import ./flow { Demand, Draw, Sharing }
 import ./ledger { Ledger }
 
 // An order's position in `order_ids` is that of its demand in `sharing`, and a certificate's in
-// `certificates` is that of its supply.
+// `certificates` is that of its supply. An alias has the supply of the certificate that was kept.
 pub type Pool {
   pub readonly order_ids: List<Text> = [],
   pub readonly certificates: List<(Text, Certificate)> = [],
@@ -28,10 +28,7 @@ pub fn Pool.releasing(ledger: Ledger, certificate_id: Str, terms: Terms) -> Pool
     allocated: 0,
   })
 
-  for holder in ledger.all_allocations().all_with_key(it => it.certificate, certificate_id) {
-    pool.add(ledger, holder.key())
-  }
-
+  pool.add_holders(ledger, certificate_id)
   for edit demand in pool.sharing.demands {
     for edit draw in demand.draws {
       if draw.supply == released { draw.kilograms = 0 }
@@ -41,7 +38,13 @@ pub fn Pool.releasing(ledger: Ledger, certificate_id: Str, terms: Terms) -> Pool
   pool
 }
 
-// Adds an order with what it holds now, unless it's already here.
+pub fn Pool.add_holders(edit self, ledger: Ledger, certificate_id: Str) {
+  for holder in ledger.all_allocations().all_with_key(it => it.certificate, certificate_id) {
+    @add(ledger, holder.key())
+  }
+}
+
+// Adds an order with what it holds now, unless it's already here. A share of an alias is left out.
 pub fn Pool.add(edit self, ledger: Ledger, order_id: Str) {
   if not @known_orders.add(order_id) { return }
   order = ledger.all_orders().get(order_id) else panic("only saved orders are pooled")
@@ -50,7 +53,8 @@ pub fn Pool.add(edit self, ledger: Ledger, order_id: Str) {
   var draws = List<Draw>()
   for cited in order.citations {
     supply = @supply_for(ledger, cited.certificate, order.date) else continue
-    draws.push(Draw { supply, kilograms: held.share_of(cited.certificate) })
+    if draws.any(draw => draw.supply == supply) { continue }  // It cites two that were united.
+    draws.push(Draw { supply, kilograms: held.share_of(@certificates[supply].0) })
   }
 
   @order_ids.push(order_id)
@@ -61,6 +65,12 @@ pub fn Pool.add(edit self, ledger: Ledger, order_id: Str) {
 fn Pool.supply_for(edit self, ledger: Ledger, certificate_id: Str, date: Date) -> Size? {
   if @supplies.get(certificate_id) is some(known) {
     return if @certificates[known].1.terms.covers(date) { known } else { none }
+  }
+
+  if ledger.aliases.get(certificate_id) is some(alias) {
+    supply = try @supply_for(ledger, alias.kept, date)
+    @supplies[certificate_id] = supply
+    return supply
   }
 
   certificate = ledger.certificate(certificate_id)

@@ -39,6 +39,14 @@ pub fn Ledger.case_against(self, certificate_id: Str, terms: Terms, rivals: Set<
   if tally.shortfall() > 0 { tally } else { none }
 }
 
+// If these rivals show that two certificates can't be united, returns their tally as if they were.
+pub fn Ledger.case_against_union(self, alias: Str, kept: Str, rivals: Set<Text>) -> Tally? {
+  if not rivals.all(id => @is_confirmed(id)) { return none }
+  united = @as_if_united(alias, kept)
+  tally = united.tally(rivals)
+  if tally.shortfall() > 0 { tally } else { none }
+}
+
 // None of the rest runs.
 pub spec fn Ledger.can_confirm(self, order_id: Text) -> Bool {
   any other: Ledger {

@@ -40,10 +40,8 @@ fn Ledger.add_eligible(self, order: Order, edit found: Set<Text>) {
   }
 
   for cited in order.citations {
-    if not found.has(cited.certificate)
-        and @certificate(cited.certificate).terms.covers(order.date) {
-      found.add(cited.certificate)
-    }
+    id = @kept_id(cited.certificate)
+    if not found.has(id) and @certificate(id).terms.covers(order.date) { found.add(id) }
   }
 }
 
