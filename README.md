@@ -61,6 +61,7 @@ as $audra /overclaims  # one group: 1,200 kg claimed, and 1,000 kg available
 | `GET /overclaims` | auditor | The groups of orders that claim more than exists, worst first |
 | `GET /lookalikes` | auditor | The `sets` of certificates that share their numbers' `digits` or their `terms`, with the most allocated first |
 | `PUT /certificates/:id/terms` | auditor | Corrects `kilograms`, `valid_from` and `valid_until`, or answers 409 `unsupported` with the `shortfall` and the confirmed `orders` in its way |
+| `POST /certificates/:id/unite` | auditor | Makes it an alias of the certificate `into`, and returns that one with its `aliases`, or answers 409 as a correction does. An alias's id then stands for the kept one |
 | `GET /healthz` | anyone | Says that the server is up |
 
 Factories and buyers reach only their own uploads and orders, and get 404 for others. Lists are

@@ -15,10 +15,10 @@ import ./state { database, State }
 
 pub fn add_routes(edit router: http.Router<Text>) {
   router.write("POST /orders/:id/revoke", revoke)
-  router.with(
-    order_routes.flow_limits,
-    group => group.write("PUT /certificates/:id/terms", correct),
-  )
+  router.with(order_routes.flow_limits, group => {
+    group.write("PUT /certificates/:id/terms", correct)
+    group.write("POST /certificates/:id/unite", unite)
+  })
 
   // These take in every factory's rows, so only the server's own memory limits them.
   report_limits = http.Options { ..order_routes.flow_limits, memory: system.no_limit }
@@ -44,7 +44,10 @@ data CertificateView is Json {
   number: Text,
   in_force: Terms,
   allocated: Kilograms,
+  aliases: List<AliasView>,
 }
+
+data AliasView is Json { id: Text, issuer: Text, number: Text }
 
 fn report(caller: SignedIn<Text>, request: Request) -> Report {
   database.read(request, state => {
@@ -79,7 +82,13 @@ fn certificate_view(state: State, id: Str) -> CertificateView {
     number: found.number,
     in_force: found.terms,
     allocated: found.allocated,
+    aliases: state.ledger.aliases_of(id).map(alias => alias_view(state, alias)),
   }
+}
+
+fn alias_view(state: State, id: Str) -> AliasView {
+  found = state.ledger.certificate(id)
+  AliasView { id, issuer: found.issuer, number: found.number }
 }
 
 data SetList is Json { sets: List<SetView> }
@@ -100,16 +109,39 @@ fn list_lookalikes(caller: SignedIn<Text>, request: Request) -> SetList {
 fn correct(caller: SignedIn<Text>, request: Request, id: Str, terms: Terms) -> Response {
   database.write(request, caller, (state, _) => {
     auditor = access.permit(state, caller, :audit)
-    if not state.ledger.certificates.has(id) { fail error.not_found() }
-    planning.correct(edit state.ledger, id, terms) catch Overclaimed(overclaimed) {
+    kept = error.found(find_kept(state, id))
+    planning.correct(edit state.ledger, kept, terms) catch Overclaimed(overclaimed) {
       return refusal(state, auditor, overclaimed.tally)
     }
 
-    http.json_of(200, certificate_view(state, id))
+    http.json_of(200, certificate_view(state, kept))
   })
 }
 
-// It has the fields of any other error, and the confirmed orders that are in a correction's way.
+// The certificate that a caller's id stands for, or none if it's unknown.
+fn find_kept(state: State, id: Str) -> Text? {
+  if state.ledger.certificates.has(id) { state.ledger.kept_id(id) } else { none }
+}
+
+data Union is Json { into: Text }
+
+// Uniting two that are already one changes nothing, and gets the same reply.
+fn unite(caller: SignedIn<Text>, request: Request, id: Str, body: http.Later<Union>) -> Response {
+  database.write(request, caller, (state, _) => {
+    auditor = access.permit(state, caller, :audit)
+    alias = error.found(find_kept(state, id))
+    kept = error.check_field("into", find_kept(state, body.read().into), "isn't a certificate's id")
+    if alias != kept {
+      planning.unite(edit state.ledger, alias, kept) catch Overclaimed(overclaimed) {
+        return refusal(state, auditor, overclaimed.tally)
+      }
+    }
+
+    http.json_of(200, certificate_view(state, kept))
+  })
+}
+
+// It has the fields of any other error, and the confirmed orders that are in the way.
 data Refusal is Json { error: Text, message: Text, shortfall: Kilograms, orders: List<OrderView> }
 
 fn refusal(state: State, auditor: Viewer, tally: Tally) -> Response {

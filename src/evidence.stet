@@ -42,9 +42,9 @@ pub fn evidence_for(state: State, viewer: Viewer, id: Str) -> Evidence? {
 
 fn describe(state: State, order_id: Str, order: Order, cited: Citation) -> CitedCertificate {
   upload = state.upload_of(cited)
-  in_force = state.ledger.certificate(cited.certificate).terms
+  in_force = state.ledger.in_force(cited.certificate)
   CitedCertificate {
-    id: cited.certificate,
+    id: state.ledger.kept_id(cited.certificate),
     issuer: upload.issuer,
     number: upload.number,
     stated: upload.terms,

@@ -10,7 +10,7 @@ pub fn State.is_held(self, order_id: Str, order: Order) -> Bool {
 // weight than is in force, or with dates that leave it out.
 fn State.is_disputed(self, order: Order) -> Bool {
   order.citations.any(cited => {
-    in_force = @ledger.certificate(cited.certificate).terms
+    in_force = @ledger.in_force(cited.certificate)
     stated = @upload_of(cited).terms
     in_force.covers(order.date)
       and (stated.kilograms < in_force.kilograms or not stated.covers(order.date))

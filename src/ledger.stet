@@ -49,6 +49,9 @@ pub fn Ledger.certificate(self, id: Str) -> Certificate {
 // The certificate that an id stands for, which is its own unless it's an alias.
 pub fn Ledger.kept_id(self, id: Str) -> Text { @aliases.get(id)?.kept else id }
 
+// The terms that count for a certificate that a saved row refers to.
+pub fn Ledger.in_force(self, id: Str) -> Terms { @certificate(@kept_id(id)).terms }
+
 // The ids of a certificate's aliases, in ascending order.
 pub fn Ledger.aliases_of(self, id: Str) -> List<Text> {
   @aliases.all_with_key(it => it.kept, id).keys()

@@ -10,7 +10,7 @@ pub type OrderName = Text
 pub const max_citations = 50
 
 // An order names one upload of each certificate, so its buyer sees no copy that was made for
-// another order.
+// another order. `certificate` is the upload's, which may be an alias.
 pub data Citation { certificate: Text, upload: Text }
 
 pub data Order {

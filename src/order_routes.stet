@@ -96,14 +96,14 @@ fn buyer_named(state: State, tx: saved_state.Tx, name: Str) -> Party? {
 }
 
 fn citations_of(state: State, factory: Viewer, upload_ids: [Text]) -> List<Citation> {
-  var citations = List<Citation>()
+  var citations = List<Citation>(), kept_ids = Set<Text>()
   for id in upload_ids {
     upload = error.check_field(
       "uploads",
       access.find_upload(state, factory, id),
       "has an id that isn't one of your uploads",
     )
-    is_new = not citations.any(earlier => earlier.certificate == upload.certificate)
+    is_new = kept_ids.add(state.ledger.kept_id(upload.certificate))
     error.check(is_new, "two of the uploads are the same certificate", code: "cited_twice")
     citations.push(Citation { certificate: upload.certificate, upload: id })
   }

@@ -10,6 +10,7 @@ pub data Party { id: Text, name: Text }
 // auditors. No member has this id.
 pub const auditors: Text = ""
 
+// `certificate` is the one that its issuer and number name, which may be an alias.
 pub data Upload {
   certificate: Text,
   factory: Party,

@@ -39,10 +39,10 @@ data UploadView is Json {
 }
 
 fn view(state: State, id: Str, upload: Upload) -> UploadView {
-  in_force = state.ledger.certificate(upload.certificate).terms
+  in_force = state.ledger.in_force(upload.certificate)
   UploadView {
     id,
-    certificate: upload.certificate,
+    certificate: state.ledger.kept_id(upload.certificate),
     factory: upload.factory.name,
     issuer: upload.issuer,
     number: upload.number,
@@ -166,9 +166,10 @@ fn Search.matches(self, upload: UploadView) -> Bool {
     and (@disputed is none or @disputed == upload.is_disputed)
 }
 
-fn list(caller: SignedIn<Text>, request: Request, search: Search) -> Page<UploadView> {
+fn list(caller: SignedIn<Text>, request: Request, asked: Search) -> Page<UploadView> {
   database.read(request, state => {
     viewer = access.permit(state, caller, :see_uploads)
+    search = Search { ..asked, certificate: asked.certificate.map(id => state.ledger.kept_id(id)) }
     newest_first = state.uploads.all_by(it => it.reader).under(viewer.reader()).reversed()
     page = newest_first.page(search.from, search.limit, (id, upload) => {
       found = view(state, id, upload)

@@ -3,7 +3,8 @@ import server/request_search
 import server/scenarios { anonymous, wait }
 import server/two_worlds
 import ./steps {
-  admit, confirm, log_in, pages, place, post_order, revoke, set_role, upload, uploaded, with_server,
+  admit, confirm, log_in, pages, place, post_order, revoke, set_role, unite, upload, uploaded,
+  with_server,
 }
 
 with scenarios
@@ -28,6 +29,13 @@ fn set_up_customer(name: Str) -> Customer {
 
   // That holds the pending order. This one's evidence agrees, so it can still be confirmed.
   _ = place(factory, buyer, 1, [uploaded(factory, "{name}-1", 4), both[1]])
+
+  // An order that cites both of a united pair.
+  (third, fourth) = (upload(factory, "{name}-3", 2), upload(factory, "{name}-4", 1))
+  expect confirm(buyer, place(factory, buyer, 2, [third.text_at("id"), fourth.text_at("id")]))
+      .status()
+    == 200
+  expect unite(audra, fourth.text_at("certificate"), third.text_at("certificate")).status() == 200
 
   spare = admit(audra, "{name}-spare", "buyer")
   _ = place(factory, spare, 1, both)

@@ -1,6 +1,10 @@
 import json
 import server/scenarios { Reply, TestClient, wait }
-import ./steps { Cast, all_year, confirm, pdf, place, post_upload, upload, with_cast }
+import ../certificate { Kilograms }
+import ./steps {
+  Cast, all_year, confirm, correct, is_refused, pdf, place, post_order, post_upload, revoke, unite,
+  upload, with_cast,
+}
 
 with scenarios
 
@@ -30,6 +34,7 @@ fn confirmed(factory: TestClient, buyer: TestClient, kilograms: Int, scans: [Sca
 }
 
 data SentId is json.Json { id: Text }
+data SentShare is json.Json { certificate: Text, kilograms: Kilograms }
 data SentSet is json.Json { reason: Text, certificates: List<SentId> }
 
 fn sets(auditor: TestClient) -> List<SentSet> {
@@ -64,6 +69,142 @@ test "an auditor finds one ton under three names" {
     ]
 
     expect audra.get("/lookalikes").json_at("sets.1.certificates.0.allocated") == "600.00"
-    for outsider in [bo, mill] { expect outsider.get("/lookalikes").status() == 403 }
+    for outsider in [bo, mill] {
+      expect outsider.get("/lookalikes").status() == 403
+      expect unite(outsider, q.certificate, p.certificate).status() == 403
+      expect outsider.post("/certificates/unknown/unite", `{}`).status() == 403
+    }
+  })
+}
+
+// Expects a refusal that names these orders, in this order.
+fn expect_in_the_way(reply: Reply, shortfall: Str, orders: [Text]) {
+  expect is_refused(reply, 409, "unsupported") and reply.json_at("shortfall") == shortfall
+  expect ids_at(reply, "orders").map(id => "/orders/{id}") == orders
+}
+
+fn ids_at(reply: Reply, path: Str) -> List<Text> {
+  json.decode<List<SentId>>(reply.json_at(path)).map(item => item.id)
+}
+
+fn expect_kept(reply: Reply, kept: Scan, allocated: Str, aliases: [Scan]) {
+  expect reply.status() == 200 and reply.text_at("id") == kept.certificate
+  expect reply.json_at("allocated") == allocated
+  expect ids_at(reply, "aliases") == aliases.map(alias => alias.certificate).sorted()
+}
+
+test "three names are united into one ton, once an order in the way is revoked" {
+  with_cast(cast => {
+    Cast { audra, loom, bo, .. } = cast
+    Stretched { p, q, r, a, b, c } = stretch(cast)
+    before = audra.get("/lookalikes").body
+    expect_in_the_way(unite(audra, q.certificate, p.certificate), "200.00", [b, a])
+    expect audra.get("/lookalikes").body == before
+
+    expect revoke(audra, b).status() == 200
+    united = unite(audra, q.certificate, p.certificate)
+    expect_kept(united, p, "600.00", [q])
+    expect united.text_at("issuer") == "CU" and united.text_at("number") == "TC-5512"
+    expect united.text_at("aliases.0.issuer") == "CU Ltd"
+      and united.text_at("aliases.0.number") == "No. 05512"
+    expect_kept(unite(audra, r.certificate, q.certificate), p, "900.00", [q, r])
+    expect loom.get("{c}/support").json_at("shares")
+      == "[\{\"certificate\":\"{p.certificate}\",\"kilograms\":300.00\}]"
+
+    more = json.object().put("buyer", "bo").put("name", "shirts").put("kilograms", 100.01)
+    placed =
+      loom.post("/orders", more.put("date", "2027-06-01").put("uploads", [r.upload]).finish())
+    expect is_refused(confirm(bo, "/orders/{placed.text_at("id")}"), 409, "unsupported")
+    _ = confirmed(loom, bo, 100, [r])
+  })
+}
+
+test "an order that cites both keeps both documents, and draws on one weight" {
+  with_cast((Cast { audra, mill, bo, .. }) => {
+    (t, u, v) = (scan(mill, "TC-20", 500), scan(mill, "TC-21", 500), scan(mill, "TC-22", 400))
+    d = confirmed(mill, bo, 800, [t, u, v])
+    expect unite(audra, u.certificate, t.certificate).status() == 200
+    shares = json.decode<List<SentShare>>(mill.get("{d}/support").json_at("shares"))
+    expect shares.map(share => share.certificate) == [t.certificate, v.certificate]
+    expect shares.sum(share => share.kilograms) == 800
+
+    evidence = bo.get(d)
+    expect ids_at(evidence, "certificates") == [t.certificate, t.certificate, v.certificate]
+    for at, number in ["TC-20", "TC-21", "TC-22"] {
+      expect bo.get(evidence.text_at("certificates.{at}.document")).body
+        == pdf("mill's scan of {number}")
+    }
+
+    expect_in_the_way(unite(audra, v.certificate, t.certificate), "300.00", [d])
+    expect is_refused(post_order(mill, "bo", 1, [u.upload, t.upload]), 400, "cited_twice")
+  })
+}
+
+test "orders and uploads are judged by the kept certificate's terms" {
+  with_cast((Cast { audra, mill, loom, bo, .. }) => {
+    query = "issuer=CU&number=TC-30&kilograms=1000&valid_from=2027-01-01&valid_until=2027-06-30"
+    (w, x) = (scan_in(post_upload(mill, query, pdf("W's file"))), scan(loom, "TC-31", 400))
+    e = place(loom, bo, 100, [x.upload], date: "2027-07-01")
+    expect confirm(bo, e).status() == 200
+    (f, g) = (confirmed(loom, bo, 100, [x]), place(loom, bo, 100, [x.upload]))
+    expect_in_the_way(unite(audra, x.certificate, w.certificate), "100.00", [e])
+
+    expect revoke(audra, e).status() == 200
+    expect_kept(unite(audra, x.certificate, w.certificate), w, "100.00", [x])
+    expect bo.get(f).text_at("order.status") == "confirmed"
+    expect bo.get(e).json_at("certificates.0.covers_order_date") == "false"
+    expect is_refused(confirm(bo, g), 409, "disputed")
+
+    listed = loom.get("/uploads?disputed=true")
+    expect ids_at(listed, "items") == [x.upload] and listed.json_at("items.0.is_repeat") == "false"
+    expect listed.json_at("items.0.stated.kilograms") == "400.00"
+      and listed.json_at("items.0.in_force.kilograms") == "1000.00"
+  })
+}
+
+test "a pending order that cites both is held if either upload falls short" {
+  is_small_first = each(false, true)
+  with_cast((Cast { audra, mill, bo, .. }) => {
+    (large, small) = (scan(mill, "TC-1"), scan(mill, "TC-2", 999))
+    cited = if is_small_first { [small, large] } else { [large, small] }
+    order = place(mill, bo, 5, cited.map(one => one.upload))
+    expect unite(audra, small.certificate, large.certificate).status() == 200
+    expect is_refused(confirm(bo, order), 409, "disputed")
+    expect correct(audra, large.certificate, 999).status() == 200
+      and confirm(bo, order).status() == 200
+  })
+}
+
+test "pending orders compete once their certificates are united" {
+  with_cast((Cast { audra, mill, loom, bo, .. }) => {
+    (y, z) = (scan(mill, "TC-40"), scan(loom, "TC-41"))
+    (mills, looms) = (place(mill, bo, 700, [y.upload]), place(loom, bo, 700, [z.upload]))
+    expect audra.get("/overclaims").json_at("groups") == "[]"
+    united = unite(audra, z.certificate, y.certificate)
+    expect_kept(united, y, "0.00", [z])
+
+    report = audra.get("/overclaims")
+    expect report.int_at("groups.size") == 1
+      and report.json_at("groups.0.certificates") == "[{united.body}]"
+    expect ids_at(report, "groups.0.orders").map(id => "/orders/{id}") == [mills, looms].sorted()
+    expect report.json_at("groups.0.claimed") == "1400.00"
+      and report.json_at("groups.0.available") == "1000.00"
+
+    expect confirm(bo, looms).status() == 200 and is_refused(confirm(bo, mills), 409, "unsupported")
+    corrected = correct(audra, z.certificate, 700)
+    expect_kept(corrected, y, "700.00", [z])
+    expect corrected.json_at("in_force.kilograms") == "700.00"
+  })
+}
+
+test "a union needs two known ids, and changes nothing if they're already one" {
+  with_cast((Cast { audra, mill, .. }) => {
+    n = scan(mill, "TC-50")
+    for into in [n.certificate, "unknown"] { expect unite(audra, "unknown", into).status() == 404 }
+    for body in [`{"into":"unknown"}`, `{"into":""}`, `{"into":null}`, `{"into":5}`, `{}`, ""] {
+      expect audra.post("/certificates/{n.certificate}/unite", body).status() == 400
+    }
+
+    expect_kept(unite(audra, n.certificate, n.certificate), n, "0.00", [])
   })
 }
