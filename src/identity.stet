@@ -49,7 +49,7 @@ pub spec fn State.has_file_as_another(self, upload: Upload) -> Bool {
   any id: Text {
     @uploads.row(id) is some(saved)
       and saved.document.sha256 == upload.document.sha256
-      and saved.certificate != upload.certificate
+      and not @ledger.are_one(saved.certificate, upload.certificate)
   }
 }
 

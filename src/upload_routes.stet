@@ -104,18 +104,21 @@ fn create(caller: SignedIn<Text>, edit out: http.Stream, request: Request, state
 
 // The id of the certificate that has this issuer and number, or that a new one would get. The two
 // differ only for a certificate that was saved when `id_for` read its labels another way. If
-// two were, a file that's saved as one of them stays with it.
+// several were, a saved file stays with its own or one that's united with it, and a new file joins
+// an alias if it can.
 fn certificate_named(state: State, issuer: Label, number: Label, sha256: Str) -> Text {
   claim if state.is_united() { is_id_of(result, issuer, number) }
 
   id = certificate.id_for(issuer, number)
-  if first_with_file(state, sha256) is some(saved)
-      and certificate.id_for(saved.issuer, saved.number) == id {
-    return saved.certificate
+  named = state.uploads.all_with_key(it => it.labels, id).values().map(first => first.certificate)
+  if first_with_file(state, sha256) is some(saved) {
+    if certificate.id_for(saved.issuer, saved.number) == id { return saved.certificate }
+    if named.first_where(one => state.ledger.are_one(one, saved.certificate)) is some(united) {
+      return united
+    }
   }
 
-  earlier = state.uploads.all_with_key(it => it.labels, id).limit(1).values()
-  earlier.first()?.certificate else id
+  named.first_where(one => state.ledger.aliases.has(one)) else named.first() else id
 }
 
 pub fn save(edit state: State, id: Str, upload: Upload) {
@@ -136,7 +139,7 @@ pub fn save(edit state: State, id: Str, upload: Upload) {
   state.uploads.insert(id, upload)
 }
 
-// All the uploads of a file are of one certificate, so it's enough to look at the first.
+// All the uploads of a file are of one certificate or its aliases, so the first stands for them.
 fn first_with_file(state: State, sha256: Str) -> Upload? {
   state.uploads.all_with_key(it => it.sha256, sha256).limit(1).values().first()
 }
@@ -146,7 +149,7 @@ fn refuse_relabeled(state: State, upload: Upload) {
   claim if state.is_united() { fails == state.has_file_as_another(upload) }
 
   if first_with_file(state, upload.document.sha256) is some(first)
-      and first.certificate != upload.certificate {
+      and not state.ledger.are_one(first.certificate, upload.certificate) {
     fail error.conflict(
       "this file was uploaded under another issuer or number",
       code: "document_reused",

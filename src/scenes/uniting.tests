@@ -1,5 +1,5 @@
 import json
-import server/scenarios { Reply, TestClient, wait }
+import server/scenarios { Reply, TestClient, power_loss, start, wait }
 import ../certificate { Kilograms }
 import ./steps {
   Cast, all_year, confirm, correct, is_refused, pdf, place, post_order, post_upload, revoke, unite,
@@ -116,6 +116,60 @@ test "three names are united into one ton, once an order in the way is revoked" 
       loom.post("/orders", more.put("date", "2027-06-01").put("uploads", [r.upload]).finish())
     expect is_refused(confirm(bo, "/orders/{placed.text_at("id")}"), 409, "unsupported")
     _ = confirmed(loom, bo, 100, [r])
+  })
+}
+
+// The three names as one, with all of the ton confirmed.
+fn stretch_and_unite(cast: Cast) -> Stretched {
+  stretched = stretch(cast)
+  Stretched { p, q, r, b, .. } = stretched
+  expect revoke(cast.audra, b).status() == 200
+  for alias in [q, r] {
+    expect unite(cast.audra, alias.certificate, p.certificate).status() == 200
+  }
+
+  _ = confirmed(cast.loom, cast.bo, 100, [r])
+  stretched
+}
+
+fn is_repeat_of(reply: Reply, kept: Scan) -> Bool {
+  reply.json_at("is_repeat") == "true" and reply.text_at("certificate") == kept.certificate
+}
+
+test "after a restart, an alias's spellings, files and id all lead to the kept certificate" {
+  with_cast(cast => {
+    Cast { audra, loom, cy, .. } = cast
+    Stretched { p, q, r, b, .. } = stretch_and_unite(cast)
+    power_loss()
+    start([])
+    expect is_repeat_of(send(loom, "cu ltd", "no 5512", "a new file"), p)
+    expect is_repeat_of(send(loom, "CU", "TC-5512", "R's file"), p)
+    expect is_refused(send(loom, "CU", "TC-9", "R's file"), 409, "document_reused")
+    expect audra.get("/uploads?certificate={q.certificate}").int_at("items.size") == 5
+    expect_kept(unite(audra, p.certificate, r.certificate), p, "1000.00", [q, r])
+
+    evidence = cy.get(b)
+    expect ["id", "issuer", "number"].map(field => evidence.text_at("certificates.0.{field}"))
+      == [p.certificate, "CU Ltd", "No. 05512"]
+    expect cy.get(evidence.text_at("certificates.0.document")).body == pdf("Q's file")
+    expect is_refused(post_order(loom, "bo", 1, [q.upload, r.upload]), 400, "cited_twice")
+  })
+}
+
+test "a certificate brings its aliases and their files along" {
+  with_cast(cast => {
+    Cast { audra, mill, .. } = cast
+    Stretched { p, q, r, .. } = stretch_and_unite(cast)
+    n = scan(mill, "TC-50")
+    expect_kept(unite(audra, p.certificate, n.certificate), n, "1000.00", [p, q, r])
+    expect is_repeat_of(upload(mill, "TC-55I2", 1000), n)
+    for file in ["Q's file", "R's file", "mill's scan of TC-50"] {
+      for (issuer, number) in [("CU", "TC-50"), ("CU", "TC-5512"), ("CU Ltd", "No. 5512")] {
+        expect is_repeat_of(send(mill, issuer, number, file), n)
+      }
+
+      expect is_refused(send(mill, "CU", "Lot", file), 409, "document_reused")
+    }
   })
 }
 

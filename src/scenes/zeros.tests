@@ -1,8 +1,8 @@
-import server/scenarios { TestClient, kill, start }
+import server/scenarios { Reply, TestClient, kill, start }
 import ../main
 import ./steps {
-  Cast, admit, all_year, confirm, is_refused, log_in, pdf, place, post_upload, revoke, upload,
-  with_cast,
+  Cast, admit, all_year, confirm, is_refused, log_in, pdf, place, post_upload, revoke, unite,
+  upload, with_cast,
 }
 
 with scenarios
@@ -97,5 +97,50 @@ test "any saved file can be sent again under its number, and stays the certifica
       // That doesn't change which of a pair a fresh scan joins.
       expect upload(gin, "TC-{"0".repeat(round)}7", 1000).text_at("certificate") == joined
     }
+  })
+}
+
+fn send_file(factory: TestClient, number: Str, file: Str) -> Reply {
+  post_upload(factory, "issuer=CU&number={number}&kilograms=1000&{all_year}", pdf(file))
+}
+
+test "a pair that was saved as two can be found and united" {
+  with_saved_data((alex, gin, _) => {
+    // The other set is "TC-007" and "TC-009", which have the same terms.
+    found = alex.get("/lookalikes")
+    at = if found.text_at("sets.0.reason") == "digits" { 0 } else { 1 }
+    expect found.int_at("sets.size") == 2 and found.text_at("sets.{at}.reason") == "digits"
+    expect [0, 1].map(i => found.text_at("sets.{at}.certificates.{i}.id")) == [tc_7, tc_007]
+
+    refusal = unite(alex, tc_7, tc_007)
+    expect is_refused(refusal, 409, "unsupported") and refusal.json_at("shortfall") == "200.00"
+    expect revoke(alex, "/orders/{alex.get("/orders").text_at("items.0.id")}").status() == 200
+    expect unite(alex, tc_7, tc_007).status() == 200
+    for number in ["TC-7", "TC-007"] {
+      for file in ["a fresh scan of {number}", "loom's scan of TC-7", "loom's scan of TC-007"] {
+        repeat = send_file(gin, number, file)
+        expect repeat.json_at("is_repeat") == "true" and repeat.text_at("certificate") == tc_007
+      }
+    }
+  })
+}
+
+test "when one of a saved pair is united with a third, its number takes the third's file" {
+  ((one, number), (other, other_number)) =
+    each(((tc_7, "TC-7"), (tc_007, "TC-007")), ((tc_007, "TC-007"), (tc_7, "TC-7")))
+  is_alias = each(false, true)
+  with_saved_data((alex, gin, _) => {
+    third = send_file(gin, "X-1", "the third's file").text_at("certificate")
+    (alias, kept) = if is_alias { (one, third[..]) } else { (third[..], one) }
+    expect unite(alex, alias, kept).status() == 200
+    expect send_file(gin, number, "the third's file").text_at("certificate") == kept
+    expect send_file(gin, "X-1", "loom's scan of {number}").text_at("certificate") == kept
+    if is_alias {
+      expect upload(gin, number, 1000).text_at("certificate") == kept
+    }
+
+    others_file = "loom's scan of {other_number}"
+    expect send_file(gin, number, others_file).text_at("certificate") == other
+    expect is_refused(send_file(gin, "X-1", others_file), 409, "document_reused")
   })
 }
