@@ -1,4 +1,5 @@
 import ./certificate { Label }
+import ./planning
 import ./samples
 
 // Each number's digits were worked out by hand.
@@ -36,21 +37,39 @@ fn ledger_of(drawn: [Drawn]) -> Ledger {
 
 test "an empty ledger has no sets" { expect find(Ledger()).is_empty() }
 
-test "there's one set for each shared value, with the most allocated first" (drawn: [Drawn; 7]) {
+type Position = Int where 0 <= it < 7
+
+test "there's one set for each shared value, with the most allocated first" (
+  drawn: [Drawn; 7],
+  unions: [(Position, Position)?; 4],
+) {
   all = List.filled_by(drawn.size, at => Size(at))
+  var ledger = ledger_of(drawn), names = all.map(at => copy [drawn[at]][..])
+  for (alias, kept) in unions.filter_map(union => union) {
+    if alias == kept or names[alias].is_empty() or names[kept].is_empty() { continue }
+    planning.unite(edit ledger, "{alias}", "{kept}")
+    brought = replace(edit names[alias], [])
+    names[kept].append(brought)
+  }
+
+  listed = all.filter(at => not names[at].is_empty())
   var expected = List<(Text, List<Size>)>()
   for digits in ["5512", "552", "0", "0552"] {
-    expected.push(("digits", all.filter(at => drawn[at].number.digits == digits)))
+    expected.push(
+      ("digits", listed.filter(at => names[at].any(name => name.number.digits == digits)))
+    )
   }
 
   for one in drawn {
-    expected.push_unique(("terms", all.filter(at => drawn[at].terms() == one.terms())))
+    expected.push_unique(("terms", listed.filter(at => drawn[at].terms() == one.terms())))
   }
 
-  found = find(ledger_of(drawn)).map(set => {
+  found = find(ledger).map(set => {
     (copy set.reason.name, set.certificates.map(id => Size(id.to_int() else panic("not an id"))))
   })
 
   expect found.sorted() == expected.filter(((_, members)) => members.size >= 2).sorted()
-  expect found.map(((_, members)) => -members.sum(at => drawn[at].held)).is_sorted()
+  expect found
+    .map(((_, members)) => -members.sum(at => names[at].sum(name => name.held)))
+    .is_sorted()
 }

@@ -108,6 +108,7 @@ test "three names are united into one ton, once an order in the way is revoked" 
     expect united.text_at("aliases.0.issuer") == "CU Ltd"
       and united.text_at("aliases.0.number") == "No. 05512"
     expect_kept(unite(audra, r.certificate, q.certificate), p, "900.00", [q, r])
+    expect sets(audra).is_empty()
     expect loom.get("{c}/support").json_at("shares")
       == "[\{\"certificate\":\"{p.certificate}\",\"kilograms\":300.00\}]"
 
@@ -138,7 +139,7 @@ fn is_repeat_of(reply: Reply, kept: Scan) -> Bool {
 
 test "after a restart, an alias's spellings, files and id all lead to the kept certificate" {
   with_cast(cast => {
-    Cast { audra, loom, cy, .. } = cast
+    Cast { audra, mill, loom, cy, .. } = cast
     Stretched { p, q, r, b, .. } = stretch_and_unite(cast)
     power_loss()
     start([])
@@ -153,6 +154,9 @@ test "after a restart, an alias's spellings, files and id all lead to the kept c
       == [p.certificate, "CU Ltd", "No. 05512"]
     expect cy.get(evidence.text_at("certificates.0.document")).body == pdf("Q's file")
     expect is_refused(post_order(loom, "bo", 1, [q.upload, r.upload]), 400, "cited_twice")
+
+    other = scan_in(send(mill, "IDFL", "552", "another file", kilograms: 7))
+    expect sets(audra) == [SentSet { reason: "digits", certificates: by_id([other, p]) }]
   })
 }
 
