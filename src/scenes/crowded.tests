@@ -6,7 +6,7 @@ import ../certificate { Kilograms }
 import ../crowd
 import ../model { Model, Paper, Purchase }
 import ../plain_flow
-import ./steps { Cast, confirm, is_refused, pdf, post_upload, revoke, with_cast }
+import ./steps { Cast, confirm, is_refused, pdf, post_upload, revoke, unite, with_cast }
 
 with scenarios
 
@@ -101,17 +101,10 @@ fn expect_groups(auditor: TestClient, model: Model, orders: [Text]) {
   }
 }
 
-// Returns whether the server took the corrected terms of one paper. A refusal has to say which
-// orders are in the way, and by how much.
-fn try_correct(
-  auditor: TestClient,
-  certificate: Str,
-  paper: Size,
-  corrected: Model,
-  orders: [Text],
-) -> Bool {
-  reply = correct(auditor, certificate, corrected.papers[paper])
-  shortfall = plain_flow.confirmed_shortfall(corrected)
+// Returns whether the server took a correction or a union, which would lead to this model. A
+// refusal has to say which orders are in the way, and by how much.
+fn is_taken(reply: Reply, hoped: Model, orders: [Text]) -> Bool {
+  shortfall = plain_flow.confirmed_shortfall(hoped)
   if shortfall == 0 {
     expect reply.status() == 200
     return true
@@ -120,8 +113,28 @@ fn try_correct(
   expect is_refused(reply, 409, "unsupported") and reply.json_at("shortfall") == "{shortfall}"
   named = json.decode<List<SentId>>(reply.json_at("orders"))
   expect named.map(order => position(orders, order.id)).sorted()
-    == plain_flow.confirmed_overclaimers(corrected)
+    == plain_flow.confirmed_overclaimers(hoped)
   false
+}
+
+// Asks for a correction or a union, and returns the new model if it's taken. An auditor who insists
+// always gets it in the end, by revoking orders that are named.
+fn attempt(
+  auditor: TestClient,
+  take hoped: Model,
+  orders: [Text],
+  edit rng: random.Rng,
+  ask: fn() -> Reply,
+) -> Model? {
+  insists = rng.below(2) == 0
+  while not is_taken(ask(), hoped, orders) {
+    if not insists { return none }
+    chosen = rng.choice(plain_flow.confirmed_overclaimers(hoped)) else panic("none is named")
+    expect revoke(auditor, "/orders/{orders[chosen]}").text_at("status") == "revoked"
+    hoped.purchases[chosen].status = :revoked
+  }
+
+  hoped
 }
 
 test "the server confirms, refuses and reports a crowd's orders as the model does" (seed: u64) {
@@ -142,7 +155,10 @@ test "the server confirms, refuses and reports a crowd's orders as the model doe
     certificates = batches[0].certificates
 
     var expected = Model { papers: planned.papers }, orders = List<Text>()
-    for step, purchase in planned.purchases {
+    for step, wish in planned.purchases {
+      // A new order can cite only one of those that have been united.
+      by_kept = wish.cites.group_by(paper => expected.kept(paper))
+      purchase = Purchase { ..wish, cites: by_kept.map((_, papers) => papers[0]) }
       buyer = if rng.below(2) == 0 { bo } else { cy }
       batch = if rng.below(6) == 0 { batches[2] } else { batches[rng.below(2)] }
       id = place(batch.factory, buyer, purchase, batch.uploads)
@@ -169,21 +185,22 @@ test "the server confirms, refuses and reports a crowd's orders as the model doe
 
       if rng.below(10) == 0 {
         (paper, corrected) = crowd.correction(edit rng, expected)
-        var hoped = corrected
+        taken = attempt(audra, corrected, orders, edit rng, () => {
+          correct(audra, certificates[paper], corrected.papers[paper])
+        })
 
-        // An auditor who insists can always record the terms, by revoking orders that are named.
-        insists = rng.below(2) == 0
-        loop {
-          if try_correct(audra, certificates[paper], paper, hoped, orders) {
-            expected = hoped
-            break
-          }
+        expected = taken else expected
+      }
 
-          if not insists { break }
-          chosen = rng.choice(plain_flow.confirmed_overclaimers(hoped)) else panic("none is named")
-          expect revoke(audra, "/orders/{orders[chosen]}").text_at("status") == "revoked"
-          hoped.purchases[chosen].status = :revoked
-        }
+      if step % 30 == 29 {
+        (paper, into) = crowd.union(edit rng, expected)
+        var united = copy expected
+        united.unite(paper, into)
+        taken = attempt(audra, united, orders, edit rng, () => {
+          unite(audra, certificates[paper], certificates[into])
+        })
+
+        expected = taken else expected
       }
 
       if step % 35 == 34 {

@@ -1,6 +1,6 @@
 // These run many times, each with a different crash, power loss or disk fault inside `simulate`.
 import server/scenarios
-import ./steps { Cast, confirm, pdf, place, revoke, upload, uploaded, with_cast }
+import ./steps { Cast, confirm, pdf, place, revoke, unite, upload, uploaded, with_cast }
 
 with scenarios
 
@@ -39,6 +39,27 @@ test "whatever fails, an order is revoked and its cotton freed together, and onl
 
     expect revoke(audra, order).status() == 200
     expect mill.get("{probe}/support").json_at("supportable") == "1000.00"
+  })
+}
+
+test "whatever fails, a union and the moves that it needs are saved together" {
+  set_time_limit(120s)
+  with_cast((Cast { audra, mill, bo, .. }) => {
+    (a, b) = (upload(mill, "A", 1000), upload(mill, "B", 1000))
+    (alias, kept) = (a.text_at("certificate"), b.text_at("certificate"))
+    order = place(mill, bo, 800, [a.text_at("id")])
+    probe = place(mill, bo, 2000, [a.text_at("id"), b.text_at("id")])
+    expect confirm(bo, order).status() == 200
+    reply = simulate(() => unite(audra, alias, kept))
+
+    is_saved = bo.get(order).text_at("certificates.0.id") == kept
+    if reply.end is :status(200) { expect is_saved }
+    expect mill.get("{order}/support").text_at("shares.0.certificate")
+      == if is_saved { kept } else { alias }
+    left = mill.get("{probe}/support").json_at("supportable")
+    expect left == if is_saved { "200.00" } else { "1200.00" }
+
+    expect unite(audra, alias, kept).json_at("allocated") == "800.00"
   })
 }
 

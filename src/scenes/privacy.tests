@@ -99,6 +99,26 @@ test "a refused buyer can't tell how much is missing" {
   })
 }
 
+// In one world, the union pushes Bo's order onto its second certificate to make room for Cy's.
+test "a union tells a buyer nothing of the orders on the other certificate" {
+  set_time_limit(5m)
+  two_worlds.run(with_server, worlds => {
+    audra = log_in("audra")
+    mill = admit(audra, "mill", "factory")
+    (bo, cy) = (admit(audra, "bo", "buyer"), admit(audra, "cy", "buyer"))
+    (a, other) = (upload(mill, "A", 1000), upload(mill, "Other", 1000))
+    order = place(mill, bo, 800, [a.text_at("id"), uploaded(mill, "B", 1000)])
+    expect confirm(bo, order).status() == 200 and revoke(bo, order).status() == 403
+    _ = place(mill, bo, 100, [a.text_at("id")])
+    _ = worlds.secretly(owner: cy, outsiders: [bo, anonymous()], () => {
+      confirm(cy, place(mill, cy, 900, [other.text_at("id")]))
+    })
+
+    expect unite(audra, a.text_at("certificate"), other.text_at("certificate")).status() == 200
+    expect bo.get(order).text_at("certificates.0.id") == other.text_at("certificate")
+  })
+}
+
 // Cy has an order before, between and after Bo's, and in one world withdraws them all. They'd ask
 // for more than the certificate has, and Bo may have placed them himself, when he was a factory.
 test "a buyer can't tell that other buyers' orders were withdrawn, on any page" {

@@ -1,4 +1,5 @@
 import json
+import tasks
 import server/scenarios { Reply, TestClient, power_loss, start, wait }
 import ../certificate { Kilograms }
 import ./steps {
@@ -264,5 +265,41 @@ test "a union needs two known ids, and changes nothing if they're already one" {
     }
 
     expect_kept(unite(audra, n.certificate, n.certificate), n, "0.00", [])
+  })
+}
+
+// The confirmation's plan may be made before the union, and used after it.
+test "a union and a confirmation at once don't both get the same cotton" {
+  kilograms = each(400, 401)
+  with_cast((Cast { audra, mill, bo, .. }) => {
+    (kept, alias) = (scan(mill, "TC-1"), scan(mill, "TC-2"))
+    _ = confirmed(mill, bo, 600, [kept])
+    order = place(mill, bo, kilograms, [alias.upload])
+    (one, other) = simulate(only: [], () => {
+      tasks.all(() => confirm(bo, order), () => unite(audra, alias.certificate, kept.certificate))
+    })
+
+    expect [one.status(), other.status()].sorted()
+      == [200, if kilograms == 400 { 200 } else { 409 }]
+    if kilograms == 400 {
+      expect mill.get("{order}/support").text_at("shares.0.certificate") == kept.certificate
+    }
+  })
+}
+
+test "unions in a ring at once leave one certificate" {
+  with_cast((Cast { audra, mill, bo, .. }) => {
+    scans = ["TC-1", "TC-2", "TC-3"].map(number => scan(mill, number))
+    for one in scans { _ = confirmed(mill, bo, 300, [one]) }
+    statuses = simulate(only: [], () => {
+      tasks.map_index(
+        3,
+        i => unite(audra, scans[i].certificate, scans[(i + 1) % 3].certificate).status(),
+      )
+    })
+
+    expect statuses == [200, 200, 200]
+    last = unite(audra, scans[0].certificate, scans[0].certificate)
+    expect last.json_at("allocated") == "900.00" and last.int_at("aliases.size") == 2
   })
 }
