@@ -14,6 +14,7 @@ pub type Pool {
   pub readonly sharing: Sharing = Sharing {},
   known_orders: Set<Text> = Set(),
   supplies: Map<Text, Size> = Map(),
+  last_demands: List<Size?> = [],  // the latest to draw on each supply
 }
 
 pub fn Pool.new() -> Pool { Pool {} }
@@ -50,10 +51,13 @@ pub fn Pool.add(edit self, ledger: Ledger, order_id: Str) {
   order = ledger.all_orders().get(order_id) else panic("only saved orders are pooled")
   held = ledger.all_allocations().get(order_id) else Allocation { shares: [] }
 
+  position = @order_ids.size
   var draws = List<Draw>()
   for cited in order.citations {
     supply = @supply_for(ledger, cited.certificate, order.date) else continue
-    if draws.any(draw => draw.supply == supply) { continue }  // It cites two that were united.
+
+    // An order that cites two certificates that were united has just one draw on them.
+    if replace(edit @last_demands[supply], position) == position { continue }
     draws.push(Draw { supply, kilograms: held.share_of(@certificates[supply].0) })
   }
 
@@ -81,6 +85,7 @@ fn Pool.supply_for(edit self, ledger: Ledger, certificate_id: Str, date: Date) -
 fn Pool.add_supply(edit self, certificate_id: Str, take certificate: Certificate) -> Size {
   supply = @certificates.size
   @supplies[certificate_id] = supply
+  @last_demands.push(none)
   @sharing.spare.push(certificate.terms.kilograms - certificate.allocated)
   @certificates.push((certificate_id, certificate))
   supply

@@ -40,8 +40,10 @@ fn Ledger.add_eligible(self, order: Order, edit found: Set<Text>) {
   }
 
   for cited in order.citations {
+    if found.has(cited.certificate) { continue }
     id = @kept_id(cited.certificate)
-    if not found.has(id) and @certificate(id).terms.covers(order.date) { found.add(id) }
+    if @aliases.has(id) { panic("an alias never stands for another") }
+    if @certificate(id).terms.covers(order.date) { found.add(id) }
   }
 }
 
