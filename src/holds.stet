@@ -35,7 +35,7 @@ pub proof fn an_undisputed_order_is_backed_by_its_own_uploads(
   // A check that never returned would have saved nothing.
   claim if state.is_disputed(order) returns is_disputed {
     is_disputed or any cited in order.citations {
-      cited.certificate == share.certificate
+      state.ledger.stands_for(cited.certificate) == share.certificate
         and state.uploads.row(cited.upload) is some(upload)
         and share.kilograms <= upload.terms.kilograms
         and upload.terms.valid_from <= order.date <= upload.terms.valid_until

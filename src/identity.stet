@@ -20,7 +20,7 @@ pub proof fn repeats_share_one_weight(state: State, one: Citation, other: Citati
     and state.uploads.row(other.upload) is some(second)
     and if first.document.sha256 == second.document.sha256
         or id_for(first.issuer, first.number) == id_for(second.issuer, second.number) {
-          one.certificate == other.certificate
+          state.ledger.stands_for(one.certificate) == state.ledger.stands_for(other.certificate)
         }
 }
 
@@ -44,12 +44,12 @@ spec fn State.keeps_evidence(self, before: State) -> Bool {
     })
 }
 
-// Whether this upload's file is already saved as some other certificate.
+// Whether this upload's file is already saved as a certificate that isn't united with its own.
 pub spec fn State.has_file_as_another(self, upload: Upload) -> Bool {
   any id: Text {
     @uploads.row(id) is some(saved)
       and saved.document.sha256 == upload.document.sha256
-      and not @ledger.are_one(saved.certificate, upload.certificate)
+      and @ledger.stands_for(saved.certificate) != @ledger.stands_for(upload.certificate)
   }
 }
 

@@ -56,6 +56,8 @@ pub fn Ledger.in_force(self, id: Str) -> Terms { @certificate(@kept_id(id)).term
 
 // The ids of a certificate's aliases, in ascending order.
 pub fn Ledger.aliases_of(self, id: Str) -> List<Text> {
+  claim every other: Text { result.has(other) == (@aliases.row(other)?.kept == id) }
+
   @aliases.all_with_key(it => it.kept, id).keys()
 }
 
@@ -141,6 +143,13 @@ pub fn Ledger.correct(edit self, certificate_id: Str, terms: Terms, moves: [Move
 // Makes one certificate an alias of another. The moves have to find other room for all that it
 // held, and can't confirm an order.
 pub fn Ledger.unite(edit self, alias: Str, kept: Str, moves: [Move]) {
+  claim if (old self).is_sound() { @is_sound() and @is_united_from(old self, alias, kept) }
+  claim @keeps_confirmed(old self) and @has_same_certificates(old self)
+  claim @has_union(old self, alias, kept)
+  claim every id: Text {
+    @status(id) == (old self).status(id) and @terms(id) == (old self).terms(id)
+  }
+
   if not moves.all(move => @is_confirmed(move.order_id)) { panic("an order would be confirmed") }
   @add_alias(alias, kept)
   @make_moves(moves)
@@ -166,8 +175,19 @@ pub fn Ledger.are_apart(self, one: Str, other: Str) -> Bool {
 
 fn Ledger.add_alias(edit self, alias: Str, kept: Str) {
   require @are_apart(alias, kept)
+  claim @has_union(old self, alias, kept)
+  claim if (old self).aliases_are_direct() { @aliases_are_direct() }
 
-  for id in @aliases_of(alias) { @aliases.put(id, Alias { kept }) }
+  brought = @aliases_of(alias)
+  for done, next in brought {
+    invariant every id: Text {
+      @aliases.row(id)?.kept
+        == if brought[..done].has(id) { some(kept) } else { (old @aliases).row(id)?.kept }
+    }
+
+    @aliases.put(next, Alias { kept })
+  }
+
   @aliases.insert(alias, Alias { kept })
 }
 
@@ -182,6 +202,10 @@ fn Ledger.make_moves(edit self, moves: [Move]) {
 
   claim every id: Text {
     if (old self).is_supported(id) { @is_supported(id) }
+  }
+
+  claim every id: Text {
+    @is_confirmed(id) == ((old self).is_confirmed(id) or any move in moves { move.order_id == id })
   }
 
   claim every id: Text {

@@ -77,6 +77,15 @@ pub fn correct(edit ledger: Ledger, certificate_id: Str, terms: Terms) {
 // Makes one certificate an alias of another and finds room again for the orders that hold it, or
 // fails with `Overclaimed` and leaves them apart.
 pub fn unite(edit ledger: Ledger, alias: Str, kept: Str) {
+  claim if (old ledger).is_sound() { succeeds == (old ledger).can_unite(alias, kept) }
+  claim if succeeds {
+    ledger.has_union(old ledger, alias, kept)
+  } else {
+    identical(ledger, old ledger)
+  }
+
+  claim every id: Text { ledger.status(id) == (old ledger).status(id) }
+
   united = ledger.as_if_united(alias, kept)
   var pool = Pool()
   pool.add_holders(united, alias)

@@ -67,19 +67,21 @@ pub fn Pool.add(edit self, ledger: Ledger, order_id: Str) {
 
 // Returns the certificate's position, adding it if it's new, or none if it doesn't cover the date.
 fn Pool.supply_for(edit self, ledger: Ledger, certificate_id: Str, date: Date) -> Size? {
-  if @supplies.get(certificate_id) is some(known) {
-    return if @certificates[known].1.terms.covers(date) { known } else { none }
+  supply = try (@supplies.get(certificate_id) else @look_up(ledger, certificate_id, date))
+  if @certificates[supply].1.terms.covers(date) { supply } else { none }
+}
+
+// Finds the supply for an id that's new to the pool. It adds none that doesn't cover the date.
+fn Pool.look_up(edit self, ledger: Ledger, certificate_id: Str, date: Date) -> Size? {
+  kept = ledger.kept_id(certificate_id)
+  supply = @supplies.get(kept) else {
+    certificate = ledger.certificate(kept)
+    if not certificate.terms.covers(date) { return none }
+    @add_supply(kept, certificate)
   }
 
-  if ledger.aliases.get(certificate_id) is some(alias) {
-    supply = try @supply_for(ledger, alias.kept, date)
-    @supplies[certificate_id] = supply
-    return supply
-  }
-
-  certificate = ledger.certificate(certificate_id)
-  if not certificate.terms.covers(date) { return none }
-  @add_supply(certificate_id, certificate)
+  @supplies[certificate_id] = supply
+  supply
 }
 
 fn Pool.add_supply(edit self, certificate_id: Str, take certificate: Certificate) -> Size {

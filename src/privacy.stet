@@ -8,7 +8,8 @@ import ./state { State }
 import ./upload { Upload }
 import ./upload_routes
 
-// Each way that a route changes orders or uploads. Add a case for a new one.
+// Each way that a route changes orders or uploads. Add a case for a new one. A union has a proof
+// of its own.
 pub type Event =
   | uploaded(Text, Upload)
   | placed(Text, Order)
@@ -40,6 +41,28 @@ pub fn document_is_unchanged(
   if not happens_unseen(edit state, buyer, asked, event) { return proof_only(true) }
   after = evidence.cited_upload(state, buyer, asked, upload)
   proof_only(identical(before, after))
+}
+
+// A union does show in the evidence, but not which moves it took, which depends on other orders.
+pub fn a_union_hides_its_moves(
+  state: State,
+  buyer: Viewer,
+  asked: Str,
+  alias: Str,
+  kept: Str,
+  moves: [Move],
+  other_moves: [Move],
+) -> Bool fails nothing {
+  claim result
+
+  var one = copy state, other = copy state
+
+  // allow(lost-edit): the copies are only compared.
+  one.ledger.unite(alias, kept, moves)
+
+  // allow(lost-edit): the copies are only compared.
+  other.ledger.unite(alias, kept, other_moves)
+  evidence.evidence_for(one, buyer, asked) == evidence.evidence_for(other, buyer, asked)
 }
 
 // A buyer's pages are cut from all of their own orders and no others, so no page is short, and no

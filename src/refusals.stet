@@ -41,9 +41,17 @@ pub fn Ledger.case_against(self, certificate_id: Str, terms: Terms, rivals: Set<
 
 // If these rivals show that two certificates can't be united, returns their tally as if they were.
 pub fn Ledger.case_against_union(self, alias: Str, kept: Str, rivals: Set<Text>) -> Tally? {
+  claim if result is not none { not @can_unite(alias, kept) }
+
   if not rivals.all(id => @is_confirmed(id)) { return none }
   united = @as_if_united(alias, kept)
   tally = united.tally(rivals)
+  prove every other: Ledger {
+    if other.is_united_from(self, alias, kept) { tally.claimed <= tally.available }
+  } by {
+    a_shortfall_is_final(united, tally, other)
+  }
+
   if tally.shortfall() > 0 { tally } else { none }
 }
 
@@ -58,8 +66,14 @@ pub spec fn Ledger.can_correct(self, certificate_id: Text, terms: Terms) -> Bool
   any other: Ledger { other.is_corrected_from(self, certificate_id, terms) }
 }
 
+pub spec fn Ledger.can_unite(self, alias: Text, kept: Text) -> Bool {
+  any other: Ledger { other.is_united_from(self, alias, kept) }
+}
+
 pub spec fn Ledger.is_rearranged_from(self, before: Ledger) -> Bool {
-  @supports_orders_of(before) and every id: Text { @terms(id) == before.terms(id) }
+  @supports_orders_of(before) and every id: Text {
+    @terms(id) == before.terms(id) and @stands_for(id) == before.stands_for(id)
+  }
 }
 
 pub spec fn Ledger.is_corrected_from(
@@ -70,7 +84,14 @@ pub spec fn Ledger.is_corrected_from(
 ) -> Bool {
   @supports_orders_of(before) and every id: Text {
     @terms(id) == if id == certificate_id { some(terms) } else { before.terms(id) }
+      and @stands_for(id) == before.stands_for(id)
   }
+}
+
+pub spec fn Ledger.is_united_from(self, before: Ledger, alias: Text, kept: Text) -> Bool {
+  @supports_orders_of(before)
+    and @has_union(before, alias, kept)
+    and every id: Text { @terms(id) == before.terms(id) }
 }
 
 // It has the same orders and revocations, gives each confirmed one its whole weight, and overdraws
@@ -86,7 +107,9 @@ spec fn Ledger.supports_orders_of(self, before: Ledger) -> Bool {
 proof fn a_shortfall_is_final(ledger: Ledger, tally: Tally, other: Ledger) {
   require ledger.adds_up_to(tally), other.is_sound()
   require every id: Text {
-    other.orders.row(id) == ledger.orders.row(id) and other.terms(id) == ledger.terms(id)
+    other.orders.row(id) == ledger.orders.row(id)
+      and other.terms(id) == ledger.terms(id)
+      and other.stands_for(id) == ledger.stands_for(id)
   }
 
   require every id in tally.orders { other.allocations.row(id) is not none }

@@ -4,6 +4,7 @@ part of ledger
 
 pub spec fn Ledger.is_sound(self) -> Bool {
   @is_balanced()
+    and @aliases_are_direct()
     and (every id: Text { @drawn(id) <= @weight(id) })
     and (every id: Text { @is_supported(id) })
 }
@@ -19,12 +20,62 @@ pub proof fn a_share_is_within_the_terms(
   require ledger.is_sound(), ledger.all_orders().row(order_id) == order
   require ledger.all_allocations().row(order_id) is some(given) and given.shares.has(share)
 
-  claim any cited in order.citations { cited.certificate == share.certificate }
+  claim any cited in order.citations { ledger.stands_for(cited.certificate) == share.certificate }
   claim ledger.certificates.row(share.certificate) is some(found)
     and share.kilograms <= found.terms.kilograms
     and found.terms.valid_from <= order.date <= found.terms.valid_until
 
   some_hold_no_more_than_all(ledger, [order_id], share.certificate)
+}
+
+// All orders' shares of these certificates come to no more than the kept one's weight.
+pub proof fn united_certificates_count_once(ledger: Ledger, united: [Text], kept: Text) {
+  require ledger.is_sound(), has_no_repeats(united)
+  require every id in united { ledger.stands_for(id) == kept }
+
+  claim united.sum(id => ledger.drawn(id)) <= if united.has(kept) { ledger.weight(kept) } else { 0 }
+
+  if united.last() is some(last) {
+    united_certificates_count_once(ledger, united[..united.size - 1], kept)
+    if last != kept { an_alias_holds_nothing(ledger, last) }
+  }
+}
+
+proof fn an_alias_holds_nothing(ledger: Ledger, id: Text) {
+  require ledger.is_sound(), ledger.aliases.row(id) is not none
+  claim ledger.drawn(id) == 0
+
+  prove every entry in ledger.allocations.contents().entry_list() {
+    units_of(entry.value.shares, id) == 0
+  } by {
+    prove ledger.held(entry.key, id) == 0
+  }
+}
+
+pub spec fn Ledger.stands_for(self, id: Text) -> Text {
+  if @aliases.row(id) is some(alias) { alias.kept } else { id }
+}
+
+// Each alias stands for a certificate that isn't one.
+spec fn Ledger.aliases_are_direct(self) -> Bool {
+  every id: Text {
+    if @aliases.row(id) is some(alias) {
+      @aliases.row(alias.kept) is none and @certificates.row(alias.kept) is not none
+    }
+  }
+}
+
+// Any two certificates that were one are still one.
+pub spec fn Ledger.keeps_unions(self, before: Ledger) -> Bool {
+  every id: Text { @stands_for(before.stands_for(id)) == @stands_for(id) }
+}
+
+// Whatever stood for `alias` now stands for `kept`, and nothing else has changed what it stands
+// for.
+pub spec fn Ledger.has_union(self, before: Ledger, alias: Text, kept: Text) -> Bool {
+  every id: Text {
+    @stands_for(id) == if before.stands_for(id) == alias { kept } else { before.stands_for(id) }
+  }
 }
 
 // Each order that was confirmed is still confirmed, and is the same order.
@@ -68,7 +119,7 @@ spec fn Ledger.is_supported(self, order_id: Text) -> Bool {
 }
 
 spec fn Ledger.is_eligible(self, order: Order, certificate_id: Text) -> Bool {
-  (any cited in order.citations { cited.certificate == certificate_id })
+  (any cited in order.citations { @stands_for(cited.certificate) == certificate_id })
     and @terms(certificate_id) is some(terms)
     and terms.valid_from <= order.date <= terms.valid_until
 }

@@ -81,8 +81,9 @@ pub State is saved_state.Stored {
         ledger.is_sound() and ledger.keeps_or_revokes(before.ledger)
       }
 
-      // Nor can one make a certificate count twice, or change the evidence.
+      // Nor can one make a certificate count twice, undo a union, or change the evidence.
       proved require if before.is_united() { after.is_united() }
+      proved require if before.ledger.is_sound() { ledger.keeps_unions(before.ledger) }
       proved require after.keeps_evidence(before)
     }
   }

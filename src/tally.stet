@@ -35,6 +35,14 @@ pub fn Ledger.tally(self, order_ids: Set<Text>) -> Tally {
 }
 
 fn Ledger.add_eligible(self, order: Order, edit found: Set<Text>) {
+  proved require every id: Text {
+    if found.has(id) { @aliases.row(id) is none }
+  }
+
+  claim every id: Text {
+    if found.has(id) { @aliases.row(id) is none }
+  }
+
   claim every id: Text {
     found.has(id) == ((old found).has(id) or @is_eligible(order, id))
   }
