@@ -94,7 +94,9 @@ fn alias_view(state: State, id: Str) -> AliasView {
 data SetList is Json { sets: List<SetView> }
 data SetView is Json { reason: Reason, certificates: List<CertificateView> }
 
-fn list_lookalikes(caller: SignedIn<Text>, request: Request) -> SetList {
+// A certificate's aliases are repeated in each of its sets, so the reply can be very large. It's
+// encoded inside the read, which may take longer than a handler's own work.
+fn list_lookalikes(caller: SignedIn<Text>, request: Request) -> Response {
   database.read(request, state => {
     _ = access.permit(state, caller, :audit)
     sets = lookalikes.find(state.ledger).map(set => SetView {
@@ -102,7 +104,7 @@ fn list_lookalikes(caller: SignedIn<Text>, request: Request) -> SetList {
       certificates: set.certificates.map(id => certificate_view(state, id)),
     })
 
-    SetList { sets }
+    http.json(200, json.encode(SetList { sets }))
   })
 }
 

@@ -9,10 +9,12 @@ import web
 const max_document_bytes = 10_000_000
 const max_citations = 50
 const small_orders = 10_000
+const alias_count = 1000
 const password = "a long password"
 
 data Token is Json { token: Text }
 data Created is Json { id: Text }
+data Filed is Json { certificate: Text }
 
 fn start() -> exec.Child {
   program = settings.program("PROGRAM") else panic("PROGRAM isn't set")
@@ -61,6 +63,34 @@ fn place(factory: web.Client, kilograms: Int, uploads: [Text]) -> Text {
 }
 
 fn confirm(buyer: web.Client, id: Str) { _ = buyer.post("/orders/{id}/confirm", :empty) }
+
+// Uploads a certificate of its own, and returns that one's id.
+fn certify(factory: web.Client, issuer: Str, number: Int, kilograms: Int) -> Text {
+  path: Url = "/uploads?issuer={issuer}&number={number}&kilograms={kilograms}&valid_from=2027-01-01&valid_until=2027-12-31"
+  file = "%PDF-1.7\n{issuer} {number}"
+  factory.post(path, :bytes("application/pdf", file)).parse_json<Filed>().certificate
+}
+
+fn unite(auditor: web.Client, alias: Str, kept: Str) {
+  _ = auditor.post("/certificates/{alias}/unite", :json(json.object().put("into", kept).finish()))
+}
+
+// Each alias's number matches another certificate, so the kept one is shown, with all its aliases,
+// in as many sets as it has aliases.
+fn try_many_aliases(auditor: web.Client, factory: web.Client, kept: Str) {
+  _ = tasks.map_index(10, part => {
+    for at in part..alias_count by 10 {
+      unite(auditor, certify(factory, "Alias", 1000 + at, 1), kept)
+      _ = certify(factory, "Other", 1000 + at, 1 + at)
+    }
+  })
+
+  listed = auditor.request("/lookalikes", web.Request { max_body: 1 << 30 })
+  reasons = listed.json().at("sets").items().map(set => set.at("reason").text())
+  if reasons.count(reason => reason == "digits") != alias_count {
+    panic("the look-alikes are wrong")
+  }
+}
 
 fn main() {
   var server = start()
@@ -112,6 +142,24 @@ fn main() {
 
   _ = auditor.post("/orders/{large}/revoke", :empty)
   _ = auditor.request("/certificates/{second}/terms", correction)
+
+  // A union with no room names every order. With room, it moves all that its alias held.
+  first = auditor.get("/orders/{rest}").json().at("certificates").item(0).at("id").text()
+  union = web.Request { method: "POST", body: :json(json.object().put("into", second).finish()) }
+  :response(no_room) =
+    auditor.send("/certificates/{first}/unite", union) else panic("the union got no reply")
+  if no_room.status != 409 or no_room.json().at("orders").items().count() != small_orders + 1 {
+    panic("the union's refusal is wrong")
+  }
+
+  kept = certify(factory, "Kept", 999, small_orders * max_citations)
+  for cited in auditor.get("/orders/{rest}").json().at("certificates").items() {
+    unite(auditor, cited.at("id").text(), kept)
+  }
+
+  shares = auditor.get("/orders/{rest}/support").json()
+  if shares.at("shares").items().count() != 1 { panic("an alias still holds cotton") }
+  try_many_aliases(auditor, factory, kept)
 
   if exec.stop(server, :term, 10s) is not :exited(0) { panic("the server didn't stop cleanly") }
 }
