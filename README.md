@@ -7,8 +7,8 @@ Factories upload certificates and cite them for orders. Repeated uploads count a
 A buyer can confirm an order only if a maximum flow finds its whole weight, which may move other
 confirmed orders to their other certificates. An order is held, and can't be confirmed, while its
 own uploads fall short of the weight or dates in force. Buyers download the evidence behind their
-own orders. Auditors see the groups of orders that claim more than exists, correct certificates, and
-revoke the confirmations that are in a correction's way.
+own orders. Auditors see the groups of orders that claim more than exists, correct certificates,
+find and unite those that are one under two names, and revoke the confirmations that are in the way.
 
 ## Running it
 
@@ -39,6 +39,17 @@ done
 
 as $bo /orders/$order  # the evidence
 as $audra /overclaims  # one group: 1,200 kg claimed, and 1,000 kg available
+```
+
+A look-alike letter gets the same ton counted again, until the auditor unites the two:
+
+```sh
+scan() { echo "%PDF-1.7 $1" | as $mill "/uploads?issuer=CU&number=$1&$terms" --data-binary @-; }
+kept=$(scan TC-1 | field certificate) alias=$(scan TC-I | field certificate)
+
+as $audra /lookalikes                   # one set: the two have the same terms
+as $audra "/uploads?certificate=$alias" # its uploads, whose documents are there to compare
+as $audra /certificates/$alias/unite --json '{"into": "'$kept'"}'  # TC-1, with the alias TC-I
 ```
 
 ## Routes
@@ -77,8 +88,12 @@ safely, send an `idempotency-key` header.
 - **Breaks between digits and Bengali vowel signs don't tell certificates apart.** "1-23" and "12-3"
   are one number, and "তুলা" and "তেল" are one issuer. Nobody can separate them.
 - **Look-alike letters, an issuer's other name or a mistyped number make another certificate.** A
-  fresh scan counts again under a Cyrillic "ТС", or under "CU" and "Control Union". Nobody can merge
-  the two, and a file that went in under a wrong number is refused under the right one.
+  fresh scan counts again under a Cyrillic "ТС", or under "CU" and "Control Union". Until an auditor
+  unites the two, a file that went in under a wrong number is refused under the right one.
+- **`/lookalikes` can miss a duplicate, or list honest certificates.** It misses one whose digits
+  and terms both differ, and lists any two that happen to share either.
+- **A union can't be undone, so compare the documents first.** The alias's weight and dates never
+  count again.
 - **A buyer learns whether their own order fits, which bounds the others' total.** That is allowed.
   One who is refused 364 kg of a ton, and then confirms 363, knows that others hold about 637 kg,
   though not who, or in how many orders.
@@ -89,7 +104,8 @@ safely, send an `idempotency-key` header.
 
 The proofs take it that the store and sign-in libraries work as documented. Those about saved data
 start from an empty store and follow every route. Rows on the disk aren't checked again. A
-certificate's weight and dates are those in force, within the limits above.
+certificate's weight and dates are those in force, within the limits above, and to cite an alias is
+to cite the certificate that was kept.
 
 **Checked on every call, with a proof that the check is enough.** The flow itself isn't proved. The
 ledger tests what it proposes, and if that's wrong, the request gets 500 and nothing is saved.
@@ -97,11 +113,14 @@ ledger tests what it proposes, and if that's wrong, the request gets 500 and not
   check or the next (src/ledger.stet and src/soundness.stet).
 - A confirmed order has its whole weight, from certificates that it cites and that are valid on its
   date.
+- United certificates count once. All orders' shares of them together are no more than the kept
+  one's weight, since an alias holds nothing (src/soundness.stet).
+- A union changes no order's status (src/ledger.stet).
 - No order becomes confirmed while it's held. So when it's confirmed, each of its shares is within
   the weight and dates that its own upload states (src/state.stet and src/holds.stet). A later
-  correction or rearrangement can change that.
-- The planner refuses a confirmation or a correction only if no arrangement of the confirmed orders
-  would allow it (src/refusals.stet).
+  correction, union or rearrangement can change that.
+- The planner refuses a confirmation, a correction or a union only if no arrangement of the
+  confirmed orders would allow it (src/refusals.stet).
 - Each group that's found for auditors claims more than all the certificates that it's eligible for,
   and both totals are right (src/tally.stet).
 
@@ -109,37 +128,41 @@ ledger tests what it proposes, and if that's wrong, the request gets 500 and not
 - A confirmed order is never changed or withdrawn, and stays confirmed unless it's revoked.
 - A revoked order stays revoked, is never changed or withdrawn, and never holds cotton again.
 - An upload's certificate is the one whose id comes from its issuer and number, and all uploads of
-  one file are of one certificate. So orders that cite the same issuer and number, or the same file
-  byte for byte, compete for one weight.
+  one file are of one certificate or its aliases. So orders that cite the same issuer and number, or
+  the same file byte for byte, compete for one weight.
+- Certificates that have been united stay united.
 - An upload's record is never changed or removed, and a certificate is never removed or relabeled.
 
 **Proved of the functions that the routes call:**
 - A first upload sets its certificate's terms, and a repeat changes neither those nor any
-  allocation. An upload is refused as reused only if its file is saved as another certificate
-  (src/upload_routes.stet).
+  allocation. An upload is refused as reused only if its file is saved as another certificate,
+  which isn't united with its own (src/upload_routes.stet).
 - Revoking one order changes no other's status or shares (src/ledger.stet).
 - The functions that find and list orders give a buyer only their own, and none of the shares.
 - The evidence and the documents that a buyer gets for an order are the same whatever is uploaded,
   and however other orders are placed, withdrawn, confirmed, revoked or rearranged
-  (src/privacy.stet).
+  (src/privacy.stet). A union shows in the evidence, but not how it rearranged the orders.
 - A buyer's pages are cut from all of their own orders and no others, and an item says no more than
   that order's evidence does. The cutting is the store's, and is only tested.
 
 **Checked as each change is saved** (src/state.stet): an order cites only its factory's uploads, only
-its parties withdraw it, only its buyer confirms it, and only auditors revoke orders and change
-roles and terms.
+its parties withdraw it, only its buyer confirms it, and only auditors revoke orders, unite
+certificates and change roles and terms.
 
 **Only tested:**
 - Which spellings count as the same issuer and number. Every printable character is tried in upper
   and lower case, and numbers are drawn with zeros in front.
 - That a repeat finds a certificate that an earlier release saved under another id. The scenes start
   on a data folder that such a release wrote.
+- That `/lookalikes` has the right sets in the right order, which is compared with a plain version.
+- That replies give the kept certificate's id, terms and aliases, that an order has at most one
+  share of it, and that a new order can't cite it twice.
 - That confirming one of a buyer's orders confirms none of their others.
 - That the search always finds an arrangement or a reason to refuse, and never ends in a 500. That
   `supportable` is right, that the groups leave out no order and have none to spare, and that a
-  refused correction has the right orders and shortfall. These are compared with a model that tries
-  every subset of 7 orders, and with a plain flow in hundredths of a kilogram, on 360 orders below
-  the routes and 140 through them.
+  refused correction or union has the right orders and shortfall. These are compared with a model
+  that tries every subset of 7 orders, and with a plain flow in hundredths of a kilogram, on 360
+  orders below the routes and 140 through them.
 - That an order is held only when its uploads fall short, which is compared with the same model.
 - That each route passes on the real caller and the order that was named, and sends what those
   functions return. That a stored file's bytes come back.
@@ -154,3 +177,7 @@ citations each, and 1.2 s at 50, when the server peaked at 1 GB. A refused corre
 them all took 1.5 s, or 4.5 s for 300,000, and other writes wait for it. On chains of 100,000
 certificates, the flow took up to 5 s. The auditors' report took 18 s for 700,000 orders of 50
 citations. It gets 504 after a minute, and 503 or 507 if the server hasn't the memory for it.
+
+A union rewrites the shares of every confirmed order that draws on the alias, and other writes wait
+for it. That took 2 s for 100,000 orders of 50 citations, and 9 s for 800,000 of one. At 900,000 it
+ran out of time, got 422 and changed nothing. `/lookalikes` took 0.6 s for 100,000 certificates.
