@@ -1,9 +1,12 @@
 # Notes
 
 ## Open questions
-- An earlier release may have saved two spellings, such as "TC-7" and "TC-007", as two certificates.
-  If just one of them is made an alias of a third, which does a fresh scan join? Its spelling fits
-  both. For now it joins the union, since "any spelling of an alias" is a repeat of the kept one.
+- Should a separation ever be refused? The ticket names no refusal, but an order that was confirmed
+  during the union may not fit the two certificates once they're apart. Rule 2 outranks the ticket,
+  so for now that separation gets 409, and the auditor has to revoke an order first.
+- During a union, one file can be uploaded under both names. Should that stop a separation? For now
+  it doesn't, or a factory could make a union final. Each upload goes with its own name, so the file
+  is then evidence for two certificates, and nothing points that out but the uploads' `sha256`.
 
 ## Rules that must always hold
 1. A certificate's allocated kilograms never exceed its weight, however often it is uploaded.
@@ -15,10 +18,12 @@
 6. Auditors see every group of orders that claims more than exists, and no group that doesn't.
 7. Evidence that was accepted is never changed or lost.
 8. No order becomes confirmed while it's held.
-9. United certificates count once. All the orders that cite any of them are together allocated no
-   more of them than the kept one's weight, whatever is uploaded or united later.
+9. United certificates stay united, and count once, until an auditor separates that very alias. All
+   the orders that cite any of them are together allocated no more of them than the kept one's
+   weight, whatever is uploaded or united later.
 10. A union changes no order's status, leaves every confirmed order fully supported, and loses no
     evidence. It's refused for lack of cotton only if no arrangement would do.
+11. A separation changes no other certificate's terms, and loses no evidence.
 
 ## Other rules
 - Two uploads are the same certificate if their issuers and numbers have the same letters and
@@ -27,9 +32,10 @@
   a run that's all zeros keeps one. So "TC-008" is "TC-8", and "TC-000" is "TC-0" but not "TC".
 - If an earlier release saved two spellings as two certificates, each keeps its weight and its
   orders until they're united. Every new file joins the same one of them, which is an alias if
-  either is, and a file that's saved as one stays with it.
-- A file that was uploaded as one certificate is refused as any other, with 409 `document_reused`,
-  unless the two have been united.
+  either is, and a file that's saved as one stays with it. An upload stays with the one that it
+  joined if that's separated.
+- A file that's been uploaded is accepted again only as a certificate that it's already saved as, or
+  one that's now united with such a one. As any other, it gets 409 `document_reused`.
 - An upload is disputed while its weight or dates differ from those in force. One that states more
   holds no order.
 - Any factory may upload any certificate, and all who cite it share its one weight.
@@ -52,7 +58,8 @@
   for no certificate is a group by itself.
 - A correction that would leave a confirmed order short changes nothing, even if it's true. Its 409
   has the `shortfall` and the `orders`, newest first, of all the groups that there would be under
-  its terms if only confirmed orders counted. A union is refused in the same way.
+  its terms if only confirmed orders counted. A union or a separation is refused in the same way,
+  and only if no arrangement would do.
 - `/lookalikes` has a set for each value that two or more certificates share. For `terms`, that's
   the weight and both dates in force. For `digits`, it's the number as it's compared above, less its
   letters, whatever the issuer. So "A1-B02" matches "12", "0A7" doesn't match "7", and a number with
@@ -62,14 +69,22 @@
 - A union keeps the `into` certificate's id, issuer, number and terms. The other becomes its alias,
   along with any aliases of its own, and their weights and dates no longer count. Uniting two that
   are already one changes nothing, and gets 200.
-- An alias's id stands for the kept certificate in a path, in `into` and in the uploads' filter. An
-  unknown `:id` gets 404, and after that an unknown or missing `into` gets 400.
+- An alias's id stands for the kept certificate in `into`, in the uploads' filter and in any path
+  but a separation's. An unknown `:id` gets 404, and after that an unknown or missing `into` gets
+  400.
 - Uploads, evidence, shares and groups give the kept certificate's id and terms, and disputes,
   eligibility and holds go by those terms. An upload keeps its own issuer, number, stated terms,
   `is_repeat` and file, down to the file's name. A new one under any spelling of an alias is a
   repeat of the kept certificate.
 - An order that cited two certificates before they were united keeps both documents. It has at most
   one share of the kept one, and while pending is held if either upload falls short.
+- A separation makes an alias a certificate of its own again, with its id, issuer and number, and
+  the terms that were in force for it just before it became an alias. Only that alias leaves, so any
+  that it brought along stay with the kept one. Separating a certificate that isn't an alias changes
+  nothing, and gets 200.
+- After a separation, each upload goes with the certificate that its own issuer and number name,
+  even if it was made during the union, and keeps its `is_repeat`. An order goes with its uploads,
+  and keeps its status, though confirmed orders' shares may move. The two can be united again.
 - A revoked order has no shares, a `supportable` of 0 and no group. It stays in the lists, keeps its
   evidence and counts toward its factory's quota. Confirming or withdrawing it gets 409 `revoked`,
   and revoking it again gets the same 200.
