@@ -136,8 +136,7 @@ pub fn Ledger.correct(edit self, certificate_id: Str, terms: Terms, moves: [Move
   @make_moves(moves)
 
   if @is_overdrawn(certificate_id) { panic("a certificate would be overdrawn") }
-  holders = @allocations.all_with_key(it => it.certificate, certificate_id).keys()
-  if not holders.all(order_id => @has_full_support(order_id)) { panic("an order would be short") }
+  if not @supports_holders(certificate_id) { panic("an order would be short") }
 }
 
 // Makes one certificate an alias of another. The moves have to find other room for all that it
@@ -162,6 +161,17 @@ pub fn Ledger.as_if_united(self, alias: Str, kept: Str) -> Ledger {
   var united = copy self
   united.add_alias(alias, kept)
   united
+}
+
+// Makes an alias a certificate of its own again. The moves have to find other room for each order
+// that drew on the kept one only by citing the alias, and can't confirm an order.
+pub fn Ledger.separate(edit self, alias: Str, moves: [Move]) {
+  if not moves.all(move => @is_confirmed(move.order_id)) { panic("an order would be confirmed") }
+  kept = @kept_id(alias)
+  @remove_alias(alias)
+  @make_moves(moves)
+
+  if not @supports_holders(kept) { panic("an order would be short") }
 }
 
 // Whether these are two different certificates, and neither is an alias.
@@ -189,6 +199,12 @@ fn Ledger.add_alias(edit self, alias: Str, kept: Str) {
   }
 
   @aliases.insert(alias, Alias { kept })
+}
+
+fn Ledger.remove_alias(edit self, alias: Str) {
+  require @aliases.has(alias)
+
+  @aliases.remove(alias)
 }
 
 fn Ledger.make_moves(edit self, moves: [Move]) {
@@ -230,6 +246,12 @@ fn Ledger.make_moves(edit self, moves: [Move]) {
 fn Ledger.is_overdrawn(self, certificate_id: Str) -> Bool {
   certificate = @certificate(certificate_id)
   certificate.allocated > certificate.terms.kilograms
+}
+
+// Whether each order that has a share of the certificate is fully supported.
+fn Ledger.supports_holders(self, certificate_id: Str) -> Bool {
+  holders = @allocations.all_with_key(it => it.certificate, certificate_id).keys()
+  holders.all(order_id => @has_full_support(order_id))
 }
 
 fn Ledger.has_full_support(self, order_id: Str) -> Bool {

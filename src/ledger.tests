@@ -80,7 +80,7 @@ test "a union can't leave an order short, leave cotton on an alias or confirm an
   expect panics(ledger => ledger.unite("b", "a", [move("late", [("a", 5)])]))
 }
 
-test "an alias's weight never counts again" {
+test "an alias's weight doesn't count" {
   is_refused = panics(ledger => {
     ledger.unite("a", "b", [move("confirmed", [("b", 50)])])
     ledger.rearrange([move("pending", [("a", 60)])])
@@ -95,6 +95,42 @@ test "aliases never form a chain or a ring" {
     ledger.unite("b", "a", [])
     ledger.unite(alias, kept, [])
   })
+}
+
+test "a separation takes out just that alias, with the orders that cite it" {
+  var ledger = sample()
+  ledger.register("c", "CU", "c", terms(50))
+  ledger.unite("a", "b", [move("confirmed", [("b", 50)])])
+  ledger.unite("b", "c", [move("confirmed", [("c", 50)])])
+
+  // The order cites both, so it can stay until the second one leaves.
+  ledger.separate("b", [])
+  expect ["a", "b", "c"].map(id => ledger.kept_id(id)) == ["c", "b", "c"]
+  expect ledger.in_force("b") == terms(100, until: 20) and ledger.in_force("a") == terms(50)
+  ledger.separate("a", [move("confirmed", [("a", 50)])])
+  expect ["a", "b", "c"].map(id => ledger.certificate(id).allocated) == [50, 0, 0]
+}
+
+// "b" becomes an alias of "a", which lets the late order be confirmed, on "a".
+fn confirm_late(edit ledger: Ledger) {
+  ledger.unite("b", "a", [])
+  ledger.rearrange([move("late", [("a", 5)])])
+}
+
+test "a separation can't leave an order short or confirm one, and needs an alias" {
+  expect not panics(ledger => confirm_late(edit ledger))
+  moves = each<List<Move>>([], [move("late", [("a", 5)])], [move("late", [("b", 5)])])
+  expect panics(ledger => {
+    confirm_late(edit ledger)
+    ledger.separate("b", moves)
+  })
+
+  expect panics(ledger => {
+    ledger.unite("b", "a", [])
+    ledger.separate("b", [move("pending", [("a", 60)]), move("confirmed", [("b", 50)])])
+  })
+
+  expect panics(ledger => ledger.separate("a", []))
 }
 
 fn ids(names: [Str]) -> Set<Text> { Set.of(names.map(name => copy name)) }

@@ -66,7 +66,7 @@ pub State is saved_state.Stored {
 
     auditor_unites =
       ledger.aliases.all_changes(before.ledger.aliases, (_, _, _) => role == :auditor)
-    tx.guard_rule("only an auditor unites certificates", auditor_unites)
+    tx.guard_rule("only an auditor unites or separates certificates", auditor_unites)
 
     auditor_revokes = ledger.all_revocations()
       .all_changes(before.ledger.all_revocations(), (_, _, _) => role == :auditor)

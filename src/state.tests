@@ -10,6 +10,8 @@ fn sample_state() -> State {
   state.roles.put("mill", :factory)
   state.roles.put("bo", :buyer)
   state.ledger.register("a", "CU", "a", samples.terms(100))
+  state.ledger.register("alias", "CU", "alias", samples.terms(100))
+  state.ledger.unite("alias", "a", [])
   state.uploads.put("a", upload_by("mill"))
   state.ledger.place("pending", samples.order(60, ["a"]))
   state.uploads.put("small", Upload { ..upload_by("mill"), terms: samples.terms(99) })
@@ -106,15 +108,17 @@ test "only an auditor changes a certificate's terms" {
     == "only an auditor changes a certificate's terms"
 }
 
-test "only an auditor unites certificates" {
+test "only an auditor unites or separates certificates" {
   member = each("audra", "mill", "bo")
+  rule = "only an auditor unites or separates certificates"
+  expected = if member == "audra" { none } else { some(rule) }
   broken = broken_rule(member, state => {
     state.ledger.register("b", "CU", "b", samples.terms(100))
     state.ledger.unite("b", "a", [])
   })
 
-  expect broken
-    == if member == "audra" { none } else { some("only an auditor unites certificates") }
+  expect broken == expected
+  expect broken_rule(member, state => state.ledger.separate("alias", [])) == expected
 }
 
 fn place_orders(edit state: State, count: Int) {
