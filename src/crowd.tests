@@ -46,6 +46,12 @@ pub fn union(edit rng: Rng, crowd: Model) -> (Size, Size) {
   (Size(paper), Size((paper + step) % crowd.papers.size))
 }
 
+// Picks an alias, if there is one.
+pub fn alias(edit rng: Rng, crowd: Model) -> Size? {
+  papers = List.filled_by(crowd.papers.size, paper => Size(paper))
+  rng.choice(papers.filter(paper => crowd.kept(paper) != paper))
+}
+
 // What another upload might state of a paper. It's often just off, one way or the other.
 pub fn restatement(edit rng: Rng, paper: Paper) -> Paper {
   Paper {

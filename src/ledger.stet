@@ -174,6 +174,13 @@ pub fn Ledger.separate(edit self, alias: Str, moves: [Move]) {
   if not @supports_holders(kept) { panic("an order would be short") }
 }
 
+// A copy to plan a separation on. Orders may still have to be moved, so it can't be saved.
+pub fn Ledger.as_if_separated(self, alias: Str) -> Ledger {
+  var separated = copy self
+  separated.remove_alias(alias)
+  separated
+}
+
 // Whether these are two different certificates, and neither is an alias.
 pub fn Ledger.are_apart(self, one: Str, other: Str) -> Bool {
   one != other

@@ -169,3 +169,13 @@ test "a union is ruled out only if confirmed orders wouldn't fit" {
   expect ledger.case_against_union("a", "b", ids(["confirmed", "rigid"]))?.shortfall() == 1
   expect ledger.case_against_union("a", "b", ids(["rigid"])) is none
 }
+
+test "a separation is ruled out only if confirmed orders wouldn't fit" {
+  var ledger = sample()
+  ledger.unite("b", "a", [])
+  expect ledger.case_against_separation("b", ids(["late"])) is none
+
+  ledger.rearrange([move("late", [("a", 5)])])
+  expect ledger.case_against_separation("b", ids(["late"]))?.shortfall() == 5
+  expect ledger.case_against_separation("b", ids(["late", "confirmed"])) is none
+}

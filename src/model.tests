@@ -25,6 +25,12 @@ pub fn Model.kept(self, paper: Size) -> Size {
 
 pub fn Model.unite(edit self, paper: Size, into: Size) { @unions.push((@kept(paper), @kept(into))) }
 
+// Only this paper leaves. Every other stands for what it did, even if it came along with this one.
+pub fn Model.separate(edit self, paper: Size) {
+  others = List.filled_by(@papers.size, number => Size(number)).filter(other => other != paper)
+  @unions = others.map(other => (other, @kept(other)))
+}
+
 pub fn Model.is_confirmed(self, purchase: Size) -> Bool {
   @purchases[purchase].status is :confirmed
 }

@@ -8,7 +8,8 @@ import ./pool { Pool }
 // Confirmed orders hold too much of what's needed, however they're arranged.
 pub data Unsupported {}
 
-// The confirmed orders that would claim more than exists after a correction or a union.
+// The confirmed orders that would claim more than exists after a correction, a union or a
+// separation.
 pub data Overclaimed { tally: Tally }
 
 // The most that an order could be given while every confirmed order stays fully supported.
@@ -95,6 +96,19 @@ pub fn unite(edit ledger: Ledger, alias: Str, kept: Str) {
   }
 
   ledger.unite(alias, kept, plan_from(pool, ledger).moves)
+}
+
+// Makes an alias a certificate of its own and finds room again for the orders that drew on the kept
+// one through it, or fails with `Overclaimed` and leaves them united.
+pub fn separate(edit ledger: Ledger, alias: Str) {
+  separated = ledger.as_if_separated(alias)
+  var pool = Pool.stranded_on(separated, ledger.kept_id(alias))
+  if fill(edit pool, separated) is some(rivals) {
+    tally = ledger.case_against_separation(alias, rivals) else panic("the search gave up too soon")
+    fail Overclaimed { tally }
+  }
+
+  ledger.separate(alias, plan_from(pool, ledger).moves)
 }
 
 // Gives the pool's orders all that it can. If one is still short, returns the orders that together

@@ -48,6 +48,19 @@ fn compare_union(edit ledger: Ledger, edit expected: Model, paper: Size, into: S
   expected = hoped
 }
 
+// The same for a separation.
+fn compare_separation(edit ledger: Ledger, edit expected: Model, paper: Size) {
+  var hoped = copy expected
+  hoped.separate(paper)
+  if not ledger.aliases.has("{paper}") { return }
+  separate(edit ledger, "{paper}") catch Overclaimed(refusal) {
+    expect plain_flow.confirmed_shortfall(hoped) > 0
+    return expect_in_the_way(refusal.tally, hoped)
+  }
+
+  expected = hoped
+}
+
 // A plan that was made ahead is used when its order is confirmed, whatever has happened since.
 type Action =
   | plan_ahead(PurchaseNumber)
@@ -110,6 +123,41 @@ test "a confirmation, a correction or a union is accepted just when the model al
     expected = hoped
     expect_sound(ledger, expected)
   }
+}
+
+// Orders are confirmed while papers are united, so they may not fit once those are apart.
+test "a separation is accepted just when the model allows it" (
+  world: World,
+  rounds: [((PaperNumber, PaperNumber), [PurchaseNumber; 3], PaperNumber); 6],
+) {
+  var expected = world.model(), ledger = ledger_of(expected)
+  for ((paper, into), to_confirm, to_separate) in rounds {
+    compare_union(edit ledger, edit expected, paper, into)
+    for number in to_confirm {
+      if try_confirm(edit ledger, "{number}") { expected.purchases[number].status = :confirmed }
+    }
+
+    compare_separation(edit ledger, edit expected, to_separate)
+    expect_sound(ledger, expected)
+  }
+}
+
+test "what a separation frees can make room for the order that it moves" {
+  var ledger = Ledger()
+  for (id, weight) in [("kept", 100), ("alias", 40), ("third", 60)] {
+    ledger.register(id, "CU", "1", samples.terms(weight))
+  }
+
+  unite(edit ledger, "alias", "kept")
+  ledger.place("stranded", samples.order(100, ["alias", "third"]))
+  ledger.place("flexible", samples.order(60, ["third", "kept"]))
+  ledger.rearrange([
+    samples.move("stranded", [("kept", 100)]),
+    samples.move("flexible", [("third", 60)]),
+  ])
+
+  separate(edit ledger, "alias")
+  expect ["kept", "alias", "third"].map(id => ledger.certificate(id).allocated) == [60, 40, 60]
 }
 
 test "a plan that drew on a certificate is made again once that's an alias" {
@@ -176,8 +224,8 @@ test "the one order that can make room is found, wherever the search pauses" {
   expect not try_confirm(edit ledger, "too much") and try_confirm(edit ledger, "just enough")
 }
 
-// Confirms a crowd's orders in turn, with a correction or a union now and then. Returns the most
-// orders that a search had to take in before it found room.
+// Confirms a crowd's orders in turn, with a correction, a union or a separation now and then.
+// Returns the most orders that a search had to take in before it found room.
 fn compare_crowd(seed: u64) -> Int {
   var rng = random.new(seed), expected = crowd.model(edit rng, papers: 30, purchases: 360)
   var ledger = ledger_of(expected), widest = 0
@@ -209,6 +257,10 @@ fn compare_crowd(seed: u64) -> Int {
     if number % 40 == 39 {
       (paper, into) = crowd.union(edit rng, expected)
       compare_union(edit ledger, edit expected, paper, into)
+    }
+
+    if number % 80 == 69 and crowd.alias(edit rng, expected) is some(paper) {
+      compare_separation(edit ledger, edit expected, paper)
     }
   }
 

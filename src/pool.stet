@@ -39,13 +39,30 @@ pub fn Pool.releasing(ledger: Ledger, certificate_id: Str, terms: Terms) -> Pool
   pool
 }
 
+// A pool of the orders that hold a certificate but no longer cite it, since an alias has left it.
+// They've given it back, and its other holders keep what they have.
+pub fn Pool.stranded_on(ledger: Ledger, certificate_id: Str) -> Pool {
+  var pool = Pool {}
+  released = pool.add_supply(certificate_id, ledger.certificate(certificate_id))
+  names = Set.of(ledger.aliases_of(certificate_id) + [certificate_id])
+  for holder in ledger.all_allocations().all_with_key(it => it.certificate, certificate_id) {
+    order = ledger.all_orders().get(holder.key()) else panic("only saved orders hold anything")
+    if order.citations.any(cited => names.has(cited.certificate)) { continue }
+    pool.add(ledger, holder.key())
+    pool.sharing.spare[released] += holder.value().share_of(certificate_id)
+  }
+
+  pool
+}
+
 pub fn Pool.add_holders(edit self, ledger: Ledger, certificate_id: Str) {
   for holder in ledger.all_allocations().all_with_key(it => it.certificate, certificate_id) {
     @add(ledger, holder.key())
   }
 }
 
-// Adds an order with what it holds now, unless it's already here. A share of an alias is left out.
+// Adds an order with what it holds now, unless it's already here. A share of a certificate that
+// it isn't eligible for, such as an alias, is left out.
 pub fn Pool.add(edit self, ledger: Ledger, order_id: Str) {
   if not @known_orders.add(order_id) { return }
   order = ledger.all_orders().get(order_id) else panic("only saved orders are pooled")

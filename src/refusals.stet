@@ -55,6 +55,14 @@ pub fn Ledger.case_against_union(self, alias: Str, kept: Str, rivals: Set<Text>)
   if tally.shortfall() > 0 { tally } else { none }
 }
 
+// If these rivals show that an alias can't be separated, returns their tally as if it were.
+pub fn Ledger.case_against_separation(self, alias: Str, rivals: Set<Text>) -> Tally? {
+  if not rivals.all(id => @is_confirmed(id)) { return none }
+  separated = @as_if_separated(alias)
+  tally = separated.tally(rivals)
+  if tally.shortfall() > 0 { tally } else { none }
+}
+
 // None of the rest runs.
 pub spec fn Ledger.can_confirm(self, order_id: Text) -> Bool {
   any other: Ledger {
