@@ -27,6 +27,7 @@ pub type Plan {
   moves: List<Move> = [],
   allocations: Map<Text, Allocation?> = Map(),
   certificates: Map<Text, Certificate> = Map(),
+  aliases: Map<Text, Text> = Map(),  // what each one stood for
 }
 
 // Works out how to confirm an order, or fails with `Unsupported`. The search can be long, so this
@@ -125,7 +126,7 @@ fn fill(edit pool: Pool, ledger: Ledger) -> Set<Text>? {
 }
 
 fn plan_from(pool: Pool, ledger: Ledger) -> Plan {
-  var plan = Plan {}
+  var plan = Plan { aliases: pool.aliases }
   for position, order_id in pool.order_ids {
     (previous, allocation) = (ledger.all_allocations().get(order_id), pool.allocation_at(position))
     if previous == allocation { continue }
@@ -145,4 +146,5 @@ fn Plan.is_current(self, ledger: Ledger) -> Bool {
     and @certificates.all(
       (id, seen) => ledger.certificate(id) == seen and not ledger.aliases.has(id)
     )
+    and @aliases.all((id, kept) => ledger.kept_id(id) == kept)
 }

@@ -71,16 +71,23 @@ type Action =
 // There are only a few unions, or the papers would soon all be one.
 type Step = Int where 0 <= it < 44
 data Union { before: Step, paper: PaperNumber, into: PaperNumber }
+data Separation { before: Step, paper: PaperNumber }
 
 test "a confirmation, a correction or a union is accepted just when the model allows it" (
   world: World,
   actions: [Action; 44],
   unions: [Union?; 5],
+  separations: [Separation?; 8],
 ) {
   var expected = world.model(), ledger = ledger_of(expected), plans = Map<Int, Plan>()
   for step, action in actions {
     for union in unions.filter_map(union => union).filter(union => union.before == step) {
       compare_union(edit ledger, edit expected, union.paper, union.into)
+      expect_sound(ledger, expected)
+    }
+
+    for separation in separations.filter_map(it => it).filter(it => it.before == step) {
+      compare_separation(edit ledger, edit expected, separation.paper)
       expect_sound(ledger, expected)
     }
 
@@ -168,6 +175,22 @@ test "a plan that drew on a certificate is made again once that's an alias" {
   unite(edit ledger, "a", "b")
   confirm(edit ledger, "order", plan)
   expect ledger.certificate("b").allocated == 60
+}
+
+// The separation changes no row that the plan draws on.
+test "a plan that drew through an alias is made again once that's separated" {
+  var ledger = Ledger()
+  for id in ["a", "b", "c"] { ledger.register(id, "CU", "1", samples.terms(100)) }
+  unite(edit ledger, "a", "b")
+  ledger.place("flexible", samples.order(60, ["c", "a"]))
+  ledger.rearrange([samples.move("flexible", [("c", 60)])])
+
+  // Either the order itself cites the alias, or one that has to make way for it does.
+  ledger.place("order", samples.order(100, [each("a", "c")]))
+  plan = plan_for(ledger, "order")
+  separate(edit ledger, "a")
+  confirm(edit ledger, "order", plan)
+  expect ledger.is_confirmed("order") and ledger.certificate("b").allocated == 0
 }
 
 test "an order at the end of a long chain moves every order in it" {

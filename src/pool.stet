@@ -12,6 +12,7 @@ pub type Pool {
   pub readonly order_ids: List<Text> = [],
   pub readonly certificates: List<(Text, Certificate)> = [],
   pub readonly sharing: Sharing = Sharing {},
+  pub readonly aliases: Map<Text, Text> = Map(),  // the kept id for each one that's been cited
   known_orders: Set<Text> = Set(),
   supplies: Map<Text, Size> = Map(),
   last_demands: List<Size?> = [],  // the latest to draw on each supply
@@ -97,6 +98,7 @@ fn Pool.look_up(edit self, ledger: Ledger, certificate_id: Str, date: Date) -> S
     @add_supply(kept, certificate)
   }
 
+  if kept != certificate_id { @aliases[certificate_id] = kept }
   @supplies[certificate_id] = supply
   supply
 }
