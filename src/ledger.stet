@@ -49,8 +49,6 @@ pub fn Ledger.certificate(self, id: Str) -> Certificate {
 // The certificate that an id stands for, which is its own unless it's an alias.
 pub fn Ledger.kept_id(self, id: Str) -> Text { @aliases.get(id)?.kept else id }
 
-pub fn Ledger.are_one(self, one: Str, other: Str) -> Bool { @kept_id(one) == @kept_id(other) }
-
 // The terms that count for a certificate that a saved row refers to.
 pub fn Ledger.in_force(self, id: Str) -> Terms { @certificate(@kept_id(id)).terms }
 

@@ -28,6 +28,7 @@ pub data Upload {
 pub data UploadIndexes {
   labels: store.Index<Text>,
   sha256: store.Index<Text>,
+  saved_as: store.Index<(Text, Text)>,  // the file's SHA-256, and the certificate
   reader: store.Index<(Text, Moment)>,
 }
 
@@ -43,8 +44,14 @@ pub UploadIndexes is store.Indexes<Text, Upload> {
       @sha256.has(key) == ((old @sha256).has(key) or key == upload.document.sha256)
     }
 
+    claim every key: (Text, Text) {
+      @saved_as.has(key)
+        == ((old @saved_as).has(key) or key == (upload.document.sha256, upload.certificate))
+    }
+
     if not upload.is_repeat { @labels.add(id_for(upload.issuer, upload.number)) }
     @sha256.add(upload.document.sha256)
+    @saved_as.add((upload.document.sha256, upload.certificate))
     for reader in [upload.factory.id, auditors] { @reader.add((reader, upload.uploaded_at)) }
   }
 }

@@ -111,9 +111,9 @@ fn certificate_named(state: State, issuer: Label, number: Label, sha256: Str) ->
 
   id = certificate.id_for(issuer, number)
   named = state.uploads.all_with_key(it => it.labels, id).values().map(first => first.certificate)
-  if first_with_file(state, sha256) is some(saved) {
-    if certificate.id_for(saved.issuer, saved.number) == id { return saved.certificate }
-    if named.first_where(one => state.ledger.are_one(one, saved.certificate)) is some(united) {
+  if is_saved(state, sha256) {
+    if named.first_where(one => is_saved_as(state, sha256, one)) is some(own) { return own }
+    if named.first_where(one => is_saved_in_union(state, sha256, one)) is some(united) {
       return united
     }
   }
@@ -139,17 +139,28 @@ pub fn save(edit state: State, id: Str, upload: Upload) {
   state.uploads.insert(id, upload)
 }
 
-// All the uploads of a file are of one certificate or its aliases, so the first stands for them.
-fn first_with_file(state: State, sha256: Str) -> Upload? {
-  state.uploads.all_with_key(it => it.sha256, sha256).limit(1).values().first()
+fn is_saved(state: State, sha256: Str) -> Bool {
+  state.uploads.count_by(it => it.sha256, sha256) > 0
+}
+
+fn is_saved_as(state: State, sha256: Str, certificate_id: Str) -> Bool {
+  state.uploads.count_by(it => it.saved_as, (sha256, certificate_id)) > 0
+}
+
+// Whether the file is saved as this certificate, or one that's united with it. No one upload can
+// stand for the file's others, since a separation may have parted them.
+fn is_saved_in_union(state: State, sha256: Str, certificate_id: Str) -> Bool {
+  kept = state.ledger.kept_id(certificate_id)
+  is_saved_as(state, sha256, kept)
+    or state.ledger.aliases_of(kept).any(alias => is_saved_as(state, sha256, alias))
 }
 
 // Otherwise one file could be given many numbers, and its weight would count for each.
 fn refuse_relabeled(state: State, upload: Upload) {
   claim if state.is_united() { fails == state.has_file_as_another(upload) }
 
-  if first_with_file(state, upload.document.sha256) is some(first)
-      and not state.ledger.are_one(first.certificate, upload.certificate) {
+  sha256 = upload.document.sha256
+  if is_saved(state, sha256) and not is_saved_in_union(state, sha256, upload.certificate) {
     fail error.conflict(
       "this file was uploaded under another issuer or number",
       code: "document_reused",
