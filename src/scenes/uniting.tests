@@ -1,50 +1,16 @@
 import json
 import tasks
-import server/scenarios { Reply, TestClient, power_loss, start, wait }
-import ../certificate { Kilograms }
+import server/scenarios { power_loss, start }
+import ./scans {
+  Scan, SentSet, SentShare, by_id, confirmed, expect_in_the_way, expect_kept, ids_at, is_repeat_of,
+  scan, scan_in, send, sets,
+}
 import ./steps {
-  Cast, all_year, confirm, correct, is_refused, pdf, place, post_order, post_upload, revoke, unite,
-  upload, with_cast,
+  Cast, confirm, correct, is_refused, pdf, place, post_order, post_upload, revoke, unite, upload,
+  with_cast,
 }
 
 with scenarios
-
-// An upload's id, and its certificate's as it was then.
-data Scan { upload: Text, certificate: Text }
-
-fn scan_in(reply: Reply) -> Scan {
-  Scan { upload: reply.text_at("id"), certificate: reply.text_at("certificate") }
-}
-
-fn scan(factory: TestClient, number: Str, kilograms: Int = 1000) -> Scan {
-  scan_in(upload(factory, number, kilograms))
-}
-
-// Sends a file as a certificate for all of 2027.
-fn send(factory: TestClient, issuer: Str, number: Str, file: Str, kilograms: Int = 1000) -> Reply {
-  labels = "issuer={issuer.percent_encode()}&number={number.percent_encode()}"
-  post_upload(factory, "{labels}&kilograms={kilograms}&{all_year}", pdf(file))
-}
-
-// Places and confirms an order, a second after the last one, and returns its path.
-fn confirmed(factory: TestClient, buyer: TestClient, kilograms: Int, scans: [Scan]) -> Text {
-  wait(1s)
-  order = place(factory, buyer, kilograms, scans.map(cited => cited.upload))
-  expect confirm(buyer, order).status() == 200
-  order
-}
-
-data SentId is json.Json { id: Text }
-data SentShare is json.Json { certificate: Text, kilograms: Kilograms }
-data SentSet is json.Json { reason: Text, certificates: List<SentId> }
-
-fn sets(auditor: TestClient) -> List<SentSet> {
-  json.decode<List<SentSet>>(auditor.get("/lookalikes").json_at("sets"))
-}
-
-fn by_id(scans: [Scan]) -> List<SentId> {
-  scans.map(one => one.certificate).sorted().map(id => SentId { id })
-}
 
 // One ton under three names, with a confirmed order on each.
 data Stretched { p: Scan, q: Scan, r: Scan, a: Text, b: Text, c: Text }
@@ -76,22 +42,6 @@ test "an auditor finds one ton under three names" {
       expect outsider.post("/certificates/unknown/unite", `{}`).status() == 403
     }
   })
-}
-
-// Expects a refusal that names these orders, in this order.
-fn expect_in_the_way(reply: Reply, shortfall: Str, orders: [Text]) {
-  expect is_refused(reply, 409, "unsupported") and reply.json_at("shortfall") == shortfall
-  expect ids_at(reply, "orders").map(id => "/orders/{id}") == orders
-}
-
-fn ids_at(reply: Reply, path: Str) -> List<Text> {
-  json.decode<List<SentId>>(reply.json_at(path)).map(item => item.id)
-}
-
-fn expect_kept(reply: Reply, kept: Scan, allocated: Str, aliases: [Scan]) {
-  expect reply.status() == 200 and reply.text_at("id") == kept.certificate
-  expect reply.json_at("allocated") == allocated
-  expect ids_at(reply, "aliases") == aliases.map(alias => alias.certificate).sorted()
 }
 
 test "three names are united into one ton, once an order in the way is revoked" {
@@ -132,10 +82,6 @@ fn stretch_and_unite(cast: Cast) -> Stretched {
 
   _ = confirmed(cast.loom, cast.bo, 100, [r])
   stretched
-}
-
-fn is_repeat_of(reply: Reply, kept: Scan) -> Bool {
-  reply.json_at("is_repeat") == "true" and reply.text_at("certificate") == kept.certificate
 }
 
 test "after a restart, an alias's spellings, files and id all lead to the kept certificate" {
