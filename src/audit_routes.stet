@@ -18,6 +18,7 @@ pub fn add_routes(edit router: http.Router<Text>) {
   router.with(order_routes.flow_limits, group => {
     group.write("PUT /certificates/:id/terms", correct)
     group.write("POST /certificates/:id/unite", unite)
+    group.write("POST /certificates/:id/separate", separate)
   })
 
   // These take in every factory's rows, so only the server's own memory limits them.
@@ -140,6 +141,22 @@ fn unite(caller: SignedIn<Text>, request: Request, id: Str, body: http.Later<Uni
     }
 
     http.json_of(200, certificate_view(state, kept))
+  })
+}
+
+// Here an alias's id means the alias itself. Any other certificate is left as it is, and gets the
+// same reply.
+fn separate(caller: SignedIn<Text>, request: Request, id: Str) -> Response {
+  database.write(request, caller, (state, _) => {
+    auditor = access.permit(state, caller, :audit)
+    _ = error.found(state.ledger.certificates.get(id))
+    if state.ledger.aliases.has(id) {
+      planning.separate(edit state.ledger, id) catch Overclaimed(overclaimed) {
+        return refusal(state, auditor, overclaimed.tally)
+      }
+    }
+
+    http.json_of(200, certificate_view(state, id))
   })
 }
 

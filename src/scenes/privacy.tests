@@ -3,8 +3,8 @@ import server/request_search
 import server/scenarios { anonymous, wait }
 import server/two_worlds
 import ./steps {
-  admit, confirm, log_in, pages, place, post_order, revoke, set_role, unite, upload, uploaded,
-  with_server,
+  admit, confirm, log_in, pages, place, post_order, revoke, separate, set_role, unite, upload,
+  uploaded, with_server,
 }
 
 with scenarios
@@ -36,6 +36,11 @@ fn set_up_customer(name: Str) -> Customer {
       .status()
     == 200
   expect unite(audra, fourth.text_at("certificate"), third.text_at("certificate")).status() == 200
+
+  // And one that's united and separated again.
+  fifth = upload(factory, "{name}-5", 1).text_at("certificate")
+  expect unite(audra, fifth, third.text_at("certificate")).status() == 200
+  expect separate(audra, fifth).status() == 200
 
   spare = admit(audra, "{name}-spare", "buyer")
   _ = place(factory, spare, 1, both)

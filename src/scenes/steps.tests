@@ -124,6 +124,10 @@ pub fn unite(auditor: TestClient, certificate: Str, into: Str) -> Reply {
   auditor.post("/certificates/{certificate}/unite", json.object().put("into", into).finish())
 }
 
+pub fn separate(auditor: TestClient, certificate: Str) -> Reply {
+  auditor.post("/certificates/{certificate}/separate", "")
+}
+
 // Follows the cursors through a client's list of orders, and returns each page's reply.
 pub fn pages(client: TestClient, limit: Int) -> List<Reply> {
   var replies = List<Reply>(), from = ""

@@ -1,8 +1,8 @@
-import server/scenarios { Reply, TestClient, kill, start }
+import server/scenarios { Reply, TestClient, kill, start, wait }
 import ../main
 import ./steps {
-  Cast, admit, all_year, confirm, is_refused, log_in, pdf, place, post_upload, revoke, unite,
-  upload, with_cast,
+  Cast, admit, all_year, confirm, is_refused, log_in, pdf, place, post_upload, revoke, separate,
+  unite, upload, with_cast,
 }
 
 with scenarios
@@ -142,5 +142,21 @@ test "when one of a saved pair is united with a third, its number takes the thir
     others_file = "loom's scan of {other_number}"
     expect send_file(gin, number, others_file).text_at("certificate") == other
     expect is_refused(send_file(gin, "X-1", others_file), 409, "document_reused")
+  })
+}
+
+test "a fresh scan joins the one of a saved pair that's an alias, and leaves with it" {
+  (alias, number) = (each(tc_7, tc_007), each("TC-7", "TC-007"))
+  with_saved_data((alex, gin, _) => {
+    third = upload(gin, "X-1", 1000).text_at("certificate")
+    expect unite(alex, alias, third).status() == 200
+    wait(1s)
+    expect upload(gin, number, 1000).text_at("certificate") == third
+
+    expect separate(alex, alias).json_at("allocated") == "600.00"
+    expect gin.get("/uploads").text_at("items.0.certificate") == alias
+
+    // So does its file, if that's sent again.
+    expect upload(gin, number, 1000).text_at("certificate") == alias
   })
 }

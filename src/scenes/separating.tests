@@ -1,0 +1,185 @@
+import json
+import server/scenarios { Reply, TestClient, power_loss, start, wait }
+import ./scans {
+  Scan, SentSet, SentShare, by_id, confirmed, expect_in_the_way, expect_kept, ids_at, is_repeat_of,
+  scan, scan_in, send, sets,
+}
+import ./steps {
+  Cast, confirm, correct, is_refused, pdf, place, post_order, post_upload, revoke, separate, unite,
+  with_cast,
+}
+
+with scenarios
+
+fn shares(factory: TestClient, order: Str) -> List<SentShare> {
+  json.decode<List<SentShare>>(factory.get("{order}/support").json_at("shares"))
+}
+
+fn is_in_force(reply: Reply, kilograms: Str) -> Bool {
+  reply.json_at("in_force.kilograms") == kilograms
+}
+
+test "two honest certificates that were united by mistake get their own weights back" {
+  with_cast((Cast { audra, mill, loom, bo, .. }) => {
+    (p, q) = (scan(mill, "TC-801"), scan_in(send(loom, "IDFL", "801", "Q's file", kilograms: 5000)))
+    (a, b) = (confirmed(loom, bo, 400, [q]), place(loom, bo, 2000, [q.upload]))
+    expect unite(audra, q.certificate, p.certificate).status() == 200
+    expect is_refused(confirm(bo, b), 409, "unsupported")
+
+    separated = separate(audra, q.certificate)
+    expect_kept(separated, q, "400.00", [])
+    expect is_in_force(separated, "5000.00")
+    expect separated.text_at("issuer") == "IDFL" and separated.text_at("number") == "801"
+    expect shares(loom, a) == [SentShare { certificate: q.certificate, kilograms: 400 }]
+    expect confirm(bo, b).status() == 200
+    _ = confirmed(mill, bo, 1000, [p])
+
+    power_loss()
+    start([])
+    listed = loom.get("/uploads")
+    expect listed.text_at("items.0.certificate") == q.certificate
+      and listed.json_at("items.0.is_disputed") == "false"
+    expect bo.get(a).text_at("certificates.0.id") == q.certificate
+      and bo.get(a).json_at("certificates.0.in_force.kilograms") == "5000.00"
+    expect sets(audra) == [SentSet { reason: "digits", certificates: by_id([p, q]) }]
+    expect is_repeat_of(send(loom, "IDFL", "801", "a fresh scan"), q)
+
+    again = unite(audra, q.certificate, p.certificate)
+    expect is_refused(again, 409, "unsupported") and again.json_at("shortfall") == "2400.00"
+  })
+}
+
+// R is an alias of S, which is then made one of T.
+fn unite_three(cast: Cast) -> (Scan, Scan, Scan) {
+  Cast { audra, mill, .. } = cast
+  (r, s, t) = (scan(mill, "TC-10", 300), scan(mill, "TC-11", 400), scan(mill, "TC-12", 500))
+  expect correct(audra, s.certificate, 450).status() == 200
+  expect unite(audra, r.certificate, s.certificate).status() == 200
+  expect unite(audra, s.certificate, t.certificate).status() == 200
+  (r, s, t)
+}
+
+test "only that alias leaves, with the terms that it had before the union" {
+  with_cast(cast => {
+    Cast { audra, .. } = cast
+    (r, s, t) = unite_three(cast)
+    expect correct(audra, s.certificate, 900).status() == 200
+
+    separated = separate(audra, s.certificate)
+    expect_kept(separated, s, "0.00", [])
+    expect is_in_force(separated, "450.00")
+    again = separate(audra, s.certificate)
+    expect again.status() == 200 and again.body == separated.body
+
+    kept = separate(audra, t.certificate)
+    expect_kept(kept, t, "0.00", [r])
+    expect is_in_force(kept, "900.00")
+    expect_kept(unite(audra, s.certificate, t.certificate), t, "0.00", [r, s])
+    expect is_in_force(separate(audra, r.certificate), "300.00")
+  })
+}
+
+test "a separation needs an auditor and a known id" {
+  with_cast(cast => {
+    Cast { audra, mill, bo, .. } = cast
+    (r, s, t) = unite_three(cast)
+    expect separate(audra, "unknown").status() == 404
+    for outsider in [bo, mill] {
+      expect separate(outsider, r.certificate).status() == 403
+      expect separate(outsider, "unknown").status() == 403
+    }
+
+    expect_kept(separate(audra, t.certificate), t, "0.00", [r, s])
+  })
+}
+
+test "an upload that was made during the union goes with its own issuer and number" {
+  with_cast((Cast { audra, mill, loom, bo, .. }) => {
+    query = "issuer=CU&number=TC-21&kilograms=600&valid_from=2027-01-01&valid_until=2027-06-30"
+    (u, v) = (scan(mill, "TC-20"), scan_in(post_upload(loom, query, pdf("V's file"))))
+    expect unite(audra, v.certificate, u.certificate).status() == 200
+    repeat = send(loom, "CU", "tc 21", "another file")
+    expect is_repeat_of(repeat, u)
+    c = place(loom, bo, 500, [v.upload])
+    d = place(loom, bo, 100, [repeat.text_at("id")], date: "2027-07-01")
+    expect is_refused(confirm(bo, c), 409, "disputed")
+    expect loom.get("{d}/support").json_at("supportable") == "100.00"
+
+    expect separate(audra, v.certificate).status() == 200
+    disputed = loom.get("/uploads?disputed=true")
+    expect ids_at(disputed, "items") == [repeat.text_at("id")]
+    expect disputed.text_at("items.0.certificate") == v.certificate
+      and disputed.json_at("items.0.is_repeat") == "true"
+    expect [v, u].map(
+      one => audra.get("/uploads?certificate={one.certificate}").int_at("items.size")
+    ) == [2, 1]
+
+    expect confirm(bo, c).status() == 200
+    expect loom.get("{d}/support").json_at("supportable") == "0.00"
+    report = audra.get("/overclaims")
+    expect report.int_at("groups.size") == 1 and report.json_at("groups.0.certificates") == "[]"
+    expect ids_at(report, "groups.0.orders").map(id => "/orders/{id}") == [d]
+  })
+}
+
+test "an order can cite both again, and draws on both weights" {
+  with_cast((Cast { audra, mill, bo, .. }) => {
+    (w, x) = (scan(mill, "TC-30", 500), scan(mill, "TC-31", 500))
+    e = confirmed(mill, bo, 400, [w, x])
+    expect unite(audra, x.certificate, w.certificate).status() == 200
+    expect is_refused(post_order(mill, "bo", 1, [w.upload, x.upload]), 400, "cited_twice")
+
+    expect separate(audra, x.certificate).status() == 200
+    expect ids_at(bo.get(e), "certificates") == [w.certificate, x.certificate]
+    _ = confirmed(mill, bo, 600, [w, x])
+
+    more = json.object().put("buyer", "bo").put("name", "shirts").put("kilograms", 0.01)
+    cited = [w.upload, x.upload]
+    placed = mill.post("/orders", more.put("date", "2027-06-01").put("uploads", cited).finish())
+    expect is_refused(confirm(bo, "/orders/{placed.text_at("id")}"), 409, "unsupported")
+  })
+}
+
+test "a separation waits until no confirmed order needs the kept certificate's weight or dates" {
+  with_cast((Cast { audra, mill, loom, bo, .. }) => {
+    query = "issuer=CU&number=TC-41&kilograms=300&valid_from=2027-01-01&valid_until=2027-06-30"
+    (kept, alias) =
+      (scan(mill, "TC-40"), scan_in(post_upload(loom, query, pdf("the alias's file"))))
+    early = confirmed(loom, bo, 200, [alias])
+    expect unite(audra, alias.certificate, kept.certificate).status() == 200
+    repeat = scan(loom, "TC-41")
+    (_, heavy) = (confirmed(mill, bo, 500, [kept]), confirmed(loom, bo, 101, [repeat]))
+    wait(1s)
+    late = place(loom, bo, 50, [repeat.upload], date: "2027-07-01")
+    expect confirm(bo, late).status() == 200
+
+    expect_in_the_way(separate(audra, alias.certificate), "51.00", [late, heavy, early])
+    expect_kept(separate(audra, kept.certificate), kept, "851.00", [alias])
+    expect revoke(audra, heavy).status() == 200
+    expect_in_the_way(separate(audra, alias.certificate), "50.00", [late])
+    expect revoke(audra, late).status() == 200
+    expect_kept(separate(audra, alias.certificate), alias, "200.00", [])
+    expect_kept(separate(audra, kept.certificate), kept, "500.00", [])
+  })
+}
+
+test "a file that went in under both names stays with each, and any other goes back to its own" {
+  with_cast((Cast { audra, mill, loom, bo, .. }) => {
+    (p, q) = (scan(mill, "TC-50"), scan(loom, "TC-51"))
+    (ps_file, qs_file) = ("mill's scan of TC-50", "loom's scan of TC-51")
+    expect unite(audra, q.certificate, p.certificate).status() == 200
+    order = confirmed(loom, bo, 100, [scan_in(send(loom, "CU", "TC-51", ps_file))])
+
+    expect_kept(separate(audra, q.certificate), q, "100.00", [])
+    evidence = bo.get(order)
+    expect evidence.text_at("certificates.0.id") == q.certificate
+    expect bo.get(evidence.text_at("certificates.0.document")).body == pdf(ps_file)
+
+    power_loss()
+    start([])
+    expect is_repeat_of(send(mill, "CU", "TC-50", ps_file), p)
+    expect is_repeat_of(send(loom, "CU", "TC-51", ps_file), q)
+    expect is_refused(send(loom, "CU", "TC-52", ps_file), 409, "document_reused")
+    expect is_refused(send(mill, "CU", "TC-50", qs_file), 409, "document_reused")
+  })
+}
