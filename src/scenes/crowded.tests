@@ -6,7 +6,7 @@ import ../certificate { Kilograms }
 import ../crowd
 import ../model { Model, Paper, Purchase }
 import ../plain_flow
-import ./steps { Cast, confirm, is_refused, pdf, post_upload, revoke, unite, with_cast }
+import ./steps { Cast, confirm, is_refused, pdf, post_upload, revoke, separate, unite, with_cast }
 
 with scenarios
 
@@ -101,8 +101,8 @@ fn expect_groups(auditor: TestClient, model: Model, orders: [Text]) {
   }
 }
 
-// Returns whether the server took a correction or a union, which would lead to this model. A
-// refusal has to say which orders are in the way, and by how much.
+// Returns whether the server took a change that would lead to this model. A refusal has to say
+// which orders are in the way, and by how much.
 fn is_taken(reply: Reply, hoped: Model, orders: [Text]) -> Bool {
   shortfall = plain_flow.confirmed_shortfall(hoped)
   if shortfall == 0 {
@@ -117,8 +117,8 @@ fn is_taken(reply: Reply, hoped: Model, orders: [Text]) -> Bool {
   false
 }
 
-// Asks for a correction or a union, and returns the new model if it's taken. An auditor who insists
-// always gets it in the end, by revoking orders that are named.
+// Asks for a correction, a union or a separation, and returns the new model if it's taken. An
+// auditor who insists always gets it in the end, by revoking orders that are named.
 fn attempt(
   auditor: TestClient,
   take hoped: Model,
@@ -198,6 +198,16 @@ test "the server confirms, refuses and reports a crowd's orders as the model doe
         united.unite(paper, into)
         taken = attempt(audra, united, orders, edit rng, () => {
           unite(audra, certificates[paper], certificates[into])
+        })
+
+        expected = taken else expected
+      }
+
+      if step % 40 == 19 and crowd.alias(edit rng, expected) is some(paper) {
+        var separated = copy expected
+        separated.separate(paper)
+        taken = attempt(audra, separated, orders, edit rng, () => {
+          separate(audra, certificates[paper])
         })
 
         expected = taken else expected

@@ -1,6 +1,6 @@
 // These run many times, each with a different crash, power loss or disk fault inside `simulate`.
 import server/scenarios
-import ./steps { Cast, confirm, pdf, place, revoke, unite, upload, uploaded, with_cast }
+import ./steps { Cast, confirm, pdf, place, revoke, separate, unite, upload, uploaded, with_cast }
 
 with scenarios
 
@@ -60,6 +60,27 @@ test "whatever fails, a union and the moves that it needs are saved together" {
     expect left == if is_saved { "200.00" } else { "1200.00" }
 
     expect unite(audra, alias, kept).json_at("allocated") == "800.00"
+  })
+}
+
+test "whatever fails, a separation and the moves that it needs are saved together" {
+  set_time_limit(120s)
+  with_cast((Cast { audra, mill, bo, .. }) => {
+    (a, b) = (upload(mill, "A", 1000), upload(mill, "B", 1000))
+    (alias, kept) = (a.text_at("certificate"), b.text_at("certificate"))
+    (order, probe) =
+      (place(mill, bo, 800, [a.text_at("id")]), place(mill, bo, 2000, [b.text_at("id")]))
+    expect confirm(bo, order).status() == 200 and unite(audra, alias, kept).status() == 200
+    reply = simulate(() => separate(audra, alias))
+
+    is_saved = bo.get(order).text_at("certificates.0.id") == alias
+    if reply.end is :status(200) { expect is_saved }
+    expect mill.get("{order}/support").text_at("shares.0.certificate")
+      == if is_saved { alias } else { kept }
+    left = mill.get("{probe}/support").json_at("supportable")
+    expect left == if is_saved { "1000.00" } else { "200.00" }
+
+    expect separate(audra, alias).json_at("allocated") == "800.00"
   })
 }
 

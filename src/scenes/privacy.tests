@@ -1,6 +1,6 @@
 import server/access_test { Customer }
 import server/request_search
-import server/scenarios { anonymous, wait }
+import server/scenarios { TestClient, anonymous, wait }
 import server/two_worlds
 import ./steps {
   admit, confirm, log_in, pages, place, post_order, revoke, separate, set_role, unite, upload,
@@ -68,6 +68,13 @@ test "no sequence of requests breaks a rule" (seed: request_search.Seed) {
   request_search.run(with_server, seed, set_up_customer)
 }
 
+// This also gives `two_worlds` the arguments to try these routes with.
+fn is_kept_from_auditing(buyer: TestClient, order: Str) -> Bool {
+  own_order = "/orders/{buyer.get("/orders").text_at("items.0.id")}"
+  certificate = buyer.get(own_order).text_at("certificates.0.id")
+  revoke(buyer, order).status() == 403 and separate(buyer, certificate).status() == 403
+}
+
 // Cy's order exists in only one of two worlds, where it pushes Bo's onto its second certificate.
 // Bo and a guest then try every route, and have to be sent the same bytes in both.
 test "a buyer can't tell that another buyer's order shares their certificate" {
@@ -78,7 +85,7 @@ test "a buyer can't tell that another buyer's order shares their certificate" {
     (bo, cy) = (admit(audra, "bo", "buyer"), admit(audra, "cy", "buyer"))
     (a, b) = (uploaded(mill, "A", 1000), uploaded(mill, "B", 1000))
     order = place(mill, bo, 800, [a, b])
-    expect confirm(bo, order).status() == 200 and revoke(bo, order).status() == 403
+    expect confirm(bo, order).status() == 200 and is_kept_from_auditing(bo, order)
     _ = place(mill, bo, 100, [a, b])
     _ = worlds.secretly(owner: cy, outsiders: [bo, anonymous()], () => {
       confirm(cy, place(mill, cy, 900, [uploaded(mill, "A", 1000)]))
@@ -100,7 +107,7 @@ test "a refused buyer can't tell how much is missing" {
       () => confirm(cy, place(mill, cy, 300, [a])),
       () => confirm(cy, place(mill, cy, 1000, [a])),
     )
-    expect confirm(bo, order).status() == 409 and revoke(bo, order).status() == 403
+    expect confirm(bo, order).status() == 409 and is_kept_from_auditing(bo, order)
   })
 }
 
@@ -113,7 +120,7 @@ test "a union tells a buyer nothing of the orders on the other certificate" {
     (bo, cy) = (admit(audra, "bo", "buyer"), admit(audra, "cy", "buyer"))
     (a, other) = (upload(mill, "A", 1000), upload(mill, "Other", 1000))
     order = place(mill, bo, 800, [a.text_at("id"), uploaded(mill, "B", 1000)])
-    expect confirm(bo, order).status() == 200 and revoke(bo, order).status() == 403
+    expect confirm(bo, order).status() == 200 and is_kept_from_auditing(bo, order)
     _ = place(mill, bo, 100, [a.text_at("id")])
     _ = worlds.secretly(owner: cy, outsiders: [bo, anonymous()], () => {
       confirm(cy, place(mill, cy, 900, [other.text_at("id")]))
@@ -121,6 +128,30 @@ test "a union tells a buyer nothing of the orders on the other certificate" {
 
     expect unite(audra, a.text_at("certificate"), other.text_at("certificate")).status() == 200
     expect bo.get(order).text_at("certificates.0.id") == other.text_at("certificate")
+  })
+}
+
+// In one world, Cy's order takes all of the alias, so Bo's has to move to its second certificate.
+test "a separation tells a buyer nothing of the other orders that it moves" {
+  set_time_limit(5m)
+  two_worlds.run(with_server, worlds => {
+    audra = log_in("audra")
+    mill = admit(audra, "mill", "factory")
+    (bo, cy) = (admit(audra, "bo", "buyer"), admit(audra, "cy", "buyer"))
+    (a, kept) = (upload(mill, "A", 1000), upload(mill, "Kept", 2000))
+    both = [a.text_at("id"), uploaded(mill, "B", 1000)]
+    order = place(mill, bo, 800, both)
+    expect confirm(bo, order).status() == 200 and is_kept_from_auditing(bo, order)
+
+    // This fits in both worlds, since he's allowed to learn whether it does.
+    _ = place(mill, bo, 100, both)
+    expect unite(audra, a.text_at("certificate"), kept.text_at("certificate")).status() == 200
+    _ = worlds.secretly(owner: cy, outsiders: [bo, anonymous()], () => {
+      confirm(cy, place(mill, cy, 1000, [uploaded(mill, "A", 2000)]))
+    })
+
+    expect separate(audra, a.text_at("certificate")).status() == 200
+    expect bo.get(order).text_at("certificates.0.id") == a.text_at("certificate")
   })
 }
 
@@ -153,7 +184,7 @@ test "a buyer can't tell that other buyers' orders were withdrawn, on any page" 
 
     expect pages(bo, 1).size == 2 and pages(bo, 2).size == 1
     for order in hidden {
-      expect bo.get(order).status() == 404 and revoke(bo, order).status() == 403
+      expect bo.get(order).status() == 404 and is_kept_from_auditing(bo, order)
     }
 
     worlds.also_get(cursors.map(from => "/orders?limit=1&from={from}"))

@@ -1,4 +1,5 @@
 import json
+import tasks
 import server/scenarios { Reply, TestClient, power_loss, start, wait }
 import ./scans {
   Scan, SentSet, SentShare, by_id, confirmed, expect_in_the_way, expect_kept, ids_at, is_repeat_of,
@@ -181,5 +182,44 @@ test "a file that went in under both names stays with each, and any other goes b
     expect is_repeat_of(send(loom, "CU", "TC-51", ps_file), q)
     expect is_refused(send(loom, "CU", "TC-52", ps_file), 409, "document_reused")
     expect is_refused(send(mill, "CU", "TC-50", qs_file), 409, "document_reused")
+  })
+}
+
+// The confirmation's plan may be made before the separation, and used after it.
+test "a separation and a confirmation at once leave the order only its own certificate's cotton" {
+  kilograms = each(400, 401)
+  with_cast((Cast { audra, mill, bo, .. }) => {
+    (kept, alias) = (scan(mill, "TC-1"), scan(mill, "TC-2", 400))
+    expect unite(audra, alias.certificate, kept.certificate).status() == 200
+    order = place(mill, bo, kilograms, [scan(mill, "TC-2").upload])
+    (one, other) = simulate(only: [], () => {
+      tasks.all(() => confirm(bo, order), () => separate(audra, alias.certificate))
+    })
+
+    expect [one.status(), other.status()].sorted()
+      == [200, if kilograms == 400 { 200 } else { 409 }]
+    if kilograms == 400 {
+      expect shares(mill, order) == [SentShare { certificate: alias.certificate, kilograms: 400 }]
+    }
+  })
+}
+
+test "separations at once each take out their own alias, and only once" {
+  with_cast(cast => {
+    Cast { audra, mill, bo, .. } = cast
+    (r, s, t) = unite_three(cast)
+    for number in ["TC-10", "TC-11", "TC-12"] {
+      _ = confirmed(mill, bo, 100, [scan(mill, number, 500)])
+    }
+
+    asked = [r, s, r, t]
+    statuses = simulate(only: [], () => {
+      tasks.map_index(4, i => separate(audra, asked[i].certificate).status())
+    })
+
+    expect statuses == [200, 200, 200, 200]
+    for one in [r, s, t] {
+      expect_kept(separate(audra, one.certificate), one, "100.00", [])
+    }
   })
 }
