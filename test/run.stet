@@ -49,8 +49,8 @@ fn admit(auditor: web.Client, name: Str, role: Str) -> web.Client {
 
 fn document(number: Int, size: Int) -> Text { "%PDF-1.7\n{number}".pad_end(size, '.') }
 
-fn upload(factory: web.Client, number: Int, size: Int) -> Text {
-  path: Url = "/uploads?issuer=CU&number={number}&kilograms={small_orders}&valid_from=2027-01-01&valid_until=2027-12-31"
+fn upload(factory: web.Client, number: Int, size: Int, kilograms: Int = small_orders) -> Text {
+  path: Url = "/uploads?issuer=CU&number={number}&kilograms={kilograms}&valid_from=2027-01-01&valid_until=2027-12-31"
   factory.post(path, :bytes("application/pdf", document(number, size))).parse_json<Created>().id
 }
 
@@ -73,6 +73,12 @@ fn certify(factory: web.Client, issuer: Str, number: Int, kilograms: Int) -> Tex
 
 fn unite(auditor: web.Client, alias: Str, kept: Str) {
   _ = auditor.post("/certificates/{alias}/unite", :json(json.object().put("into", kept).finish()))
+}
+
+fn separate(auditor: web.Client, alias: Str) -> web.Response {
+  :response(reply) = auditor.send("/certificates/{alias}/separate", web.Request { method: "POST" })
+    else panic("the separation got no reply")
+  reply
 }
 
 // Each alias's number matches another certificate, so the kept one is shown, with all its aliases,
@@ -153,13 +159,32 @@ fn main() {
   }
 
   kept = certify(factory, "Kept", 999, small_orders * max_citations)
-  for cited in auditor.get("/orders/{rest}").json().at("certificates").items() {
-    unite(auditor, cited.at("id").text(), kept)
-  }
+  evidence = auditor.get("/orders/{rest}").json()
+  aliases = evidence.at("certificates").items().map(cited => cited.at("id").text())
+  for alias in aliases { unite(auditor, alias, kept) }
 
   shares = auditor.get("/orders/{rest}/support").json()
   if shares.at("shares").items().count() != 1 { panic("an alias still holds cotton") }
   try_many_aliases(auditor, factory, kept)
+
+  // Nothing has to move until the last of the 50 leaves. With a kilogram more confirmed than they
+  // have of their own, every order is in its way. Without, it moves them all.
+  extra = place(factory, 2, [upload(factory, 0, 100, kilograms: small_orders * max_citations)])
+  confirm(buyer, extra)
+  for alias in aliases[1..] {
+    if separate(auditor, alias).status != 200 { panic("a separation was refused") }
+  }
+
+  stuck = separate(auditor, first)
+  if stuck.status != 409 or stuck.json().at("orders").items().count() != small_orders + 2 {
+    panic("the separation's refusal is wrong")
+  }
+
+  _ = auditor.post("/orders/{extra}/revoke", :empty)
+  if separate(auditor, first).status != 200
+      or separate(auditor, kept).json().at("allocated").float() != 0.0 {
+    panic("the kept certificate still holds cotton")
+  }
 
   if exec.stop(server, :term, 10s) is not :exited(0) { panic("the server didn't stop cleanly") }
 }
