@@ -4,21 +4,20 @@ part of state
 
 // Each link from a file or a label to the ledger's row for it is right.
 pub spec fn State.is_united(self) -> Bool {
-  @ids_come_from_labels()
-    and @uploads_are_filed()
-    and @files_are_not_reused()
-    and @citations_match_uploads()
+  @ids_come_from_labels() and @uploads_are_filed() and @citations_match_uploads()
 }
 
 pub proof fn a_new_state_is_united() { claim State {}.is_united() }
 
-// Orders that cite the same issuer and number, or the same file, compete for one weight.
+// Orders that cite the same issuer and number compete for one weight. So do those that cite the
+// same file, unless a separation has parted its uploads.
 pub proof fn repeats_share_one_weight(state: State, one: Citation, other: Citation) {
   require state.is_united(), state.has_citation(one), state.has_citation(other)
 
   claim state.uploads.row(one.upload) is some(first)
     and state.uploads.row(other.upload) is some(second)
-    and if first.document.sha256 == second.document.sha256
+    and if (first.document.sha256 == second.document.sha256
+          and not state.is_parted(first.document.sha256))
         or id_for(first.issuer, first.number) == id_for(second.issuer, second.number) {
           state.ledger.stands_for(one.certificate) == state.ledger.stands_for(other.certificate)
         }
@@ -44,13 +43,43 @@ spec fn State.keeps_evidence(self, before: State) -> Bool {
     })
 }
 
-// Whether this upload's file is already saved as a certificate that isn't united with its own.
+// Whether this upload's file is already saved, and never as a certificate that's one with its own.
 pub spec fn State.has_file_as_another(self, upload: Upload) -> Bool {
+  (any id: Text { @uploads.row(id)?.document.sha256 == upload.document.sha256 })
+    and not @has_file_as(upload.document.sha256, @ledger.stands_for(upload.certificate))
+}
+
+pub spec fn State.has_file_as(self, sha256: Text, kept: Text) -> Bool {
   any id: Text {
     @uploads.row(id) is some(saved)
-      and saved.document.sha256 == upload.document.sha256
-      and @ledger.stands_for(saved.certificate) != @ledger.stands_for(upload.certificate)
+      and saved.document.sha256 == sha256
+      and @ledger.stands_for(saved.certificate) == kept
   }
+}
+
+// Whether a file is saved as two certificates that aren't united.
+pub spec fn State.is_parted(self, sha256: Text) -> Bool {
+  any one: Text, other: Text {
+    @uploads.row(one) is some(first)
+      and @uploads.row(other) is some(second)
+      and first.document.sha256 == sha256
+      and second.document.sha256 == sha256
+      and @ledger.stands_for(first.certificate) != @ledger.stands_for(second.certificate)
+  }
+}
+
+// No upload has taken a saved file to another certificate, and only a separation has parted one.
+spec fn State.reuses_no_file(self, before: State) -> Bool {
+  (every id: Text {
+    if @uploads.row(id) is some(upload) and before.uploads.row(id) is none {
+      not before.has_file_as_another(upload)
+    }
+  })
+    and every sha256: Text {
+      if @is_parted(sha256) {
+        before.is_parted(sha256) or not @ledger.keeps_unions(before.ledger)
+      }
+    }
 }
 
 // A call of `id_for` that never returned would have saved nothing, so the `if` leaves out no row.
@@ -70,12 +99,6 @@ spec fn State.uploads_are_filed(self) -> Bool {
       is_id_of(upload.certificate, upload.issuer, upload.number)
         and @ledger.certificates.row(upload.certificate) is not none
     }
-  }
-}
-
-spec fn State.files_are_not_reused(self) -> Bool {
-  every id: Text {
-    if @uploads.row(id) is some(upload) { not @has_file_as_another(upload) }
   }
 }
 

@@ -164,6 +164,13 @@ pub fn Ledger.as_if_united(self, alias: Str, kept: Str) -> Ledger {
 // Makes an alias a certificate of its own again. The moves have to find other room for each order
 // that drew on the kept one only by citing the alias, and can't confirm an order.
 pub fn Ledger.separate(edit self, alias: Str, moves: [Move]) {
+  claim if (old self).is_sound() { @is_sound() and @is_separated_from(old self, alias) }
+  claim @keeps_confirmed(old self) and @has_same_certificates(old self)
+  claim @has_separation(old self, alias)
+  claim every id: Text {
+    @status(id) == (old self).status(id) and @terms(id) == (old self).terms(id)
+  }
+
   if not moves.all(move => @is_confirmed(move.order_id)) { panic("an order would be confirmed") }
   kept = @kept_id(alias)
   @remove_alias(alias)
@@ -208,6 +215,8 @@ fn Ledger.add_alias(edit self, alias: Str, kept: Str) {
 
 fn Ledger.remove_alias(edit self, alias: Str) {
   require @aliases.has(alias)
+  claim @has_separation(old self, alias)
+  claim if (old self).aliases_are_direct() { @aliases_are_direct() }
 
   @aliases.remove(alias)
 }

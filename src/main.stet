@@ -12,10 +12,14 @@ import server/saved_state
 import ./accounts
 import ./audit_routes
 import ./evidence
+import ./ledger
 import ./order_routes
 import ./privacy
 import ./state { database }
 import ./upload_routes
+
+// No other route takes an alias out of a union.
+claim never uses ledger.Ledger.remove_alias except [audit_routes.separate]
 
 fn add_routes(edit router: http.Router<Text>) {
   accounts.add_routes(edit router)

@@ -102,6 +102,15 @@ pub fn unite(edit ledger: Ledger, alias: Str, kept: Str) {
 // Makes an alias a certificate of its own and finds room again for the orders that drew on the kept
 // one through it, or fails with `Overclaimed` and leaves them united.
 pub fn separate(edit ledger: Ledger, alias: Str) {
+  claim if (old ledger).is_sound() { succeeds == (old ledger).can_separate(alias) }
+  claim if succeeds {
+    ledger.has_separation(old ledger, alias)
+  } else {
+    identical(ledger, old ledger)
+  }
+
+  claim every id: Text { ledger.status(id) == (old ledger).status(id) }
+
   separated = ledger.as_if_separated(alias)
   var pool = Pool.stranded_on(separated, ledger.kept_id(alias))
   if fill(edit pool, separated) is some(rivals) {

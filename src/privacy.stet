@@ -8,8 +8,8 @@ import ./state { State }
 import ./upload { Upload }
 import ./upload_routes
 
-// Each way that a route changes orders or uploads. Add a case for a new one. A union has a proof
-// of its own.
+// Each way that a route changes orders or uploads. Add a case for a new one. A union and a
+// separation have proofs of their own.
 pub type Event =
   | uploaded(Text, Upload)
   | placed(Text, Order)
@@ -62,6 +62,27 @@ pub fn a_union_hides_its_moves(
 
   // allow(lost-edit): the copies are only compared.
   other.ledger.unite(alias, kept, other_moves)
+  evidence.evidence_for(one, buyer, asked) == evidence.evidence_for(other, buyer, asked)
+}
+
+// The same for a separation.
+pub fn a_separation_hides_its_moves(
+  state: State,
+  buyer: Viewer,
+  asked: Str,
+  alias: Str,
+  moves: [Move],
+  other_moves: [Move],
+) -> Bool fails nothing {
+  claim result
+
+  var one = copy state, other = copy state
+
+  // allow(lost-edit): the copies are only compared.
+  one.ledger.separate(alias, moves)
+
+  // allow(lost-edit): the copies are only compared.
+  other.ledger.separate(alias, other_moves)
   evidence.evidence_for(one, buyer, asked) == evidence.evidence_for(other, buyer, asked)
 }
 

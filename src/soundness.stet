@@ -78,6 +78,22 @@ pub spec fn Ledger.has_union(self, before: Ledger, alias: Text, kept: Text) -> B
   }
 }
 
+// `alias` now stands for itself, and nothing else has changed what it stands for.
+pub spec fn Ledger.has_separation(self, before: Ledger, alias: Text) -> Bool {
+  every id: Text {
+    @stands_for(id) == if id == alias { alias } else { before.stands_for(id) }
+  }
+}
+
+// A certificate's own terms don't change as it becomes an alias, while it's one, or as it leaves.
+pub spec fn Ledger.keeps_aliases_terms(self, before: Ledger) -> Bool {
+  every id: Text {
+    if before.aliases.row(id) is not none or @aliases.row(id) is not none {
+      before.terms(id) is none or @terms(id) == before.terms(id)
+    }
+  }
+}
+
 // Each order that was confirmed is still confirmed, and is the same order.
 pub spec fn Ledger.keeps_confirmed(self, before: Ledger) -> Bool {
   every id: Text {

@@ -81,10 +81,18 @@ pub State is saved_state.Stored {
         ledger.is_sound() and ledger.keeps_or_revokes(before.ledger)
       }
 
-      // Nor can one make a certificate count twice, undo a union, or change the evidence.
+      // Nor can one make a certificate count twice, or change the evidence.
       proved require if before.is_united() { after.is_united() }
-      proved require if before.ledger.is_sound() { ledger.keeps_unions(before.ledger) }
+      proved require if before.ledger.is_sound() { after.reuses_no_file(before) }
       proved require after.keeps_evidence(before)
+
+      // Only a separation undoes a union. It takes out one alias, with the terms that it had.
+      proved require if before.ledger.is_sound() {
+        ledger.keeps_unions(before.ledger)
+          or any alias: Text { ledger.is_separated_from(before.ledger, alias) }
+      }
+
+      proved require if before.ledger.is_sound() { ledger.keeps_aliases_terms(before.ledger) }
     }
   }
 }

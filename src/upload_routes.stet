@@ -122,7 +122,7 @@ fn certificate_named(state: State, issuer: Label, number: Label, sha256: Str) ->
 }
 
 pub fn save(edit state: State, id: Str, upload: Upload) {
-  claim if (old state).is_united() { fails == (old state).has_file_as_another(upload) }
+  claim if (old state).ledger.is_sound() { fails == (old state).has_file_as_another(upload) }
   claim if succeeds { identical(state.uploads.row(id), some(upload)) }
   claim if (old state.ledger.certificates).row(upload.certificate) is not none {
     identical(state.ledger, old state.ledger)
@@ -144,12 +144,22 @@ fn is_saved(state: State, sha256: Str) -> Bool {
 }
 
 fn is_saved_as(state: State, sha256: Str, certificate_id: Str) -> Bool {
+  claim result == any id: Text {
+    state.uploads.row(id) is some(saved)
+      and saved.document.sha256 == sha256
+      and saved.certificate == certificate_id
+  }
+
   state.uploads.count_by(it => it.saved_as, (sha256, certificate_id)) > 0
 }
 
 // Whether the file is saved as this certificate, or one that's united with it. No one upload can
 // stand for the file's others, since a separation may have parted them.
 fn is_saved_in_union(state: State, sha256: Str, certificate_id: Str) -> Bool {
+  claim if state.ledger.is_sound() {
+    result == state.has_file_as(sha256, state.ledger.stands_for(certificate_id))
+  }
+
   kept = state.ledger.kept_id(certificate_id)
   is_saved_as(state, sha256, kept)
     or state.ledger.aliases_of(kept).any(alias => is_saved_as(state, sha256, alias))
@@ -157,7 +167,7 @@ fn is_saved_in_union(state: State, sha256: Str, certificate_id: Str) -> Bool {
 
 // Otherwise one file could be given many numbers, and its weight would count for each.
 fn refuse_relabeled(state: State, upload: Upload) {
-  claim if state.is_united() { fails == state.has_file_as_another(upload) }
+  claim if state.ledger.is_sound() { fails == state.has_file_as_another(upload) }
 
   sha256 = upload.document.sha256
   if is_saved(state, sha256) and not is_saved_in_union(state, sha256, upload.certificate) {
