@@ -8,7 +8,8 @@ A buyer can confirm an order only if a maximum flow finds its whole weight, whic
 confirmed orders to their other certificates. An order is held, and can't be confirmed, while its
 own uploads fall short of the weight or dates in force. Buyers download the evidence behind their
 own orders. Auditors see the groups of orders that claim more than exists, correct certificates,
-find and unite those that are one under two names, and revoke the confirmations that are in the way.
+find and unite those that are one under two names, separate those that were united by mistake, and
+revoke the confirmations that are in the way.
 
 ## Running it
 
@@ -52,6 +53,12 @@ as $audra "/uploads?certificate=$alias" # its uploads, whose documents are there
 as $audra /certificates/$alias/unite --json '{"into": "'$kept'"}'  # TC-1, with the alias TC-I
 ```
 
+If they turn out to be two certificates after all, the auditor separates them:
+
+```sh
+as $audra /certificates/$alias/separate -X POST  # TC-I, with its own 1,000 kg and its own uploads
+```
+
 ## Routes
 
 | Route | Who | What it does |
@@ -73,6 +80,7 @@ as $audra /certificates/$alias/unite --json '{"into": "'$kept'"}'  # TC-1, with 
 | `GET /lookalikes` | auditor | The `sets` of certificates that share their numbers' `digits` or their `terms`, with the most allocated first |
 | `PUT /certificates/:id/terms` | auditor | Corrects `kilograms`, `valid_from` and `valid_until`, or answers 409 `unsupported` with the `shortfall` and the confirmed `orders` in its way |
 | `POST /certificates/:id/unite` | auditor | Makes it an alias of the certificate `into`, and returns that one with its `aliases`, or answers 409 as a correction does. An alias's id then stands for the kept one |
+| `POST /certificates/:id/separate` | auditor | Makes that alias a certificate of its own again, with the terms that it had, and returns it, or answers 409 as a correction does |
 | `GET /healthz` | anyone | Says that the server is up |
 
 Factories and buyers reach only their own uploads and orders, and get 404 for others. Lists are
@@ -86,14 +94,18 @@ safely, send an `idempotency-key` header.
   with 1 kg. If a correction holds an order, its factory uploads the certificate again with the
   right terms, and places a new order.
 - **Breaks between digits and Bengali vowel signs don't tell certificates apart.** "1-23" and "12-3"
-  are one number, and "তুলা" and "তেল" are one issuer. Nobody can separate them.
+  are one number, and "তুলা" and "তেল" are one issuer. That's no union, so nobody can separate them.
 - **Look-alike letters, an issuer's other name or a mistyped number make another certificate.** A
   fresh scan counts again under a Cyrillic "ТС", or under "CU" and "Control Union". Until an auditor
   unites the two, a file that went in under a wrong number is refused under the right one.
 - **`/lookalikes` can miss a duplicate, or list honest certificates.** It misses one whose digits
   and terms both differ, and lists any two that happen to share either.
-- **A union can't be undone, so compare the documents first.** The alias's weight and dates never
-  count again.
+- **A separation can be refused, so compare the documents before a union.** Orders that are
+  confirmed meanwhile draw on the kept certificate's weight and dates. If they wouldn't fit once the
+  two are apart, the auditor has to revoke some first. The alias's own terms can't be corrected
+  until it's separated.
+- **A file that went in under both names during a union stays with both.** After a separation it's
+  accepted again under either, though it adds no weight to them.
 - **A buyer learns whether their own order fits, which bounds the others' total.** That is allowed.
   One who is refused 364 kg of a ton, and then confirms 363, knows that others hold about 637 kg,
   though not who, or in how many orders.
@@ -115,39 +127,45 @@ ledger tests what it proposes, and if that's wrong, the request gets 500 and not
   date.
 - United certificates count once. All orders' shares of them together are no more than the kept
   one's weight, since an alias holds nothing (src/soundness.stet).
-- A union changes no order's status (src/ledger.stet).
+- A union or a separation changes no order's status (src/ledger.stet).
 - No order becomes confirmed while it's held. So when it's confirmed, each of its shares is within
   the weight and dates that its own upload states (src/state.stet and src/holds.stet). A later
-  correction, union or rearrangement can change that.
-- The planner refuses a confirmation, a correction or a union only if no arrangement of the
-  confirmed orders would allow it (src/refusals.stet).
+  correction, union, separation or rearrangement can change that.
+- The planner refuses a confirmation, a correction, a union or a separation only if no arrangement
+  of the confirmed orders would allow it (src/refusals.stet).
 - Each group that's found for auditors claims more than all the certificates that it's eligible for,
   and both totals are right (src/tally.stet).
 
 **Proved of every route** (src/state.stet and src/identity.stet):
 - A confirmed order is never changed or withdrawn, and stays confirmed unless it's revoked.
 - A revoked order stays revoked, is never changed or withdrawn, and never holds cotton again.
-- An upload's certificate is the one whose id comes from its issuer and number, and all uploads of
-  one file are of one certificate or its aliases. So orders that cite the same issuer and number, or
-  the same file byte for byte, compete for one weight.
-- Certificates that have been united stay united.
+- An upload's certificate is the one whose id comes from its issuer and number. All uploads of one
+  file are of one certificate or its aliases, unless a separation has parted them. So orders that
+  cite the same issuer and number compete for one weight, and with that exception so do those that
+  cite the same file byte for byte.
+- A saved file goes in again only as a certificate that it's saved as, or one that's united with it.
+- Certificates that have been united stay united, but for the one alias that's named in a call of
+  the route that separates (src/main.stet and src/audit_routes.stet).
+- A separation changes no certificate's own terms, and nothing changes an alias's. So it comes back
+  with those that it had when it became one.
 - An upload's record is never changed or removed, and a certificate is never removed or relabeled.
 
 **Proved of the functions that the routes call:**
 - A first upload sets its certificate's terms, and a repeat changes neither those nor any
-  allocation. An upload is refused as reused only if its file is saved as another certificate,
-  which isn't united with its own (src/upload_routes.stet).
+  allocation. An upload is refused as reused only if its file is saved, and never as its own
+  certificate or one that's united with it (src/upload_routes.stet).
 - Revoking one order changes no other's status or shares (src/ledger.stet).
 - The functions that find and list orders give a buyer only their own, and none of the shares.
 - The evidence and the documents that a buyer gets for an order are the same whatever is uploaded,
   and however other orders are placed, withdrawn, confirmed, revoked or rearranged
-  (src/privacy.stet). A union shows in the evidence, but not how it rearranged the orders.
+  (src/privacy.stet). A union or a separation shows in the evidence, but not how it rearranged the
+  orders.
 - A buyer's pages are cut from all of their own orders and no others, and an item says no more than
   that order's evidence does. The cutting is the store's, and is only tested.
 
 **Checked as each change is saved** (src/state.stet): an order cites only its factory's uploads, only
-its parties withdraw it, only its buyer confirms it, and only auditors revoke orders, unite
-certificates and change roles and terms.
+its parties withdraw it, only its buyer confirms it, and only auditors revoke orders, unite or
+separate certificates, and change roles and terms.
 
 **Only tested:**
 - Which spellings count as the same issuer and number. Every printable character is tried in upper
@@ -156,13 +174,14 @@ certificates and change roles and terms.
   on a data folder that such a release wrote.
 - That `/lookalikes` has the right sets in the right order, which is compared with a plain version.
 - That replies give the kept certificate's id, terms and aliases, that an order has at most one
-  share of it, and that a new order can't cite it twice.
+  share of it, and that a new order can't cite it twice. That after a separation they give each
+  upload's own certificate.
 - That confirming one of a buyer's orders confirms none of their others.
 - That the search always finds an arrangement or a reason to refuse, and never ends in a 500. That
   `supportable` is right, that the groups leave out no order and have none to spare, and that a
-  refused correction or union has the right orders and shortfall. These are compared with a model
-  that tries every subset of 7 orders, and with a plain flow in hundredths of a kilogram, on 360
-  orders below the routes and 140 through them.
+  refused correction, union or separation has the right orders and shortfall. These are compared
+  with a model that tries every subset of 7 orders, and with a plain flow in hundredths of a
+  kilogram, on 360 orders below the routes and 140 through them.
 - That an order is held only when its uploads fall short, which is compared with the same model.
 - That each route passes on the real caller and the order that was named, and sends what those
   functions return. That a stored file's bytes come back.
@@ -181,3 +200,8 @@ citations. It gets 504 after a minute, and 503 or 507 if the server hasn't the m
 A union rewrites the shares of every confirmed order that draws on the alias, and other writes wait
 for it. That took 2 s for 100,000 orders of 50 citations, and 9 s for 800,000 of one. At 900,000 it
 ran out of time, got 422 and changed nothing. `/lookalikes` took 0.6 s for 100,000 certificates.
+
+A separation reads every confirmed order that draws on the kept certificate, and rewrites those that
+cite it only through the alias. Other writes wait for that too. It took 2 s to move 100,000 orders
+of 50 citations, and 8 s for 700,000 of one, or under 1 s if none had to move. It has the same time
+limit as a union.
