@@ -214,10 +214,10 @@ fn Ledger.add_alias(edit self, alias: Str, kept: Str) {
 }
 
 fn Ledger.remove_alias(edit self, alias: Str) {
-  require @aliases.has(alias)
   claim @has_separation(old self, alias)
   claim if (old self).aliases_are_direct() { @aliases_are_direct() }
 
+  if not @aliases.has(alias) { panic("only an alias is separated") }
   @aliases.remove(alias)
 }
 
