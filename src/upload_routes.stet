@@ -111,6 +111,10 @@ fn certificate_named(state: State, issuer: Label, number: Label, sha256: Str) ->
 
   id = certificate.id_for(issuer, number)
   named = state.uploads.all_with_key(it => it.labels, id).values().map(first => first.certificate)
+  prove if state.is_united() {
+    every one in named { is_id_of(one, issuer, number) }
+  }
+
   if is_saved(state, sha256) {
     if named.first_where(one => is_saved_as(state, sha256, one)) is some(own) { return own }
     if named.first_where(one => is_saved_in_union(state, sha256, one)) is some(united) {
