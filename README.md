@@ -114,10 +114,15 @@ safely, send an `idempotency-key` header.
 
 ## How sure each rule is
 
-The proofs take it that the store and sign-in libraries work as documented. Those about saved data
-start from an empty store and follow every route. Rows on the disk aren't checked again. A
-certificate's weight and dates are those in force, within the limits above, and to cite an alias is
-to cite the certificate that was kept.
+These gaps apply to all the rules below:
+- The proofs take it that the store and sign-in libraries work as documented.
+- Those about saved data start from an empty store, and rows on the disk aren't checked again. If an
+  earlier release saved "TC-7" and "TC-007" as two certificates, orders that cite either spelling
+  can draw on both weights until an auditor unites them.
+- A certificate's weight and dates are those in force, which nothing compares with its document. To
+  cite an alias is to cite the certificate that was kept.
+- It's only tested that a route acts for the real caller, on the order or certificate that was named
+  and with the values that were sent, and that it replies with what it found.
 
 **Checked on every call, with a proof that the check is enough.** The flow itself isn't proved. The
 ledger tests what it proposes, and if that's wrong, the request gets 500 and nothing is saved.
@@ -126,48 +131,53 @@ ledger tests what it proposes, and if that's wrong, the request gets 500 and not
 - A confirmed order has its whole weight, from certificates that it cites and that are valid on its
   date.
 - United certificates count once. All orders' shares of them together are no more than the kept
-  one's weight, since an alias holds nothing (src/soundness.stet).
+  one's weight (src/soundness.stet).
 - A union or a separation changes no order's status (src/ledger.stet).
 - No order becomes confirmed while it's held. So when it's confirmed, each of its shares is within
   the weight and dates that its own upload states (src/state.stet and src/holds.stet). A later
   correction, union, separation or rearrangement can change that.
-- The planner refuses a confirmation, a correction, a union or a separation only if no arrangement
-  of the confirmed orders would allow it (src/refusals.stet).
-- Each group that's found for auditors claims more than all the certificates that it's eligible for,
-  and both totals are right (src/tally.stet).
+- A confirmation, a correction, a union or a separation is refused for lack of cotton only if no
+  arrangement of the confirmed orders would allow it (src/refusals.stet).
+- The orders in each group that auditors see claim more than all their eligible certificates weigh,
+  and both totals are right (src/tally.stet). That these are the right groups is only tested.
 
 **Proved of every route** (src/state.stet and src/identity.stet):
 - A confirmed order is never changed or withdrawn, and stays confirmed unless it's revoked.
 - A revoked order stays revoked, is never changed or withdrawn, and never holds cotton again.
-- An upload's certificate is the one whose id comes from its issuer and number. All uploads of one
-  file are of one certificate or its aliases, unless a separation has parted them. So orders that
-  cite the same issuer and number compete for one weight, and with that exception so do those that
-  cite the same file byte for byte.
-- A saved file goes in again only as a certificate that it's saved as, or one that's united with it.
-- Certificates that have been united stay united, but for the one alias that's named in a call of
-  the route that separates (src/main.stet and src/audit_routes.stet).
-- A separation changes no certificate's own terms, and nothing changes an alias's. So it comes back
-  with those that it had when it became one.
-- An upload's record is never changed or removed, and a certificate is never removed or relabeled.
+- Orders that cite the same issuer and number compete for one weight. Which spellings count as the
+  same is only tested.
+- Orders that cite the same file, byte for byte, compete for one weight too. The exception is a file
+  that went in under two certificates while they were united, once they've been separated.
+- A saved file is accepted again only as a certificate that it's already saved as, or one that's
+  united with such a one.
+- United certificates stay united until a separation, which takes out only the alias that it names
+  (src/main.stet and src/audit_routes.stet).
+- A separated alias gets back the terms that it had just before it became one, and no other
+  certificate's terms change.
+- An upload's record is never changed or removed. A certificate is never removed, and keeps its
+  issuer and number.
 
 **Proved of the functions that the routes call:**
-- A first upload sets its certificate's terms, and a repeat changes neither those nor any
-  allocation. An upload is refused as reused only if its file is saved, and never as its own
-  certificate or one that's united with it (src/upload_routes.stet).
+- A first upload sets its certificate's terms, and a repeat changes neither those nor any order's
+  shares (src/upload_routes.stet).
+- An upload gets `document_reused` only if its file is already saved, and never if it's saved as the
+  same certificate or one that's united with it.
 - Revoking one order changes no other's status or shares (src/ledger.stet).
-- The functions that find and list orders give a buyer only their own, and none of the shares.
+- A buyer who looks up or lists orders gets only their own, and none of the shares. Keeping buyers
+  out of the other routes, which would tell them how much cotton is taken, is only tested.
 - The evidence and the documents that a buyer gets for an order are the same whatever is uploaded,
-  and however other orders are placed, withdrawn, confirmed, revoked or rearranged
-  (src/privacy.stet). A union or a separation shows in the evidence, but not how it rearranged the
-  orders.
-- A buyer's pages are cut from all of their own orders and no others, and an item says no more than
-  that order's evidence does. The cutting is the store's, and is only tested.
+  and however other orders are placed, withdrawn, confirmed or revoked (src/privacy.stet). A union
+  or a separation shows in the evidence, but not how it rearranged the orders. A correction shows
+  too, and this proof doesn't cover it.
+- A buyer's list has all of their own orders and no others, and says no more of each than its
+  evidence does. Cutting it into pages is only tested.
 
 **Checked as each change is saved** (src/state.stet): an order cites only its factory's uploads, only
 its parties withdraw it, only its buyer confirms it, and only auditors revoke orders, unite or
 separate certificates, and change roles and terms.
 
 **Only tested:**
+- Which roles may read from each route, and that a factory sees only its own uploads and orders.
 - Which spellings count as the same issuer and number. Every printable character is tried in upper
   and lower case, and numbers are drawn with zeros in front.
 - That a repeat finds a certificate that an earlier release saved under another id. The scenes start
@@ -183,8 +193,7 @@ separate certificates, and change roles and terms.
   with a model that tries every subset of 7 orders, and with a plain flow in hundredths of a
   kilogram, on 360 orders below the routes and 140 through them.
 - That an order is held only when its uploads fall short, which is compared with the same model.
-- That each route passes on the real caller and the order that was named, and sends what those
-  functions return. That a stored file's bytes come back.
+- That a stored file's bytes come back.
 - That a buyer's pages, cursors and refusals, and their replies to a confirmation or a withdrawal,
   tell them nothing of other orders but whether their own fits. That does put a bound on the others'
   total. How long a reply takes is neither proved nor tested.
@@ -195,7 +204,8 @@ With 100,000 orders that all cite the same certificates, most requests took at m
 citations each, and 1.2 s at 50, when the server peaked at 1 GB. A refused correction that named
 them all took 1.5 s, or 4.5 s for 300,000, and other writes wait for it. On chains of 100,000
 certificates, the flow took up to 5 s. The auditors' report took 18 s for 700,000 orders of 50
-citations. It gets 504 after a minute, and 503 or 507 if the server hasn't the memory for it.
+citations. It gets 504 after a minute, and 503 or 507 if the server hasn't the memory for it. A very
+large one can also get 500 within seconds, which is a bug (REVIEWS.md).
 
 A union rewrites the shares of every confirmed order that draws on the alias, and other writes wait
 for it. That took 2 s for 100,000 orders of 50 citations, and 9 s for 800,000 of one. At 900,000 it
