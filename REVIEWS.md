@@ -69,3 +69,81 @@ Each was tried, and does what README.md or NOTES.md says. The worst come first.
   a stored file that was cut short or altered, which gets 503.
 - Both quotas of 100,000, the uploads' filter on 200,000 under load, `/lookalikes` on 200,000
   certificates, and README.md's examples.
+
+## 2027-01-09, at a00a2c8
+
+A second look at the same code, in places that the review above left out. One more bug, and no wrong
+allocation or leak. The times are from the built server, idle, on four cores.
+
+### Bug: on some ledgers, an order that fits can't be confirmed, and `/overclaims` times out
+
+The work takes over a minute, where nearly the same request takes seconds or less. Both inputs are
+one factory's, within its quotas. The issuer is CU, everything is dated in 2027, and each upload is
+a different file.
+
+**Input 1: each order cites a run of 50 certificates.**
+- Upload TC-0 to TC-98999 with 1,000 kg each, and TC-99000 with 1,000,000 kg.
+- For each i up to 98,999, place and confirm an order of 1,000 kg that cites TC-i and the next 49,
+  or as many as there are.
+- An auditor corrects TC-0 to 1 kg, which gets 200 in about a second.
+- Place an order of 48,001 kg that cites TC-1 to TC-50, and confirm it. Do the same with 49,000 kg.
+
+**Right answer.** 200 for 48,001 kg, since the others can all move along toward TC-99000. For
+49,000 kg, 409 `unsupported`, and a `supportable` of 48,001. Before the correction, that order's
+`/support` takes 3 s.
+
+**What it did.** Both confirmations got 503 after 60 s, and `/support` got 504. With 30,000 orders in
+place of 99,000, `/support` gave 48,001, but took 21 s after the correction and 0.9 s before it.
+
+**Input 2: a chain of orders that also share one certificate.**
+- Upload SHARED with n kg, and TC-0 to TC-n with 50,000 kg each.
+- For each i below n, place an order of 50,001 kg that cites TC-i, SHARED and TC-(i+1), in that
+  order. Confirm them all, except in the last row below.
+- Place one more, of n/2 kg, that cites only SHARED.
+
+**Right answer.** That order fits, and so does a correction of SHARED to n/2 kg. These orders make
+no group. An order for all of SHARED has to move twice as much, and at n = 50,000 its `/support`
+takes 0.2 s.
+
+**What it did.**
+
+| n | The last order | Correcting SHARED to n/2 kg | `/overclaims` |
+|-|-|-|-|
+| 10,000 | `/support` took 1.3 s | 1.4 s | 1.3 s |
+| 25,000 | Confirmed in 11 s | 422 `over_cpu` after 10 s | 10 s |
+| 50,000 | Confirming got 503, and `/support` 504 | 422 `over_cpu` after 11 s | 504 after 60 s |
+| 80,000, all pending | | | 504 after 60 s |
+
+The last row needs no buyer or auditor, so one factory can hide every group from the auditors.
+Another factory's order of ten tons on a one-ton certificate was reported in 0.35 s, until that one
+last order was placed. A restart didn't help, and nor did taking away the factory's role. Uneven
+weights, with SHARED cited first, did the same at 50,000. While a correction ran, another upload
+waited 10 s.
+
+README.md warns that some shape could be slow, but gives 5 s for chains of 100,000, and names no time
+limit for a confirmation or a correction. This isn't the 500 above, as the replies here are tiny.
+Both inputs are contrived: runs of 3, 10 and 50 with random weights took at most 4 s at 30,000.
+
+### Gaps that could hurt, for the owner to decide
+1. **After a crash, a log that's been cut short is taken as whole.** Confirm 100 orders, kill the
+   server, and cut the larger of `state.0` and `state.1` in half, as an unfinished copy would. It
+   starts with 47 orders, and logs only that it dropped about 100 bytes. After a clean stop, it
+   refuses to start instead. This is the store library's way, and README.md doesn't mention backups.
+2. **Some marks count as letters, so honest typing can make a second certificate.** These pairs are
+   two each: "Nº5" and "N°5", "CU" and "CU™", "Łódź" and "Lodz", "O'Neil" and "OʼNeil" (U+02BC), and
+   Bengali "ৎ" and its older spelling (U+09A4 U+09CD U+200D). README.md names look-alike letters,
+   but NOTES.md says that accents and punctuation are ignored.
+
+### Tried, and nothing found
+- Upgrades from data that four earlier releases wrote (ef8d064, f3dff6a, 00586f0 and 12b9491), each
+  killed first. Uploads, orders, shares, evidence, groups, files and sessions were all the same.
+- The 10 GiB quota, to the byte and across a kill. A 10 MB upload and a download that each took over
+  two minutes. A role taken away, and a union made, in the middle of an upload.
+- Chunked, compressed and partial uploads, PDFs with a byte order mark, resumed downloads, and HEAD
+  by another factory. One file sent 16 times at once, under one key and under 16 numbers.
+- Two auditors removing each other at once, a restart after the first auditor lost the role, a new
+  `AUDITOR_NAME`, a logout and then a kill, and members' names in Bengali or with `&`, `%` or `?`.
+- Each of the store's files removed, cut or altered, with no loss but gap 1. A second server on the
+  same folder, and a folder reached through a link.
+- 10,000 orders of about 10,000,000 kg, paging through 30,000 orders while others come and go, and a
+  confirmation that moves 99,000 orders on certificates with labels of nearly 200 bytes.
