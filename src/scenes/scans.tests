@@ -43,6 +43,14 @@ pub fn sets(auditor: TestClient) -> List<SentSet> {
   json.decode<List<SentSet>>(auditor.get("/lookalikes").json_at("sets"))
 }
 
+pub fn shares(reader: TestClient, order: Str) -> List<SentShare> {
+  json.decode<List<SentShare>>(reader.get("{order}/support").json_at("shares"))
+}
+
+pub fn is_in_force(reply: Reply, kilograms: Str) -> Bool {
+  reply.json_at("in_force.kilograms") == kilograms
+}
+
 pub fn by_id(scans: [Scan]) -> List<SentId> {
   scans.map(one => one.certificate).sorted().map(id => SentId { id })
 }

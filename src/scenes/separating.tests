@@ -1,9 +1,9 @@
 import json
 import tasks
-import server/scenarios { Reply, TestClient, power_loss, start, wait }
+import server/scenarios { power_loss, start, wait }
 import ./scans {
   Scan, SentSet, SentShare, by_id, confirmed, expect_in_the_way, expect_kept, ids_at, is_repeat_of,
-  scan, scan_in, send, sets,
+  is_in_force, scan, scan_in, send, sets, shares,
 }
 import ./steps {
   Cast, confirm, correct, is_refused, pdf, place, post_order, post_upload, revoke, separate, unite,
@@ -11,14 +11,6 @@ import ./steps {
 }
 
 with scenarios
-
-fn shares(factory: TestClient, order: Str) -> List<SentShare> {
-  json.decode<List<SentShare>>(factory.get("{order}/support").json_at("shares"))
-}
-
-fn is_in_force(reply: Reply, kilograms: Str) -> Bool {
-  reply.json_at("in_force.kilograms") == kilograms
-}
 
 test "two honest certificates that were united by mistake get their own weights back" {
   with_cast((Cast { audra, mill, loom, bo, .. }) => {

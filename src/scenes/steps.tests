@@ -103,6 +103,19 @@ pub fn with_cast(scene: fn(Cast)) {
   })
 }
 
+// Starts a server on a data folder that an earlier release wrote. The scene is given an auditor, a
+// factory and a buyer. They're new members, because a scene can't check a password that a real
+// server hashed.
+pub fn with_saved_data(saved: [(Str, [u8])], scene: fn(TestClient, TestClient, TestClient)) {
+  paths = saved.map(((name, _)) => "data/{name}")
+  files = List.filled_by(paths.size, i => (paths[i][..], saved[i].1[..]))
+  settings = ["AUDITOR_NAME=alex", "AUDITOR_PASSWORD=alex password"]
+  scenarios.run(main.main, settings: settings, files: files, () => {
+    alex = log_in("alex")
+    scene(alex, admit(alex, "gin", "factory"), admit(alex, "di", "buyer"))
+  })
+}
+
 pub fn confirm(buyer: TestClient, order: Str) -> Reply { buyer.post("{order}/confirm", "") }
 
 pub fn revoke(auditor: TestClient, order: Str) -> Reply { auditor.post("{order}/revoke", "") }

@@ -1,8 +1,7 @@
 import server/scenarios { Reply, TestClient, kill, start, wait }
-import ../main
 import ./steps {
-  Cast, admit, all_year, confirm, is_refused, log_in, pdf, place, post_upload, revoke, separate,
-  unite, upload, with_cast,
+  Cast, all_year, confirm, is_refused, pdf, place, post_upload, revoke, separate, unite, upload,
+  with_cast, with_saved_data,
 }
 
 with scenarios
@@ -36,20 +35,8 @@ const tc_009 = "d1d422bcfef0c13bc434a3e88b3565a2"
 const tc_007 = "ba206dfe0aa89dcdb4aeadf521b2e4ec"
 const tc_7 = "39ceec8aa7e7b28b9324f4bc9344ac4f"
 
-// The scene is given an auditor, a factory and a buyer. They're new members, because a scene can't
-// check a password that a real server hashed.
-fn with_saved_data(scene: fn(TestClient, TestClient, TestClient)) {
-  paths = saved_files.map(((name, _)) => "data/{name}")
-  files = List.filled_by(paths.size, i => (paths[i][..], saved_files[i].1[..]))
-  settings = ["AUDITOR_NAME=alex", "AUDITOR_PASSWORD=alex password"]
-  scenarios.run(main.main, settings: settings, files: files, () => {
-    alex = log_in("alex")
-    scene(alex, admit(alex, "gin", "factory"), admit(alex, "di", "buyer"))
-  })
-}
-
 test "a certificate that was saved with zeros keeps its id and its orders, and is found without" {
-  with_saved_data((alex, gin, di) => {
+  with_saved_data(saved_files, (alex, gin, di) => {
     old_order = "/orders/{alex.get("/orders").text_at("items.2.id")}"
     repeat = upload(gin, "TC-9", 1000)
     expect repeat.json_at("is_repeat") == "true" and repeat.text_at("certificate") == tc_009
@@ -63,7 +50,7 @@ test "a certificate that was saved with zeros keeps its id and its orders, and i
 }
 
 test "a pair that was saved as two stays two, and every new upload joins the same one" {
-  with_saved_data((alex, gin, _) => {
+  with_saved_data(saved_files, (alex, gin, _) => {
     first = upload(gin, "TC-07", 1000).text_at("certificate")
     expect first == tc_007 or first == tc_7
     kill()
@@ -83,7 +70,7 @@ test "a pair that was saved as two stays two, and every new upload joins the sam
 }
 
 test "any saved file can be sent again under its number, and stays the certificate that it was" {
-  with_saved_data((alex, gin, _) => {
+  with_saved_data(saved_files, (alex, gin, _) => {
     saved = alex.get("/uploads")
     joined = upload(gin, "TC-07", 1000).text_at("certificate")
     for round in 0..20 {
@@ -105,7 +92,7 @@ fn send_file(factory: TestClient, number: Str, file: Str) -> Reply {
 }
 
 test "a pair that was saved as two can be found and united" {
-  with_saved_data((alex, gin, _) => {
+  with_saved_data(saved_files, (alex, gin, _) => {
     // The other set is "TC-007" and "TC-009", which have the same terms.
     found = alex.get("/lookalikes")
     at = if found.text_at("sets.0.reason") == "digits" { 0 } else { 1 }
@@ -129,7 +116,7 @@ test "when one of a saved pair is united with a third, its number takes the thir
   ((one, number), (other, other_number)) =
     each(((tc_7, "TC-7"), (tc_007, "TC-007")), ((tc_007, "TC-007"), (tc_7, "TC-7")))
   is_alias = each(false, true)
-  with_saved_data((alex, gin, _) => {
+  with_saved_data(saved_files, (alex, gin, _) => {
     third = send_file(gin, "X-1", "the third's file").text_at("certificate")
     (alias, kept) = if is_alias { (one, third[..]) } else { (third[..], one) }
     expect unite(alex, alias, kept).status() == 200
@@ -147,7 +134,7 @@ test "when one of a saved pair is united with a third, its number takes the thir
 
 test "a fresh scan joins the one of a saved pair that's an alias, and leaves with it" {
   (alias, number) = (each(tc_7, tc_007), each("TC-7", "TC-007"))
-  with_saved_data((alex, gin, _) => {
+  with_saved_data(saved_files, (alex, gin, _) => {
     third = upload(gin, "X-1", 1000).text_at("certificate")
     expect unite(alex, alias, third).status() == 200
     wait(1s)

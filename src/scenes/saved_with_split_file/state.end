@@ -1,0 +1,2 @@
+
+641998677 10383 20 2 4792
