@@ -4,20 +4,22 @@ part of state
 
 // Each link from a file or a label to the ledger's row for it is right.
 pub spec fn State.is_united(self) -> Bool {
-  @ids_come_from_labels() and @uploads_are_filed() and @citations_match_uploads()
+  @ids_come_from_labels()
+    and @uploads_are_filed()
+    and @files_are_whole()
+    and @citations_match_uploads()
 }
 
 pub proof fn a_new_state_is_united() { claim State {}.is_united() }
 
 // Orders that cite the same issuer and number compete for one weight. So do those that cite the
-// same file, unless a separation has parted its uploads.
+// same file, whatever has been united or separated.
 pub proof fn repeats_share_one_weight(state: State, one: Citation, other: Citation) {
   require state.is_united(), state.has_citation(one), state.has_citation(other)
 
   claim state.uploads.row(one.upload) is some(first)
     and state.uploads.row(other.upload) is some(second)
-    and if (first.document.sha256 == second.document.sha256
-          and not state.is_parted(first.document.sha256))
+    and if first.document.sha256 == second.document.sha256
         or id_for(first.issuer, first.number) == id_for(second.issuer, second.number) {
           state.ledger.stands_for(one.certificate) == state.ledger.stands_for(other.certificate)
         }
@@ -43,43 +45,52 @@ spec fn State.keeps_evidence(self, before: State) -> Bool {
     })
 }
 
-// Whether this upload's file is already saved, and never as a certificate that's one with its own.
-pub spec fn State.has_file_as_another(self, upload: Upload) -> Bool {
-  (any id: Text { @uploads.row(id)?.document.sha256 == upload.document.sha256 })
-    and not @has_file_as(upload.document.sha256, @ledger.stands_for(upload.certificate))
+pub spec fn State.has_file(self, sha256: Text) -> Bool {
+  any id: Text { @uploads.row(id)?.document.sha256 == sha256 }
 }
 
-pub spec fn State.has_file_as(self, sha256: Text, kept: Text) -> Bool {
+pub spec fn State.has_file_as(self, sha256: Text, certificate_id: Text) -> Bool {
   any id: Text {
     @uploads.row(id) is some(saved)
       and saved.document.sha256 == sha256
-      and @ledger.stands_for(saved.certificate) == kept
+      and saved.certificate == certificate_id
   }
 }
 
-// Whether a file is saved as two certificates that aren't united.
-pub spec fn State.is_parted(self, sha256: Text) -> Bool {
-  any one: Text, other: Text {
-    @uploads.row(one) is some(first)
-      and @uploads.row(other) is some(second)
-      and first.document.sha256 == sha256
-      and second.document.sha256 == sha256
-      and @ledger.stands_for(first.certificate) != @ledger.stands_for(second.certificate)
+// Whether the file is saved as this certificate, or one that's united with it.
+pub spec fn State.has_file_in_union(self, sha256: Text, certificate_id: Text) -> Bool {
+  any id: Text {
+    @uploads.row(id) is some(saved)
+      and saved.document.sha256 == sha256
+      and @ledger.stands_for(saved.certificate) == @ledger.stands_for(certificate_id)
   }
 }
 
-// No upload has taken a saved file to another certificate, and only a separation has parted one.
+// Whether this upload's file is already saved, and never as a certificate that's one with its own.
+pub spec fn State.has_file_as_another(self, upload: Upload) -> Bool {
+  @has_file(upload.document.sha256)
+    and not @has_file_in_union(upload.document.sha256, upload.certificate)
+}
+
+// All of a file's uploads belong to the very same certificate, so no separation can part them.
+spec fn State.files_are_whole(self) -> Bool {
+  every one: Text, other: Text {
+    if @uploads.row(one) is some(first)
+        and @uploads.row(other) is some(second)
+        and first.document.sha256 == second.document.sha256 {
+      first.certificate == second.certificate
+    }
+  }
+}
+
+// No upload has given a saved file another certificate. This holds even of a file that an earlier
+// release saved as two.
 spec fn State.reuses_no_file(self, before: State) -> Bool {
-  (every id: Text {
-    if @uploads.row(id) is some(upload) and before.uploads.row(id) is none {
-      not before.has_file_as_another(upload)
+  every id: Text {
+    if @uploads.row(id) is some(upload) and before.has_file(upload.document.sha256) {
+      before.has_file_as(upload.document.sha256, upload.certificate)
     }
-  })
-    and every sha256: Text {
-      if @is_parted(sha256) {
-        before.is_parted(sha256) or not @ledger.keeps_unions(before.ledger)
-      }
-    }
+  }
 }
 
 // A call of `id_for` that never returned would have saved nothing, so the `if` leaves out no row.

@@ -148,11 +148,7 @@ fn is_saved(state: State, sha256: Str) -> Bool {
 }
 
 fn is_saved_as(state: State, sha256: Str, certificate_id: Str) -> Bool {
-  claim result == any id: Text {
-    state.uploads.row(id) is some(saved)
-      and saved.document.sha256 == sha256
-      and saved.certificate == certificate_id
-  }
+  claim result == state.has_file_as(sha256, certificate_id)
 
   state.uploads.count_by(it => it.saved_as, (sha256, certificate_id)) > 0
 }
@@ -160,9 +156,7 @@ fn is_saved_as(state: State, sha256: Str, certificate_id: Str) -> Bool {
 // Whether the file is saved as this certificate, or one that's united with it. No one upload can
 // stand for the file's others, since a separation may have parted them.
 fn is_saved_in_union(state: State, sha256: Str, certificate_id: Str) -> Bool {
-  claim if state.ledger.is_sound() {
-    result == state.has_file_as(sha256, state.ledger.stands_for(certificate_id))
-  }
+  claim if state.ledger.is_sound() { result == state.has_file_in_union(sha256, certificate_id) }
 
   kept = state.ledger.kept_id(certificate_id)
   is_saved_as(state, sha256, kept)
