@@ -1,12 +1,7 @@
 # Notes
 
 ## Open questions
-- Should a separation ever be refused? The ticket names no refusal, but an order that was confirmed
-  during the union may not fit the two certificates once they're apart. Rule 2 outranks the ticket,
-  so for now that separation gets 409, and the auditor has to revoke an order first.
-- During a union, one file can be uploaded under both names. Should that stop a separation? For now
-  it doesn't, or a factory could make a union final. Each upload goes with its own name, so the file
-  is then evidence for two certificates, and nothing points that out but the uploads' `sha256`.
+None.
 
 ## Rules that must always hold
 1. A certificate's allocated kilograms never exceed its weight, however often it is uploaded.
@@ -24,6 +19,8 @@
 10. A union changes no order's status, leaves every confirmed order fully supported, and loses no
     evidence. It's refused for lack of cotton only if no arrangement would do.
 11. A separation changes no other certificate's terms, and loses no evidence.
+12. Orders that cite one file compete for one weight, whatever is united or separated, and no upload
+    can make a union final. README.md gives the exception in an earlier release's data.
 
 ## Other rules
 - Two uploads are the same certificate if their issuers and numbers have the same letters and
@@ -34,8 +31,12 @@
   orders until they're united. Every new file joins the same one of them, which is an alias if
   either is, and a file that's saved as one stays with it. An upload stays with the one that it
   joined if that's separated.
-- A file that's been uploaded is accepted again only as a certificate that it's already saved as, or
-  one that's now united with such a one. As any other, it gets 409 `document_reused`.
+- A file that's been uploaded is accepted again only under the name of a certificate that it's
+  already saved as, or of one that's now united with such a one. Under any other, it gets 409
+  `document_reused`. The upload belongs to the certificate that the file is saved as, and keeps the
+  issuer, number and terms that it stated. A new file belongs to the one that it names.
+- If an earlier release saved a file as several certificates, a new upload of it belongs to the one
+  that it names, or else to the kept one, or else to the alias with the lowest id, among those.
 - An upload is disputed while its weight or dates differ from those in force. One that states more
   holds no order.
 - Any factory may upload any certificate, and all who cite it share its one weight.
@@ -82,9 +83,9 @@
   the terms that were in force for it just before it became an alias. Only that alias leaves, so any
   that it brought along stay with the kept one. Separating a certificate that isn't an alias changes
   nothing, and gets 200.
-- After a separation, each upload goes with the certificate that its own issuer and number name,
-  even if it was made during the union, and keeps its `is_repeat`. An order goes with its uploads,
-  and keeps its status, though confirmed orders' shares may move. The two can be united again.
+- After a separation, each upload goes with the certificate that it belongs to, even if it was made
+  during the union, and keeps its `is_repeat`. An order goes with its uploads, and keeps its status,
+  though confirmed orders' shares may move. The two can be united again.
 - A revoked order has no shares, a `supportable` of 0 and no group. It stays in the lists, keeps its
   evidence and counts toward its factory's quota. Confirming or withdrawing it gets 409 `revoked`,
   and revoking it again gets the same 200.

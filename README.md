@@ -104,8 +104,9 @@ safely, send an `idempotency-key` header.
   confirmed meanwhile draw on the kept certificate's weight and dates. If they wouldn't fit once the
   two are apart, the auditor has to revoke some first. The alias's own terms can't be corrected
   until it's separated.
-- **A file that went in under both names during a union stays with both.** After a separation it's
-  accepted again under either, though it adds no weight to them.
+- **A file that an earlier release took under both names of a union stays with both.** Those uploads
+  still go by their names, so once the two are separated, orders that cite that file can draw on
+  both weights, and only the uploads' `sha256` shows it. The file is accepted again under either.
 - **A buyer learns whether their own order fits, which bounds the others' total.** That is allowed.
   One who is refused 364 kg of a ton, and then confirms 363, knows that others hold about 637 kg,
   though not who, or in how many orders.
@@ -118,7 +119,8 @@ These gaps apply to all the rules below:
 - The proofs take it that the store and sign-in libraries work as documented.
 - Those about saved data start from an empty store, and rows on the disk aren't checked again. If an
   earlier release saved "TC-7" and "TC-007" as two certificates, orders that cite either spelling
-  can draw on both weights until an auditor unites them.
+  can draw on both weights until an auditor unites them. The same goes for a file that it saved as
+  two certificates.
 - A certificate's weight and dates are those in force, which nothing compares with its document. To
   cite an alias is to cite the certificate that was kept.
 - It's only tested that a route acts for the real caller, on the order or certificate that was named
@@ -144,12 +146,12 @@ ledger tests what it proposes, and if that's wrong, the request gets 500 and not
 **Proved of every route** (src/state.stet and src/identity.stet):
 - A confirmed order is never changed or withdrawn, and stays confirmed unless it's revoked.
 - A revoked order stays revoked, is never changed or withdrawn, and never holds cotton again.
-- Orders that cite the same issuer and number compete for one weight. Which spellings count as the
-  same is only tested.
-- Orders that cite the same file, byte for byte, compete for one weight too. The exception is a file
-  that went in under two certificates while they were united, once they've been separated.
-- A saved file is accepted again only as a certificate that it's already saved as, or one that's
-  united with such a one.
+- Orders that cite the same file, byte for byte, compete for one weight, whatever is united or
+  separated.
+- Orders that cite the same issuer and number compete for one weight too, unless one's file has also
+  been uploaded under another name or spelling. Which spellings count as the same is only tested.
+- An upload is accepted only for the certificate that it names, or one that's united with it. A
+  saved file never gets another certificate.
 - United certificates stay united until a separation, which takes out only the alias that it names
   (src/main.stet and src/audit_routes.stet).
 - A separated alias gets back the terms that it had just before it became one, and no other
@@ -160,8 +162,8 @@ ledger tests what it proposes, and if that's wrong, the request gets 500 and not
 **Proved of the functions that the routes call:**
 - A first upload sets its certificate's terms, and a repeat changes neither those nor any order's
   shares (src/upload_routes.stet).
-- An upload gets `document_reused` only if its file is already saved, and never if it's saved as the
-  same certificate or one that's united with it.
+- A new file belongs to the certificate that it names. An upload gets `document_reused` only if its
+  file is already saved, and never if it's saved as that certificate or one that's united with it.
 - Revoking one order changes no other's status or shares (src/ledger.stet).
 - A buyer who looks up or lists orders gets only their own, and none of the shares. Keeping buyers
   out of the other routes, which would tell them how much cotton is taken, is only tested.

@@ -12,17 +12,35 @@ pub spec fn State.is_united(self) -> Bool {
 
 pub proof fn a_new_state_is_united() { claim State {}.is_united() }
 
-// Orders that cite the same issuer and number compete for one weight. So do those that cite the
-// same file, whatever has been united or separated.
-pub proof fn repeats_share_one_weight(state: State, one: Citation, other: Citation) {
+// Orders that cite the same file compete for one weight, whatever has been united or separated.
+pub proof fn one_file_is_one_weight(state: State, one: Citation, other: Citation) {
   require state.is_united(), state.has_citation(one), state.has_citation(other)
 
   claim state.uploads.row(one.upload) is some(first)
     and state.uploads.row(other.upload) is some(second)
-    and if first.document.sha256 == second.document.sha256
-        or id_for(first.issuer, first.number) == id_for(second.issuer, second.number) {
-          state.ledger.stands_for(one.certificate) == state.ledger.stands_for(other.certificate)
+    and if first.document.sha256 == second.document.sha256 { one.certificate == other.certificate }
+}
+
+// So do those that cite the same issuer and number, unless a file of theirs has another name too.
+pub proof fn one_name_is_one_weight(state: State, one: Citation, other: Citation) {
+  require state.is_united(), state.has_citation(one), state.has_citation(other)
+
+  claim state.uploads.row(one.upload) is some(first)
+    and state.uploads.row(other.upload) is some(second)
+    and if id_for(first.issuer, first.number) == id_for(second.issuer, second.number)
+        and state.has_one_name(first)
+        and state.has_one_name(second) {
+          one.certificate == other.certificate
         }
+}
+
+// Whether every upload of this one's file has its issuer and number.
+spec fn State.has_one_name(self, upload: Upload) -> Bool {
+  every id: Text {
+    if @uploads.row(id) is some(other) and other.document.sha256 == upload.document.sha256 {
+      other.issuer == upload.issuer and other.number == upload.number
+    }
+  }
 }
 
 spec fn State.has_citation(self, cited: Citation) -> Bool {
@@ -66,10 +84,13 @@ pub spec fn State.has_file_in_union(self, sha256: Text, certificate_id: Text) ->
   }
 }
 
-// Whether this upload's file is already saved, and never as a certificate that's one with its own.
-pub spec fn State.has_file_as_another(self, upload: Upload) -> Bool {
-  @has_file(upload.document.sha256)
-    and not @has_file_in_union(upload.document.sha256, upload.certificate)
+// A saved file is a repeat of its own certificate, and a new one goes by its issuer and number.
+pub spec fn State.can_file(self, upload: Upload) -> Bool {
+  if @has_file(upload.document.sha256) {
+    upload.is_repeat and @has_file_as(upload.document.sha256, upload.certificate)
+  } else {
+    is_id_of(upload.certificate, upload.issuer, upload.number)
+  }
 }
 
 // All of a file's uploads belong to the very same certificate, so no separation can part them.
@@ -93,6 +114,18 @@ spec fn State.reuses_no_file(self, before: State) -> Bool {
   }
 }
 
+// A new upload counts for the same weight as the certificate that its issuer and number name.
+spec fn State.files_by_name(self, before: State) -> Bool {
+  every id: Text {
+    if @uploads.row(id) is some(upload) and before.uploads.row(id) is none {
+      any named: Text {
+        is_id_of(named, upload.issuer, upload.number)
+          and @ledger.stands_for(named) == @ledger.stands_for(upload.certificate)
+      }
+    }
+  }
+}
+
 // A call of `id_for` that never returned would have saved nothing, so the `if` leaves out no row.
 pub spec fn is_id_of(id: Text, issuer: Label, number: Label) -> Bool {
   if id_for(issuer, number) returns expected { id == expected }
@@ -104,11 +137,17 @@ spec fn State.ids_come_from_labels(self) -> Bool {
   }
 }
 
+// Only a repeat may have its certificate from another upload of its file.
 spec fn State.uploads_are_filed(self) -> Bool {
   every id: Text {
     if @uploads.row(id) is some(upload) {
-      is_id_of(upload.certificate, upload.issuer, upload.number)
-        and @ledger.certificates.row(upload.certificate) is not none
+      @ledger.certificates.row(upload.certificate) is not none
+        and (upload.is_repeat or is_id_of(upload.certificate, upload.issuer, upload.number))
+        and any first: Text {
+          @uploads.row(first) is some(named)
+            and named.document.sha256 == upload.document.sha256
+            and is_id_of(upload.certificate, named.issuer, named.number)
+        }
     }
   }
 }

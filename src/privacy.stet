@@ -103,7 +103,7 @@ fn happens_unseen(edit state: State, buyer: Viewer, asked: Str, event: Event) ->
   was_confirmed = state.ledger.is_confirmed(asked)
   is_theirs = match event {
     :uploaded(id, upload) => {
-      upload_routes.save(edit state, id, upload) catch _ {}
+      upload_routes.save(edit state, id, upload)
       false
     }
     :placed(id, order) => {

@@ -84,6 +84,10 @@ pub State is saved_state.Stored {
       // Nor can one make a certificate count twice, or change the evidence.
       proved require if before.is_united() { after.is_united() }
       proved require if before.ledger.is_sound() { after.reuses_no_file(before) }
+      proved require if before.is_united() and before.ledger.is_sound() {
+        after.files_by_name(before)
+      }
+
       proved require after.keeps_evidence(before)
 
       // Only a separation undoes a union. It takes out one alias, with the terms that it had.

@@ -10,7 +10,8 @@ pub data Party { id: Text, name: Text }
 // auditors. No member has this id.
 pub const auditors: Text = ""
 
-// `certificate` is the one that its issuer and number name, which may be an alias.
+// `certificate` is the one that it belongs to, which may be an alias. That's the one that its file
+// was already saved as, or for a new file, the one that its issuer and number name.
 pub data Upload {
   certificate: Text,
   factory: Party,

@@ -82,7 +82,8 @@ fn create(caller: SignedIn<Text>, edit out: http.Stream, request: Request, state
     (state, _) => access.permit(state, caller, :upload).id,
     (state, tx, document, file_type) => {
       factory = tx.members.get(tx.user_id) else panic("an account is never deleted")
-      certificate_id = certificate_named(state, stated.issuer, stated.number, document.sha256)
+      named = certificate_named(state, stated.issuer, stated.number, document.sha256)
+      certificate_id = certificate_for(state, document.sha256, named)
       upload = Upload {
         certificate: certificate_id,
         factory: Party { id: factory.id, name: factory.name },
@@ -117,7 +118,7 @@ fn certificate_named(state: State, issuer: Label, number: Label, sha256: Str) ->
 
   if is_saved(state, sha256) {
     if named.first_where(one => is_saved_as(state, sha256, one)) is some(own) { return own }
-    if named.first_where(one => is_saved_in_union(state, sha256, one)) is some(united) {
+    if named.first_where(one => saved_in_union(state, sha256, one) is not none) is some(united) {
       return united
     }
   }
@@ -125,25 +126,45 @@ fn certificate_named(state: State, issuer: Label, number: Label, sha256: Str) ->
   named.first_where(one => state.ledger.aliases.has(one)) else named.first() else id
 }
 
+// The certificate that an upload belongs to, given the one that it names. A saved file stays with
+// its own. Otherwise one file could be given many numbers, and its weight would count for each.
+fn certificate_for(state: State, sha256: Str, named: Str) -> Text {
+  claim if state.ledger.is_sound() {
+    fails == (state.has_file(sha256) and not state.has_file_in_union(sha256, named))
+  }
+
+  claim if succeeds {
+    if state.has_file(sha256) { state.has_file_as(sha256, result) } else { result == named }
+  }
+
+  claim if succeeds and state.ledger.is_sound() {
+    state.ledger.stands_for(result) == state.ledger.stands_for(named)
+  }
+
+  if not is_saved(state, sha256) { return named }
+  saved_in_union(state, sha256, named) else fail error.conflict(
+    "this file was uploaded under another issuer or number",
+    code: "document_reused",
+  )
+}
+
 pub fn save(edit state: State, id: Str, upload: Upload) {
-  claim if (old state).ledger.is_sound() { fails == (old state).has_file_as_another(upload) }
-  claim if succeeds { identical(state.uploads.row(id), some(upload)) }
+  claim identical(state.uploads.row(id), some(upload))
   claim if (old state.ledger.certificates).row(upload.certificate) is not none {
     identical(state.ledger, old state.ledger)
-  } else if succeeds {
+  } else {
     state.ledger.certificates.row(upload.certificate)?.terms == upload.terms
   }
 
-  claim if (old state).is_united() and is_id_of(upload.certificate, upload.issuer, upload.number) {
-    state.is_united()
-  }
+  claim if (old state).is_united() and (old state).can_file(upload) { state.is_united() }
 
-  refuse_relabeled(state, upload)
   state.ledger.register(upload.certificate, upload.issuer, upload.number, upload.terms)
   state.uploads.insert(id, upload)
 }
 
 fn is_saved(state: State, sha256: Str) -> Bool {
+  claim result == state.has_file(sha256)
+
   state.uploads.count_by(it => it.sha256, sha256) > 0
 }
 
@@ -153,27 +174,22 @@ fn is_saved_as(state: State, sha256: Str, certificate_id: Str) -> Bool {
   state.uploads.count_by(it => it.saved_as, (sha256, certificate_id)) > 0
 }
 
-// Whether the file is saved as this certificate, or one that's united with it. No one upload can
-// stand for the file's others, since a separation may have parted them.
-fn is_saved_in_union(state: State, sha256: Str, certificate_id: Str) -> Bool {
-  claim if state.ledger.is_sound() { result == state.has_file_in_union(sha256, certificate_id) }
-
-  kept = state.ledger.kept_id(certificate_id)
-  is_saved_as(state, sha256, kept)
-    or state.ledger.aliases_of(kept).any(alias => is_saved_as(state, sha256, alias))
-}
-
-// Otherwise one file could be given many numbers, and its weight would count for each.
-fn refuse_relabeled(state: State, upload: Upload) {
-  claim if state.ledger.is_sound() { fails == state.has_file_as_another(upload) }
-
-  sha256 = upload.document.sha256
-  if is_saved(state, sha256) and not is_saved_in_union(state, sha256, upload.certificate) {
-    fail error.conflict(
-      "this file was uploaded under another issuer or number",
-      code: "document_reused",
-    )
+// Which certificate of this one's union the file is saved as. An earlier release may have saved it
+// as several, so no one upload can stand for its others.
+fn saved_in_union(state: State, sha256: Str, certificate_id: Str) -> Text? {
+  claim if result is some(own) { state.has_file_as(sha256, own) }
+  claim if state.ledger.is_sound() {
+    if result is some(own) {
+      state.ledger.stands_for(own) == state.ledger.stands_for(certificate_id)
+    } else {
+      not state.has_file_in_union(sha256, certificate_id)
+    }
   }
+
+  if is_saved_as(state, sha256, certificate_id) { return certificate_id }
+  kept = state.ledger.kept_id(certificate_id)
+  if is_saved_as(state, sha256, kept) { return kept }
+  state.ledger.aliases_of(kept).first_where(alias => is_saved_as(state, sha256, alias))
 }
 
 data Search is http.Query {

@@ -16,29 +16,29 @@ fn upload_as(certificate: Str, file: Str, number: Label = "1") -> Upload {
   Upload { ..samples.upload_by("mill"), certificate, number, document: attachments.fake_file(file) }
 }
 
-fn is_accepted(edit state: State, certificate: Str, file: Str) -> Bool {
-  save(edit state, "{state.uploads.size()}", upload_as(certificate, file)) catch e {
+// The certificate that a file belongs to if it's sent under this name, or none if it's refused.
+fn filed_as(state: State, named: Str, file: Str) -> Text? {
+  certificate_for(state, attachments.fake_file(file).sha256, named) catch e {
     expect e.code == "document_reused"
-    return false
+    return none
   }
-
-  true
 }
 
-test "a file that went in under two names is accepted as either once they're apart, and no other" {
+test "a file that an earlier release saved as two is accepted as either, and no other" {
   (alias, kept) = each(("a", "b"), ("b", "a"))
   var state = State {}
-  for id in ["a", "b", "c"] { expect is_accepted(edit state, id, "file {id}") }
+  for id in ["a", "b", "c"] { save(edit state, id, upload_as(id, "file {id}")) }
   state.ledger.unite(alias, kept, [])
-  expect is_accepted(edit state, "b", "file a")
+  save(edit state, "repeat", upload_as("b", "file a"))
+  for id in ["a", "b"] { expect filed_as(state, id, "file a") == id }
 
   state.ledger.separate(alias, [])
-  expect is_accepted(edit state, "a", "file a") and is_accepted(edit state, "b", "file a")
-  expect not is_accepted(edit state, "c", "file a") and not is_accepted(edit state, "new", "file a")
-  expect not is_accepted(edit state, "a", "file b")
+  for id in ["a", "b"] { expect filed_as(state, id, "file a") == id }
+  for id in ["c", "new"] { expect filed_as(state, id, "file a") is none }
+  expect filed_as(state, "a", "file b") is none
 
-  state.ledger.unite("c", each("a", "b"), [])
-  expect is_accepted(edit state, "c", "file a")
+  state.ledger.unite("c", kept, [])
+  expect filed_as(state, "c", "file a") == kept
 }
 
 test "a file stays with its own one of a saved pair, whatever else it's been saved as" {

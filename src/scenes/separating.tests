@@ -86,7 +86,7 @@ test "a separation needs an auditor and a known id" {
   })
 }
 
-test "an upload that was made during the union goes with its own issuer and number" {
+test "a new file that was sent during the union goes with its own issuer and number" {
   with_cast((Cast { audra, mill, loom, bo, .. }) => {
     query = "issuer=CU&number=TC-21&kilograms=600&valid_from=2027-01-01&valid_until=2027-06-30"
     (u, v) = (scan(mill, "TC-20"), scan_in(post_upload(loom, query, pdf("V's file"))))
@@ -156,22 +156,23 @@ test "a separation waits until no confirmed order needs the kept certificate's w
   })
 }
 
-test "a file that went in under both names stays with each, and any other goes back to its own" {
+test "a file that went in under both names goes back to its own, as any other does" {
   with_cast((Cast { audra, mill, loom, bo, .. }) => {
     (p, q) = (scan(mill, "TC-50"), scan(loom, "TC-51"))
     (ps_file, qs_file) = ("mill's scan of TC-50", "loom's scan of TC-51")
     expect unite(audra, q.certificate, p.certificate).status() == 200
     order = confirmed(loom, bo, 100, [scan_in(send(loom, "CU", "TC-51", ps_file))])
 
-    expect_kept(separate(audra, q.certificate), q, "100.00", [])
+    expect_kept(separate(audra, q.certificate), q, "0.00", [])
     evidence = bo.get(order)
-    expect evidence.text_at("certificates.0.id") == q.certificate
+    expect evidence.text_at("certificates.0.id") == p.certificate
+      and evidence.text_at("certificates.0.number") == "TC-51"
     expect bo.get(evidence.text_at("certificates.0.document")).body == pdf(ps_file)
 
     power_loss()
     start([])
     expect is_repeat_of(send(mill, "CU", "TC-50", ps_file), p)
-    expect is_repeat_of(send(loom, "CU", "TC-51", ps_file), q)
+    expect is_refused(send(loom, "CU", "TC-51", ps_file), 409, "document_reused")
     expect is_refused(send(loom, "CU", "TC-52", ps_file), 409, "document_reused")
     expect is_refused(send(mill, "CU", "TC-50", qs_file), 409, "document_reused")
   })
