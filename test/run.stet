@@ -1,78 +1,20 @@
-// Tries the built server at its largest sizes, on real sockets and files. It's given the program's
-// path in PROGRAM, a free port in PORT and its address in URL, and starts in an empty folder.
+// Tries the built server at its largest sizes.
 import exec
-import json { Json }
-import settings
+import json
 import tasks
 import web
+import ./driver { Created, admit, certify, client, confirm, place, start, stop, unite }
 
 const max_document_bytes = 10_000_000
 const max_citations = 50
 const small_orders = 10_000
 const alias_count = 1000
-const password = "a long password"
-
-data Token is Json { token: Text }
-data Created is Json { id: Text }
-data Filed is Json { certificate: Text }
-
-fn start() -> exec.Child {
-  program = settings.program("PROGRAM") else panic("PROGRAM isn't set")
-  options = exec.Start {
-    output: :pipe,
-    env: [
-      exec.Variable { name: "AUDITOR_NAME", value: "audra" },
-      exec.Variable { name: "AUDITOR_PASSWORD", value: password },
-    ],
-    overrides: exec.any_environment(),
-  }
-
-  :started(server) = exec.start(program, options) else panic("the server didn't start")
-  if Exec.stream(server, :output)?.next() is none { panic("the server didn't start") }
-  server
-}
-
-fn client(path: Url, name: Str) -> web.Client {
-  url = settings.url("URL") else panic("URL isn't set")
-  var api = web.Client { site: web.site(url) }
-  login = json.object().put("name", name).put("password", password).finish()
-  api.auth = web.bearer_from_secret(api.post_json<Token>(path, login).token, url)
-  api
-}
-
-fn admit(auditor: web.Client, name: Str, role: Str) -> web.Client {
-  member = client("/join", name)
-  body = json.object().put("role", role).finish()
-  _ = auditor.request("/members/{name}/role", web.Request { method: "PUT", body: :json(body) })
-  member
-}
 
 fn document(number: Int, size: Int) -> Text { "%PDF-1.7\n{number}".pad_end(size, '.') }
 
 fn upload(factory: web.Client, number: Int, size: Int, kilograms: Int = small_orders) -> Text {
   path: Url = "/uploads?issuer=CU&number={number}&kilograms={kilograms}&valid_from=2027-01-01&valid_until=2027-12-31"
   factory.post(path, :bytes("application/pdf", document(number, size))).parse_json<Created>().id
-}
-
-fn place(factory: web.Client, kilograms: Int, uploads: [Text]) -> Text {
-  order = json.object().put("buyer", "bo").put("name", "shirts").put("kilograms", kilograms)
-  factory.post_json<Created>(
-    "/orders",
-    order.put("date", "2027-06-01").put("uploads", uploads).finish(),
-  ).id
-}
-
-fn confirm(buyer: web.Client, id: Str) { _ = buyer.post("/orders/{id}/confirm", :empty) }
-
-// Uploads a certificate of its own, and returns that one's id.
-fn certify(factory: web.Client, issuer: Str, number: Int, kilograms: Int) -> Text {
-  path: Url = "/uploads?issuer={issuer}&number={number}&kilograms={kilograms}&valid_from=2027-01-01&valid_until=2027-12-31"
-  file = "%PDF-1.7\n{issuer} {number}"
-  factory.post(path, :bytes("application/pdf", file)).parse_json<Filed>().certificate
-}
-
-fn unite(auditor: web.Client, alias: Str, kept: Str) {
-  _ = auditor.post("/certificates/{alias}/unite", :json(json.object().put("into", kept).finish()))
 }
 
 fn separate(auditor: web.Client, alias: Str) -> web.Response {
@@ -86,8 +28,8 @@ fn separate(auditor: web.Client, alias: Str) -> web.Response {
 fn try_many_aliases(auditor: web.Client, factory: web.Client, kept: Str) {
   _ = tasks.map_index(10, part => {
     for at in part..alias_count by 10 {
-      unite(auditor, certify(factory, "Alias", 1000 + at, 1), kept)
-      _ = certify(factory, "Other", 1000 + at, 1 + at)
+      unite(auditor, certify(factory, "Alias", "{1000 + at}", 1).certificate, kept)
+      _ = certify(factory, "Other", "{1000 + at}", 1 + at)
     }
   })
 
@@ -158,7 +100,7 @@ fn main() {
     panic("the union's refusal is wrong")
   }
 
-  kept = certify(factory, "Kept", 999, small_orders * max_citations)
+  kept = certify(factory, "Kept", "999", small_orders * max_citations).certificate
   evidence = auditor.get("/orders/{rest}").json()
   aliases = evidence.at("certificates").items().map(cited => cited.at("id").text())
   for alias in aliases { unite(auditor, alias, kept) }
@@ -186,5 +128,5 @@ fn main() {
     panic("the kept certificate still holds cotton")
   }
 
-  if exec.stop(server, :term, 10s) is not :exited(0) { panic("the server didn't stop cleanly") }
+  stop(edit server)
 }
