@@ -3,6 +3,7 @@ import error
 import json { Json }
 import system
 import server/http { Request, Response, SignedIn }
+import server/saved_state
 import server/verbs { Verbs }
 import ./access { Viewer }
 import ./certificate { Kilograms, Terms }
@@ -14,6 +15,19 @@ import ./planning { Overclaimed }
 import ./state { database, State }
 
 pub fn add_routes(edit router: http.Router<Text>) {
+  // An auditor's reply can grow with the ledger, so it's encoded inside the read or the write.
+  // Those share the core and may take long, but a handler's own work gets 500 after 250 ms.
+  claim before http.answers(_, _, answer) {
+    if answer is :passed(reply) {
+      (any saved_state.Database<State>.read<Response>(_, _, _) returned made {
+        identical(made, reply)
+      })
+        or any saved_state.Database<State>.write(_, _, _, _) returned made {
+          identical(made, reply)
+        }
+    }
+  }
+
   router.write("POST /orders/:id/revoke", revoke)
   router.with(order_routes.flow_limits, group => {
     group.write("PUT /certificates/:id/terms", correct)
