@@ -206,8 +206,7 @@ With 100,000 orders that all cite the same certificates, most requests took at m
 citations each, and 1.2 s at 50, when the server peaked at 1 GB. A refused correction that named
 them all took 1.5 s, or 4.5 s for 300,000, and other writes wait for it. On chains of 100,000
 certificates, the flow took up to 5 s. The auditors' report took 18 s for 700,000 orders of 50
-citations. It gets 504 after a minute, and 503 or 507 if the server hasn't the memory for it. A very
-large one can also get 500 within seconds, which is a bug (REVIEWS.md).
+citations. It gets 504 after a minute, and 503 or 507 if the server hasn't the memory for it.
 
 A union rewrites the shares of every confirmed order that draws on the alias, and other writes wait
 for it. That took 2 s for 100,000 orders of 50 citations, and 9 s for 800,000 of one. At 900,000 it

@@ -35,8 +35,9 @@ pub fn add_routes(edit router: http.Router<Text>) {
     group.write("POST /certificates/:id/separate", separate)
   })
 
-  // These take in every factory's rows, so only the server's own memory limits them.
-  report_limits = http.Options { ..order_routes.flow_limits, memory: system.no_limit }
+  // These take in every factory's rows, so only the server's own memory limits them. Freeing or
+  // copying a huge reply is one step that can't pause, and may need more than the usual `cpu`.
+  report_limits = http.Options { ..order_routes.flow_limits, memory: system.no_limit, cpu: 60s }
   router.with(report_limits, group => {
     group.read("GET /overclaims", report)
     group.read("GET /lookalikes", list_lookalikes)
@@ -64,11 +65,11 @@ data CertificateView is Json {
 
 data AliasView is Json { id: Text, issuer: Text, number: Text }
 
-fn report(caller: SignedIn<Text>, request: Request) -> Report {
+fn report(caller: SignedIn<Text>, request: Request) -> Response {
   database.read(request, state => {
     auditor = access.permit(state, caller, :audit)
     groups = overclaims.find(state.ledger).map(group => group_view(state, auditor, group))
-    Report { shortfall: groups.sum(group => group.shortfall), groups }
+    http.json_of(200, Report { shortfall: groups.sum(group => group.shortfall), groups })
   })
 }
 
@@ -109,8 +110,7 @@ fn alias_view(state: State, id: Str) -> AliasView {
 data SetList is Json { sets: List<SetView> }
 data SetView is Json { reason: Reason, certificates: List<CertificateView> }
 
-// A certificate's aliases are repeated in each of its sets, so the reply can be very large. It's
-// encoded inside the read, which may take longer than a handler's own work.
+// A certificate's aliases are repeated in each of its sets, so the reply can be very large.
 fn list_lookalikes(caller: SignedIn<Text>, request: Request) -> Response {
   database.read(request, state => {
     _ = access.permit(state, caller, :audit)
