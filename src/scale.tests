@@ -7,6 +7,7 @@ import ./flow { Demand, Draw, Sharing }
 import ./ledger { Ledger }
 import ./order { Order }
 import ./overclaims
+import ./planning
 import ./samples
 
 // Orders are walked by id, and the routes make those at random.
@@ -116,4 +117,57 @@ test "sharing is quick and small, however far the room is from the orders that n
   })
 
   expect_best(before, after, is_contested)
+}
+
+fn within_seconds<T: Copy + Owned>(seconds: Int, work: concurrent fn() -> T) -> T {
+  tasks.isolated(limits: tasks.Limits { cpu: :total(1s * seconds) }, work)
+}
+
+test "an order and a correction find their way along a chain that shares one certificate" {
+  set_time_limit(120s)
+  links = 25_000
+  var ledger = Ledger(), rng = random.new(1)
+  ledger.register("shared", "CU", "1", samples.terms(links))
+  for link in 0..=links { ledger.register("{link}", "CU", "1", samples.terms(50_000)) }
+  is_confirmed = each(false, true)
+  for link in 0..links {
+    id = new_id(edit rng)
+    ledger.place(id, samples.order(50_001, ["{link}", "shared", "{link + 1}"]))
+    if is_confirmed {
+      ledger.rearrange([samples.move(id, [("{link}", 50_000), ("shared", 1)])])
+    }
+  }
+
+  ledger.register("small", "CU", "1", samples.terms(1000))
+  ledger.place("stretched", samples.order(10_000, ["small"]))
+  ledger.place("last", samples.order(links / 2, ["shared"]))
+  expect within_seconds(10, () => overclaims.find(ledger)).map(group => group.orders)
+    == [["stretched"]]
+  expect within_seconds(10, () => planning.supportable(ledger, "last")) == 12_500
+  expect within_seconds(10, () => {
+    var corrected = copy ledger
+    planning.correct(edit corrected, "shared", samples.terms(12_500)) catch _ { return false }
+    planning.confirm(edit corrected, "last", planning.plan_for(corrected, "last")) catch _ {}
+    corrected.is_confirmed("last")
+  })
+}
+
+test "an order finds its way along runs of 50 certificates, after a correction has split shares" {
+  set_time_limit(120s)
+  size = 30_000
+  var ledger = Ledger(), rng = random.new(1)
+  ids = List.filled_by(size + 1, number => "{number}")
+  for number, id in ids {
+    ledger.register(id, "CU", "1", samples.terms(if number < size { 1000 } else { 1_000_000 }))
+  }
+
+  for number in 0..size {
+    id = new_id(edit rng)
+    ledger.place(id, samples.order(1000, ids[number..].first_items(50).map(cited => cited[..])))
+    ledger.rearrange([samples.move(id, [(ids[number], 1000)])])
+  }
+
+  planning.correct(edit ledger, "0", samples.terms(1))
+  ledger.place("last", samples.order(49_000, ids[1..51].map(cited => cited[..])))
+  expect within_seconds(10, () => planning.supportable(ledger, "last")) == 48_001
 }
