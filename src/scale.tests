@@ -102,14 +102,8 @@ fn expect_best(before: Sharing, after: Sharing, is_contested: [Bool]) {
 }
 
 // The report, a confirmation and a correction all wait for this.
-test "sharing is quick and small, however far the room is from the orders that need it" {
-  set_time_limit(120s)
-  size = 20_000
-  chain: List<Int> = [0, 1]
-  steps = each(chain, [1, 0, -1], [0, 1, 2, 3], [0, 1, 100])
-  before = row(size, steps, each(Spread.all), each(Spread.all), is_held: each(false, true))
-
-  limits = tasks.Limits { cpu: :total(5s), memory: size * (steps.size * 60 + 300) }
+fn expect_quick_and_best(before: Sharing, memory: Int) {
+  limits = tasks.Limits { cpu: :total(5s), memory }
   (after, is_contested) = tasks.isolated(limits: limits, () => {
     var sharing = copy before
     is_marked = sharing.maximize()
@@ -117,6 +111,88 @@ test "sharing is quick and small, however far the room is from the orders that n
   })
 
   expect_best(before, after, is_contested)
+}
+
+test "sharing is quick and small, however far the room is from the orders that need it" {
+  set_time_limit(120s)
+  size = 20_000
+  chain: List<Int> = [0, 1]
+  steps = each(chain, [1, 0, -1], [0, 1, 2, 3], [0, 1, 100])
+  before = row(size, steps, each(Spread.all), each(Spread.all), is_held: each(false, true))
+  expect_quick_and_best(before, memory: size * (steps.size * 60 + 300))
+}
+
+// A row in which each demand wants a large supply of its own, and may use the next few. It also
+// wants a sliver of a hub, which it shares with many others. One more demand for each hub wants a
+// part of that, which only the far end of the row can make up for.
+fn row_with_hubs(size: Int, run: Int, hubs: Int, is_uneven: Bool, is_held: Bool) -> Sharing {
+  var rng = random.new(1), sharing = Sharing { spare: List.filled(size + run + hubs, Kilograms(0)) }
+  for place in size..size + run { sharing.spare[place] = 50_000 }
+  for place in 0..size {
+    sliver = Kilograms.units(if is_uneven { 1 + rng.below(199) } else { 100 })
+    var draws = List.filled_by(run, step => Draw { supply: Size(place + step) })
+    draws[0].kilograms = 50_000
+    hub = Draw { supply: Size(size + run + place % hubs), kilograms: sliver }
+    draws.insert(if is_uneven { rng.below(run + 1) } else { 1 }, hub)
+    for edit draw in draws {
+      if not is_held {
+        sharing.spare[draw.supply] += replace(edit draw.kilograms, 0)
+      }
+    }
+
+    sharing.demands.push(Demand { wanted: Weight(sliver + 50_000), draws })
+  }
+
+  part = samples.weight(size / hubs * each(1, 2, 3) / 4)
+  for hub in 0..hubs {
+    sharing.demands.push(Demand { wanted: part, draws: [Draw { supply: Size(size + run + hub) }] })
+  }
+
+  rng.shuffle(edit sharing.demands)
+  sharing
+}
+
+test "sharing is quick, though slivers of a few supplies link every order to the far end" {
+  set_time_limit(120s)
+  (size, run) = (20_000, each(2, 4))
+  before = row_with_hubs(size, run, each(1, 3, 100), each(false, true), is_held: each(false, true))
+  expect_quick_and_best(before, memory: size * (run * 60 + 400))
+}
+
+// A row in which each demand holds its own ton, and may use a run of the next ones. The room is all
+// at the far end. Some of the first supplies are then cut, which splits shares all along the row.
+fn row_after_cuts(size: Int, run: Int, cuts: Int) -> Sharing {
+  var sharing = Sharing { spare: List.filled(size, Kilograms(0)) }, rng = random.new(1)
+  sharing.spare.push(1_000_000)
+  for place in 0..size {
+    draws = List.filled_by(min(run, size + 1 - place), step => {
+      Draw { supply: Size(place + step), kilograms: if step == 0 { 1000 } else { 0 } }
+    })
+
+    sharing.demands.push(Demand { wanted: 1000, draws })
+  }
+
+  for cut in 0..cuts {
+    for edit draw in sharing.demands[cut].draws { draw.kilograms = 0 }
+    sharing.spare[cut] = Kilograms.units(1 + rng.below(300))
+  }
+
+  _ = sharing.maximize()
+  sharing
+}
+
+test "sharing is quick, though earlier moves have left slivers all along the way" {
+  set_time_limit(120s)
+  (size, run, cuts) = (10_000, each(5, 10, 25), each(1, 2, 3))
+  var before = row_after_cuts(size, run, cuts)
+
+  // This fits, or else is just too much.
+  before.demands.insert(0, Demand {
+    wanted: samples.weight(1000 * (run - cuts - each(1, 0))),
+    draws: List.filled_by(run, step => Draw { supply: Size(1 + step) }),
+  })
+
+  expect_quick_and_best(before, memory: size * (run * 60 + 400))
 }
 
 fn within_seconds<T: Copy + Owned>(seconds: Int, work: concurrent fn() -> T) -> T {
