@@ -1,6 +1,6 @@
 // A certificate that an auditor has united into another. Its row stays, and uploads and citations
 // go on naming it, so that a union rewrites no evidence. Nothing corrects its own terms meanwhile,
-// so they're in force again as they were if it's separated.
+// so they're in force again as they were if it's separated without new ones.
 import server/store
 
 // `kept` is never an alias itself.

@@ -161,7 +161,7 @@ fn unite(caller: SignedIn<Text>, request: Request, id: Str, body: http.Later<Uni
 // Here an alias's id means the alias itself. Any other certificate is left as it is, and gets the
 // same reply.
 fn separate(caller: SignedIn<Text>, request: Request, id: Str) -> Response {
-  claim before ledger.Ledger.separate(_, alias, _) { alias == id }
+  claim before ledger.Ledger.separate(_, alias, _, terms) { alias == id and terms is none }
 
   database.write(request, caller, (state, _) => {
     auditor = access.permit(state, caller, :audit)

@@ -52,6 +52,12 @@ pub fn alias(edit rng: Rng, crowd: Model) -> Size? {
   rng.choice(papers.filter(paper => crowd.kept(paper) != paper))
 }
 
+// The terms that an alias might be given as it's separated, if any.
+pub fn parting_terms(edit rng: Rng, paper: Paper) -> Paper? {
+  if rng.below(2) == 0 { return none }
+  Paper { kilograms: around(edit rng, paper.kilograms.units), from: 1, until: 3 + rng.below(2) }
+}
+
 // What another upload might state of a paper. It's often just off, one way or the other.
 pub fn restatement(edit rng: Rng, paper: Paper) -> Paper {
   Paper {

@@ -161,28 +161,31 @@ pub fn Ledger.as_if_united(self, alias: Str, kept: Str) -> Ledger {
   united
 }
 
-// Makes an alias a certificate of its own again. The moves have to find other room for each order
-// that drew on the kept one only by citing the alias, and can't confirm an order.
-pub fn Ledger.separate(edit self, alias: Str, moves: [Move]) {
-  claim if (old self).is_sound() { @is_sound() and @is_separated_from(old self, alias) }
+// Makes an alias a certificate of its own again, with new terms if it's given any. The moves have
+// to find other room for each order that drew on the kept one only by citing the alias, and can't
+// confirm an order.
+pub fn Ledger.separate(edit self, alias: Str, moves: [Move], terms: Terms? = none) {
+  claim if (old self).is_sound() { @is_sound() and @is_separated_from(old self, alias, terms) }
   claim @keeps_confirmed(old self) and @has_same_certificates(old self)
-  claim @has_separation(old self, alias)
-  claim every id: Text {
-    @status(id) == (old self).status(id) and @terms(id) == (old self).terms(id)
-  }
+  claim @has_separation(old self, alias, terms)
+  claim every id: Text { @status(id) == (old self).status(id) }
 
   if not moves.all(move => @is_confirmed(move.order_id)) { panic("an order would be confirmed") }
   kept = @kept_id(alias)
-  @remove_alias(alias)
+  prove if @is_sound() and @aliases.row(alias) is not none { @drawn(alias) == 0 } by {
+    an_alias_holds_nothing(self, alias)
+  }
+
+  @remove_alias(alias, terms)
   @make_moves(moves)
 
   if not @supports_holders(kept) { panic("an order would be short") }
 }
 
 // A copy to plan a separation on. Orders may still have to be moved, so it can't be saved.
-pub fn Ledger.as_if_separated(self, alias: Str) -> Ledger {
+pub fn Ledger.as_if_separated(self, alias: Str, terms: Terms?) -> Ledger {
   var separated = copy self
-  separated.remove_alias(alias)
+  separated.remove_alias(alias, terms)
   separated
 }
 
@@ -213,12 +216,15 @@ fn Ledger.add_alias(edit self, alias: Str, kept: Str) {
   @aliases.insert(alias, Alias { kept })
 }
 
-fn Ledger.remove_alias(edit self, alias: Str) {
-  claim @has_separation(old self, alias)
+fn Ledger.remove_alias(edit self, alias: Str, terms: Terms?) {
+  claim @has_separation(old self, alias, terms)
   claim if (old self).aliases_are_direct() { @aliases_are_direct() }
 
   if not @aliases.has(alias) { panic("only an alias is separated") }
   @aliases.remove(alias)
+  if terms is some(given) {
+    @certificates.put(alias, Certificate { ..@certificate(alias), terms: given })
+  }
 }
 
 fn Ledger.make_moves(edit self, moves: [Move]) {

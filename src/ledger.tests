@@ -133,6 +133,20 @@ test "a separation can't leave an order short or confirm one, and needs an alias
   expect panics(ledger => ledger.separate("a", []))
 }
 
+test "a separation's new terms are the alias's alone, and its moves have to keep within them" {
+  var ledger = sample()
+  confirm_late(edit ledger)
+  moves = [move("late", [("b", 5)])]
+  ledger.separate("b", moves, terms(5))
+  expect ledger.in_force("b") == terms(5) and ledger.in_force("a") == terms(100)
+
+  too_little = each(terms(4), terms(5, until: 20))
+  expect panics(other => {
+    confirm_late(edit other)
+    other.separate("b", moves, too_little)
+  })
+}
+
 fn ids(names: [Str]) -> Set<Text> { Set.of(names.map(name => copy name)) }
 
 test "an order is ruled out only by confirmed orders that have nowhere else to go" {

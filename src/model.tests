@@ -26,7 +26,9 @@ pub fn Model.kept(self, paper: Size) -> Size {
 pub fn Model.unite(edit self, paper: Size, into: Size) { @unions.push((@kept(paper), @kept(into))) }
 
 // Only this paper leaves. Every other stands for what it did, even if it came along with this one.
-pub fn Model.separate(edit self, paper: Size) {
+// It takes any new terms only if it was an alias.
+pub fn Model.separate(edit self, paper: Size, restated: Paper? = none) {
+  if restated is some(given) and @kept(paper) != paper { @papers[paper] = given }
   others = List.filled_by(@papers.size, number => Size(number)).filter(other => other != paper)
   @unions = others.map(other => (other, @kept(other)))
 }

@@ -99,26 +99,28 @@ pub fn unite(edit ledger: Ledger, alias: Str, kept: Str) {
   ledger.unite(alias, kept, plan_from(pool, ledger).moves)
 }
 
-// Makes an alias a certificate of its own and finds room again for the orders that drew on the kept
-// one through it, or fails with `Overclaimed` and leaves them united.
-pub fn separate(edit ledger: Ledger, alias: Str) {
-  claim if (old ledger).is_sound() { succeeds == (old ledger).can_separate(alias) }
+// Makes an alias a certificate of its own, with new terms if it's given any, and finds room again
+// for the orders that drew on the kept one through it. Or it fails with `Overclaimed` and leaves
+// them as they were.
+pub fn separate(edit ledger: Ledger, alias: Str, terms: Terms? = none) {
+  claim if (old ledger).is_sound() { succeeds == (old ledger).can_separate(alias, terms) }
   claim if succeeds {
-    ledger.has_separation(old ledger, alias)
+    ledger.has_separation(old ledger, alias, terms)
   } else {
     identical(ledger, old ledger)
   }
 
   claim every id: Text { ledger.status(id) == (old ledger).status(id) }
 
-  separated = ledger.as_if_separated(alias)
+  separated = ledger.as_if_separated(alias, terms)
   var pool = Pool.stranded_on(separated, ledger.kept_id(alias))
   if fill(edit pool, separated) is some(rivals) {
-    tally = ledger.case_against_separation(alias, rivals) else panic("the search gave up too soon")
+    tally =
+      ledger.case_against_separation(alias, rivals, terms) else panic("the search gave up too soon")
     fail Overclaimed { tally }
   }
 
-  ledger.separate(alias, plan_from(pool, ledger).moves)
+  ledger.separate(alias, plan_from(pool, ledger).moves, terms)
 }
 
 // Gives the pool's orders all that it can. If one is still short, returns the orders that together

@@ -49,11 +49,12 @@ fn compare_union(edit ledger: Ledger, edit expected: Model, paper: Size, into: S
 }
 
 // The same for a separation.
-fn compare_separation(edit ledger: Ledger, edit expected: Model, paper: Size) {
+fn compare_separation(edit ledger: Ledger, edit expected: Model, paper: Size, restated: Paper?) {
   var hoped = copy expected
-  hoped.separate(paper)
+  hoped.separate(paper, restated)
   if not ledger.aliases.has("{paper}") { return }
-  separate(edit ledger, "{paper}") catch Overclaimed(refusal) {
+  terms = restated.map(given => samples.terms_of(given))
+  separate(edit ledger, "{paper}", terms) catch Overclaimed(refusal) {
     expect plain_flow.confirmed_shortfall(hoped) > 0
     return expect_in_the_way(refusal.tally, hoped)
   }
@@ -71,7 +72,7 @@ type Action =
 // There are only a few unions, or the papers would soon all be one.
 type Step = Int where 0 <= it < 44
 data Union { before: Step, paper: PaperNumber, into: PaperNumber }
-data Separation { before: Step, paper: PaperNumber }
+data Separation { before: Step, paper: PaperNumber, restated: AnyPaper? }
 
 test "a confirmation, a correction or a union is accepted just when the model allows it" (
   world: World,
@@ -87,7 +88,8 @@ test "a confirmation, a correction or a union is accepted just when the model al
     }
 
     for separation in separations.filter_map(it => it).filter(it => it.before == step) {
-      compare_separation(edit ledger, edit expected, separation.paper)
+      restated = separation.restated.map(drawn => drawn.paper())
+      compare_separation(edit ledger, edit expected, separation.paper, restated)
       expect_sound(ledger, expected)
     }
 
@@ -135,16 +137,21 @@ test "a confirmation, a correction or a union is accepted just when the model al
 // Orders are confirmed while papers are united, so they may not fit once those are apart.
 test "a separation is accepted just when the model allows it" (
   world: World,
-  rounds: [((PaperNumber, PaperNumber), [PurchaseNumber; 3], PaperNumber); 6],
+  rounds: [((PaperNumber, PaperNumber), [PurchaseNumber; 3], PaperNumber, AnyPaper?); 6],
 ) {
   var expected = world.model(), ledger = ledger_of(expected)
-  for ((paper, into), to_confirm, to_separate) in rounds {
+  for ((paper, into), to_confirm, to_separate, restated) in rounds {
     compare_union(edit ledger, edit expected, paper, into)
     for number in to_confirm {
       if try_confirm(edit ledger, "{number}") { expected.purchases[number].status = :confirmed }
     }
 
-    compare_separation(edit ledger, edit expected, to_separate)
+    compare_separation(
+      edit ledger,
+      edit expected,
+      to_separate,
+      restated.map(drawn => drawn.paper()),
+    )
     expect_sound(ledger, expected)
   }
 }
@@ -283,7 +290,8 @@ fn compare_crowd(seed: u64) -> Int {
     }
 
     if number % 80 == 69 and crowd.alias(edit rng, expected) is some(paper) {
-      compare_separation(edit ledger, edit expected, paper)
+      restated = crowd.parting_terms(edit rng, expected.papers[paper])
+      compare_separation(edit ledger, edit expected, paper, restated)
     }
   }
 

@@ -1,6 +1,7 @@
 // A proof that other buyers' orders make no difference to what a buyer is sent. Nothing calls these
 // functions.
 import ./access { Viewer }
+import ./certificate { Terms }
 import ./evidence
 import ./ledger { Move }
 import ./order { Order }
@@ -71,6 +72,7 @@ pub fn a_separation_hides_its_moves(
   buyer: Viewer,
   asked: Str,
   alias: Str,
+  terms: Terms?,
   moves: [Move],
   other_moves: [Move],
 ) -> Bool fails nothing {
@@ -79,10 +81,10 @@ pub fn a_separation_hides_its_moves(
   var one = copy state, other = copy state
 
   // allow(lost-edit): the copies are only compared.
-  one.ledger.separate(alias, moves)
+  one.ledger.separate(alias, moves, terms)
 
   // allow(lost-edit): the copies are only compared.
-  other.ledger.separate(alias, other_moves)
+  other.ledger.separate(alias, other_moves, terms)
   evidence.evidence_for(one, buyer, asked) == evidence.evidence_for(other, buyer, asked)
 }
 

@@ -56,14 +56,19 @@ pub fn Ledger.case_against_union(self, alias: Str, kept: Str, rivals: Set<Text>)
 }
 
 // If these rivals show that an alias can't be separated, returns their tally as if it were.
-pub fn Ledger.case_against_separation(self, alias: Str, rivals: Set<Text>) -> Tally? {
-  claim if result is not none { not @can_separate(alias) }
+pub fn Ledger.case_against_separation(
+  self,
+  alias: Str,
+  rivals: Set<Text>,
+  terms: Terms? = none,
+) -> Tally? {
+  claim if result is not none { not @can_separate(alias, terms) }
 
   if not rivals.all(id => @is_confirmed(id)) { return none }
-  separated = @as_if_separated(alias)
+  separated = @as_if_separated(alias, terms)
   tally = separated.tally(rivals)
   prove every other: Ledger {
-    if other.is_separated_from(self, alias) { tally.claimed <= tally.available }
+    if other.is_separated_from(self, alias, terms) { tally.claimed <= tally.available }
   } by {
     a_shortfall_is_final(separated, tally, other)
   }
@@ -86,8 +91,8 @@ pub spec fn Ledger.can_unite(self, alias: Text, kept: Text) -> Bool {
   any other: Ledger { other.is_united_from(self, alias, kept) }
 }
 
-pub spec fn Ledger.can_separate(self, alias: Text) -> Bool {
-  any other: Ledger { other.is_separated_from(self, alias) }
+pub spec fn Ledger.can_separate(self, alias: Text, terms: Terms?) -> Bool {
+  any other: Ledger { other.is_separated_from(self, alias, terms) }
 }
 
 pub spec fn Ledger.is_rearranged_from(self, before: Ledger) -> Bool {
@@ -114,10 +119,8 @@ pub spec fn Ledger.is_united_from(self, before: Ledger, alias: Text, kept: Text)
     and every id: Text { @terms(id) == before.terms(id) }
 }
 
-pub spec fn Ledger.is_separated_from(self, before: Ledger, alias: Text) -> Bool {
-  @supports_orders_of(before)
-    and @has_separation(before, alias)
-    and every id: Text { @terms(id) == before.terms(id) }
+pub spec fn Ledger.is_separated_from(self, before: Ledger, alias: Text, terms: Terms?) -> Bool {
+  @supports_orders_of(before) and @has_separation(before, alias, terms)
 }
 
 // It has the same orders and revocations, gives each confirmed one its whole weight, and overdraws

@@ -78,19 +78,19 @@ pub spec fn Ledger.has_union(self, before: Ledger, alias: Text, kept: Text) -> B
   }
 }
 
-// `alias` now stands for itself, and nothing else has changed what it stands for.
-pub spec fn Ledger.has_separation(self, before: Ledger, alias: Text) -> Bool {
+// `alias` now stands for itself, with these terms if there are any. Nothing else has changed its
+// terms or what it stands for.
+pub spec fn Ledger.has_separation(self, before: Ledger, alias: Text, terms: Terms?) -> Bool {
   every id: Text {
     @stands_for(id) == if id == alias { alias } else { before.stands_for(id) }
+      and @terms(id) == if id == alias and terms is not none { terms } else { before.terms(id) }
   }
 }
 
-// A certificate's own terms don't change as it becomes an alias, while it's one, or as it leaves.
+// A certificate's own terms don't change as it becomes an alias, or while it's one.
 pub spec fn Ledger.keeps_aliases_terms(self, before: Ledger) -> Bool {
   every id: Text {
-    if before.aliases.row(id) is not none or @aliases.row(id) is not none {
-      before.terms(id) is none or @terms(id) == before.terms(id)
-    }
+    if @aliases.row(id) is not none { before.terms(id) is none or @terms(id) == before.terms(id) }
   }
 }
 

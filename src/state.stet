@@ -5,7 +5,7 @@ import json
 import server/saved_state { Tx }
 import server/store
 import ./allocation { Share }
-import ./certificate { Label, id_for }
+import ./certificate { Label, Terms, id_for }
 import ./ledger { Ledger }
 import ./order { Citation, Order }
 import ./upload { Upload, Uploads }
@@ -90,10 +90,11 @@ pub State is saved_state.Stored {
 
       proved require after.keeps_evidence(before)
 
-      // Only a separation undoes a union. It takes out one alias, with the terms that it had.
+      // Only a separation undoes a union. It takes out one alias, and changes no other's terms.
       proved require if before.ledger.is_sound() {
-        ledger.keeps_unions(before.ledger)
-          or any alias: Text { ledger.is_separated_from(before.ledger, alias) }
+        ledger.keeps_unions(before.ledger) or any alias: Text, terms: Terms? {
+          ledger.is_separated_from(before.ledger, alias, terms)
+        }
       }
 
       proved require if before.ledger.is_sound() { ledger.keeps_aliases_terms(before.ledger) }
