@@ -59,6 +59,8 @@ If they turn out to be two certificates after all, the auditor separates them:
 as $audra /certificates/$alias/separate -X POST  # TC-I, with its own 1,000 kg and its own uploads
 ```
 
+If its terms were wrong too, the auditor sends the right ones as the body, as for a correction.
+
 ## Routes
 
 | Route | Who | What it does |
@@ -80,7 +82,7 @@ as $audra /certificates/$alias/separate -X POST  # TC-I, with its own 1,000 kg a
 | `GET /lookalikes` | auditor | The `sets` of certificates that share their numbers' `digits` or their `terms`, with the most allocated first |
 | `PUT /certificates/:id/terms` | auditor | Corrects `kilograms`, `valid_from` and `valid_until`, or answers 409 `unsupported` with the `shortfall` and the confirmed `orders` in its way |
 | `POST /certificates/:id/unite` | auditor | Makes it an alias of the certificate `into`, and returns that one with its `aliases`, or answers 409 as a correction does. An alias's id then stands for the kept one |
-| `POST /certificates/:id/separate` | auditor | Makes that alias a certificate of its own again, with the terms that it had, and returns it, or answers 409 as a correction does |
+| `POST /certificates/:id/separate` | auditor | Makes that alias a certificate of its own again, and returns it, or answers 409 as a correction does. It has the terms that it had, or those in a body like a correction's |
 | `GET /healthz` | anyone | Says that the server is up |
 
 Factories and buyers reach only their own uploads and orders, and get 404 for others. Lists are
@@ -102,8 +104,8 @@ safely, send an `idempotency-key` header.
   and terms both differ, and lists any two that happen to share either.
 - **A separation can be refused, so compare the documents before a union.** Orders that are
   confirmed meanwhile draw on the kept certificate's weight and dates. If they wouldn't fit once the
-  two are apart, the auditor has to revoke some first. The alias's own terms can't be corrected
-  until it's separated.
+  two are apart, the auditor has to revoke some first. A correction that's sent to an alias changes
+  the kept certificate, so send the alias's own terms with its separation.
 - **A file that an earlier release took under both names of a union stays with both.** Those uploads
   still go by their names, so once the two are separated, orders that cite that file can draw on
   both weights, and only the uploads' `sha256` shows it. The file is accepted again under either.
@@ -154,8 +156,8 @@ ledger tests what it proposes, and if that's wrong, the request gets 500 and not
   saved file never gets another certificate.
 - United certificates stay united until a separation, which takes out only the alias that it names
   (src/main.stet and src/audit_routes.stet).
-- A separated alias gets back the terms that it had just before it became one, and no other
-  certificate's terms change.
+- A separation with no body gives the alias the terms that it had just before it became one. With
+  or without, no other certificate's terms change.
 - An upload's record is never changed or removed. A certificate is never removed, and keeps its
   issuer and number.
 

@@ -159,15 +159,24 @@ fn unite(caller: SignedIn<Text>, request: Request, id: Str, body: http.Later<Uni
 }
 
 // Here an alias's id means the alias itself. Any other certificate is left as it is, and gets the
-// same reply.
-fn separate(caller: SignedIn<Text>, request: Request, id: Str) -> Response {
-  claim before ledger.Ledger.separate(_, alias, _, terms) { alias == id and terms is none }
+// same reply. The body may be empty, and the alias then has the terms that it had.
+fn separate(
+  caller: SignedIn<Text>,
+  request: Request,
+  id: Str,
+  body: http.Body,
+  stated: http.Later<Terms>,
+) -> Response {
+  claim before ledger.Ledger.separate(_, alias, _, terms) {
+    alias == id and (terms is none) == body.bytes.is_empty()
+  }
 
   database.write(request, caller, (state, _) => {
     auditor = access.permit(state, caller, :audit)
     _ = error.found(state.ledger.certificates.get(id))
+    terms = if body.bytes.is_empty() { none } else { some(stated.read()) }
     if state.ledger.aliases.has(id) {
-      planning.separate(edit state.ledger, id) catch Overclaimed(overclaimed) {
+      planning.separate(edit state.ledger, id, terms) catch Overclaimed(overclaimed) {
         return refusal(state, auditor, overclaimed.tally)
       }
     }

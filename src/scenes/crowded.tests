@@ -47,12 +47,16 @@ fn place(factory: TestClient, buyer: TestClient, purchase: Purchase, uploads: [T
   factory.post("/orders", order.finish()).text_at("id")
 }
 
-fn correct(auditor: TestClient, certificate: Str, paper: Paper) -> Reply {
-  terms = json.object()
+fn terms(paper: Paper) -> Text {
+  json.object()
     .put("kilograms", paper.kilograms)
     .put("valid_from", date(paper.from))
     .put("valid_until", date(paper.until))
-  auditor.put("/certificates/{certificate}/terms", terms.finish())
+    .finish()
+}
+
+fn correct(auditor: TestClient, certificate: Str, paper: Paper) -> Reply {
+  auditor.put("/certificates/{certificate}/terms", terms(paper))
 }
 
 fn position(ids: [Text], id: Text) -> Size { ids.find(id) else panic("an unknown id") }
@@ -205,9 +209,10 @@ test "the server confirms, refuses and reports a crowd's orders as the model doe
 
       if step % 40 == 19 and crowd.alias(edit rng, expected) is some(paper) {
         var separated = copy expected
-        separated.separate(paper)
+        given_terms = crowd.parting_terms(edit rng, expected.papers[paper])
+        separated.separate(paper, given_terms)
         taken = attempt(audra, separated, orders, edit rng, () => {
-          separate(audra, certificates[paper])
+          separate(audra, certificates[paper], given_terms.map(given => terms(given)) else "")
         })
 
         expected = taken else expected

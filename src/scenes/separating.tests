@@ -6,8 +6,8 @@ import ./scans {
   is_in_force, scan, scan_in, send, sets, shares,
 }
 import ./steps {
-  Cast, confirm, correct, is_refused, pdf, place, post_order, post_upload, revoke, separate, unite,
-  with_cast,
+  Cast, confirm, correct, is_refused, pdf, place, post_order, post_upload, revoke, separate, terms,
+  unite, with_cast,
 }
 
 with scenarios
@@ -153,6 +153,75 @@ test "a separation waits until no confirmed order needs the kept certificate's w
     expect revoke(audra, late).status() == 200
     expect_kept(separate(audra, alias.certificate), alias, "200.00", [])
     expect_kept(separate(audra, kept.certificate), kept, "500.00", [])
+  })
+}
+
+test "an alias that was typed wrong leaves with its true terms, and keeps its order" {
+  with_cast((Cast { audra, mill, loom, bo, .. }) => {
+    (u, v) = (scan(mill, "U-6"), scan(loom, "V-7", 1))
+    expect unite(audra, v.certificate, u.certificate).status() == 200
+    c = confirmed(loom, bo, 500, [scan_in(send(loom, "CU", "V-7", "a true scan"))])
+
+    expect_in_the_way(separate(audra, v.certificate, terms(400)), "100.00", [c])
+    expect_in_the_way(separate(audra, v.certificate, terms(1000, "2027-05-31")), "500.00", [c])
+    expect_in_the_way(separate(audra, v.certificate), "499.00", [c])
+    expect_kept(separate(audra, u.certificate), u, "500.00", [v])
+
+    separated = separate(audra, v.certificate, terms(1000))
+    expect_kept(separated, v, "500.00", [])
+    expect is_in_force(separated, "1000.00")
+    power_loss()
+    start([])
+    expect bo.get(c).text_at("order.status") == "confirmed"
+    kept = separate(audra, u.certificate)
+    expect_kept(kept, u, "0.00", [])
+    expect is_in_force(kept, "1000.00")
+
+    again = separate(audra, v.certificate, terms(2000))
+    expect again.status() == 200 and again.body == separated.body
+  })
+}
+
+test "a separation refuses a body that a correction would, after any 403 or 404" {
+  malformed = [
+    terms(0),
+    terms(10_000_001),
+    terms(5, "2026-12-31"),
+    `{"kilograms":1000}`,
+    `{}`,
+    "null",
+    " ",
+    terms(5).replace("\{", `{"into":"x",`),
+  ]
+
+  with_cast(cast => {
+    Cast { audra, mill, .. } = cast
+    (r, s, t) = unite_three(cast)
+    for body in malformed {
+      expect audra.put("/certificates/{t.certificate}/terms", body).status() == 400
+      for one in [r, t] {
+        expect separate(audra, one.certificate, body).status() == 400
+      }
+
+      expect separate(mill, r.certificate, body).status() == 403
+      expect separate(audra, "unknown", body).status() == 404
+    }
+
+    expect separate(mill, r.certificate, terms(5)).status() == 403
+    expect_kept(separate(audra, t.certificate), t, "0.00", [r, s])
+  })
+}
+
+test "of two separations at once, only the first one's terms count" {
+  with_cast(cast => {
+    (r, _, _) = unite_three(cast)
+    replies = simulate(only: [], () => {
+      tasks.map_index(2, i => separate(cast.audra, r.certificate, terms(7 + i)).body)
+    })
+
+    last = separate(cast.audra, r.certificate)
+    expect replies == [last.body, last.body]
+    expect is_in_force(last, "7.00") or is_in_force(last, "8.00")
   })
 }
 

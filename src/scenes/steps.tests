@@ -120,25 +120,30 @@ pub fn confirm(buyer: TestClient, order: Str) -> Reply { buyer.post("{order}/con
 
 pub fn revoke(auditor: TestClient, order: Str) -> Reply { auditor.post("{order}/revoke", "") }
 
+// The body of a correction or a separation.
+pub fn terms(kilograms: Int, until: Str = "2027-12-31") -> Text {
+  json.object()
+    .put("kilograms", kilograms)
+    .put("valid_from", "2027-01-01")
+    .put("valid_until", until)
+    .finish()
+}
+
 pub fn correct(
   auditor: TestClient,
   certificate: Str,
   kilograms: Int,
   until: Str = "2027-12-31",
 ) -> Reply {
-  terms = json.object()
-    .put("kilograms", kilograms)
-    .put("valid_from", "2027-01-01")
-    .put("valid_until", until)
-  auditor.put("/certificates/{certificate}/terms", terms.finish())
+  auditor.put("/certificates/{certificate}/terms", terms(kilograms, until))
 }
 
 pub fn unite(auditor: TestClient, certificate: Str, into: Str) -> Reply {
   auditor.post("/certificates/{certificate}/unite", json.object().put("into", into).finish())
 }
 
-pub fn separate(auditor: TestClient, certificate: Str) -> Reply {
-  auditor.post("/certificates/{certificate}/separate", "")
+pub fn separate(auditor: TestClient, certificate: Str, body: Str = "") -> Reply {
+  auditor.post("/certificates/{certificate}/separate", body)
 }
 
 // Follows the cursors through a client's list of orders, and returns each page's reply.
