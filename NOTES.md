@@ -23,7 +23,7 @@ None.
     can make a union final. README.md gives the exception in an earlier release's data.
 
 ## Other rules
-- Two uploads are the same certificate if their issuers and numbers have the same letters and
+- Two uploads name the same certificate if their issuers and numbers have the same letters and
   digits. Case, accents, Bengali vowel signs, spaces, punctuation and the script of the digits are
   ignored. Then, in a number but not an issuer, so are the zeros that begin a run of digits, though
   a run that's all zeros keeps one. So "TC-008" is "TC-8", and "TC-000" is "TC-0" but not "TC".

@@ -89,6 +89,21 @@ Factories and buyers reach only their own uploads and orders, and get 404 for ot
 newest first. They take `limit`, and `from` with the previous page's `next`. To retry a write
 safely, send an `idempotency-key` header.
 
+### Time limits
+
+| Route | Limit | Beyond it |
+|-|-|-|
+| `GET /overclaims`, `/lookalikes` and `/orders/:id/support` | 60 s | 504 |
+| `POST /orders/:id/confirm` | 60 s in all, and 10 s of CPU time to save its moves | 503, or 422 `over_cpu` for the second |
+| `PUT /certificates/:id/terms`, `POST /certificates/:id/unite` and `/separate` | 60 s in all, and 10 s of CPU time to find and save their moves | 503, or 422 `over_cpu` for the second |
+| `POST /join` and `/login` | 60 s | 503 |
+| `POST /uploads`, and both downloads of a document | None, but 60 s of silence from the client | 408, or the connection is closed |
+| Every other `GET` | 30 s | 504 |
+| Every other write | 30 s in all, and 1 s of CPU time to save | 503, or 422 `over_cpu` for the second |
+
+A 422 has changed nothing. After a 503, send the write again with the same `idempotency-key`. Writes
+are saved one at a time, so the others wait for a long one.
+
 ## Limits
 
 - **The first upload's terms stand until an auditor corrects them.** Nothing compares them with the
@@ -97,6 +112,9 @@ safely, send an `idempotency-key` header.
   right terms, and places a new order.
 - **Breaks between digits and Bengali vowel signs don't tell certificates apart.** "1-23" and "12-3"
   are one number, and "তুলা" and "তেল" are one issuer. That's no union, so nobody can separate them.
+- **Zeros after a break between digits do.** "TC-2027-008" and "TC-2027-8" are two certificates,
+  though "TC-008" is "TC-8".
+- **Some marks count as letters,** so "Łódź" and "Lodz" are two issuers.
 - **Look-alike letters, an issuer's other name or a mistyped number make another certificate.** A
   fresh scan counts again under a Cyrillic "ТС", or under "CU" and "Control Union". Until an auditor
   unites the two, a file that went in under a wrong number is refused under the right one.
@@ -114,6 +132,8 @@ safely, send an `idempotency-key` header.
   though not who, or in how many orders.
 - **An auditor has to check who is behind a name before giving it a role.** Anyone can sign up, with
   a name that looks like another's.
+- **After a crash, a data file that's been cut short is taken as whole.** So copy the data only after
+  a clean stop.
 
 ## How sure each rule is
 
@@ -201,14 +221,18 @@ separate certificates, and change roles and terms.
 - That a buyer's pages, cursors and refusals, and their replies to a confirmation or a withdrawal,
   tell them nothing of other orders but whether their own fits. That does put a bound on the others'
   total. How long a reply takes is neither proved nor tested.
-- That the flow is quick, on 288 shapes of 20,000 orders. Some other shape could still be slow.
+- That the flow is quick, on about 380 shapes of 10,000 to 30,000 orders. Some other shape could
+  still be slow.
+- That a large reply is sent. It's proved only that an auditor's is encoded where it may take long
+  (src/audit_routes.stet).
 - Requests at the same time, crashes and disk faults.
 
 With 100,000 orders that all cite the same certificates, most requests took at most 0.6 s at 3
 citations each, and 1.2 s at 50, when the server peaked at 1 GB. A refused correction that named
 them all took 1.5 s, or 4.5 s for 300,000, and other writes wait for it. On chains of 100,000
-certificates, the flow took up to 5 s. The auditors' report took 18 s for 700,000 orders of 50
-citations. It gets 504 after a minute, and 503 or 507 if the server hasn't the memory for it.
+certificates, the flow took up to 5 s, and a confirmation that moved 99,000 orders of 50 citations
+took 6 s. The auditors' report took 18 s for 700,000 orders of 50 citations, and 15 s for a reply of
+1.5 GB, when the server peaked at 5 GB. It gets 503 or 507 if the server hasn't the memory for it.
 
 A union rewrites the shares of every confirmed order that draws on the alias, and other writes wait
 for it. That took 2 s for 100,000 orders of 50 citations, and 9 s for 800,000 of one. At 900,000 it
@@ -216,5 +240,8 @@ ran out of time, got 422 and changed nothing. `/lookalikes` took 0.6 s for 100,0
 
 A separation reads every confirmed order that draws on the kept certificate, and rewrites those that
 cite it only through the alias. Other writes wait for that too. It took 2 s to move 100,000 orders
-of 50 citations, and 8 s for 700,000 of one, or under 1 s if none had to move. It has the same time
-limit as a union.
+of 50 citations, and 8 s for 700,000 of one, or under 1 s if none had to move.
+
+The scripts in slow/ try the 99,000 orders and the 1.5 GB report. They take minutes, so
+`stet test --scripts` leaves them out. Build one with `stet build`, and run it as test/driver.stet
+says.
