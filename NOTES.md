@@ -81,8 +81,8 @@ None.
   one share of the kept one, and while pending is held if either upload falls short.
 - A separation makes an alias a certificate of its own again, with its id, issuer and number. It has
   the terms in the request's body, or with no body, those that were in force for it just before it
-  became an alias. A refusal is worked out under those terms, and saves none of them. Only that alias
-  leaves, so any that it brought along stay with the kept one.
+  became an alias. A refusal is worked out under those terms, and saves none of them. Only that
+  alias leaves, so any that it brought along stay with the kept one.
 - A separation's body gets 400 if a correction would refuse it as malformed, even `{}`, but only
   after any 403 or 404. Otherwise, separating a certificate that isn't an alias changes nothing, and
   gets 200, whatever terms are sent.

@@ -132,8 +132,8 @@ are saved one at a time, so the others wait for a long one.
   though not who, or in how many orders.
 - **An auditor has to check who is behind a name before giving it a role.** Anyone can sign up, with
   a name that looks like another's.
-- **After a crash, a data file that's been cut short is taken as whole.** So copy the data only after
-  a clean stop.
+- **After a crash, a data file that's been cut short is taken as whole.** So copy the data only
+  after a clean stop.
 
 ## How sure each rule is
 
@@ -194,9 +194,8 @@ ledger tests what it proposes, and if that's wrong, the request gets 500 and not
   or a separation shows in the evidence, but not how it rearranged the orders. A correction shows
   too, and this proof doesn't cover it.
 - A buyer's list has all of their own orders and no others, and says no more of each than its
-  evidence does. Cutting it into pages is only tested.
-
-**Checked as each change is saved** (src/state.stet): an order cites only its factory's uploads, only
+  evidence does. Cutting it into pages is only tested.  **Checked as each change is saved**
+  (src/state.stet): an order cites only its factory's uploads, only
 its parties withdraw it, only its buyer confirms it, and only auditors revoke orders, unite or
 separate certificates, and change roles and terms.
 
