@@ -4,95 +4,72 @@
 None.
 
 ## Rules that must always hold
+`State.rules`, in src/state.stet, refers to these by number. README.md explains the words.
 1. A certificate's allocated kilograms never exceed its weight, however often it is uploaded.
 2. A confirmed order stays confirmed and fully supported, however allocations are rearranged, unless
-   an auditor revokes that very order. A revoked order never holds cotton again.
+   an auditor revokes that very order. A revoked order never has cotton again.
 3. Buyers never learn the names or quantities of other buyers' orders.
 4. An order is supported only by certificates that it cites and that are valid on its date.
-5. A confirmation is refused for lack of cotton only if no rearrangement could support it.
+5. A confirmation, a correction, a union or a separation is refused for lack of cotton only if no
+   arrangement of the confirmed orders would allow it.
 6. Auditors see every group of orders that claims more than exists, and no group that doesn't.
 7. Evidence that was accepted is never changed or lost.
 8. No order becomes confirmed while it's held.
-9. United certificates stay united, and count once, until an auditor separates that very alias. All
-   the orders that cite any of them are together allocated no more of them than the kept one's
-   weight, whatever is uploaded or united later.
-10. A union changes no order's status, leaves every confirmed order fully supported, and loses no
-    evidence. It's refused for lack of cotton only if no arrangement would do.
-11. A separation changes no other certificate's terms, and loses no evidence.
-12. Orders that cite one file compete for one weight, whatever is united or separated, and no upload
-    can make a union final. README.md gives the exception in an earlier release's data.
+9. A certificate counts once. Orders that cite one file compete for one weight, but for README.md's
+   exception in old data. So do orders that cite united certificates, until an auditor separates
+   that very alias, and no upload can make a union final. A union or a separation changes no
+   order's status, and no terms but the alias's.
 
 ## Other rules
+### Uploads
 - Two uploads name the same certificate if their issuers and numbers have the same letters and
-  digits. Case, accents, Bengali vowel signs, spaces, punctuation and the script of the digits are
-  ignored. Then, in a number but not an issuer, so are the zeros that begin a run of digits, though
-  a run that's all zeros keeps one. So "TC-008" is "TC-8", and "TC-000" is "TC-0" but not "TC".
-- If an earlier release saved two spellings as two certificates, each keeps its weight and its
-  orders until they're united. Every new file joins the same one of them, which is an alias if
-  either is, and a file that's saved as one stays with it. An upload stays with the one that it
-  joined if that's separated.
-- A file that's been uploaded is accepted again only under the name of a certificate that it's
-  already saved as, or of one that's now united with such a one. Under any other, it gets 409
-  `document_reused`. The upload belongs to the certificate that the file is saved as, and keeps the
-  issuer, number and terms that it stated. A new file belongs to the one that it names.
-- If an earlier release saved a file as several certificates, a new upload of it belongs to the one
-  that it names, or else to the kept one, or else to the alias with the lowest id, among those.
-- An upload is disputed while its weight or dates differ from those in force. One that states more
-  holds no order.
-- Any factory may upload any certificate, and all who cite it share its one weight.
-- Files aren't read or redacted. A buyer gets only the copies that the factory cited for their
-  order, and what's in them is up to the factory.
-- A weight is from 0.01 to 10,000,000 kg, with at most two decimal places.
-- An issuer, a number and an order's name have at most 200 bytes, and a document at most 10 MB.
-- An order cites 1 to 50 uploads, each of a different certificate, or it gets 400. United
-  certificates are one.
+  digits, ignoring case, accents, spaces, punctuation and the script of the digits. A number, but
+  not an issuer, also loses the zeros that begin a run of digits, though a run that's all zeros
+  keeps one. So "TC-000" is "TC-0" but not "TC".
+- A new file belongs to the certificate that it names, even an alias. A saved file stays with its
+  own, and gets 409 `document_reused` unless it names that one or one that's united with it.
+- An earlier release may have saved one name, or one file, as several certificates. Every new file
+  under that name joins the same one of them, which is an alias if any is. Of the certificates that
+  a file is saved as, a new upload of it belongs to the one that it names, or else to the kept one
+  of that union, or else to its alias with the lowest id.
+- An upload is disputed while its weight or dates differ from those in force, either way.
+- Files aren't redacted. A buyer gets only the copies that the factory cited for their order.
+
+### Orders
+- An order cites 1 to 50 uploads, each of a different certificate, or it gets 400. It can't be
+  edited, and withdrawing it deletes it.
 - An order is eligible for a certificate that it cites if its date is within the dates in force,
   both ends included. Today's date plays no part. It may cite others, but gets nothing from them.
-- An order can't be edited. Withdraw it, which deletes it, and place another.
-- A pending order is held while any certificate that it's eligible for is cited through an upload
-  that states a smaller weight than is in force, or dates that leave out the order's date.
-  Confirming it gets 409 `disputed`, whether or not there's cotton for it, and its `supportable` is
-  0. It counts in the groups, and can be withdrawn. A confirmed order is never held.
-- A pending order reserves nothing, but counts in the auditors' groups. Its factory is told the most
-  that it could get, and so what's left of its certificates.
+- Only a pending order is held, and only by an upload of a certificate that it's eligible for.
+  Confirming it gets 409 `disputed`, whether or not there's cotton for it.
+- A pending order reserves nothing, but counts in the auditors' groups, even if it's held.
+- A revoked order has no shares, a `supportable` of 0 and no group, but stays in the lists.
+  Withdrawing it gets 409 `revoked`, and revoking it again gets the same 200.
+
+### Auditing
 - A group leaves out an order that its other certificates could support. An order that's eligible
   for no certificate is a group by itself.
-- A correction that would leave a confirmed order short changes nothing, even if it's true. Its 409
-  has the `shortfall` and the `orders`, newest first, of all the groups that there would be under
-  its terms if only confirmed orders counted. A union or a separation is refused in the same way,
-  and only if no arrangement would do.
+- A correction, a union or a separation that would leave a confirmed order short changes nothing,
+  even if it's true. Its 409 has the `shortfall` and the `orders`, newest first, of all the groups
+  that there would be after it if only confirmed orders counted.
+- United certificates are one in every rule, reply and request, with the kept one's id and terms.
+  Only a separation's path takes an alias's id to mean the alias itself. An order that already cited
+  two of them has both documents and at most one share, and either upload can hold it.
+- A certificate that becomes an alias brings its own aliases along, and they stay behind if it's
+  separated. The uploads that belong to it leave with it, even those made during the union, and
+  orders go with their uploads.
+- Uniting two that are already one, or separating one that isn't an alias, changes nothing and gets
+  200. A union's `into` that's unknown or missing gets 400, and so does a separation's body that a
+  correction would refuse as malformed, even `{}`. Both come after any 403 or 404.
 - `/lookalikes` has a set for each value that two or more certificates share. For `terms`, that's
   the weight and both dates in force. For `digits`, it's the number as it's compared above, less its
   letters, whatever the issuer. So "A1-B02" matches "12", "0A7" doesn't match "7", and a number with
-  no digits matches nothing. A set holds or refuses nothing.
-- Sets with the most `allocated` in total come first, and a set's certificates go by id. A kept
-  certificate also matches by its aliases' numbers, and is in a set once. An alias is never listed.
-- A union keeps the `into` certificate's id, issuer, number and terms. The other becomes its alias,
-  along with any aliases of its own, and their weights and dates no longer count. Uniting two that
-  are already one changes nothing, and gets 200.
-- An alias's id stands for the kept certificate in `into`, in the uploads' filter and in any path
-  but a separation's. An unknown `:id` gets 404, and after that an unknown or missing `into` gets
-  400.
-- Uploads, evidence, shares and groups give the kept certificate's id and terms, and disputes,
-  eligibility and holds go by those terms. An upload keeps its own issuer, number, stated terms,
-  `is_repeat` and file, down to the file's name. A new one under any spelling of an alias is a
-  repeat of the kept certificate.
-- An order that cited two certificates before they were united keeps both documents. It has at most
-  one share of the kept one, and while pending is held if either upload falls short.
-- A separation makes an alias a certificate of its own again, with its id, issuer and number. It has
-  the terms in the request's body, or with no body, those that were in force for it just before it
-  became an alias. A refusal is worked out under those terms, and saves none of them. Only that
-  alias leaves, so any that it brought along stay with the kept one.
-- A separation's body gets 400 if a correction would refuse it as malformed, even `{}`, but only
-  after any 403 or 404. Otherwise, separating a certificate that isn't an alias changes nothing, and
-  gets 200, whatever terms are sent.
-- After a separation, each upload goes with the certificate that it belongs to, even if it was made
-  during the union, and keeps its `is_repeat`. An order goes with its uploads, and keeps its status,
-  though confirmed orders' shares may move. The two can be united again.
-- A revoked order has no shares, a `supportable` of 0 and no group. It stays in the lists, keeps its
-  evidence and counts toward its factory's quota. Confirming or withdrawing it gets 409 `revoked`,
-  and revoking it again gets the same 200.
-- A factory may have 100,000 orders, 100,000 uploads and 10 GiB of documents.
+  no digits matches nothing. An alias's number counts for the kept certificate. A set lists each of
+  its certificates once, by id.
+
+### Members and sizes
 - An auditor can't change their own role. A member whose role is taken away sees nothing, and their
-  uploads and orders stay.
-- Accounts can't be deleted or renamed, and a name can't have an @.
+  uploads and orders stay. Accounts can't be deleted or renamed, and a name can't have an @.
+- A weight is from 0.01 to 10,000,000 kg, with at most two decimal places. An issuer, a number and
+  an order's name have at most 200 bytes, and a document at most 10 MB.
+- A factory may have 100,000 orders, counting revoked ones, 100,000 uploads and 10 GiB of documents.
