@@ -6,7 +6,10 @@ import ../certificate { Kilograms }
 import ../crowd
 import ../model { Model, Paper, Purchase }
 import ../plain_flow
-import ./steps { Cast, confirm, is_refused, pdf, post_upload, revoke, separate, unite, with_cast }
+import ./steps {
+  Cast, SentId, confirm, ids_at, is_refused, pdf, post_upload, revoke, separate, shares, unite,
+  with_cast,
+}
 
 with scenarios
 
@@ -61,27 +64,23 @@ fn correct(auditor: TestClient, certificate: Str, paper: Paper) -> Reply {
 
 fn position(ids: [Text], id: Text) -> Size { ids.find(id) else panic("an unknown id") }
 
-data SentShare is json.Json { certificate: Text, kilograms: Kilograms }
-
 // Adds up the shares that the server shows.
 fn expect_supported(auditor: TestClient, model: Model, certificates: [Text], orders: [Text]) {
   var left = model.papers.map(paper => paper.kilograms)
   for number, purchase in model.purchases {
     support = auditor.get("/orders/{orders[number]}/support")
-    shares = json.decode<List<SentShare>>(support.json_at("shares"))
+    given = shares(auditor, "/orders/{orders[number]}")
     expect support.text_at("status") == purchase.status.name
-    expect shares.sum(share => share.kilograms)
+    expect given.sum(share => share.kilograms)
       == if model.is_confirmed(number) { purchase.kilograms } else { 0 }
     if model.is_revoked(number) { expect support.json_at("supportable") == "0.00" }
-    for share in shares {
+    for share in given {
       paper = position(certificates, share.certificate)
       left[paper] -= share.kilograms
       expect model.is_eligible(number, paper) and left[paper] >= 0
     }
   }
 }
-
-data SentId is json.Json { id: Text }
 
 data SentGroup is json.Json {
   claimed: Kilograms,
@@ -115,8 +114,7 @@ fn is_taken(reply: Reply, hoped: Model, orders: [Text]) -> Bool {
   }
 
   expect is_refused(reply, 409, "unsupported") and reply.json_at("shortfall") == "{shortfall}"
-  named = json.decode<List<SentId>>(reply.json_at("orders"))
-  expect named.map(order => position(orders, order.id)).sorted()
+  expect ids_at(reply, "orders").map(id => position(orders, id)).sorted()
     == plain_flow.confirmed_overclaimers(hoped)
   false
 }

@@ -2,16 +2,14 @@ import json
 import tasks
 import server/scenarios { Reply, power_loss, start, wait }
 import ./steps {
-  Cast, confirm, correct, is_refused, pdf, place, revoke, upload, uploaded, with_cast,
+  Cast, confirm, correct, ids_at, is_refused, pdf, place, revoke, upload, uploaded, with_cast,
 }
 
 with scenarios
 
-data SentId is json.Json { id: Text }
-
 // The paths of the orders that a refused correction names.
 fn in_the_way(refusal: Reply) -> Set<Text> {
-  Set.of(json.decode<List<SentId>>(refusal.json_at("orders")).map(order => "/orders/{order.id}"))
+  Set.of(ids_at(refusal, "orders").map(id => "/orders/{id}"))
 }
 
 test "an auditor revokes orders until a certificate's true weight can be recorded" {

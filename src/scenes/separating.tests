@@ -1,13 +1,10 @@
 import json
 import tasks
 import server/scenarios { power_loss, start, wait }
-import ./scans {
-  Scan, SentSet, SentShare, by_id, confirmed, expect_in_the_way, expect_kept, ids_at, is_repeat_of,
-  is_in_force, scan, scan_in, send, sets, shares,
-}
 import ./steps {
-  Cast, confirm, correct, is_refused, pdf, place, post_order, post_upload, revoke, separate, terms,
-  unite, with_cast,
+  Cast, Scan, SentSet, SentShare, by_id, confirm, confirmed, correct, expect_in_the_way,
+  expect_kept, ids_at, is_in_force, is_refused, is_repeat_of, pdf, place, post_order, post_upload,
+  revoke, scan, scan_in, send, separate, sets, shares, terms, unite, with_cast,
 }
 
 with scenarios

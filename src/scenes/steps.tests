@@ -1,7 +1,8 @@
-// Steps that the scenario tests share. They run the real server on a simulated network, disk and
-// clock.
+// The helpers that the scenes share: a server and its members, their requests, and ways to read the
+// replies. A scene runs the real server on a simulated network, disk and clock.
 import json
-import server/scenarios { Reply, TestClient, anonymous, as_user }
+import server/scenarios { Reply, TestClient, anonymous, as_user, wait }
+import ../certificate { Kilograms }
 import ../main
 
 // Starts a server whose first auditor is Audra.
@@ -32,52 +33,6 @@ pub fn admit(auditor: TestClient, name: Str, role: Str) -> TestClient {
   client = sign_up(name)
   expect set_role(auditor, name, role).status() == 204
   client
-}
-
-pub fn is_refused(reply: Reply, status: Int, code: Str) -> Bool {
-  reply.status() == status and reply.text_at("error") == code
-}
-
-pub const all_year = "valid_from=2027-01-01&valid_until=2027-12-31"
-
-pub fn pdf(text: Str) -> Text { "%PDF-1.7\n{text}\n%%EOF\n" }
-
-pub fn post_upload(factory: TestClient, query: Str, document: Str) -> Reply {
-  factory.call_with_bytes("POST", "/uploads?{query}", document)
-}
-
-// Uploads the factory's own scan of a certificate that's valid for all of 2027.
-pub fn upload(factory: TestClient, number: Str, kilograms: Int) -> Reply {
-  query = "issuer=CU&number={number}&kilograms={kilograms}&{all_year}"
-  post_upload(factory, query, pdf("{factory.name}'s scan of {number}"))
-}
-
-// Like `upload`, but returns the upload's id.
-pub fn uploaded(factory: TestClient, number: Str, kilograms: Int) -> Text {
-  upload(factory, number, kilograms).text_at("id")
-}
-
-pub fn post_order(
-  factory: TestClient,
-  buyer: Str,
-  kilograms: Int,
-  uploads: [Text],
-  date: Str = "2027-06-01",
-) -> Reply {
-  order =
-    json.object().put("buyer", buyer).put("name", "shirts for {buyer}").put("kilograms", kilograms)
-  factory.post("/orders", order.put("date", date).put("uploads", uploads).finish())
-}
-
-// Places an order, and returns its path.
-pub fn place(
-  factory: TestClient,
-  buyer: TestClient,
-  kilograms: Int,
-  uploads: [Text],
-  date: Str = "2027-06-01",
-) -> Text {
-  "/orders/{post_order(factory, buyer.name, kilograms, uploads, date).text_at("id")}"
 }
 
 // An auditor, two factories and two buyers.
@@ -116,7 +71,80 @@ pub fn with_saved_data(saved: [(Str, [u8])], scene: fn(TestClient, TestClient, T
   })
 }
 
+pub const all_year = "valid_from=2027-01-01&valid_until=2027-12-31"
+
+pub fn pdf(text: Str) -> Text { "%PDF-1.7\n{text}\n%%EOF\n" }
+
+pub fn post_upload(factory: TestClient, query: Str, document: Str) -> Reply {
+  factory.call_with_bytes("POST", "/uploads?{query}", document)
+}
+
+// Uploads the factory's own scan of a certificate that's valid for all of 2027.
+pub fn upload(factory: TestClient, number: Str, kilograms: Int) -> Reply {
+  query = "issuer=CU&number={number}&kilograms={kilograms}&{all_year}"
+  post_upload(factory, query, pdf("{factory.name}'s scan of {number}"))
+}
+
+// Like `upload`, but returns the upload's id.
+pub fn uploaded(factory: TestClient, number: Str, kilograms: Int) -> Text {
+  upload(factory, number, kilograms).text_at("id")
+}
+
+// An upload's id, and its certificate's as it was then.
+pub data Scan { upload: Text, certificate: Text }
+
+pub fn scan_in(reply: Reply) -> Scan {
+  Scan { upload: reply.text_at("id"), certificate: reply.text_at("certificate") }
+}
+
+pub fn scan(factory: TestClient, number: Str, kilograms: Int = 1000) -> Scan {
+  scan_in(upload(factory, number, kilograms))
+}
+
+// Sends a file as a certificate for all of 2027.
+pub fn send(
+  factory: TestClient,
+  issuer: Str,
+  number: Str,
+  file: Str,
+  kilograms: Int = 1000,
+) -> Reply {
+  labels = "issuer={issuer.percent_encode()}&number={number.percent_encode()}"
+  post_upload(factory, "{labels}&kilograms={kilograms}&{all_year}", pdf(file))
+}
+
+pub fn post_order(
+  factory: TestClient,
+  buyer: Str,
+  kilograms: Int,
+  uploads: [Text],
+  date: Str = "2027-06-01",
+) -> Reply {
+  order =
+    json.object().put("buyer", buyer).put("name", "shirts for {buyer}").put("kilograms", kilograms)
+  factory.post("/orders", order.put("date", date).put("uploads", uploads).finish())
+}
+
+// Places an order, and returns its path.
+pub fn place(
+  factory: TestClient,
+  buyer: TestClient,
+  kilograms: Int,
+  uploads: [Text],
+  date: Str = "2027-06-01",
+) -> Text {
+  "/orders/{post_order(factory, buyer.name, kilograms, uploads, date).text_at("id")}"
+}
+
 pub fn confirm(buyer: TestClient, order: Str) -> Reply { buyer.post("{order}/confirm", "") }
+
+// Places and confirms an order, a second after the last one, and returns its path.
+pub fn confirmed(factory: TestClient, buyer: TestClient, kilograms: Int, scans: [Scan]) -> Text {
+  wait(1s)
+  order = place(factory, buyer, kilograms, scans.map(cited => cited.upload))
+  expect confirm(buyer, order).status() == 200
+  order
+}
 
 pub fn revoke(auditor: TestClient, order: Str) -> Reply { auditor.post("{order}/revoke", "") }
 
@@ -155,4 +183,48 @@ pub fn pages(client: TestClient, limit: Int) -> List<Reply> {
     if reply.json_at("next") == "null" { return replies }
     from = reply.text_at("next")
   }
+}
+
+pub fn is_refused(reply: Reply, status: Int, code: Str) -> Bool {
+  reply.status() == status and reply.text_at("error") == code
+}
+
+pub data SentId is json.Json { id: Text }
+pub data SentShare is json.Json { certificate: Text, kilograms: Kilograms }
+pub data SentSet is json.Json { reason: Text, certificates: List<SentId> }
+
+pub fn sets(auditor: TestClient) -> List<SentSet> {
+  json.decode<List<SentSet>>(auditor.get("/lookalikes").json_at("sets"))
+}
+
+pub fn shares(reader: TestClient, order: Str) -> List<SentShare> {
+  json.decode<List<SentShare>>(reader.get("{order}/support").json_at("shares"))
+}
+
+pub fn is_in_force(reply: Reply, kilograms: Str) -> Bool {
+  reply.json_at("in_force.kilograms") == kilograms
+}
+
+pub fn by_id(scans: [Scan]) -> List<SentId> {
+  scans.map(one => one.certificate).sorted().map(id => SentId { id })
+}
+
+// Expects a refusal that names these orders, in this order.
+pub fn expect_in_the_way(reply: Reply, shortfall: Str, orders: [Text]) {
+  expect is_refused(reply, 409, "unsupported") and reply.json_at("shortfall") == shortfall
+  expect ids_at(reply, "orders").map(id => "/orders/{id}") == orders
+}
+
+pub fn ids_at(reply: Reply, path: Str) -> List<Text> {
+  json.decode<List<SentId>>(reply.json_at(path)).map(item => item.id)
+}
+
+pub fn expect_kept(reply: Reply, kept: Scan, allocated: Str, aliases: [Scan]) {
+  expect reply.status() == 200 and reply.text_at("id") == kept.certificate
+  expect reply.json_at("allocated") == allocated
+  expect ids_at(reply, "aliases") == aliases.map(alias => alias.certificate).sorted()
+}
+
+pub fn is_repeat_of(reply: Reply, kept: Scan) -> Bool {
+  reply.json_at("is_repeat") == "true" and reply.text_at("certificate") == kept.certificate
 }

@@ -1,13 +1,10 @@
 import json
 import tasks
 import server/scenarios { power_loss, start }
-import ./scans {
-  Scan, SentSet, SentShare, by_id, confirmed, expect_in_the_way, expect_kept, ids_at, is_repeat_of,
-  scan, scan_in, send, sets,
-}
 import ./steps {
-  Cast, confirm, correct, is_refused, pdf, place, post_order, post_upload, revoke, unite, upload,
-  with_cast,
+  Cast, Scan, SentSet, by_id, confirm, confirmed, correct, expect_in_the_way, expect_kept, ids_at,
+  is_refused, is_repeat_of, pdf, place, post_order, post_upload, revoke, scan, scan_in, send, sets,
+  shares, unite, upload, with_cast,
 }
 
 with scenarios
@@ -129,9 +126,9 @@ test "an order that cites both keeps both documents, and draws on one weight" {
     (t, u, v) = (scan(mill, "TC-20", 500), scan(mill, "TC-21", 500), scan(mill, "TC-22", 400))
     d = confirmed(mill, bo, 800, [t, u, v])
     expect unite(audra, u.certificate, t.certificate).status() == 200
-    shares = json.decode<List<SentShare>>(mill.get("{d}/support").json_at("shares"))
-    expect shares.map(share => share.certificate) == [t.certificate, v.certificate]
-    expect shares.sum(share => share.kilograms) == 800
+    given = shares(mill, d)
+    expect given.map(share => share.certificate) == [t.certificate, v.certificate]
+    expect given.sum(share => share.kilograms) == 800
 
     evidence = bo.get(d)
     expect ids_at(evidence, "certificates") == [t.certificate, t.certificate, v.certificate]

@@ -1,13 +1,11 @@
 import tasks
 import server/scenarios { kill, start, wait }
-import ./steps { admit, all_year, is_refused, log_in, pdf, post_upload, upload, with_server }
+import ./steps { Cast, all_year, is_refused, pdf, post_upload, upload, with_cast }
 
 with scenarios
 
 test "repeated uploads are one certificate, and the first one's terms stand" {
-  with_server(() => {
-    audra = log_in("audra")
-    (mill, loom) = (admit(audra, "mill", "factory"), admit(audra, "loom", "factory"))
+  with_cast((Cast { mill, loom, .. }) => {
     first = upload(mill, "TC-1", 1000)
     expect first.status() == 201 and first.json_at("is_repeat") == "false"
 
@@ -26,8 +24,7 @@ test "repeated uploads are one certificate, and the first one's terms stand" {
 }
 
 test "of two first uploads at once, only one sets the terms" {
-  with_server(() => {
-    mill = admit(log_in("audra"), "mill", "factory")
+  with_cast((Cast { mill, .. }) => {
     replies = simulate(only: [], () => tasks.map_index(2, i => upload(mill, "TC-1", 1000 + i)))
     expect replies.count(reply => reply.json_at("is_repeat") == "false") == 1
     expect replies[0].json_at("in_force") == replies[1].json_at("in_force")
@@ -35,8 +32,7 @@ test "of two first uploads at once, only one sets the terms" {
 }
 
 test "a file can't be passed off as a second certificate" {
-  with_server(() => {
-    mill = admit(log_in("audra"), "mill", "factory")
+  with_cast((Cast { mill, .. }) => {
     expect post_upload(mill, "issuer=CU&number=1&kilograms=5&{all_year}", pdf("a")).status() == 201
     relabeled = post_upload(mill, "issuer=CU&number=2&kilograms=5&{all_year}", pdf("a"))
     expect is_refused(relabeled, 409, "document_reused")
@@ -45,9 +41,8 @@ test "a file can't be passed off as a second certificate" {
 }
 
 test "of two factories that give one file different numbers at once, one is refused for good" {
-  with_server(() => {
-    audra = log_in("audra")
-    factories = [admit(audra, "mill", "factory"), admit(audra, "loom", "factory")]
+  with_cast((Cast { mill, loom, .. }) => {
+    factories = [mill, loom]
     queries = [0, 1].map(number => "issuer=CU&number={number}&kilograms=5&{all_year}")
     statuses = simulate(only: [], () => {
       tasks.map_index(2, i => post_upload(factories[i], queries[i], pdf("a")).status())
@@ -64,9 +59,7 @@ test "of two factories that give one file different numbers at once, one is refu
 }
 
 test "an upload needs a factory, a document and sensible terms" {
-  with_server(() => {
-    audra = log_in("audra")
-    (mill, bo) = (admit(audra, "mill", "factory"), admit(audra, "bo", "buyer"))
+  with_cast((Cast { audra, mill, bo, .. }) => {
     expect upload(bo, "1", 5).status() == 403 and upload(audra, "1", 5).status() == 403
     expect post_upload(mill, "issuer=CU&number=1&kilograms=5&{all_year}", "<html>").status() == 415
 
@@ -86,17 +79,14 @@ test "an upload needs a factory, a document and sensible terms" {
 }
 
 test "a document of over 10 MB is refused" {
-  with_server(() => {
-    mill = admit(log_in("audra"), "mill", "factory")
+  with_cast((Cast { mill, .. }) => {
     document = pdf("").pad_end(10_000_001, '.')
     expect post_upload(mill, "issuer=CU&number=1&kilograms=5&{all_year}", document).status() == 413
   })
 }
 
 test "a factory sees its own uploads, and an auditor finds the repeats and disputes among all" {
-  with_server(() => {
-    audra = log_in("audra")
-    (mill, loom) = (admit(audra, "mill", "factory"), admit(audra, "loom", "factory"))
+  with_cast((Cast { audra, mill, loom, bo, .. }) => {
     certificate = upload(mill, "TC-1", 1000).text_at("certificate")
     inflated = upload(loom, "TC-1", 9000).text_at("id")
     wait(1s)
@@ -120,6 +110,6 @@ test "a factory sees its own uploads, and an auditor finds the repeats and dispu
     }
 
     expect mill.get(document).status() == 404
-    expect admit(audra, "bo", "buyer").get(document).status() == 403
+    expect bo.get(document).status() == 403
   })
 }

@@ -1,6 +1,5 @@
 import server/scenarios
-import ./scans { SentShare, ids_at, send, shares }
-import ./steps { is_refused, pdf, with_saved_data }
+import ./steps { SentShare, ids_at, is_refused, pdf, send, shares, with_saved_data }
 
 with scenarios
 

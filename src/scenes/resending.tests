@@ -1,10 +1,9 @@
 // A file counts for one certificate, whatever names it's sent under.
 import server/scenarios { kill, start, wait }
-import ./scans {
-  SentShare, confirmed, expect_in_the_way, expect_kept, is_in_force, is_repeat_of, scan, scan_in,
-  send, shares,
+import ./steps {
+  Cast, SentShare, confirm, confirmed, expect_in_the_way, expect_kept, is_in_force, is_refused,
+  is_repeat_of, place, post_order, revoke, scan, scan_in, send, separate, shares, unite, with_cast,
 }
-import ./steps { Cast, confirm, is_refused, place, post_order, revoke, separate, unite, with_cast }
 
 with scenarios
 
