@@ -1,8 +1,6 @@
 import tasks
 import server/scenarios { wait }
-import ./steps {
-  Cast, confirm, correct, is_refused, place, post_order, upload, uploaded, with_cast,
-}
+import ./steps { Cast, confirm, correct, is_refused, place, post_order, upload, with_cast }
 
 with scenarios
 
@@ -10,8 +8,8 @@ test "an auditor sees one ton behind ten tons of shirts" {
   with_cast((Cast { audra, mill, loom, bo, cy }) => {
     expect audra.get("/overclaims").body == `{"shortfall":0.00,"groups":[]}`
     for _ in 0..5 {
-      _ = confirm(bo, place(mill, bo, 1000, [uploaded(mill, "TC-1", 1000)]))
-      _ = confirm(cy, place(loom, cy, 1000, [uploaded(loom, "tc1", 1000)]))
+      _ = confirm(bo, place(mill, bo, 1000, [upload(mill, "TC-1", 1000)]))
+      _ = confirm(cy, place(loom, cy, 1000, [upload(loom, "tc1", 1000)]))
     }
 
     report = audra.get("/overclaims")
@@ -26,7 +24,7 @@ test "an auditor sees one ton behind ten tons of shirts" {
 
 test "a group has just the orders that compete, and goes when one is withdrawn" {
   with_cast((Cast { audra, mill, bo, cy, .. }) => {
-    (a, b, c) = (uploaded(mill, "A", 100), uploaded(mill, "B", 100), uploaded(mill, "C", 1000))
+    (a, b, c) = (upload(mill, "A", 100), upload(mill, "B", 100), upload(mill, "C", 1000))
     (first, _) = (place(mill, bo, 150, [a, b]), place(mill, bo, 60, [b]))
     _ = place(mill, cy, 900, [a, c])  // C alone is enough for this one.
     _ = post_order(mill, "cy", 7, [c], "2028-01-01")
@@ -46,8 +44,8 @@ test "a group has just the orders that compete, and goes when one is withdrawn" 
 test "an auditor corrects an inflated certificate, as far as confirmed orders allow" {
   with_cast((Cast { audra, mill, bo, .. }) => {
     inflated = upload(mill, "A", 10_000)
-    id = inflated.text_at("certificate")
-    order = place(mill, bo, 1500, [inflated.text_at("id"), uploaded(mill, "B", 500)])
+    id = inflated.certificate
+    order = place(mill, bo, 1500, [inflated, upload(mill, "B", 500)])
     expect confirm(bo, order).status() == 200
 
     expect correct(mill, id, 20_000).status() == 403
@@ -60,14 +58,14 @@ test "an auditor corrects an inflated certificate, as far as confirmed orders al
     expect correct(audra, id, 1000).json_at("allocated") == "1000.00"
     expect mill.get("{order}/support").json_at("shares.1.kilograms") == "500.00"
     expect bo.get(order).json_at("certificates.0.in_force.kilograms") == "1000.00"
-    expect audra.get("/uploads?disputed=true").text_at("items.0.id") == inflated.text_at("id")
+    expect audra.get("/uploads?disputed=true").text_at("items.0.id") == inflated.id
   })
 }
 
 test "a refused correction names the confirmed orders that are in its way" {
   with_cast((Cast { audra, mill, bo, cy, .. }) => {
     inflated = upload(mill, "TC-1", 10_000)
-    cited = [inflated.text_at("id")]
+    cited = [inflated]
     for (buyer, kilograms) in [(bo, 4000), (cy, 4000), (bo, 600)] {
       expect confirm(buyer, place(mill, buyer, kilograms, cited)).status() == 200
       wait(1s)
@@ -76,7 +74,7 @@ test "a refused correction names the confirmed orders that are in its way" {
     confirmed = audra.get("/orders").json_at("items")
     pending = place(mill, bo, 400, cited)
 
-    refusal = correct(audra, inflated.text_at("certificate"), 1000)
+    refusal = correct(audra, inflated.certificate, 1000)
     expect is_refused(refusal, 409, "unsupported")
     expect refusal.json_at("shortfall") == "7600.00" and refusal.json_at("orders") == confirmed
     expect bo.get(pending).json_at("certificates.0.in_force.kilograms") == "10000.00"
@@ -86,12 +84,9 @@ test "a refused correction names the confirmed orders that are in its way" {
 test "a correction and a confirmation at once don't both get the same cotton" {
   with_cast((Cast { audra, mill, bo, .. }) => {
     inflated = upload(mill, "A", 10_000)
-    order = place(mill, bo, 1500, [inflated.text_at("id")])
+    order = place(mill, bo, 1500, [inflated])
     (confirmed, corrected) = simulate(only: [], () => {
-      tasks.all(
-        () => confirm(bo, order),
-        () => correct(audra, inflated.text_at("certificate"), 1000),
-      )
+      tasks.all(() => confirm(bo, order), () => correct(audra, inflated.certificate, 1000))
     })
 
     expect [confirmed.status(), corrected.status()].sorted() == [200, 409]

@@ -1,16 +1,14 @@
 import tasks
 import server/scenarios { power_loss, start }
-import ./steps {
-  Cast, all_year, confirm, is_refused, pdf, place, post_order, post_upload, uploaded, with_cast,
-}
+import ./steps { Cast, confirm, is_refused, pdf, place, post_order, upload, with_cast }
 
 with scenarios
 
 test "a ton supports one ton of shirts, however often it's uploaded" {
   with_cast((Cast { mill, loom, bo, cy, .. }) => {
-    first = place(mill, bo, 600, [uploaded(mill, "TC-1", 1000)])
-    too_much = place(loom, cy, 401, [uploaded(loom, "tc1", 10_000)])
-    rest = place(mill, cy, 400, [uploaded(mill, "TC-1", 1000)])
+    first = place(mill, bo, 600, [upload(mill, "TC-1", 1000)])
+    too_much = place(loom, cy, 401, [upload(loom, "tc1", 10_000)])
+    rest = place(mill, cy, 400, [upload(mill, "TC-1", 1000)])
 
     expect confirm(bo, first).text_at("status") == "confirmed"
     expect loom.get("{too_much}/support").json_at("supportable") == "400.00"
@@ -24,9 +22,8 @@ test "a ton supports one ton of shirts, however often it's uploaded" {
 test "a Turkish issuer's ton is still one ton when its name is typed in capitals" {
   with_cast((Cast { mill, bo, .. }) => {
     statuses = ["Ekolojik Tarım", "EKOLOJİK TARIM"].map(issuer => {
-      query = "issuer={issuer.percent_encode()}&number=1&kilograms=1000&{all_year}"
-      upload = post_upload(mill, query, pdf(issuer)).text_at("id")
-      confirm(bo, place(mill, bo, 1000, [upload])).status()
+      ton = upload(mill, "1", 1000, issuer, file: pdf(issuer))
+      confirm(bo, place(mill, bo, 1000, [ton])).status()
     })
 
     expect statuses == [200, 409]
@@ -35,7 +32,7 @@ test "a Turkish issuer's ton is still one ton when its name is typed in capitals
 
 test "a confirmed order moves to its other certificate, and stays fully supported" {
   with_cast((Cast { mill, bo, cy, .. }) => {
-    (a, b) = (uploaded(mill, "A", 1000), uploaded(mill, "B", 1000))
+    (a, b) = (upload(mill, "A", 1000), upload(mill, "B", 1000))
     flexible = place(mill, bo, 800, [a, b])
     expect confirm(bo, flexible).status() == 200
     expect mill.get("{flexible}/support").json_at("shares.0.kilograms") == "800.00"
@@ -53,9 +50,9 @@ test "a confirmed order moves to its other certificate, and stays fully supporte
 
 test "a certificate supports orders from its first day to its last" {
   with_cast((Cast { mill, bo, .. }) => {
-    upload = uploaded(mill, "TC-1", 1000)
+    ton = upload(mill, "TC-1", 1000)
     statuses = ["2026-12-31", "2027-01-01", "2027-12-31", "2028-01-01", "9999-12-31"].map(date => {
-      confirm(bo, "/orders/{post_order(mill, "bo", 1, [upload], date).text_at("id")}").status()
+      confirm(bo, "/orders/{post_order(mill, "bo", 1, [ton], date).text_at("id")}").status()
     })
 
     expect statuses == [409, 200, 200, 409, 409]
@@ -64,7 +61,7 @@ test "a certificate supports orders from its first day to its last" {
 
 test "only its buyer confirms an order, can't take that back, and doesn't see how it's supported" {
   with_cast((Cast { audra, mill, loom, bo, cy }) => {
-    order = place(mill, bo, 5, [uploaded(mill, "TC-1", 1000)])
+    order = place(mill, bo, 5, [upload(mill, "TC-1", 1000)])
     expect [mill, audra, cy, bo].map(client => confirm(client, order).status())
       == [403, 403, 404, 200]
     expect [mill, audra, loom, bo].map(client => client.get("{order}/support").status())
@@ -75,8 +72,8 @@ test "only its buyer confirms an order, can't take that back, and doesn't see ho
 
 test "buyers who confirm at once get no more than exists" {
   with_cast((Cast { mill, bo, cy, .. }) => {
-    upload = uploaded(mill, "TC-1", 1000)
-    orders = [bo, cy, bo, cy].map(buyer => (buyer, place(mill, buyer, 400, [upload])))
+    ton = upload(mill, "TC-1", 1000)
+    orders = [bo, cy, bo, cy].map(buyer => (buyer, place(mill, buyer, 400, [ton])))
     statuses =
       simulate(only: [], () => tasks.map_index(4, i => confirm(orders[i].0, orders[i].1).status()))
     expect statuses.sorted() == [200, 200, 409, 409]
@@ -85,8 +82,8 @@ test "buyers who confirm at once get no more than exists" {
 
 test "an order that's confirmed and withdrawn at once ends up as just one of those" {
   with_cast((Cast { mill, bo, .. }) => {
-    upload = uploaded(mill, "TC-1", 1000)
-    (order, other) = (place(mill, bo, 700, [upload]), place(mill, bo, 1000, [upload]))
+    ton = upload(mill, "TC-1", 1000)
+    (order, other) = (place(mill, bo, 700, [ton]), place(mill, bo, 1000, [ton]))
     statuses = simulate(
       only: [],
       () => tasks.all(() => confirm(bo, order).status(), () => mill.delete(order).status()),

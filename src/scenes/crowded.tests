@@ -7,7 +7,7 @@ import ../crowd
 import ../model { Model, Paper, Purchase }
 import ../plain_flow
 import ./steps {
-  Cast, SentId, confirm, ids_at, is_refused, pdf, post_upload, revoke, separate, shares, unite,
+  Cast, SentId, Uploaded, confirm, ids_at, is_refused, revoke, separate, shares, unite, upload,
   with_cast,
 }
 
@@ -15,38 +15,26 @@ with scenarios
 
 fn date(day: Int) -> Text { "2027-01-{day.zero_pad(2)}" }
 
-fn upload(factory: TestClient, number: Str, paper: Paper) -> Reply {
-  terms =
-    "kilograms={paper.kilograms}&valid_from={date(paper.from)}&valid_until={date(paper.until)}"
-  post_upload(factory, "issuer=CU&number={number}&{terms}", pdf(number))
-}
-
-// One factory's upload of each paper, with what it stated and the ids that it got.
-data Batch {
-  factory: TestClient,
-  stated: List<Paper>,
-  uploads: List<Text>,
-  certificates: List<Text>,
-}
+// One factory's upload of each paper, with what it stated.
+data Batch { factory: TestClient, stated: List<Paper>, uploads: List<Uploaded> }
 
 fn upload_all(factory: TestClient, prefix: Str, stated: List<Paper>) -> Batch {
-  var replies = List<Reply>()
-  for number, paper in stated { replies.push(upload(factory, "{prefix}{number}", paper)) }
-  Batch {
-    factory,
-    stated,
-    uploads: replies.map(reply => reply.text_at("id")),
-    certificates: replies.map(reply => reply.text_at("certificate")),
+  var uploads = List<Uploaded>()
+  for number, paper in stated {
+    (from, until) = (date(paper.from), date(paper.until))
+    uploads.push(upload(factory, "{prefix}{number}", paper.kilograms, from: from, until: until))
   }
+
+  Batch { factory, stated, uploads }
 }
 
-fn place(factory: TestClient, buyer: TestClient, purchase: Purchase, uploads: [Text]) -> Text {
+fn place(factory: TestClient, buyer: TestClient, purchase: Purchase, uploads: [Uploaded]) -> Text {
   order = json.object()
     .put("buyer", buyer.name)
     .put("name", "shirts")
     .put("kilograms", purchase.kilograms)
     .put("date", date(purchase.day))
-    .put("uploads", purchase.cites.map(paper => uploads[paper]))
+    .put("uploads", purchase.cites.map(paper => uploads[paper].id))
   factory.post("/orders", order.finish()).text_at("id")
 }
 
@@ -154,7 +142,7 @@ test "the server confirms, refuses and reports a crowd's orders as the model doe
       upload_all(loom, "tc", inflated),
       upload_all(loom, "T.C.", restated),
     ]
-    certificates = batches[0].certificates
+    certificates = batches[0].uploads.map(one => one.certificate)
 
     var expected = Model { papers: planned.papers }, orders = List<Text>()
     for step, wish in planned.purchases {

@@ -1,13 +1,15 @@
 // These run many times, each with a different crash, power loss or disk fault inside `simulate`.
 import server/scenarios
-import ./steps { Cast, confirm, pdf, place, revoke, separate, unite, upload, uploaded, with_cast }
+import ./steps {
+  Cast, confirm, pdf, place, post_upload, revoke, separate, unite, upload, with_cast,
+}
 
 with scenarios
 
 test "whatever fails, a confirmation and the moves that it needs are saved together" {
   set_time_limit(120s)
   with_cast((Cast { mill, bo, cy, .. }) => {
-    (a, b) = (uploaded(mill, "A", 1000), uploaded(mill, "B", 1000))
+    (a, b) = (upload(mill, "A", 1000), upload(mill, "B", 1000))
     (flexible, rigid) = (place(mill, bo, 800, [a, b]), place(mill, cy, 900, [a]))
     expect confirm(bo, flexible).status() == 200
     reply = simulate(() => confirm(cy, rigid))
@@ -27,7 +29,7 @@ test "whatever fails, a confirmation and the moves that it needs are saved toget
 test "whatever fails, an order is revoked and its cotton freed together, and only once" {
   set_time_limit(120s)
   with_cast((Cast { audra, mill, bo, .. }) => {
-    cited = [uploaded(mill, "A", 1000)]
+    cited = [upload(mill, "A", 1000)]
     (order, probe) = (place(mill, bo, 800, cited), place(mill, bo, 2000, cited))
     expect confirm(bo, order).status() == 200
     reply = simulate(() => revoke(audra, order))
@@ -46,9 +48,9 @@ test "whatever fails, a union and the moves that it needs are saved together" {
   set_time_limit(120s)
   with_cast((Cast { audra, mill, bo, .. }) => {
     (a, b) = (upload(mill, "A", 1000), upload(mill, "B", 1000))
-    (alias, kept) = (a.text_at("certificate"), b.text_at("certificate"))
-    order = place(mill, bo, 800, [a.text_at("id")])
-    probe = place(mill, bo, 2000, [a.text_at("id"), b.text_at("id")])
+    (alias, kept) = (a.certificate, b.certificate)
+    order = place(mill, bo, 800, [a])
+    probe = place(mill, bo, 2000, [a, b])
     expect confirm(bo, order).status() == 200
     reply = simulate(() => unite(audra, alias, kept))
 
@@ -67,9 +69,8 @@ test "whatever fails, a separation and the moves that it needs are saved togethe
   set_time_limit(120s)
   with_cast((Cast { audra, mill, bo, .. }) => {
     (a, b) = (upload(mill, "A", 1000), upload(mill, "B", 1000))
-    (alias, kept) = (a.text_at("certificate"), b.text_at("certificate"))
-    (order, probe) =
-      (place(mill, bo, 800, [a.text_at("id")]), place(mill, bo, 2000, [b.text_at("id")]))
+    (alias, kept) = (a.certificate, b.certificate)
+    (order, probe) = (place(mill, bo, 800, [a]), place(mill, bo, 2000, [b]))
     expect confirm(bo, order).status() == 200 and unite(audra, alias, kept).status() == 200
     reply = simulate(() => separate(audra, alias))
 
@@ -88,14 +89,14 @@ test "whatever fails, an accepted upload keeps its document, and a retry doesn't
   set_time_limit(120s)
   with_cast((Cast { mill, .. }) => {
     keyed = mill.with_header("idempotency-key", "first")
-    reply = simulate(() => upload(keyed, "A", 1000))
+    reply = simulate(() => post_upload(keyed, "A", 1000))
     if reply.end is :status(201) {
       expect mill.get("/uploads").text_at("items.0.id") == reply.text_at("id")
     }
 
     retry = upload(keyed, "A", 1000)
-    expect retry.status() == 201 and retry.json_at("is_repeat") == "false"
+    expect retry.reply.json_at("is_repeat") == "false"
     expect mill.get("/uploads").int_at("items.size") == 1
-    expect mill.get("/uploads/{retry.text_at("id")}/document").body == pdf("mill's scan of A")
+    expect mill.get("/uploads/{retry.id}/document").body == pdf("mill's scan of A")
   })
 }

@@ -1,14 +1,12 @@
 import tasks
 import server/scenarios
-import ./steps {
-  Cast, confirm, correct, is_refused, pdf, place, post_upload, upload, uploaded, with_cast,
-}
+import ./steps { Cast, confirm, correct, is_refused, place, upload, with_cast }
 
 with scenarios
 
 test "an order is held while its own upload states less than is in force" {
   with_cast((Cast { audra, mill, loom, bo, .. }) => {
-    (large, small) = (uploaded(mill, "1-23", 10_000), uploaded(loom, "12-3", 100))
+    (large, small) = (upload(mill, "1-23", 10_000), upload(loom, "12-3", 100))
     held = [5000, 50, 20_000].map(kilograms => place(loom, bo, kilograms, [small]))
     for order in held {
       expect is_refused(confirm(bo, order), 409, "disputed")
@@ -26,9 +24,8 @@ test "an order is held while its own upload states less than is in force" {
 
 test "an order is held while its own upload's dates leave it out, and those in force don't" {
   with_cast((Cast { audra, mill, loom, bo, .. }) => {
-    certificate = upload(mill, "TC-2", 1000).text_at("certificate")
-    query = "issuer=CU&number=TC-2&kilograms=2000&valid_from=2027-01-01&valid_until=2027-03-31"
-    cited = [post_upload(loom, query, pdf("loom's scan")).text_at("id")]
+    certificate = upload(mill, "TC-2", 1000).certificate
+    cited = [upload(loom, "TC-2", 2000, until: "2027-03-31")]
     april = place(loom, bo, 300, cited, date: "2027-04-01")
     expect is_refused(confirm(bo, april), 409, "disputed")
     expect confirm(bo, place(loom, bo, 300, cited, date: "2027-03-31")).status() == 200
@@ -41,24 +38,24 @@ test "an order is held while its own upload's dates leave it out, and those in f
 test "a correction upward holds new orders on the first upload, but not confirmed ones" {
   with_cast((Cast { audra, mill, loom, bo, .. }) => {
     first = upload(mill, "TC-3", 1)
-    early = place(mill, bo, 1, [first.text_at("id")])
+    early = place(mill, bo, 1, [first])
     expect confirm(bo, early).status() == 200
-    blocked = place(loom, bo, 800, [uploaded(loom, "TC-3", 1000)])
+    blocked = place(loom, bo, 800, [upload(loom, "TC-3", 1000)])
     expect is_refused(confirm(bo, blocked), 409, "unsupported")
 
-    expect correct(audra, first.text_at("certificate"), 1000).status() == 200
+    expect correct(audra, first.certificate, 1000).status() == 200
     expect confirm(bo, blocked).status() == 200 and confirm(bo, early).status() == 200
     expect mill.get("{early}/support").json_at("supportable") == "1.00"
-    expect is_refused(confirm(bo, place(mill, bo, 1, [first.text_at("id")])), 409, "disputed")
+    expect is_refused(confirm(bo, place(mill, bo, 1, [first])), 409, "disputed")
   })
 }
 
 test "a confirmation that a correction overtakes is held, and one that's ahead of it stands" {
   with_cast((Cast { audra, mill, bo, .. }) => {
     first = upload(mill, "TC-1", 100)
-    order = place(mill, bo, 50, [first.text_at("id")])
+    order = place(mill, bo, 50, [first])
     (confirmed, corrected) = simulate(only: [], () => {
-      tasks.all(() => confirm(bo, order), () => correct(audra, first.text_at("certificate"), 101))
+      tasks.all(() => confirm(bo, order), () => correct(audra, first.certificate, 101))
     })
 
     status = bo.get(order).text_at("order.status")

@@ -2,15 +2,13 @@ import codec
 import json
 import sha256
 import server/scenarios
-import ./steps {
-  Cast, is_refused, pdf, place, post_order, post_upload, set_role, uploaded, with_cast,
-}
+import ./steps { Cast, is_refused, pdf, place, post_order, set_role, upload, with_cast }
 
 with scenarios
 
 test "an order is listed for its factory, its buyer and auditors" {
   with_cast((Cast { audra, mill, loom, bo, cy }) => {
-    placed = post_order(mill, "bo", 600, [uploaded(mill, "TC-1", 1000)])
+    placed = post_order(mill, "bo", 600, [upload(mill, "TC-1", 1000)])
     expect placed.status() == 201 and placed.json_at("kilograms") == "600.00"
     for reader in [mill, bo, audra] {
       expect reader.get("/orders").json_at("items") == "[{placed.body}]"
@@ -26,7 +24,7 @@ test "an order is listed for its factory, its buyer and auditors" {
 
 test "an order needs a buyer, a weight, and one of the factory's own uploads for each certificate" {
   with_cast((Cast { mill, loom, bo, .. }) => {
-    (own, repeat) = (uploaded(mill, "TC-1", 1000), uploaded(mill, "tc1", 1000))
+    (own, repeat) = (upload(mill, "TC-1", 1000), upload(mill, "tc1", 1000))
     expect is_refused(post_order(mill, "bo", 5, [own, repeat]), 400, "cited_twice")
     expect post_order(loom, "bo", 5, [own]).text_at("field") == "uploads"
     expect post_order(mill, "bo", 5, []).text_at("field") == "uploads"
@@ -42,9 +40,9 @@ test "an order needs a buyer, a weight, and one of the factory's own uploads for
 
 test "only its factory or its buyer withdraws an order" {
   with_cast((Cast { audra, mill, loom, bo, cy }) => {
-    upload = uploaded(mill, "TC-1", 1000)
+    ton = upload(mill, "TC-1", 1000)
     for party in [mill, bo] {
-      order = place(mill, bo, 5, [upload])
+      order = place(mill, bo, 5, [ton])
       expect [loom, cy, audra, party, party].map(client => client.delete(order).status())
         == [404, 404, 403, 204, 404]
     }
@@ -53,7 +51,7 @@ test "only its factory or its buyer withdraws an order" {
 
 test "a buyer downloads the evidence behind their own order, and no other" {
   with_cast((Cast { audra, mill, loom, bo, cy }) => {
-    (looms, mills) = (uploaded(loom, "TC-1", 1000), uploaded(mill, "TC-1", 9000))
+    (looms, mills) = (upload(loom, "TC-1", 1000), upload(mill, "TC-1", 9000))
     (for_bo, for_cy) = (place(mill, bo, 600, [mills]), place(loom, cy, 300, [looms]))
 
     evidence = bo.get(for_bo)
@@ -74,15 +72,14 @@ test "a buyer downloads the evidence behind their own order, and no other" {
     }
 
     // Cy's order cites the same certificate, but not this copy of it.
-    expect cy.get("{for_cy}/documents/{mills}").status() == 404
+    expect cy.get("{for_cy}/documents/{mills.id}").status() == 404
   })
 }
 
 test "each citation has its own document, and is judged by the dates in force" {
   with_cast((Cast { mill, loom, bo, .. }) => {
-    expired = "issuer=CU&number=A&kilograms=5&valid_from=2026-01-01&valid_until=2026-12-31"
-    expect post_upload(loom, expired, pdf("the original")).status() == 201
-    evidence = bo.get(place(mill, bo, 5, [uploaded(mill, "A", 5), uploaded(mill, "B", 5)]))
+    _ = upload(loom, "A", 5, from: "2026-01-01", until: "2026-12-31")
+    evidence = bo.get(place(mill, bo, 5, [upload(mill, "A", 5), upload(mill, "B", 5)]))
 
     expect [0, 1].map(i => evidence.json_at("certificates.{i}.covers_order_date"))
       == ["false", "true"]
@@ -93,13 +90,13 @@ test "each citation has its own document, and is judged by the dates in force" {
 
 test "an order has at most 50 citations, and a name of at most 200 bytes" {
   with_cast((Cast { mill, .. }) => {
-    uploads = List.filled_by(51, number => uploaded(mill, "{number}", 5))
+    uploads = List.filled_by(51, number => upload(mill, "{number}", 5))
     expect post_order(mill, "bo", 5, uploads[..50]).status() == 201
     expect post_order(mill, "bo", 5, uploads).text_at("field") == "uploads"
 
     statuses = ["a".repeat(200), "a".repeat(201), " "].map(name => {
       order = json.object().put("buyer", "bo").put("name", name).put("kilograms", 5)
-      mill.post("/orders", order.put("date", "2027-06-01").put("uploads", uploads[..1]).finish())
+      mill.post("/orders", order.put("date", "2027-06-01").put("uploads", [uploads[0].id]).finish())
         .status()
     })
 

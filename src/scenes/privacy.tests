@@ -4,7 +4,7 @@ import server/scenarios { TestClient, anonymous, wait }
 import server/two_worlds
 import ./steps {
   admit, confirm, log_in, pages, place, post_order, revoke, separate, set_role, unite, upload,
-  uploaded, with_server,
+  with_server,
 }
 
 with scenarios
@@ -15,31 +15,29 @@ fn set_up_customer(name: Str) -> Customer {
   audra = log_in("audra")
   (factory, buyer) = (admit(audra, "{name}-mill", "factory"), admit(audra, "{name}-shop", "buyer"))
   first = upload(factory, "{name}-1", 3)
-  both = [first.text_at("id"), uploaded(factory, "{name}-2", 2)]
+  both = [first, upload(factory, "{name}-2", 2)]
   expect confirm(buyer, place(factory, buyer, 2, both)).status() == 200
   expect confirm(buyer, place(factory, buyer, 2, both[..1])).status() == 200
   expect factory.delete(place(factory, buyer, 9, both)).status() == 204
   revoked = place(factory, buyer, 1, both)
   expect confirm(buyer, revoked).status() == 200 and revoke(audra, revoked).status() == 200
   pending = place(factory, buyer, 1, both)
-  expect buyer.get("{pending}/documents/{both[0]}").status() == 200
+  expect buyer.get("{pending}/documents/{both[0].id}").status() == 200
 
   terms = `{"kilograms":4,"valid_from":"2027-01-01","valid_until":"2027-12-31"}`
-  expect audra.put("/certificates/{first.text_at("certificate")}/terms", terms).status() == 200
+  expect audra.put("/certificates/{first.certificate}/terms", terms).status() == 200
 
   // That holds the pending order. This one's evidence agrees, so it can still be confirmed.
-  _ = place(factory, buyer, 1, [uploaded(factory, "{name}-1", 4), both[1]])
+  _ = place(factory, buyer, 1, [upload(factory, "{name}-1", 4), both[1]])
 
   // An order that cites both of a united pair.
   (third, fourth) = (upload(factory, "{name}-3", 2), upload(factory, "{name}-4", 1))
-  expect confirm(buyer, place(factory, buyer, 2, [third.text_at("id"), fourth.text_at("id")]))
-      .status()
-    == 200
-  expect unite(audra, fourth.text_at("certificate"), third.text_at("certificate")).status() == 200
+  expect confirm(buyer, place(factory, buyer, 2, [third, fourth])).status() == 200
+  expect unite(audra, fourth.certificate, third.certificate).status() == 200
 
   // And one that's united and separated again.
-  fifth = upload(factory, "{name}-5", 1).text_at("certificate")
-  expect unite(audra, fifth, third.text_at("certificate")).status() == 200
+  fifth = upload(factory, "{name}-5", 1).certificate
+  expect unite(audra, fifth, third.certificate).status() == 200
   expect separate(audra, fifth).status() == 200
 
   spare = admit(audra, "{name}-spare", "buyer")
@@ -83,12 +81,12 @@ test "a buyer can't tell that another buyer's order shares their certificate" {
     audra = log_in("audra")
     mill = admit(audra, "mill", "factory")
     (bo, cy) = (admit(audra, "bo", "buyer"), admit(audra, "cy", "buyer"))
-    (a, b) = (uploaded(mill, "A", 1000), uploaded(mill, "B", 1000))
+    (a, b) = (upload(mill, "A", 1000), upload(mill, "B", 1000))
     order = place(mill, bo, 800, [a, b])
     expect confirm(bo, order).status() == 200 and is_kept_from_auditing(bo, order)
     _ = place(mill, bo, 100, [a, b])
     _ = worlds.secretly(owner: cy, outsiders: [bo, anonymous()], () => {
-      confirm(cy, place(mill, cy, 900, [uploaded(mill, "A", 1000)]))
+      confirm(cy, place(mill, cy, 900, [upload(mill, "A", 1000)]))
     })
   })
 }
@@ -99,7 +97,7 @@ test "a refused buyer can't tell how much is missing" {
     audra = log_in("audra")
     mill = admit(audra, "mill", "factory")
     (bo, cy) = (admit(audra, "bo", "buyer"), admit(audra, "cy", "buyer"))
-    a = uploaded(mill, "A", 1000)
+    a = upload(mill, "A", 1000)
     order = place(mill, bo, 800, [a])
     _ = worlds.secretly_either(
       owner: cy,
@@ -119,15 +117,15 @@ test "a union tells a buyer nothing of the orders on the other certificate" {
     mill = admit(audra, "mill", "factory")
     (bo, cy) = (admit(audra, "bo", "buyer"), admit(audra, "cy", "buyer"))
     (a, other) = (upload(mill, "A", 1000), upload(mill, "Other", 1000))
-    order = place(mill, bo, 800, [a.text_at("id"), uploaded(mill, "B", 1000)])
+    order = place(mill, bo, 800, [a, upload(mill, "B", 1000)])
     expect confirm(bo, order).status() == 200 and is_kept_from_auditing(bo, order)
-    _ = place(mill, bo, 100, [a.text_at("id")])
+    _ = place(mill, bo, 100, [a])
     _ = worlds.secretly(owner: cy, outsiders: [bo, anonymous()], () => {
-      confirm(cy, place(mill, cy, 900, [other.text_at("id")]))
+      confirm(cy, place(mill, cy, 900, [other]))
     })
 
-    expect unite(audra, a.text_at("certificate"), other.text_at("certificate")).status() == 200
-    expect bo.get(order).text_at("certificates.0.id") == other.text_at("certificate")
+    expect unite(audra, a.certificate, other.certificate).status() == 200
+    expect bo.get(order).text_at("certificates.0.id") == other.certificate
   })
 }
 
@@ -139,19 +137,19 @@ test "a separation tells a buyer nothing of the other orders that it moves" {
     mill = admit(audra, "mill", "factory")
     (bo, cy) = (admit(audra, "bo", "buyer"), admit(audra, "cy", "buyer"))
     (a, kept) = (upload(mill, "A", 1000), upload(mill, "Kept", 2000))
-    both = [a.text_at("id"), uploaded(mill, "B", 1000)]
+    both = [a, upload(mill, "B", 1000)]
     order = place(mill, bo, 800, both)
     expect confirm(bo, order).status() == 200 and is_kept_from_auditing(bo, order)
 
     // This fits in both worlds, since he's allowed to learn whether it does.
     _ = place(mill, bo, 100, both)
-    expect unite(audra, a.text_at("certificate"), kept.text_at("certificate")).status() == 200
+    expect unite(audra, a.certificate, kept.certificate).status() == 200
     _ = worlds.secretly(owner: cy, outsiders: [bo, anonymous()], () => {
-      confirm(cy, place(mill, cy, 1000, [uploaded(mill, "A", 2000)]))
+      confirm(cy, place(mill, cy, 1000, [upload(mill, "A", 2000)]))
     })
 
-    expect separate(audra, a.text_at("certificate")).status() == 200
-    expect bo.get(order).text_at("certificates.0.id") == a.text_at("certificate")
+    expect separate(audra, a.certificate).status() == 200
+    expect bo.get(order).text_at("certificates.0.id") == a.certificate
   })
 }
 
@@ -165,7 +163,7 @@ test "a buyer can't tell that other buyers' orders were withdrawn, on any page" 
     (mill, cy) = (admit(audra, "mill", "factory"), admit(audra, "cy", "buyer"))
     bo = admit(audra, "bo", "factory")
     placer = if was_factory { bo } else { mill }
-    (a, placers_a) = (uploaded(mill, "A", 1000), uploaded(placer, "A", 1000))
+    (a, placers_a) = (upload(mill, "A", 1000), upload(placer, "A", 1000))
     var hidden = List<Text>()
     for round in 0..3 {
       expect set_role(audra, "bo", "factory").status() == 204
@@ -195,7 +193,7 @@ test "a factory that becomes a buyer can't get another buyer's order back by rep
   with_server(() => {
     audra = log_in("audra")
     (mill, _) = (admit(audra, "mill", "factory"), admit(audra, "cy", "buyer"))
-    (keyed, uploads) = (mill.with_header("idempotency-key", "first"), [uploaded(mill, "A", 1000)])
+    (keyed, uploads) = (mill.with_header("idempotency-key", "first"), [upload(mill, "A", 1000)])
     for _ in 0..2 {
       expect post_order(keyed, "cy", 900, uploads).contains("shirts for cy")
     }

@@ -2,33 +2,33 @@
 import server/scenarios { kill, start, wait }
 import ./steps {
   Cast, SentShare, confirm, confirmed, expect_in_the_way, expect_kept, is_in_force, is_refused,
-  is_repeat_of, place, post_order, revoke, scan, scan_in, send, separate, shares, unite, with_cast,
+  is_repeat_of, pdf, place, post_order, post_upload, revoke, separate, shares, unite, upload,
+  with_cast,
 }
 
 with scenarios
 
 test "a file that's sent under an alias's number still counts once after the separation" {
   with_cast((Cast { audra, mill, loom, bo, .. }) => {
-    (p, q) = (scan_in(send(mill, "CU", "P-1", "F")), scan(loom, "Q-2", 5000))
+    (p, q) = (upload(mill, "P-1", file: pdf("F")), upload(loom, "Q-2", 5000))
     expect unite(audra, q.certificate, p.certificate).status() == 200
     wait(1s)
-    repeat = send(mill, "CU", "Q-2", "F", kilograms: 5000)
-    expect is_repeat_of(repeat, p)
-    second = scan_in(repeat)
+    second = upload(mill, "Q-2", 5000, file: pdf("F"))
+    expect is_repeat_of(second, p)
     a = confirmed(mill, bo, 600, [second])
 
     separated = separate(audra, q.certificate)
-    expect is_refused(post_order(mill, "bo", 6000, [p.upload, second.upload]), 400, "cited_twice")
+    expect is_refused(post_order(mill, "bo", 6000, [p, second]), 400, "cited_twice")
     expect_kept(separated, q, "0.00", [])
     expect is_in_force(separated, "5000.00")
     listed = mill.get("/uploads")
     expect ["id", "number", "certificate"].map(field => listed.text_at("items.0.{field}"))
-      == [second.upload, "Q-2", p.certificate]
+      == [second.id, "Q-2", p.certificate]
     expect listed.json_at("items.0.stated.kilograms") == "5000.00"
       and listed.json_at("items.0.is_disputed") == "true"
     expect shares(mill, a) == [SentShare { certificate: p.certificate, kilograms: 600 }]
 
-    expect is_refused(confirm(bo, place(mill, bo, 401, [p.upload])), 409, "unsupported")
+    expect is_refused(confirm(bo, place(mill, bo, 401, [p])), 409, "unsupported")
     report = audra.get("/overclaims")
     expect report.int_at("groups.size") == 1
       and report.json_at("groups.0.claimed") == "1001.00"
@@ -37,9 +37,9 @@ test "a file that's sent under an alias's number still counts once after the sep
 
     kill()
     start([])
-    expect is_refused(send(mill, "CU", "Q-2", "F"), 409, "document_reused")
-    expect is_repeat_of(send(mill, "CU", "P-1", "F"), p)
-    expect is_repeat_of(send(loom, "CU", "Q-2", "a fresh scan"), q)
+    expect is_refused(post_upload(mill, "Q-2", file: pdf("F")), 409, "document_reused")
+    expect is_repeat_of(upload(mill, "P-1", file: pdf("F")), p)
+    expect is_repeat_of(upload(loom, "Q-2", file: pdf("a fresh scan")), q)
     expect [p, q].map(
       one => audra.get("/uploads?certificate={one.certificate}").int_at("items.size")
     ) == [3, 2]
@@ -48,13 +48,13 @@ test "a file that's sent under an alias's number still counts once after the sep
 
 test "an alias's file leaves with that alias, though it was sent under another's number" {
   with_cast((Cast { audra, mill, loom, bo, .. }) => {
-    s = scan_in(send(mill, "CU", "S-4", "G", kilograms: 300))
-    (r, t) = (scan(mill, "R-3"), scan(mill, "T-5"))
+    s = upload(mill, "S-4", 300, file: pdf("G"))
+    (r, t) = (upload(mill, "R-3"), upload(mill, "T-5"))
     for alias in [s, t] {
       expect unite(audra, alias.certificate, r.certificate).status() == 200
     }
 
-    b = confirmed(loom, bo, 800, [scan_in(send(loom, "CU", "T-5", "G"))])
+    b = confirmed(loom, bo, 800, [upload(loom, "T-5", file: pdf("G"))])
 
     expect_kept(separate(audra, t.certificate), t, "0.00", [])
     expect loom.get("/uploads").text_at("items.0.certificate") == r.certificate

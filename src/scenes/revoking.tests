@@ -1,9 +1,7 @@
 import json
 import tasks
 import server/scenarios { Reply, power_loss, start, wait }
-import ./steps {
-  Cast, confirm, correct, ids_at, is_refused, pdf, place, revoke, upload, uploaded, with_cast,
-}
+import ./steps { Cast, confirm, correct, ids_at, is_refused, pdf, place, revoke, upload, with_cast }
 
 with scenarios
 
@@ -15,7 +13,7 @@ fn in_the_way(refusal: Reply) -> Set<Text> {
 test "an auditor revokes orders until a certificate's true weight can be recorded" {
   with_cast((Cast { audra, mill, bo, cy, .. }) => {
     inflated = upload(mill, "TC-1", 10_000)
-    (certificate, cited) = (inflated.text_at("certificate"), [inflated.text_at("id")])
+    (certificate, cited) = (inflated.certificate, [inflated])
     a = place(mill, bo, 4000, cited)
     wait(1s)
     (b, c) = (place(mill, cy, 4000, cited), place(mill, bo, 600, cited))
@@ -40,7 +38,8 @@ test "an auditor revokes orders until a certificate's true weight can be recorde
     expect confirm(bo, d).status() == 200
 
     more = json.object().put("buyer", "bo").put("name", "a shirt").put("kilograms", 0.01)
-    placed = mill.post("/orders", more.put("date", "2027-06-01").put("uploads", cited).finish())
+    placed =
+      mill.post("/orders", more.put("date", "2027-06-01").put("uploads", [inflated.id]).finish())
     expect is_refused(confirm(bo, "/orders/{placed.text_at("id")}"), 409, "unsupported")
 
     power_loss()
@@ -63,7 +62,7 @@ test "an auditor revokes orders until a certificate's true weight can be recorde
 // The slower confirmation's plan may be made before the faster one, and used after the revocation.
 test "an order that's confirmed twice and revoked at once never comes back" {
   with_cast((Cast { audra, mill, bo, .. }) => {
-    cited = [uploaded(mill, "TC-1", 1000)]
+    cited = [upload(mill, "TC-1", 1000)]
     (order, other) = (place(mill, bo, 700, cited), place(mill, bo, 1000, cited))
     (late, _) = simulate(
       only: [],
@@ -81,7 +80,7 @@ test "an order that's confirmed twice and revoked at once never comes back" {
 
 test "an order that's revoked while another pushes it aside holds nothing afterward" {
   with_cast((Cast { audra, mill, bo, cy, .. }) => {
-    (a, b) = (uploaded(mill, "A", 1000), uploaded(mill, "B", 1000))
+    (a, b) = (upload(mill, "A", 1000), upload(mill, "B", 1000))
     (flexible, rigid) = (place(mill, bo, 800, [a, b]), place(mill, cy, 900, [a]))
     expect confirm(bo, flexible).status() == 200
     statuses = simulate(only: [], () => {

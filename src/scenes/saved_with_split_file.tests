@@ -1,5 +1,5 @@
 import server/scenarios
-import ./steps { SentShare, ids_at, is_refused, pdf, send, shares, with_saved_data }
+import ./steps { SentShare, ids_at, is_refused, pdf, post_upload, shares, upload, with_saved_data }
 
 with scenarios
 
@@ -20,9 +20,9 @@ test "a file that was saved as two certificates keeps both, with their orders an
       expect ids_at(evidence, "certificates") == [certificate]
         and evidence.text_at("certificates.0.number") == number
       expect alex.get(evidence.text_at("certificates.0.document")).body == pdf("one file")
-      expect send(gin, "CU", number, "one file").text_at("certificate") == certificate
+      expect upload(gin, number, file: pdf("one file")).certificate == certificate
     }
 
-    expect is_refused(send(gin, "CU", "B-11", "one file"), 409, "document_reused")
+    expect is_refused(post_upload(gin, "B-11", file: pdf("one file")), 409, "document_reused")
   })
 }

@@ -2,17 +2,18 @@ import json
 import tasks
 import server/scenarios { power_loss, start, wait }
 import ./steps {
-  Cast, Scan, SentSet, SentShare, by_id, confirm, confirmed, correct, expect_in_the_way,
+  Cast, SentSet, SentShare, Uploaded, by_id, confirm, confirmed, correct, expect_in_the_way,
   expect_kept, ids_at, is_in_force, is_refused, is_repeat_of, pdf, place, post_order, post_upload,
-  revoke, scan, scan_in, send, separate, sets, shares, terms, unite, with_cast,
+  revoke, separate, sets, shares, terms, unite, upload, with_cast,
 }
 
 with scenarios
 
 test "two honest certificates that were united by mistake get their own weights back" {
   with_cast((Cast { audra, mill, loom, bo, .. }) => {
-    (p, q) = (scan(mill, "TC-801"), scan_in(send(loom, "IDFL", "801", "Q's file", kilograms: 5000)))
-    (a, b) = (confirmed(loom, bo, 400, [q]), place(loom, bo, 2000, [q.upload]))
+    (p, q) =
+      (upload(mill, "TC-801"), upload(loom, "801", 5000, issuer: "IDFL", file: pdf("Q's file")))
+    (a, b) = (confirmed(loom, bo, 400, [q]), place(loom, bo, 2000, [q]))
     expect unite(audra, q.certificate, p.certificate).status() == 200
     expect is_refused(confirm(bo, b), 409, "unsupported")
 
@@ -32,7 +33,7 @@ test "two honest certificates that were united by mistake get their own weights 
     expect bo.get(a).text_at("certificates.0.id") == q.certificate
       and bo.get(a).json_at("certificates.0.in_force.kilograms") == "5000.00"
     expect sets(audra) == [SentSet { reason: "digits", certificates: by_id([p, q]) }]
-    expect is_repeat_of(send(loom, "IDFL", "801", "a fresh scan"), q)
+    expect is_repeat_of(upload(loom, "801", issuer: "IDFL", file: pdf("a fresh scan")), q)
 
     again = unite(audra, q.certificate, p.certificate)
     expect is_refused(again, 409, "unsupported") and again.json_at("shortfall") == "2400.00"
@@ -40,9 +41,9 @@ test "two honest certificates that were united by mistake get their own weights 
 }
 
 // R is an alias of S, which is then made one of T.
-fn unite_three(cast: Cast) -> (Scan, Scan, Scan) {
+fn unite_three(cast: Cast) -> (Uploaded, Uploaded, Uploaded) {
   Cast { audra, mill, .. } = cast
-  (r, s, t) = (scan(mill, "TC-10", 300), scan(mill, "TC-11", 400), scan(mill, "TC-12", 500))
+  (r, s, t) = (upload(mill, "TC-10", 300), upload(mill, "TC-11", 400), upload(mill, "TC-12", 500))
   expect correct(audra, s.certificate, 450).status() == 200
   expect unite(audra, r.certificate, s.certificate).status() == 200
   expect unite(audra, s.certificate, t.certificate).status() == 200
@@ -85,19 +86,18 @@ test "a separation needs an auditor and a known id" {
 
 test "a new file that was sent during the union goes with its own issuer and number" {
   with_cast((Cast { audra, mill, loom, bo, .. }) => {
-    query = "issuer=CU&number=TC-21&kilograms=600&valid_from=2027-01-01&valid_until=2027-06-30"
-    (u, v) = (scan(mill, "TC-20"), scan_in(post_upload(loom, query, pdf("V's file"))))
+    (u, v) = (upload(mill, "TC-20"), upload(loom, "TC-21", 600, until: "2027-06-30"))
     expect unite(audra, v.certificate, u.certificate).status() == 200
-    repeat = send(loom, "CU", "tc 21", "another file")
+    repeat = upload(loom, "tc 21", file: pdf("another file"))
     expect is_repeat_of(repeat, u)
-    c = place(loom, bo, 500, [v.upload])
-    d = place(loom, bo, 100, [repeat.text_at("id")], date: "2027-07-01")
+    c = place(loom, bo, 500, [v])
+    d = place(loom, bo, 100, [repeat], date: "2027-07-01")
     expect is_refused(confirm(bo, c), 409, "disputed")
     expect loom.get("{d}/support").json_at("supportable") == "100.00"
 
     expect separate(audra, v.certificate).status() == 200
     disputed = loom.get("/uploads?disputed=true")
-    expect ids_at(disputed, "items") == [repeat.text_at("id")]
+    expect ids_at(disputed, "items") == [repeat.id]
     expect disputed.text_at("items.0.certificate") == v.certificate
       and disputed.json_at("items.0.is_repeat") == "true"
     expect [v, u].map(
@@ -114,17 +114,17 @@ test "a new file that was sent during the union goes with its own issuer and num
 
 test "an order can cite both again, and draws on both weights" {
   with_cast((Cast { audra, mill, bo, .. }) => {
-    (w, x) = (scan(mill, "TC-30", 500), scan(mill, "TC-31", 500))
+    (w, x) = (upload(mill, "TC-30", 500), upload(mill, "TC-31", 500))
     e = confirmed(mill, bo, 400, [w, x])
     expect unite(audra, x.certificate, w.certificate).status() == 200
-    expect is_refused(post_order(mill, "bo", 1, [w.upload, x.upload]), 400, "cited_twice")
+    expect is_refused(post_order(mill, "bo", 1, [w, x]), 400, "cited_twice")
 
     expect separate(audra, x.certificate).status() == 200
     expect ids_at(bo.get(e), "certificates") == [w.certificate, x.certificate]
     _ = confirmed(mill, bo, 600, [w, x])
 
     more = json.object().put("buyer", "bo").put("name", "shirts").put("kilograms", 0.01)
-    cited = [w.upload, x.upload]
+    cited = [w.id, x.id]
     placed = mill.post("/orders", more.put("date", "2027-06-01").put("uploads", cited).finish())
     expect is_refused(confirm(bo, "/orders/{placed.text_at("id")}"), 409, "unsupported")
   })
@@ -132,15 +132,16 @@ test "an order can cite both again, and draws on both weights" {
 
 test "a separation waits until no confirmed order needs the kept certificate's weight or dates" {
   with_cast((Cast { audra, mill, loom, bo, .. }) => {
-    query = "issuer=CU&number=TC-41&kilograms=300&valid_from=2027-01-01&valid_until=2027-06-30"
-    (kept, alias) =
-      (scan(mill, "TC-40"), scan_in(post_upload(loom, query, pdf("the alias's file"))))
+    (kept, alias) = (
+      upload(mill, "TC-40"),
+      upload(loom, "TC-41", 300, file: pdf("the alias's file"), until: "2027-06-30"),
+    )
     early = confirmed(loom, bo, 200, [alias])
     expect unite(audra, alias.certificate, kept.certificate).status() == 200
-    repeat = scan(loom, "TC-41")
+    repeat = upload(loom, "TC-41")
     (_, heavy) = (confirmed(mill, bo, 500, [kept]), confirmed(loom, bo, 101, [repeat]))
     wait(1s)
-    late = place(loom, bo, 50, [repeat.upload], date: "2027-07-01")
+    late = place(loom, bo, 50, [repeat], date: "2027-07-01")
     expect confirm(bo, late).status() == 200
 
     expect_in_the_way(separate(audra, alias.certificate), "51.00", [late, heavy, early])
@@ -155,9 +156,9 @@ test "a separation waits until no confirmed order needs the kept certificate's w
 
 test "an alias that was typed wrong leaves with its true terms, and keeps its order" {
   with_cast((Cast { audra, mill, loom, bo, .. }) => {
-    (u, v) = (scan(mill, "U-6"), scan(loom, "V-7", 1))
+    (u, v) = (upload(mill, "U-6"), upload(loom, "V-7", 1))
     expect unite(audra, v.certificate, u.certificate).status() == 200
-    c = confirmed(loom, bo, 500, [scan_in(send(loom, "CU", "V-7", "a true scan"))])
+    c = confirmed(loom, bo, 500, [upload(loom, "V-7", file: pdf("a true scan"))])
 
     expect_in_the_way(separate(audra, v.certificate, terms(400)), "100.00", [c])
     expect_in_the_way(separate(audra, v.certificate, terms(1000, "2027-05-31")), "500.00", [c])
@@ -224,10 +225,10 @@ test "of two separations at once, only the first one's terms count" {
 
 test "a file that went in under both names goes back to its own, as any other does" {
   with_cast((Cast { audra, mill, loom, bo, .. }) => {
-    (p, q) = (scan(mill, "TC-50"), scan(loom, "TC-51"))
+    (p, q) = (upload(mill, "TC-50"), upload(loom, "TC-51"))
     (ps_file, qs_file) = ("mill's scan of TC-50", "loom's scan of TC-51")
     expect unite(audra, q.certificate, p.certificate).status() == 200
-    order = confirmed(loom, bo, 100, [scan_in(send(loom, "CU", "TC-51", ps_file))])
+    order = confirmed(loom, bo, 100, [upload(loom, "TC-51", file: pdf(ps_file))])
 
     expect_kept(separate(audra, q.certificate), q, "0.00", [])
     evidence = bo.get(order)
@@ -237,10 +238,10 @@ test "a file that went in under both names goes back to its own, as any other do
 
     power_loss()
     start([])
-    expect is_repeat_of(send(mill, "CU", "TC-50", ps_file), p)
-    expect is_refused(send(loom, "CU", "TC-51", ps_file), 409, "document_reused")
-    expect is_refused(send(loom, "CU", "TC-52", ps_file), 409, "document_reused")
-    expect is_refused(send(mill, "CU", "TC-50", qs_file), 409, "document_reused")
+    expect is_repeat_of(upload(mill, "TC-50", file: pdf(ps_file)), p)
+    expect is_refused(post_upload(loom, "TC-51", file: pdf(ps_file)), 409, "document_reused")
+    expect is_refused(post_upload(loom, "TC-52", file: pdf(ps_file)), 409, "document_reused")
+    expect is_refused(post_upload(mill, "TC-50", file: pdf(qs_file)), 409, "document_reused")
   })
 }
 
@@ -248,9 +249,9 @@ test "a file that went in under both names goes back to its own, as any other do
 test "a separation and a confirmation at once leave the order only its own certificate's cotton" {
   kilograms = each(400, 401)
   with_cast((Cast { audra, mill, bo, .. }) => {
-    (kept, alias) = (scan(mill, "TC-1"), scan(mill, "TC-2", 400))
+    (kept, alias) = (upload(mill, "TC-1"), upload(mill, "TC-2", 400))
     expect unite(audra, alias.certificate, kept.certificate).status() == 200
-    order = place(mill, bo, kilograms, [scan(mill, "TC-2").upload])
+    order = place(mill, bo, kilograms, [upload(mill, "TC-2")])
     (one, other) = simulate(only: [], () => {
       tasks.all(() => confirm(bo, order), () => separate(audra, alias.certificate))
     })
@@ -268,7 +269,7 @@ test "separations at once each take out their own alias, and only once" {
     Cast { audra, mill, bo, .. } = cast
     (r, s, t) = unite_three(cast)
     for number in ["TC-10", "TC-11", "TC-12"] {
-      _ = confirmed(mill, bo, 100, [scan(mill, number, 500)])
+      _ = confirmed(mill, bo, 100, [upload(mill, number, 500)])
     }
 
     asked = [r, s, r, t]

@@ -71,57 +71,58 @@ pub fn with_saved_data(saved: [(Str, [u8])], scene: fn(TestClient, TestClient, T
   })
 }
 
-pub const all_year = "valid_from=2027-01-01&valid_until=2027-12-31"
-
 pub fn pdf(text: Str) -> Text { "%PDF-1.7\n{text}\n%%EOF\n" }
 
-pub fn post_upload(factory: TestClient, query: Str, document: Str) -> Reply {
-  factory.call_with_bytes("POST", "/uploads?{query}", document)
-}
+const first_day = "2027-01-01"
+const last_day = "2027-12-31"
 
-// Uploads the factory's own scan of a certificate that's valid for all of 2027.
-pub fn upload(factory: TestClient, number: Str, kilograms: Int) -> Reply {
-  query = "issuer=CU&number={number}&kilograms={kilograms}&{all_year}"
-  post_upload(factory, query, pdf("{factory.name}'s scan of {number}"))
-}
-
-// Like `upload`, but returns the upload's id.
-pub fn uploaded(factory: TestClient, number: Str, kilograms: Int) -> Text {
-  upload(factory, number, kilograms).text_at("id")
-}
-
-// An upload's id, and its certificate's as it was then.
-pub data Scan { upload: Text, certificate: Text }
-
-pub fn scan_in(reply: Reply) -> Scan {
-  Scan { upload: reply.text_at("id"), certificate: reply.text_at("certificate") }
-}
-
-pub fn scan(factory: TestClient, number: Str, kilograms: Int = 1000) -> Scan {
-  scan_in(upload(factory, number, kilograms))
-}
-
-// Sends a file as a certificate for all of 2027.
-pub fn send(
+// Sends a certificate. Unless it's given a file, that's the factory's own scan of the number.
+pub fn post_upload(
   factory: TestClient,
-  issuer: Str,
   number: Str,
-  file: Str,
-  kilograms: Int = 1000,
+  kilograms: Kilograms = 1000,
+  issuer: Str = "CU",
+  file: [u8]? = none,
+  from: Str = first_day,
+  until: Str = last_day,
 ) -> Reply {
   labels = "issuer={issuer.percent_encode()}&number={number.percent_encode()}"
-  post_upload(factory, "{labels}&kilograms={kilograms}&{all_year}", pdf(file))
+  stated = "kilograms={typed(kilograms)}&valid_from={from}&valid_until={until}"
+  scan = pdf("{factory.name}'s scan of {number}")
+  factory.call_with_bytes("POST", "/uploads?{labels}&{stated}", file else scan.bytes)
 }
+
+// An upload's id, its certificate's as it was then, and the reply that they came in.
+pub data Uploaded { id: Text, certificate: Text, reply: Reply }
+
+// Like `post_upload`, for one that has to be accepted.
+pub fn upload(
+  factory: TestClient,
+  number: Str,
+  kilograms: Kilograms = 1000,
+  issuer: Str = "CU",
+  file: [u8]? = none,
+  from: Str = first_day,
+  until: Str = last_day,
+) -> Uploaded {
+  reply = post_upload(factory, number, kilograms, issuer, file, from, until)
+  expect reply.status() == 201
+  Uploaded { id: reply.text_at("id"), certificate: reply.text_at("certificate"), reply }
+}
+
+// A weight as someone would type it, so a whole one has no decimal places.
+fn typed(kilograms: Kilograms) -> Text { kilograms.text().trim_suffix(".00") }
 
 pub fn post_order(
   factory: TestClient,
   buyer: Str,
   kilograms: Int,
-  uploads: [Text],
+  cited: [Uploaded],
   date: Str = "2027-06-01",
 ) -> Reply {
   order =
     json.object().put("buyer", buyer).put("name", "shirts for {buyer}").put("kilograms", kilograms)
+  uploads = cited.map(one => one.id)
   factory.post("/orders", order.put("date", date).put("uploads", uploads).finish())
 }
 
@@ -130,18 +131,23 @@ pub fn place(
   factory: TestClient,
   buyer: TestClient,
   kilograms: Int,
-  uploads: [Text],
+  cited: [Uploaded],
   date: Str = "2027-06-01",
 ) -> Text {
-  "/orders/{post_order(factory, buyer.name, kilograms, uploads, date).text_at("id")}"
+  "/orders/{post_order(factory, buyer.name, kilograms, cited, date).text_at("id")}"
 }
 
 pub fn confirm(buyer: TestClient, order: Str) -> Reply { buyer.post("{order}/confirm", "") }
 
 // Places and confirms an order, a second after the last one, and returns its path.
-pub fn confirmed(factory: TestClient, buyer: TestClient, kilograms: Int, scans: [Scan]) -> Text {
+pub fn confirmed(
+  factory: TestClient,
+  buyer: TestClient,
+  kilograms: Int,
+  cited: [Uploaded],
+) -> Text {
   wait(1s)
-  order = place(factory, buyer, kilograms, scans.map(cited => cited.upload))
+  order = place(factory, buyer, kilograms, cited)
   expect confirm(buyer, order).status() == 200
   order
 }
@@ -205,8 +211,8 @@ pub fn is_in_force(reply: Reply, kilograms: Str) -> Bool {
   reply.json_at("in_force.kilograms") == kilograms
 }
 
-pub fn by_id(scans: [Scan]) -> List<SentId> {
-  scans.map(one => one.certificate).sorted().map(id => SentId { id })
+pub fn by_id(uploads: [Uploaded]) -> List<SentId> {
+  uploads.map(one => one.certificate).sorted().map(id => SentId { id })
 }
 
 // Expects a refusal that names these orders, in this order.
@@ -219,12 +225,12 @@ pub fn ids_at(reply: Reply, path: Str) -> List<Text> {
   json.decode<List<SentId>>(reply.json_at(path)).map(item => item.id)
 }
 
-pub fn expect_kept(reply: Reply, kept: Scan, allocated: Str, aliases: [Scan]) {
+pub fn expect_kept(reply: Reply, kept: Uploaded, allocated: Str, aliases: [Uploaded]) {
   expect reply.status() == 200 and reply.text_at("id") == kept.certificate
   expect reply.json_at("allocated") == allocated
   expect ids_at(reply, "aliases") == aliases.map(alias => alias.certificate).sorted()
 }
 
-pub fn is_repeat_of(reply: Reply, kept: Scan) -> Bool {
-  reply.json_at("is_repeat") == "true" and reply.text_at("certificate") == kept.certificate
+pub fn is_repeat_of(sent: Uploaded, kept: Uploaded) -> Bool {
+  sent.reply.json_at("is_repeat") == "true" and sent.certificate == kept.certificate
 }

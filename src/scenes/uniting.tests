@@ -2,22 +2,22 @@ import json
 import tasks
 import server/scenarios { power_loss, start }
 import ./steps {
-  Cast, Scan, SentSet, by_id, confirm, confirmed, correct, expect_in_the_way, expect_kept, ids_at,
-  is_refused, is_repeat_of, pdf, place, post_order, post_upload, revoke, scan, scan_in, send, sets,
-  shares, unite, upload, with_cast,
+  Cast, SentSet, Uploaded, by_id, confirm, confirmed, correct, expect_in_the_way, expect_kept,
+  ids_at, is_refused, is_repeat_of, pdf, place, post_order, post_upload, revoke, sets, shares,
+  unite, upload, with_cast,
 }
 
 with scenarios
 
 // One ton under three names, with a confirmed order on each.
-data Stretched { p: Scan, q: Scan, r: Scan, a: Text, b: Text, c: Text }
+data Stretched { p: Uploaded, q: Uploaded, r: Uploaded, a: Text, b: Text, c: Text }
 
 fn stretch(cast: Cast) -> Stretched {
   Cast { mill, loom, bo, cy, .. } = cast
-  p = scan(mill, "TC-5512")
-  _ = (scan(mill, "TC", 5), scan(mill, "Lot", 6))
-  q = scan_in(send(loom, "CU Ltd", "No. 05512", "Q's file"))
-  r = scan_in(send(loom, "CU", "TC-55I2", "R's file"))
+  p = upload(mill, "TC-5512")
+  _ = (upload(mill, "TC", 5), upload(mill, "Lot", 6))
+  q = upload(loom, "No. 05512", issuer: "CU Ltd", file: pdf("Q's file"))
+  r = upload(loom, "TC-55I2", file: pdf("R's file"))
   (a, b) = (confirmed(mill, bo, 600, [p]), confirmed(loom, cy, 600, [q]))
   Stretched { p, q, r, a, b, c: confirmed(loom, bo, 300, [r]) }
 }
@@ -61,8 +61,7 @@ test "three names are united into one ton, once an order in the way is revoked" 
       == "[\{\"certificate\":\"{p.certificate}\",\"kilograms\":300.00\}]"
 
     more = json.object().put("buyer", "bo").put("name", "shirts").put("kilograms", 100.01)
-    placed =
-      loom.post("/orders", more.put("date", "2027-06-01").put("uploads", [r.upload]).finish())
+    placed = loom.post("/orders", more.put("date", "2027-06-01").put("uploads", [r.id]).finish())
     expect is_refused(confirm(bo, "/orders/{placed.text_at("id")}"), 409, "unsupported")
     _ = confirmed(loom, bo, 100, [r])
   })
@@ -87,9 +86,9 @@ test "after a restart, an alias's spellings, files and id all lead to the kept c
     Stretched { p, q, r, b, .. } = stretch_and_unite(cast)
     power_loss()
     start([])
-    expect is_repeat_of(send(loom, "cu ltd", "no 5512", "a new file"), p)
-    expect is_repeat_of(send(loom, "CU", "TC-5512", "R's file"), p)
-    expect is_refused(send(loom, "CU", "TC-9", "R's file"), 409, "document_reused")
+    expect is_repeat_of(upload(loom, "no 5512", issuer: "cu ltd", file: pdf("a new file")), p)
+    expect is_repeat_of(upload(loom, "TC-5512", file: pdf("R's file")), p)
+    expect is_refused(post_upload(loom, "TC-9", file: pdf("R's file")), 409, "document_reused")
     expect audra.get("/uploads?certificate={q.certificate}").int_at("items.size") == 5
     expect_kept(unite(audra, p.certificate, r.certificate), p, "1000.00", [q, r])
 
@@ -97,9 +96,9 @@ test "after a restart, an alias's spellings, files and id all lead to the kept c
     expect ["id", "issuer", "number"].map(field => evidence.text_at("certificates.0.{field}"))
       == [p.certificate, "CU Ltd", "No. 05512"]
     expect cy.get(evidence.text_at("certificates.0.document")).body == pdf("Q's file")
-    expect is_refused(post_order(loom, "bo", 1, [q.upload, r.upload]), 400, "cited_twice")
+    expect is_refused(post_order(loom, "bo", 1, [q, r]), 400, "cited_twice")
 
-    other = scan_in(send(mill, "IDFL", "552", "another file", kilograms: 7))
+    other = upload(mill, "552", 7, issuer: "IDFL", file: pdf("another file"))
     expect sets(audra) == [SentSet { reason: "digits", certificates: by_id([other, p]) }]
   })
 }
@@ -108,22 +107,22 @@ test "a certificate brings its aliases and their files along" {
   with_cast(cast => {
     Cast { audra, mill, .. } = cast
     Stretched { p, q, r, .. } = stretch_and_unite(cast)
-    n = scan(mill, "TC-50")
+    n = upload(mill, "TC-50")
     expect_kept(unite(audra, p.certificate, n.certificate), n, "1000.00", [p, q, r])
     expect is_repeat_of(upload(mill, "TC-55I2", 1000), n)
     for file in ["Q's file", "R's file", "mill's scan of TC-50"] {
       for (issuer, number) in [("CU", "TC-50"), ("CU", "TC-5512"), ("CU Ltd", "No. 5512")] {
-        expect is_repeat_of(send(mill, issuer, number, file), n)
+        expect is_repeat_of(upload(mill, number, issuer: issuer, file: pdf(file)), n)
       }
 
-      expect is_refused(send(mill, "CU", "Lot", file), 409, "document_reused")
+      expect is_refused(post_upload(mill, "Lot", file: pdf(file)), 409, "document_reused")
     }
   })
 }
 
 test "an order that cites both keeps both documents, and draws on one weight" {
   with_cast((Cast { audra, mill, bo, .. }) => {
-    (t, u, v) = (scan(mill, "TC-20", 500), scan(mill, "TC-21", 500), scan(mill, "TC-22", 400))
+    (t, u, v) = (upload(mill, "TC-20", 500), upload(mill, "TC-21", 500), upload(mill, "TC-22", 400))
     d = confirmed(mill, bo, 800, [t, u, v])
     expect unite(audra, u.certificate, t.certificate).status() == 200
     given = shares(mill, d)
@@ -138,17 +137,16 @@ test "an order that cites both keeps both documents, and draws on one weight" {
     }
 
     expect_in_the_way(unite(audra, v.certificate, t.certificate), "300.00", [d])
-    expect is_refused(post_order(mill, "bo", 1, [u.upload, t.upload]), 400, "cited_twice")
+    expect is_refused(post_order(mill, "bo", 1, [u, t]), 400, "cited_twice")
   })
 }
 
 test "orders and uploads are judged by the kept certificate's terms" {
   with_cast((Cast { audra, mill, loom, bo, .. }) => {
-    query = "issuer=CU&number=TC-30&kilograms=1000&valid_from=2027-01-01&valid_until=2027-06-30"
-    (w, x) = (scan_in(post_upload(mill, query, pdf("W's file"))), scan(loom, "TC-31", 400))
-    e = place(loom, bo, 100, [x.upload], date: "2027-07-01")
+    (w, x) = (upload(mill, "TC-30", until: "2027-06-30"), upload(loom, "TC-31", 400))
+    e = place(loom, bo, 100, [x], date: "2027-07-01")
     expect confirm(bo, e).status() == 200
-    (f, g) = (confirmed(loom, bo, 100, [x]), place(loom, bo, 100, [x.upload]))
+    (f, g) = (confirmed(loom, bo, 100, [x]), place(loom, bo, 100, [x]))
     expect_in_the_way(unite(audra, x.certificate, w.certificate), "100.00", [e])
 
     expect revoke(audra, e).status() == 200
@@ -158,7 +156,7 @@ test "orders and uploads are judged by the kept certificate's terms" {
     expect is_refused(confirm(bo, g), 409, "disputed")
 
     listed = loom.get("/uploads?disputed=true")
-    expect ids_at(listed, "items") == [x.upload] and listed.json_at("items.0.is_repeat") == "false"
+    expect ids_at(listed, "items") == [x.id] and listed.json_at("items.0.is_repeat") == "false"
     expect listed.json_at("items.0.stated.kilograms") == "400.00"
       and listed.json_at("items.0.in_force.kilograms") == "1000.00"
   })
@@ -167,9 +165,9 @@ test "orders and uploads are judged by the kept certificate's terms" {
 test "a pending order that cites both is held if either upload falls short" {
   is_small_first = each(false, true)
   with_cast((Cast { audra, mill, bo, .. }) => {
-    (large, small) = (scan(mill, "TC-1"), scan(mill, "TC-2", 999))
+    (large, small) = (upload(mill, "TC-1"), upload(mill, "TC-2", 999))
     cited = if is_small_first { [small, large] } else { [large, small] }
-    order = place(mill, bo, 5, cited.map(one => one.upload))
+    order = place(mill, bo, 5, cited)
     expect unite(audra, small.certificate, large.certificate).status() == 200
     expect is_refused(confirm(bo, order), 409, "disputed")
     expect correct(audra, large.certificate, 999).status() == 200
@@ -179,8 +177,8 @@ test "a pending order that cites both is held if either upload falls short" {
 
 test "pending orders compete once their certificates are united" {
   with_cast((Cast { audra, mill, loom, bo, .. }) => {
-    (y, z) = (scan(mill, "TC-40"), scan(loom, "TC-41"))
-    (mills, looms) = (place(mill, bo, 700, [y.upload]), place(loom, bo, 700, [z.upload]))
+    (y, z) = (upload(mill, "TC-40"), upload(loom, "TC-41"))
+    (mills, looms) = (place(mill, bo, 700, [y]), place(loom, bo, 700, [z]))
     expect audra.get("/overclaims").json_at("groups") == "[]"
     united = unite(audra, z.certificate, y.certificate)
     expect_kept(united, y, "0.00", [z])
@@ -201,7 +199,7 @@ test "pending orders compete once their certificates are united" {
 
 test "a union needs two known ids, and changes nothing if they're already one" {
   with_cast((Cast { audra, mill, .. }) => {
-    n = scan(mill, "TC-50")
+    n = upload(mill, "TC-50")
     for into in [n.certificate, "unknown"] { expect unite(audra, "unknown", into).status() == 404 }
     for body in [`{"into":"unknown"}`, `{"into":""}`, `{"into":null}`, `{"into":5}`, `{}`, ""] {
       expect audra.post("/certificates/{n.certificate}/unite", body).status() == 400
@@ -215,9 +213,9 @@ test "a union needs two known ids, and changes nothing if they're already one" {
 test "a union and a confirmation at once don't both get the same cotton" {
   kilograms = each(400, 401)
   with_cast((Cast { audra, mill, bo, .. }) => {
-    (kept, alias) = (scan(mill, "TC-1"), scan(mill, "TC-2"))
+    (kept, alias) = (upload(mill, "TC-1"), upload(mill, "TC-2"))
     _ = confirmed(mill, bo, 600, [kept])
-    order = place(mill, bo, kilograms, [alias.upload])
+    order = place(mill, bo, kilograms, [alias])
     (one, other) = simulate(only: [], () => {
       tasks.all(() => confirm(bo, order), () => unite(audra, alias.certificate, kept.certificate))
     })
@@ -232,17 +230,17 @@ test "a union and a confirmation at once don't both get the same cotton" {
 
 test "unions in a ring at once leave one certificate" {
   with_cast((Cast { audra, mill, bo, .. }) => {
-    scans = ["TC-1", "TC-2", "TC-3"].map(number => scan(mill, number))
-    for one in scans { _ = confirmed(mill, bo, 300, [one]) }
+    uploads = ["TC-1", "TC-2", "TC-3"].map(number => upload(mill, number))
+    for one in uploads { _ = confirmed(mill, bo, 300, [one]) }
     statuses = simulate(only: [], () => {
       tasks.map_index(
         3,
-        i => unite(audra, scans[i].certificate, scans[(i + 1) % 3].certificate).status(),
+        i => unite(audra, uploads[i].certificate, uploads[(i + 1) % 3].certificate).status(),
       )
     })
 
     expect statuses == [200, 200, 200]
-    last = unite(audra, scans[0].certificate, scans[0].certificate)
+    last = unite(audra, uploads[0].certificate, uploads[0].certificate)
     expect last.json_at("allocated") == "900.00" and last.int_at("aliases.size") == 2
   })
 }

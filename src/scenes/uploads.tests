@@ -1,31 +1,34 @@
 import tasks
 import server/scenarios { kill, start, wait }
-import ./steps { Cast, all_year, is_refused, pdf, post_upload, upload, with_cast }
+import ../certificate { Kilograms }
+import ./steps { Cast, is_in_force, is_refused, is_repeat_of, pdf, post_upload, upload, with_cast }
 
 with scenarios
 
 test "repeated uploads are one certificate, and the first one's terms stand" {
   with_cast((Cast { mill, loom, .. }) => {
     first = upload(mill, "TC-1", 1000)
-    expect first.status() == 201 and first.json_at("is_repeat") == "false"
+    expect first.reply.json_at("is_repeat") == "false"
 
     kill()
     start([])
     (same, inflated) = (upload(mill, "TC-1", 1000), upload(loom, "tc.1", 10_000))
     for repeat in [same, inflated] {
-      expect repeat.text_at("certificate") == first.text_at("certificate")
-      expect repeat.json_at("is_repeat") == "true"
-        and repeat.json_at("in_force.kilograms") == "1000.00"
+      expect is_repeat_of(repeat, first) and is_in_force(repeat.reply, "1000.00")
     }
 
-    expect same.json_at("is_disputed") == "false" and inflated.json_at("is_disputed") == "true"
-    expect upload(mill, "TC-2", 1000).text_at("certificate") != first.text_at("certificate")
+    expect same.reply.json_at("is_disputed") == "false"
+      and inflated.reply.json_at("is_disputed") == "true"
+    expect upload(mill, "TC-2", 1000).certificate != first.certificate
   })
 }
 
 test "of two first uploads at once, only one sets the terms" {
   with_cast((Cast { mill, .. }) => {
-    replies = simulate(only: [], () => tasks.map_index(2, i => upload(mill, "TC-1", 1000 + i)))
+    replies = simulate(
+      only: [],
+      () => tasks.map_index(2, i => post_upload(mill, "TC-1", Kilograms(1000 + i))),
+    )
     expect replies.count(reply => reply.json_at("is_repeat") == "false") == 1
     expect replies[0].json_at("in_force") == replies[1].json_at("in_force")
   })
@@ -33,19 +36,19 @@ test "of two first uploads at once, only one sets the terms" {
 
 test "a file can't be passed off as a second certificate" {
   with_cast((Cast { mill, .. }) => {
-    expect post_upload(mill, "issuer=CU&number=1&kilograms=5&{all_year}", pdf("a")).status() == 201
-    relabeled = post_upload(mill, "issuer=CU&number=2&kilograms=5&{all_year}", pdf("a"))
+    expect post_upload(mill, "1", 5, file: pdf("a")).status() == 201
+    relabeled = post_upload(mill, "2", 5, file: pdf("a"))
     expect is_refused(relabeled, 409, "document_reused")
-    expect upload(mill, "2", 5).json_at("is_repeat") == "false"
+    expect upload(mill, "2", 5).reply.json_at("is_repeat") == "false"
   })
 }
 
 test "of two factories that give one file different numbers at once, one is refused for good" {
   with_cast((Cast { mill, loom, .. }) => {
     factories = [mill, loom]
-    queries = [0, 1].map(number => "issuer=CU&number={number}&kilograms=5&{all_year}")
+    numbers = ["0", "1"]
     statuses = simulate(only: [], () => {
-      tasks.map_index(2, i => post_upload(factories[i], queries[i], pdf("a")).status())
+      tasks.map_index(2, i => post_upload(factories[i], numbers[i], 5, file: pdf("a")).status())
     })
 
     expect statuses.sorted() == [201, 409]
@@ -53,16 +56,18 @@ test "of two factories that give one file different numbers at once, one is refu
     kill()
     start([])
     for factory in factories {
-      expect queries.map(query => post_upload(factory, query, pdf("a")).status()) == statuses
+      expect numbers.map(number => post_upload(factory, number, 5, file: pdf("a")).status())
+        == statuses
     }
   })
 }
 
 test "an upload needs a factory, a document and sensible terms" {
   with_cast((Cast { audra, mill, bo, .. }) => {
-    expect upload(bo, "1", 5).status() == 403 and upload(audra, "1", 5).status() == 403
-    expect post_upload(mill, "issuer=CU&number=1&kilograms=5&{all_year}", "<html>").status() == 415
+    expect post_upload(bo, "1", 5).status() == 403 and post_upload(audra, "1", 5).status() == 403
+    expect post_upload(mill, "1", 5, file: "<html>").status() == 415
 
+    all_year = "valid_from=2027-01-01&valid_until=2027-12-31"
     for query in [
       "issuer=CU&number=1&kilograms=0&{all_year}",
       "issuer=CU&number=1&kilograms=-5&{all_year}",
@@ -73,7 +78,7 @@ test "an upload needs a factory, a document and sensible terms" {
       "issuer=CU&number=1&kilograms=5&valid_from=2027-01-02&valid_until=2027-01-01",
       "issuer=CU&number=1&kilograms=5&valid_from=2027-01-02&valid_until=2027-02-30",
     ] {
-      expect post_upload(mill, query, pdf("a")).status() == 400
+      expect mill.call_with_bytes("POST", "/uploads?{query}", pdf("a")).status() == 400
     }
   })
 }
@@ -81,14 +86,14 @@ test "an upload needs a factory, a document and sensible terms" {
 test "a document of over 10 MB is refused" {
   with_cast((Cast { mill, .. }) => {
     document = pdf("").pad_end(10_000_001, '.')
-    expect post_upload(mill, "issuer=CU&number=1&kilograms=5&{all_year}", document).status() == 413
+    expect post_upload(mill, "1", 5, file: document).status() == 413
   })
 }
 
 test "a factory sees its own uploads, and an auditor finds the repeats and disputes among all" {
   with_cast((Cast { audra, mill, loom, bo, .. }) => {
-    certificate = upload(mill, "TC-1", 1000).text_at("certificate")
-    inflated = upload(loom, "TC-1", 9000).text_at("id")
+    certificate = upload(mill, "TC-1", 1000).certificate
+    inflated = upload(loom, "TC-1", 9000).id
     wait(1s)
     _ = upload(mill, "TC-2", 500)
 

@@ -1,6 +1,6 @@
 import server/scenarios { Reply, TestClient, kill, start, wait }
 import ./steps {
-  Cast, all_year, confirm, is_refused, pdf, place, post_upload, revoke, separate, unite, upload,
+  Cast, confirm, is_refused, is_repeat_of, pdf, place, post_upload, revoke, separate, unite, upload,
   with_cast, with_saved_data,
 }
 
@@ -9,21 +9,16 @@ with scenarios
 test "a ton is still one ton when its number has zeros in front" {
   with_cast((Cast { mill, loom, bo, .. }) => {
     first = upload(mill, "TC-008", 1000)
-    expect confirm(bo, place(mill, bo, 600, [first.text_at("id")])).status() == 200
+    expect confirm(bo, place(mill, bo, 600, [first])).status() == 200
     for number in ["tc 8", "TC-০৮"] {
-      repeat = upload(loom, number.percent_encode(), 1000)
-      expect repeat.json_at("is_repeat") == "true"
-        and repeat.text_at("certificate") == first.text_at("certificate")
-      expect is_refused(
-        confirm(bo, place(loom, bo, 600, [repeat.text_at("id")])),
-        409,
-        "unsupported",
-      )
+      repeat = upload(loom, number, 1000)
+      expect is_repeat_of(repeat, first)
+      expect is_refused(confirm(bo, place(loom, bo, 600, [repeat])), 409, "unsupported")
     }
 
     others = ["TC-80", "TC-88", "TC-808", "TC-0", "TC"].map(number => upload(loom, number, 1000))
-    expect others.all(other => other.json_at("is_repeat") == "false")
-    expect upload(loom, "TC-000", 1000).text_at("certificate") == others[3].text_at("certificate")
+    expect others.all(other => other.reply.json_at("is_repeat") == "false")
+    expect upload(loom, "TC-000", 1000).certificate == others[3].certificate
   })
 }
 
@@ -39,9 +34,9 @@ test "a certificate that was saved with zeros keeps its id and its orders, and i
   with_saved_data(saved_files, (alex, gin, di) => {
     old_order = "/orders/{alex.get("/orders").text_at("items.2.id")}"
     repeat = upload(gin, "TC-9", 1000)
-    expect repeat.json_at("is_repeat") == "true" and repeat.text_at("certificate") == tc_009
+    expect repeat.reply.json_at("is_repeat") == "true" and repeat.certificate == tc_009
 
-    new_order = place(gin, di, 600, [repeat.text_at("id")])
+    new_order = place(gin, di, 600, [repeat])
     expect is_refused(confirm(di, new_order), 409, "unsupported")
     expect revoke(alex, old_order).status() == 200 and confirm(di, new_order).status() == 200
     expect alex.get(alex.get(old_order).text_at("certificates.0.document")).body
@@ -51,12 +46,12 @@ test "a certificate that was saved with zeros keeps its id and its orders, and i
 
 test "a pair that was saved as two stays two, and every new upload joins the same one" {
   with_saved_data(saved_files, (alex, gin, _) => {
-    first = upload(gin, "TC-07", 1000).text_at("certificate")
+    first = upload(gin, "TC-07", 1000).certificate
     expect first == tc_007 or first == tc_7
     kill()
     start([])
     for number in ["TC-7", "TC-007", "tc0007"] {
-      expect upload(gin, number, 1000).text_at("certificate") == first
+      expect upload(gin, number, 1000).certificate == first
     }
 
     orders = alex.get("/orders")
@@ -72,23 +67,18 @@ test "a pair that was saved as two stays two, and every new upload joins the sam
 test "any saved file can be sent again under its number, and stays the certificate that it was" {
   with_saved_data(saved_files, (alex, gin, _) => {
     saved = alex.get("/uploads")
-    joined = upload(gin, "TC-07", 1000).text_at("certificate")
+    joined = upload(gin, "TC-07", 1000).certificate
     for round in 0..20 {
       for at in 0..saved.int_at("items.size") {
         document = alex.get("/uploads/{saved.text_at("items.{at}.id")}/document").body
-        query = "issuer=CU&number={saved.text_at("items.{at}.number")}&kilograms=5&{all_year}"
-        expect post_upload(gin, query, document).text_at("certificate")
+        expect upload(gin, saved.text_at("items.{at}.number"), 5, file: document).certificate
           == saved.text_at("items.{at}.certificate")
       }
 
       // That doesn't change which of a pair a fresh scan joins.
-      expect upload(gin, "TC-{"0".repeat(round)}7", 1000).text_at("certificate") == joined
+      expect upload(gin, "TC-{"0".repeat(round)}7", 1000).certificate == joined
     }
   })
-}
-
-fn send_file(factory: TestClient, number: Str, file: Str) -> Reply {
-  post_upload(factory, "issuer=CU&number={number}&kilograms=1000&{all_year}", pdf(file))
 }
 
 test "a pair that was saved as two can be found and united" {
@@ -105,8 +95,8 @@ test "a pair that was saved as two can be found and united" {
     expect unite(alex, tc_7, tc_007).status() == 200
     for number in ["TC-7", "TC-007"] {
       for file in ["a fresh scan of {number}", "loom's scan of TC-7", "loom's scan of TC-007"] {
-        repeat = send_file(gin, number, file)
-        expect repeat.json_at("is_repeat") == "true" and repeat.text_at("certificate") == tc_007
+        repeat = upload(gin, number, file: pdf(file))
+        expect repeat.reply.json_at("is_repeat") == "true" and repeat.certificate == tc_007
       }
     }
   })
@@ -117,33 +107,31 @@ test "when one of a saved pair is united with a third, its number takes the thir
     each(((tc_7, "TC-7"), (tc_007, "TC-007")), ((tc_007, "TC-007"), (tc_7, "TC-7")))
   is_alias = each(false, true)
   with_saved_data(saved_files, (alex, gin, _) => {
-    third = send_file(gin, "X-1", "the third's file").text_at("certificate")
+    third = upload(gin, "X-1", file: pdf("the third's file")).certificate
     (alias, kept) = if is_alias { (one, third[..]) } else { (third[..], one) }
     expect unite(alex, alias, kept).status() == 200
-    expect send_file(gin, number, "the third's file").text_at("certificate") == kept
-    expect send_file(gin, "X-1", "loom's scan of {number}").text_at("certificate") == kept
-    if is_alias {
-      expect upload(gin, number, 1000).text_at("certificate") == kept
-    }
+    expect upload(gin, number, file: pdf("the third's file")).certificate == kept
+    expect upload(gin, "X-1", file: pdf("loom's scan of {number}")).certificate == kept
+    if is_alias { expect upload(gin, number, 1000).certificate == kept }
 
     others_file = "loom's scan of {other_number}"
-    expect send_file(gin, number, others_file).text_at("certificate") == other
-    expect is_refused(send_file(gin, "X-1", others_file), 409, "document_reused")
+    expect upload(gin, number, file: pdf(others_file)).certificate == other
+    expect is_refused(post_upload(gin, "X-1", file: pdf(others_file)), 409, "document_reused")
   })
 }
 
 test "a fresh scan joins the one of a saved pair that's an alias, and leaves with it" {
   (alias, number) = (each(tc_7, tc_007), each("TC-7", "TC-007"))
   with_saved_data(saved_files, (alex, gin, _) => {
-    third = upload(gin, "X-1", 1000).text_at("certificate")
+    third = upload(gin, "X-1", 1000).certificate
     expect unite(alex, alias, third).status() == 200
     wait(1s)
-    expect upload(gin, number, 1000).text_at("certificate") == third
+    expect upload(gin, number, 1000).certificate == third
 
     expect separate(alex, alias).json_at("allocated") == "600.00"
     expect gin.get("/uploads").text_at("items.0.certificate") == alias
 
     // So does its file, if that's sent again.
-    expect upload(gin, number, 1000).text_at("certificate") == alias
+    expect upload(gin, number, 1000).certificate == alias
   })
 }
