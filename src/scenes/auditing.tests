@@ -1,5 +1,6 @@
 import tasks
 import server/scenarios { wait }
+import ../certificate { Kilograms }
 import ./steps { Cast, confirm, correct, is_refused, place, post_order, upload, with_cast }
 
 with scenarios
@@ -67,7 +68,7 @@ test "a refused correction names the confirmed orders that are in its way" {
     inflated = upload(mill, "TC-1", 10_000)
     cited = [inflated]
     for (buyer, kilograms) in [(bo, 4000), (cy, 4000), (bo, 600)] {
-      expect confirm(buyer, place(mill, buyer, kilograms, cited)).status() == 200
+      expect confirm(buyer, place(mill, buyer, Kilograms(kilograms), cited)).status() == 200
       wait(1s)
     }
 

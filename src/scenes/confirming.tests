@@ -1,6 +1,6 @@
 import tasks
 import server/scenarios { power_loss, start }
-import ./steps { Cast, confirm, is_refused, pdf, place, post_order, upload, with_cast }
+import ./steps { Cast, confirm, is_refused, pdf, place, upload, with_cast }
 
 with scenarios
 
@@ -52,7 +52,7 @@ test "a certificate supports orders from its first day to its last" {
   with_cast((Cast { mill, bo, .. }) => {
     ton = upload(mill, "TC-1", 1000)
     statuses = ["2026-12-31", "2027-01-01", "2027-12-31", "2028-01-01", "9999-12-31"].map(date => {
-      confirm(bo, "/orders/{post_order(mill, "bo", 1, [ton], date).text_at("id")}").status()
+      confirm(bo, place(mill, bo, 1, [ton], date)).status()
     })
 
     expect statuses == [409, 200, 200, 409, 409]

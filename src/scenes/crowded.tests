@@ -7,8 +7,8 @@ import ../crowd
 import ../model { Model, Paper, Purchase }
 import ../plain_flow
 import ./steps {
-  Cast, SentId, Uploaded, confirm, ids_at, is_refused, revoke, separate, shares, unite, upload,
-  with_cast,
+  Cast, SentId, Uploaded, confirm, correct, is_refused, orders_at, place, revoke, separate, shares,
+  terms, unite, upload, with_cast,
 }
 
 with scenarios
@@ -28,36 +28,14 @@ fn upload_all(factory: TestClient, prefix: Str, stated: List<Paper>) -> Batch {
   Batch { factory, stated, uploads }
 }
 
-fn place(factory: TestClient, buyer: TestClient, purchase: Purchase, uploads: [Uploaded]) -> Text {
-  order = json.object()
-    .put("buyer", buyer.name)
-    .put("name", "shirts")
-    .put("kilograms", purchase.kilograms)
-    .put("date", date(purchase.day))
-    .put("uploads", purchase.cites.map(paper => uploads[paper].id))
-  factory.post("/orders", order.finish()).text_at("id")
-}
-
-fn terms(paper: Paper) -> Text {
-  json.object()
-    .put("kilograms", paper.kilograms)
-    .put("valid_from", date(paper.from))
-    .put("valid_until", date(paper.until))
-    .finish()
-}
-
-fn correct(auditor: TestClient, certificate: Str, paper: Paper) -> Reply {
-  auditor.put("/certificates/{certificate}/terms", terms(paper))
-}
-
 fn position(ids: [Text], id: Text) -> Size { ids.find(id) else panic("an unknown id") }
 
 // Adds up the shares that the server shows.
 fn expect_supported(auditor: TestClient, model: Model, certificates: [Text], orders: [Text]) {
   var left = model.papers.map(paper => paper.kilograms)
   for number, purchase in model.purchases {
-    support = auditor.get("/orders/{orders[number]}/support")
-    given = shares(auditor, "/orders/{orders[number]}")
+    support = auditor.get("{orders[number]}/support")
+    given = shares(auditor, orders[number])
     expect support.text_at("status") == purchase.status.name
     expect given.sum(share => share.kilograms)
       == if model.is_confirmed(number) { purchase.kilograms } else { 0 }
@@ -81,8 +59,9 @@ data SentReport is json.Json { shortfall: Kilograms, groups: List<SentGroup> }
 
 fn expect_groups(auditor: TestClient, model: Model, orders: [Text]) {
   report = json.decode<SentReport>(auditor.get("/overclaims").body)
-  groups =
-    report.groups.map(group => group.orders.map(order => position(orders, order.id)).sorted())
+  groups = report.groups.map(
+    group => group.orders.map(order => position(orders, "/orders/{order.id}")).sorted()
+  )
   expect groups.sorted() == plain_flow.overclaiming_groups(model)
   expect report.shortfall == groups.sum(purchases => model.excess(purchases))
   for number, group in report.groups {
@@ -102,7 +81,7 @@ fn is_taken(reply: Reply, hoped: Model, orders: [Text]) -> Bool {
   }
 
   expect is_refused(reply, 409, "unsupported") and reply.json_at("shortfall") == "{shortfall}"
-  expect ids_at(reply, "orders").map(id => position(orders, id)).sorted()
+  expect orders_at(reply, "orders").map(order => position(orders, order)).sorted()
     == plain_flow.confirmed_overclaimers(hoped)
   false
 }
@@ -120,7 +99,7 @@ fn attempt(
   while not is_taken(ask(), hoped, orders) {
     if not insists { return none }
     chosen = rng.choice(plain_flow.confirmed_overclaimers(hoped)) else panic("none is named")
-    expect revoke(auditor, "/orders/{orders[chosen]}").text_at("status") == "revoked"
+    expect revoke(auditor, orders[chosen]).text_at("status") == "revoked"
     hoped.purchases[chosen].status = :revoked
   }
 
@@ -151,32 +130,34 @@ test "the server confirms, refuses and reports a crowd's orders as the model doe
       purchase = Purchase { ..wish, cites: by_kept.map((_, papers) => papers[0]) }
       buyer = if rng.below(2) == 0 { bo } else { cy }
       batch = if rng.below(6) == 0 { batches[2] } else { batches[rng.below(2)] }
-      id = place(batch.factory, buyer, purchase, batch.uploads)
+      cited = purchase.cites.map(paper => batch.uploads[paper])
+      order = place(batch.factory, buyer, purchase.kilograms, cited, date(purchase.day))
       number = orders.size
-      orders.push(id)
+      orders.push(order)
       expected.purchases.push(purchase)
 
       is_held = expected.is_held(number, batch.stated)
       most = if is_held { Kilograms(0) } else { plain_flow.supportable(expected, number) }
-      expect audra.get("/orders/{id}/support").json_at("supportable") == "{most}"
+      expect audra.get("{order}/support").json_at("supportable") == "{most}"
       if rng.below(12) == 0 {
         // It stays pending, so it reserves nothing, but counts in the groups.
       } else if most == purchase.kilograms {
-        expect confirm(buyer, "/orders/{id}").text_at("status") == "confirmed"
+        expect confirm(buyer, order).text_at("status") == "confirmed"
         expected.purchases[number].status = :confirmed
       } else {
         code = if is_held { "disputed" } else { "unsupported" }
-        expect is_refused(confirm(buyer, "/orders/{id}"), 409, code)
+        expect is_refused(confirm(buyer, order), 409, code)
         if rng.below(3) == 0 {
-          expect buyer.delete("/orders/{id}").status() == 204
+          expect buyer.delete(order).status() == 204
           _ = (orders.pop(), expected.purchases.pop())
         }
       }
 
       if rng.below(10) == 0 {
         (paper, corrected) = crowd.correction(edit rng, expected)
+        Paper { kilograms, from, until } = corrected.papers[paper]
         taken = attempt(audra, corrected, orders, edit rng, () => {
-          correct(audra, certificates[paper], corrected.papers[paper])
+          correct(audra, certificates[paper], kilograms, date(from), date(until))
         })
 
         expected = taken else expected
@@ -197,8 +178,9 @@ test "the server confirms, refuses and reports a crowd's orders as the model doe
         var separated = copy expected
         given_terms = crowd.parting_terms(edit rng, expected.papers[paper])
         separated.separate(paper, given_terms)
+        body = given_terms.map(given => terms(given.kilograms, date(given.from), date(given.until)))
         taken = attempt(audra, separated, orders, edit rng, () => {
-          separate(audra, certificates[paper], given_terms.map(given => terms(given)) else "")
+          separate(audra, certificates[paper], body else "")
         })
 
         expected = taken else expected

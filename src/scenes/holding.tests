@@ -1,5 +1,6 @@
 import tasks
 import server/scenarios
+import ../certificate { Kilograms }
 import ./steps { Cast, confirm, correct, is_refused, place, upload, with_cast }
 
 with scenarios
@@ -7,7 +8,7 @@ with scenarios
 test "an order is held while its own upload states less than is in force" {
   with_cast((Cast { audra, mill, loom, bo, .. }) => {
     (large, small) = (upload(mill, "1-23", 10_000), upload(loom, "12-3", 100))
-    held = [5000, 50, 20_000].map(kilograms => place(loom, bo, kilograms, [small]))
+    held = [5000, 50, 20_000].map(kilograms => place(loom, bo, Kilograms(kilograms), [small]))
     for order in held {
       expect is_refused(confirm(bo, order), 409, "disputed")
       expect loom.get("{order}/support").json_at("supportable") == "0.00"

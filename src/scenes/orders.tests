@@ -1,5 +1,4 @@
 import codec
-import json
 import sha256
 import server/scenarios
 import ./steps { Cast, is_refused, pdf, place, post_order, set_role, upload, with_cast }
@@ -95,9 +94,7 @@ test "an order has at most 50 citations, and a name of at most 200 bytes" {
     expect post_order(mill, "bo", 5, uploads).text_at("field") == "uploads"
 
     statuses = ["a".repeat(200), "a".repeat(201), " "].map(name => {
-      order = json.object().put("buyer", "bo").put("name", name).put("kilograms", 5)
-      mill.post("/orders", order.put("date", "2027-06-01").put("uploads", [uploads[0].id]).finish())
-        .status()
+      post_order(mill, "bo", 5, uploads[..1], name: name).status()
     })
 
     expect statuses == [201, 400, 400]

@@ -3,8 +3,8 @@ import server/request_search
 import server/scenarios { TestClient, anonymous, wait }
 import server/two_worlds
 import ./steps {
-  admit, confirm, log_in, pages, place, post_order, revoke, separate, set_role, unite, upload,
-  with_server,
+  admit, confirm, correct, log_in, pages, place, post_order, revoke, separate, set_role, unite,
+  upload, with_server,
 }
 
 with scenarios
@@ -24,8 +24,7 @@ fn set_up_customer(name: Str) -> Customer {
   pending = place(factory, buyer, 1, both)
   expect buyer.get("{pending}/documents/{both[0].id}").status() == 200
 
-  terms = `{"kilograms":4,"valid_from":"2027-01-01","valid_until":"2027-12-31"}`
-  expect audra.put("/certificates/{first.certificate}/terms", terms).status() == 200
+  expect correct(audra, first.certificate, 4).status() == 200
 
   // That holds the pending order. This one's evidence agrees, so it can still be confirmed.
   _ = place(factory, buyer, 1, [upload(factory, "{name}-1", 4), both[1]])

@@ -1,14 +1,10 @@
-import json
 import tasks
-import server/scenarios { Reply, power_loss, start, wait }
-import ./steps { Cast, confirm, correct, ids_at, is_refused, pdf, place, revoke, upload, with_cast }
+import server/scenarios { power_loss, start, wait }
+import ./steps {
+  Cast, confirm, correct, is_refused, orders_at, pdf, place, revoke, upload, with_cast,
+}
 
 with scenarios
-
-// The paths of the orders that a refused correction names.
-fn in_the_way(refusal: Reply) -> Set<Text> {
-  Set.of(ids_at(refusal, "orders").map(id => "/orders/{id}"))
-}
 
 test "an auditor revokes orders until a certificate's true weight can be recorded" {
   with_cast((Cast { audra, mill, bo, cy, .. }) => {
@@ -22,13 +18,13 @@ test "an auditor revokes orders until a certificate's true weight can be recorde
       expect confirm(buyer, order).status() == 200
     }
 
-    expect in_the_way(correct(audra, certificate, 1000)) == Set.of([a, b, c])
+    expect orders_at(correct(audra, certificate, 1000), "orders").sorted() == [a, b, c].sorted()
 
     revoked = revoke(audra, a)
     expect revoked.status() == 200 and revoked.text_at("status") == "revoked"
     refusal = correct(audra, certificate, 1000)
     expect is_refused(refusal, 409, "unsupported") and refusal.json_at("shortfall") == "3600.00"
-    expect in_the_way(refusal) == Set.of([b, c])
+    expect orders_at(refusal, "orders").sorted() == [b, c].sorted()
 
     expect revoke(audra, b).status() == 200 and correct(audra, certificate, 1000).status() == 200
     expect bo.get(c).text_at("order.status") == "confirmed"
@@ -37,10 +33,7 @@ test "an auditor revokes orders until a certificate's true weight can be recorde
     expect revoke(audra, "/orders/unknown").status() == 404
     expect confirm(bo, d).status() == 200
 
-    more = json.object().put("buyer", "bo").put("name", "a shirt").put("kilograms", 0.01)
-    placed =
-      mill.post("/orders", more.put("date", "2027-06-01").put("uploads", [inflated.id]).finish())
-    expect is_refused(confirm(bo, "/orders/{placed.text_at("id")}"), 409, "unsupported")
+    expect is_refused(confirm(bo, place(mill, bo, 0.01, cited)), 409, "unsupported")
 
     power_loss()
     start([])

@@ -1,5 +1,7 @@
 import server/scenarios
-import ./steps { SentShare, ids_at, is_refused, pdf, post_upload, shares, upload, with_saved_data }
+import ./steps {
+  SentShare, ids_at, is_refused, orders_at, pdf, post_upload, shares, upload, with_saved_data,
+}
 
 with scenarios
 
@@ -12,7 +14,7 @@ const a_10 = "01abd294f9d2a706bd6ab11335ec856d"
 
 test "a file that was saved as two certificates keeps both, with their orders and evidence" {
   with_saved_data(saved_files, (alex, gin, _) => {
-    orders = ids_at(alex.get("/orders"), "items").map(id => "/orders/{id}")
+    orders = orders_at(alex.get("/orders"), "items")
     for at, (certificate, number) in [(a_10, "A-10"), (k_9, "K-9")] {
       evidence = alex.get(orders[at])
       expect evidence.text_at("order.status") == "confirmed"

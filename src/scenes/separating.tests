@@ -1,10 +1,10 @@
-import json
 import tasks
 import server/scenarios { power_loss, start, wait }
+import ../certificate { Kilograms }
 import ./steps {
   Cast, SentSet, SentShare, Uploaded, by_id, confirm, confirmed, correct, expect_in_the_way,
-  expect_kept, ids_at, is_in_force, is_refused, is_repeat_of, pdf, place, post_order, post_upload,
-  revoke, separate, sets, shares, terms, unite, upload, with_cast,
+  expect_kept, ids_at, is_in_force, is_refused, is_repeat_of, orders_at, pdf, place, post_order,
+  post_upload, revoke, separate, sets, shares, terms, unite, upload, with_cast,
 }
 
 with scenarios
@@ -108,7 +108,7 @@ test "a new file that was sent during the union goes with its own issuer and num
     expect loom.get("{d}/support").json_at("supportable") == "0.00"
     report = audra.get("/overclaims")
     expect report.int_at("groups.size") == 1 and report.json_at("groups.0.certificates") == "[]"
-    expect ids_at(report, "groups.0.orders").map(id => "/orders/{id}") == [d]
+    expect orders_at(report, "groups.0.orders") == [d]
   })
 }
 
@@ -122,11 +122,7 @@ test "an order can cite both again, and draws on both weights" {
     expect separate(audra, x.certificate).status() == 200
     expect ids_at(bo.get(e), "certificates") == [w.certificate, x.certificate]
     _ = confirmed(mill, bo, 600, [w, x])
-
-    more = json.object().put("buyer", "bo").put("name", "shirts").put("kilograms", 0.01)
-    cited = [w.id, x.id]
-    placed = mill.post("/orders", more.put("date", "2027-06-01").put("uploads", cited).finish())
-    expect is_refused(confirm(bo, "/orders/{placed.text_at("id")}"), 409, "unsupported")
+    expect is_refused(confirm(bo, place(mill, bo, 0.01, [w, x])), 409, "unsupported")
   })
 }
 
@@ -161,7 +157,9 @@ test "an alias that was typed wrong leaves with its true terms, and keeps its or
     c = confirmed(loom, bo, 500, [upload(loom, "V-7", file: pdf("a true scan"))])
 
     expect_in_the_way(separate(audra, v.certificate, terms(400)), "100.00", [c])
-    expect_in_the_way(separate(audra, v.certificate, terms(1000, "2027-05-31")), "500.00", [c])
+    expect_in_the_way(separate(audra, v.certificate, terms(1000, until: "2027-05-31")), "500.00", [
+      c,
+    ])
     expect_in_the_way(separate(audra, v.certificate), "499.00", [c])
     expect_kept(separate(audra, u.certificate), u, "500.00", [v])
 
@@ -184,7 +182,7 @@ test "a separation refuses a body that a correction would, after any 403 or 404"
   malformed = [
     terms(0),
     terms(10_000_001),
-    terms(5, "2026-12-31"),
+    terms(5, until: "2026-12-31"),
     `{"kilograms":1000}`,
     `{}`,
     "null",
@@ -214,7 +212,7 @@ test "of two separations at once, only the first one's terms count" {
   with_cast(cast => {
     (r, _, _) = unite_three(cast)
     replies = simulate(only: [], () => {
-      tasks.map_index(2, i => separate(cast.audra, r.certificate, terms(7 + i)).body)
+      tasks.map_index(2, i => separate(cast.audra, r.certificate, terms(Kilograms(7 + i))).body)
     })
 
     last = separate(cast.audra, r.certificate)
@@ -247,7 +245,7 @@ test "a file that went in under both names goes back to its own, as any other do
 
 // The confirmation's plan may be made before the separation, and used after it.
 test "a separation and a confirmation at once leave the order only its own certificate's cotton" {
-  kilograms = each(400, 401)
+  kilograms = Kilograms(each(400, 401))
   with_cast((Cast { audra, mill, bo, .. }) => {
     (kept, alias) = (upload(mill, "TC-1"), upload(mill, "TC-2", 400))
     expect unite(audra, alias.certificate, kept.certificate).status() == 200

@@ -75,6 +75,7 @@ pub fn pdf(text: Str) -> Text { "%PDF-1.7\n{text}\n%%EOF\n" }
 
 const first_day = "2027-01-01"
 const last_day = "2027-12-31"
+const order_day = "2027-06-01"
 
 // Sends a certificate. Unless it's given a file, that's the factory's own scan of the number.
 pub fn post_upload(
@@ -116,23 +117,27 @@ fn typed(kilograms: Kilograms) -> Text { kilograms.text().trim_suffix(".00") }
 pub fn post_order(
   factory: TestClient,
   buyer: Str,
-  kilograms: Int,
+  kilograms: Kilograms,
   cited: [Uploaded],
-  date: Str = "2027-06-01",
+  date: Str = order_day,
+  name: Str? = none,
 ) -> Reply {
-  order =
-    json.object().put("buyer", buyer).put("name", "shirts for {buyer}").put("kilograms", kilograms)
-  uploads = cited.map(one => one.id)
-  factory.post("/orders", order.put("date", date).put("uploads", uploads).finish())
+  order = json.object()
+    .put("buyer", buyer)
+    .put("name", name else "shirts for {buyer}")
+    .raw("kilograms", typed(kilograms))
+    .put("date", date)
+    .put("uploads", cited.map(one => one.id))
+  factory.post("/orders", order.finish())
 }
 
 // Places an order, and returns its path.
 pub fn place(
   factory: TestClient,
   buyer: TestClient,
-  kilograms: Int,
+  kilograms: Kilograms,
   cited: [Uploaded],
-  date: Str = "2027-06-01",
+  date: Str = order_day,
 ) -> Text {
   "/orders/{post_order(factory, buyer.name, kilograms, cited, date).text_at("id")}"
 }
@@ -143,7 +148,7 @@ pub fn confirm(buyer: TestClient, order: Str) -> Reply { buyer.post("{order}/con
 pub fn confirmed(
   factory: TestClient,
   buyer: TestClient,
-  kilograms: Int,
+  kilograms: Kilograms,
   cited: [Uploaded],
 ) -> Text {
   wait(1s)
@@ -155,10 +160,10 @@ pub fn confirmed(
 pub fn revoke(auditor: TestClient, order: Str) -> Reply { auditor.post("{order}/revoke", "") }
 
 // The body of a correction or a separation.
-pub fn terms(kilograms: Int, until: Str = "2027-12-31") -> Text {
+pub fn terms(kilograms: Kilograms, from: Str = first_day, until: Str = last_day) -> Text {
   json.object()
-    .put("kilograms", kilograms)
-    .put("valid_from", "2027-01-01")
+    .raw("kilograms", typed(kilograms))
+    .put("valid_from", from)
     .put("valid_until", until)
     .finish()
 }
@@ -166,10 +171,11 @@ pub fn terms(kilograms: Int, until: Str = "2027-12-31") -> Text {
 pub fn correct(
   auditor: TestClient,
   certificate: Str,
-  kilograms: Int,
-  until: Str = "2027-12-31",
+  kilograms: Kilograms,
+  from: Str = first_day,
+  until: Str = last_day,
 ) -> Reply {
-  auditor.put("/certificates/{certificate}/terms", terms(kilograms, until))
+  auditor.put("/certificates/{certificate}/terms", terms(kilograms, from, until))
 }
 
 pub fn unite(auditor: TestClient, certificate: Str, into: Str) -> Reply {
@@ -218,11 +224,16 @@ pub fn by_id(uploads: [Uploaded]) -> List<SentId> {
 // Expects a refusal that names these orders, in this order.
 pub fn expect_in_the_way(reply: Reply, shortfall: Str, orders: [Text]) {
   expect is_refused(reply, 409, "unsupported") and reply.json_at("shortfall") == shortfall
-  expect ids_at(reply, "orders").map(id => "/orders/{id}") == orders
+  expect orders_at(reply, "orders") == orders
 }
 
 pub fn ids_at(reply: Reply, path: Str) -> List<Text> {
   json.decode<List<SentId>>(reply.json_at(path)).map(item => item.id)
+}
+
+// The paths of the orders in one of a reply's lists.
+pub fn orders_at(reply: Reply, path: Str) -> List<Text> {
+  ids_at(reply, path).map(id => "/orders/{id}")
 }
 
 pub fn expect_kept(reply: Reply, kept: Uploaded, allocated: Str, aliases: [Uploaded]) {

@@ -1,10 +1,10 @@
-import json
 import tasks
 import server/scenarios { power_loss, start }
+import ../certificate { Kilograms }
 import ./steps {
   Cast, SentSet, Uploaded, by_id, confirm, confirmed, correct, expect_in_the_way, expect_kept,
-  ids_at, is_refused, is_repeat_of, pdf, place, post_order, post_upload, revoke, sets, shares,
-  unite, upload, with_cast,
+  ids_at, is_refused, is_repeat_of, orders_at, pdf, place, post_order, post_upload, revoke, sets,
+  shares, unite, upload, with_cast,
 }
 
 with scenarios
@@ -60,9 +60,7 @@ test "three names are united into one ton, once an order in the way is revoked" 
     expect loom.get("{c}/support").json_at("shares")
       == "[\{\"certificate\":\"{p.certificate}\",\"kilograms\":300.00\}]"
 
-    more = json.object().put("buyer", "bo").put("name", "shirts").put("kilograms", 100.01)
-    placed = loom.post("/orders", more.put("date", "2027-06-01").put("uploads", [r.id]).finish())
-    expect is_refused(confirm(bo, "/orders/{placed.text_at("id")}"), 409, "unsupported")
+    expect is_refused(confirm(bo, place(loom, bo, 100.01, [r])), 409, "unsupported")
     _ = confirmed(loom, bo, 100, [r])
   })
 }
@@ -186,7 +184,7 @@ test "pending orders compete once their certificates are united" {
     report = audra.get("/overclaims")
     expect report.int_at("groups.size") == 1
       and report.json_at("groups.0.certificates") == "[{united.body}]"
-    expect ids_at(report, "groups.0.orders").map(id => "/orders/{id}") == [mills, looms].sorted()
+    expect orders_at(report, "groups.0.orders") == [mills, looms].sorted()
     expect report.json_at("groups.0.claimed") == "1400.00"
       and report.json_at("groups.0.available") == "1000.00"
 
@@ -211,7 +209,7 @@ test "a union needs two known ids, and changes nothing if they're already one" {
 
 // The confirmation's plan may be made before the union, and used after it.
 test "a union and a confirmation at once don't both get the same cotton" {
-  kilograms = each(400, 401)
+  kilograms = Kilograms(each(400, 401))
   with_cast((Cast { audra, mill, bo, .. }) => {
     (kept, alias) = (upload(mill, "TC-1"), upload(mill, "TC-2"))
     _ = confirmed(mill, bo, 600, [kept])

@@ -1,4 +1,4 @@
-import server/scenarios { Reply, TestClient, kill, start, wait }
+import server/scenarios { kill, start, wait }
 import ./steps {
   Cast, confirm, is_refused, is_repeat_of, pdf, place, post_upload, revoke, separate, unite, upload,
   with_cast, with_saved_data,
