@@ -70,13 +70,13 @@ fn try_shared_chain(cast: Cast, links: Int, is_confirmed: Bool) {
 
 fn try_runs_of_50(cast: Cast, size: Int, limit: Duration) {
   Cast { auditor, mill, bo, .. } = cast
-  filed = in_bulk(size + 1, number => {
+  uploaded = in_bulk(size + 1, number => {
     certify(mill, "CU", "TC-{number}", if number < size { 1000 } else { 1_000_000 })
   })
 
-  uploads = filed.map(one => one.id)
+  uploads = uploaded.map(one => one.id)
   _ = in_bulk(size, number => confirm(bo, place(mill, 1000, uploads[number..].first_items(50))))
-  correct(auditor, filed[0].certificate, 1, limit)
+  correct(auditor, uploaded[0].certificate, 1, limit)
 
   too_much = place(mill, 49_000, uploads[1..51])
   if ask(mill, "/orders/{too_much}/support", get, limit).at("supportable").float() != 48_001.0 {

@@ -58,8 +58,8 @@ fn Sharing.network(self) -> Network {
   var network = Network(link_counts)
   for node, demand in @demands {
     for draw in demand.draws {
-      held = u32(draw.kilograms.units)
-      network.link(node, first_supply + draw.supply, u32.max_value() - held, room_back: held)
+      drawn = u32(draw.kilograms.units)
+      network.link(node, first_supply + draw.supply, u32.max_value() - drawn, room_back: drawn)
     }
   }
 

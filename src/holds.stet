@@ -3,12 +3,12 @@
 part of state
 
 pub fn State.is_held(self, order_id: Str, order: Order) -> Bool {
-  @ledger.status(order_id) is :pending and @is_disputed(order)
+  @ledger.status(order_id) is :pending and @evidence_falls_short(order)
 }
 
 // Whether the order is eligible for a certificate that it cites through an upload with a smaller
 // weight than is in force, or with dates that leave it out.
-fn State.is_disputed(self, order: Order) -> Bool {
+fn State.evidence_falls_short(self, order: Order) -> Bool {
   order.citations.any(cited => {
     in_force = @ledger.in_force(cited.certificate)
     stated = @upload_of(cited).terms
@@ -21,9 +21,8 @@ pub fn State.upload_of(self, cited: Citation) -> Upload {
   @uploads.get(cited.upload) else panic("an upload is never removed")
 }
 
-// The harm that a hold prevents. `State.rules` checks that an order is undisputed as it's
-// confirmed.
-pub proof fn an_undisputed_order_is_backed_by_its_own_uploads(
+// The harm that a hold prevents. `State.rules` checks an order's evidence as it's confirmed.
+pub proof fn a_share_is_backed_unless_the_evidence_falls_short(
   state: State,
   order_id: Text,
   order: Order,
@@ -33,8 +32,8 @@ pub proof fn an_undisputed_order_is_backed_by_its_own_uploads(
   require state.ledger.all_allocations().row(order_id) is some(given) and given.shares.has(share)
 
   // A check that never returned would have saved nothing.
-  claim if state.is_disputed(order) returns is_disputed {
-    is_disputed or any cited in order.citations {
+  claim if state.evidence_falls_short(order) returns falls_short {
+    falls_short or any cited in order.citations {
       state.ledger.stands_for(cited.certificate) == share.certificate
         and state.uploads.row(cited.upload) is some(upload)
         and share.kilograms <= upload.terms.kilograms

@@ -3,18 +3,18 @@
 part of state
 
 // Each link from a file or a label to the ledger's row for it is right.
-pub spec fn State.is_united(self) -> Bool {
+pub spec fn State.is_consistent(self) -> Bool {
   @ids_come_from_labels()
-    and @uploads_are_filed()
+    and @uploads_match_certificates()
     and @files_are_whole()
     and @citations_match_uploads()
 }
 
-pub proof fn a_new_state_is_united() { claim State {}.is_united() }
+pub proof fn a_new_state_is_consistent() { claim State {}.is_consistent() }
 
 // Orders that cite the same file compete for one weight, whatever has been united or separated.
 pub proof fn one_file_is_one_weight(state: State, one: Citation, other: Citation) {
-  require state.is_united(), state.has_citation(one), state.has_citation(other)
+  require state.is_consistent(), state.has_citation(one), state.has_citation(other)
 
   claim state.uploads.row(one.upload) is some(first)
     and state.uploads.row(other.upload) is some(second)
@@ -23,7 +23,7 @@ pub proof fn one_file_is_one_weight(state: State, one: Citation, other: Citation
 
 // So do those that cite the same issuer and number, unless a file of theirs has another name too.
 pub proof fn one_name_is_one_weight(state: State, one: Citation, other: Citation) {
-  require state.is_united(), state.has_citation(one), state.has_citation(other)
+  require state.is_consistent(), state.has_citation(one), state.has_citation(other)
 
   claim state.uploads.row(one.upload) is some(first)
     and state.uploads.row(other.upload) is some(second)
@@ -85,7 +85,7 @@ pub spec fn State.has_file_in_union(self, sha256: Text, certificate_id: Text) ->
 }
 
 // A saved file is a repeat of its own certificate, and a new one goes by its issuer and number.
-pub spec fn State.can_file(self, upload: Upload) -> Bool {
+pub spec fn State.has_right_certificate(self, upload: Upload) -> Bool {
   if @has_file(upload.document.sha256) {
     upload.is_repeat and @has_file_as(upload.document.sha256, upload.certificate)
   } else {
@@ -115,7 +115,7 @@ spec fn State.reuses_no_file(self, before: State) -> Bool {
 }
 
 // A new upload counts for the same weight as the certificate that its issuer and number name.
-spec fn State.files_by_name(self, before: State) -> Bool {
+spec fn State.new_uploads_count_as_named(self, before: State) -> Bool {
   every id: Text {
     if @uploads.row(id) is some(upload) and before.uploads.row(id) is none {
       any named: Text {
@@ -138,7 +138,7 @@ spec fn State.ids_come_from_labels(self) -> Bool {
 }
 
 // Only a repeat may have its certificate from another upload of its file.
-spec fn State.uploads_are_filed(self) -> Bool {
+spec fn State.uploads_match_certificates(self) -> Bool {
   every id: Text {
     if @uploads.row(id) is some(upload) {
       @ledger.certificates.row(upload.certificate) is not none

@@ -137,8 +137,8 @@ pub fn Ledger.correct(edit self, certificate_id: Str, terms: Terms, moves: [Move
   if not @supports_holders(certificate_id) { panic("an order would be short") }
 }
 
-// Makes one certificate an alias of another. The moves have to find other room for all that it
-// held, and can't confirm an order.
+// Makes one certificate an alias of another. The moves have to find other room for every share of
+// it, and can't confirm an order.
 pub fn Ledger.unite(edit self, alias: Str, kept: Str, moves: [Move]) {
   claim if (old self).is_sound() { @is_sound() and @is_united_from(old self, alias, kept) }
   claim @keeps_confirmed(old self) and @has_same_certificates(old self)

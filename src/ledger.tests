@@ -48,7 +48,7 @@ test "a confirmed order stays fully supported" {
   expect panics(ledger => ledger.rearrange([bad]))
 }
 
-test "a revoked order frees what it held, and never holds anything again" {
+test "a revoked order frees its shares, and never gets any again" {
   var revoked = sample()
   revoked.revoke("confirmed")
   expect revoked.certificate("a").allocated == 0 and not revoked.withdraw("confirmed")
@@ -64,7 +64,7 @@ test "a correction can't harm a confirmed order" {
   expect panics(ledger => ledger.correct("a", harmful, []))
 }
 
-test "a union moves what an alias held, and brings along its own aliases" {
+test "a union moves the shares of an alias, and brings along its own aliases" {
   var ledger = sample()
   ledger.register("c", "CU", "c", terms(50))
   ledger.unite("a", "b", [move("confirmed", [("b", 50)])])

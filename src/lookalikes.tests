@@ -16,8 +16,8 @@ table Number | typed: Str  | digits: Str {
 }
 
 type Choice = Int where 0 <= it <= 1
-type Held = Int where 0 <= it <= 3
-data Drawn { number: Number, heavier: Choice, later: Choice, longer: Choice, held: Held }
+type Allocated = Int where 0 <= it <= 3
+data Drawn { number: Number, heavier: Choice, later: Choice, longer: Choice, allocated: Allocated }
 
 fn Drawn.terms(self) -> Terms { samples.terms(50 + @heavier, 1 + @later, 30 + @longer) }
 
@@ -27,9 +27,9 @@ fn ledger_of(drawn: [Drawn]) -> Ledger {
   for at, one in reverse drawn {
     id = "{at}"
     ledger.register(id, Label(id), Label(one.number.typed), one.terms())
-    if one.held == 0 { continue }
-    ledger.place(id, samples.order(one.held, [id]))
-    ledger.rearrange([samples.move(id, [(id, one.held)])])
+    if one.allocated == 0 { continue }
+    ledger.place(id, samples.order(one.allocated, [id]))
+    ledger.rearrange([samples.move(id, [(id, one.allocated)])])
   }
 
   ledger
@@ -70,6 +70,6 @@ test "there's one set for each shared value, with the most allocated first" (
 
   expect found.sorted() == expected.filter(((_, members)) => members.size >= 2).sorted()
   expect found
-    .map(((_, members)) => -members.sum(at => names[at].sum(name => name.held)))
+    .map(((_, members)) => -members.sum(at => names[at].sum(name => name.allocated)))
     .is_sorted()
 }

@@ -3,10 +3,10 @@
 import ./certificate { Kilograms }
 import ./model { Model, PaperNumber, Status, World }
 
-// `held` has, for each paper, what each purchase takes from it.
+// `taken` has, for each paper, what each purchase takes from it.
 type Shares {
   left: List<Kilograms>,
-  held: List<Map<Size, Kilograms>>,
+  taken: List<Map<Size, Kilograms>>,
   short: List<Size> = [],
   missing: Kilograms = 0,
 }
@@ -14,7 +14,7 @@ type Shares {
 fn share_out(model: Model, includes: fn(Size) -> Bool) -> Shares {
   var shares = Shares {
     left: model.papers.map(paper => paper.kilograms),
-    held: model.papers.map(_ => Map<Size, Kilograms>()),
+    taken: model.papers.map(_ => Map<Size, Kilograms>()),
   }
 
   for number, purchase in model.purchases {
@@ -46,18 +46,18 @@ fn Shares.give(
   papers = model.eligible_papers(purchase)
   for paper in papers.sorted_by(paper => -@left[paper]) {
     if not tried.add(paper) { continue }
-    for holder, holds in copy @held[paper] {
+    for holder, holds in copy @taken[paper] {
       if @left[paper] > 0 { break }
       if holds == 0 { continue }
       moved = @give(model, holder, min(wanted, holds), edit tried)
-      @held[paper][holder] = holds - moved
+      @taken[paper][holder] = holds - moved
       @left[paper] += moved
     }
 
     given = min(wanted, @left[paper])
     if given > 0 {
       @left[paper] -= given
-      @held[paper].get_or_insert(purchase, 0) += given
+      @taken[paper].get_or_insert(purchase, 0) += given
       return given
     }
   }
@@ -93,7 +93,7 @@ fn groups_among(model: Model, includes: fn(Size) -> Bool) -> List<List<Size>> {
   while at < contested.size {
     purchase = contested[at]
     for paper in model.eligible_papers(purchase) {
-      for holder, holds in shares.held[paper] {
+      for holder, holds in shares.taken[paper] {
         if holds > 0 { contested.push_unique(holder) }
       }
     }

@@ -74,7 +74,7 @@ type Step = Int where 0 <= it < 44
 data Union { before: Step, paper: PaperNumber, into: PaperNumber }
 data Separation { before: Step, paper: PaperNumber, restated: AnyPaper? }
 
-test "a confirmation, a correction or a union is accepted just when the model allows it" (
+test "a confirmation, correction, union or separation is accepted just when the model allows it" (
   world: World,
   actions: [Action; 44],
   unions: [Union?; 5],
@@ -135,7 +135,7 @@ test "a confirmation, a correction or a union is accepted just when the model al
 }
 
 // Orders are confirmed while papers are united, so they may not fit once those are apart.
-test "a separation is accepted just when the model allows it" (
+test "a separation that follows confirmations is accepted just when the model allows it" (
   world: World,
   rounds: [((PaperNumber, PaperNumber), [PurchaseNumber; 3], PaperNumber, AnyPaper?); 6],
 ) {
@@ -299,7 +299,7 @@ fn compare_crowd(seed: u64) -> Int {
   widest
 }
 
-test "in a crowd, a confirmation, a correction or a union is accepted just when there's room" (
+test "a crowd's confirmations, corrections, unions and separations succeed just when there's room" (
   seed: u64,
 ) {
   set_time_limit(120s)

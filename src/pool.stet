@@ -67,7 +67,7 @@ pub fn Pool.add_holders(edit self, ledger: Ledger, certificate_id: Str) {
 pub fn Pool.add(edit self, ledger: Ledger, order_id: Str) {
   if not @known_orders.add(order_id) { return }
   order = ledger.all_orders().get(order_id) else panic("only saved orders are pooled")
-  held = ledger.all_allocations().get(order_id) else Allocation { shares: [] }
+  allocation = ledger.all_allocations().get(order_id) else Allocation { shares: [] }
 
   position = @order_ids.size
   var draws = List<Draw>()
@@ -76,7 +76,7 @@ pub fn Pool.add(edit self, ledger: Ledger, order_id: Str) {
 
     // An order that cites two certificates that were united has just one draw on them.
     if replace(edit @last_demands[supply], position) == position { continue }
-    draws.push(Draw { supply, kilograms: held.share_of(@certificates[supply].0) })
+    draws.push(Draw { supply, kilograms: allocation.share_of(@certificates[supply].0) })
   }
 
   @order_ids.push(order_id)

@@ -146,7 +146,7 @@ proof fn a_shortfall_is_final(ledger: Ledger, tally: Tally, other: Ledger) {
   claim tally.claimed <= tally.available
 
   prove every id in tally.orders {
-    ledger.wanted(id) <= tally.certificates.sum(c => other.held(id, c))
+    ledger.wanted(id) <= tally.certificates.sum(c => other.drawn_by(id, c))
   } by {
     if other.allocations.row(id) is some(allocation) {
       shares_add_up(allocation.shares, tally.certificates)
@@ -154,7 +154,7 @@ proof fn a_shortfall_is_final(ledger: Ledger, tally: Tally, other: Ledger) {
   }
 
   prove every c in tally.certificates {
-    tally.orders.sum(id => other.held(id, c)) <= ledger.weight(c)
+    tally.orders.sum(id => other.drawn_by(id, c)) <= ledger.weight(c)
   } by {
     some_hold_no_more_than_all(other, tally.orders, c)
   }
@@ -162,19 +162,24 @@ proof fn a_shortfall_is_final(ledger: Ledger, tally: Tally, other: Ledger) {
   sum_by_rows_or_columns(
     tally.orders,
     tally.certificates,
-    (id, c) => other.held(id, c),
-    id => tally.certificates.sum(c => other.held(id, c)),
-    c => tally.orders.sum(id => other.held(id, c)),
+    (id, c) => other.drawn_by(id, c),
+    id => tally.certificates.sum(c => other.drawn_by(id, c)),
+    c => tally.orders.sum(id => other.drawn_by(id, c)),
   )
   sum_le(
     tally.orders,
     id => ledger.wanted(id),
-    id => tally.certificates.sum(c => other.held(id, c)),
+    id => tally.certificates.sum(c => other.drawn_by(id, c)),
   )
-  sum_le(tally.certificates, c => tally.orders.sum(id => other.held(id, c)), c => ledger.weight(c))
+  sum_le(
+    tally.certificates,
+    c => tally.orders.sum(id => other.drawn_by(id, c)),
+    c => ledger.weight(c),
+  )
 }
 
-spec fn Ledger.held(self, order_id: Text, certificate_id: Text) -> Int {
+// One order's share of a certificate, in hundredths of a kilogram.
+spec fn Ledger.drawn_by(self, order_id: Text, certificate_id: Text) -> Int {
   if @allocations.row(order_id) is some(allocation) {
     units_of(allocation.shares, certificate_id)
   } else {
@@ -202,7 +207,7 @@ proof fn shares_add_up(shares: [Share], certificate_ids: [Text]) {
 
 proof fn some_hold_no_more_than_all(ledger: Ledger, order_ids: [Text], certificate_id: Text) {
   require has_no_repeats(order_ids)
-  claim order_ids.sum(id => ledger.held(id, certificate_id)) <= ledger.drawn(certificate_id)
+  claim order_ids.sum(id => ledger.drawn_by(id, certificate_id)) <= ledger.drawn(certificate_id)
 
   some_rows_at_most_all(ledger.allocations.contents(), order_ids, certificate_id)
 }

@@ -59,18 +59,17 @@ fn Spread.at(self, place: Int, size: Int, edit rng: Rng) -> Kilograms {
 }
 
 // A ton is wanted and a ton exists at each place, besides the extras. A demand may use the supplies
-// that are these steps further on. If `is_held`, it starts with its own ton, as a confirmed order
-// would.
-fn row(size: Int, steps: [Int], wants: Spread, has: Spread, is_held: Bool) -> Sharing {
+// that are these steps further on. If `is_confirmed`, it starts with its own ton.
+fn row(size: Int, steps: [Int], wants: Spread, has: Spread, is_confirmed: Bool) -> Sharing {
   var sharing = Sharing {}, rng = random.new(1)
-  held = Kilograms(if is_held { 1000 } else { 0 })
+  share = Kilograms(if is_confirmed { 1000 } else { 0 })
   for place in 0..size {
     draws = steps.filter(step => 0 <= place + step < size).map(step => {
-      Draw { supply: Size(place + step), kilograms: if step == 0 { held } else { 0 } }
+      Draw { supply: Size(place + step), kilograms: if step == 0 { share } else { 0 } }
     })
 
     sharing.demands.push(Demand { wanted: Weight(wants.at(place, size, edit rng) + 1000), draws })
-    sharing.spare.push(has.at(place, size, edit rng) + 1000 - held)
+    sharing.spare.push(has.at(place, size, edit rng) + 1000 - share)
   }
 
   rng.shuffle(edit sharing.demands)
@@ -118,14 +117,14 @@ test "sharing is quick and small, however far the room is from the orders that n
   size = 20_000
   chain: List<Int> = [0, 1]
   steps = each(chain, [1, 0, -1], [0, 1, 2, 3], [0, 1, 100])
-  before = row(size, steps, each(Spread.all), each(Spread.all), is_held: each(false, true))
+  before = row(size, steps, each(Spread.all), each(Spread.all), is_confirmed: each(false, true))
   expect_quick_and_best(before, memory: size * (steps.size * 60 + 300))
 }
 
 // A row in which each demand wants a large supply of its own, and may use the next few. It also
 // wants a sliver of a hub, which it shares with many others. One more demand for each hub wants a
 // part of that, which only the far end of the row can make up for.
-fn row_with_hubs(size: Int, run: Int, hubs: Int, is_uneven: Bool, is_held: Bool) -> Sharing {
+fn row_with_hubs(size: Int, run: Int, hubs: Int, is_uneven: Bool, is_confirmed: Bool) -> Sharing {
   var rng = random.new(1), sharing = Sharing { spare: List.filled(size + run + hubs, Kilograms(0)) }
   for place in size..size + run { sharing.spare[place] = 50_000 }
   for place in 0..size {
@@ -135,7 +134,7 @@ fn row_with_hubs(size: Int, run: Int, hubs: Int, is_uneven: Bool, is_held: Bool)
     hub = Draw { supply: Size(size + run + place % hubs), kilograms: sliver }
     draws.insert(if is_uneven { rng.below(run + 1) } else { 1 }, hub)
     for edit draw in draws {
-      if not is_held {
+      if not is_confirmed {
         sharing.spare[draw.supply] += replace(edit draw.kilograms, 0)
       }
     }
@@ -155,7 +154,8 @@ fn row_with_hubs(size: Int, run: Int, hubs: Int, is_uneven: Bool, is_held: Bool)
 test "sharing is quick, though slivers of a few supplies link every order to the far end" {
   set_time_limit(120s)
   (size, run) = (20_000, each(2, 4))
-  before = row_with_hubs(size, run, each(1, 3, 100), each(false, true), is_held: each(false, true))
+  before =
+    row_with_hubs(size, run, each(1, 3, 100), each(false, true), is_confirmed: each(false, true))
   expect_quick_and_best(before, memory: size * (run * 60 + 400))
 }
 

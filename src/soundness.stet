@@ -48,7 +48,7 @@ proof fn an_alias_holds_nothing(ledger: Ledger, id: Text) {
   prove every entry in ledger.allocations.contents().entry_list() {
     units_of(entry.value.shares, id) == 0
   } by {
-    prove ledger.held(entry.key, id) == 0
+    prove ledger.drawn_by(entry.key, id) == 0
   }
 }
 

@@ -82,10 +82,10 @@ pub State is saved_state.Stored {
       }
 
       // Nor can one make a certificate count twice, or change the evidence.
-      proved require if before.is_united() { after.is_united() }
+      proved require if before.is_consistent() { after.is_consistent() }
       proved require if before.ledger.is_sound() { after.reuses_no_file(before) }
-      proved require if before.is_united() and before.ledger.is_sound() {
-        after.files_by_name(before)
+      proved require if before.is_consistent() and before.ledger.is_sound() {
+        after.new_uploads_count_as_named(before)
       }
 
       proved require after.keeps_evidence(before)
@@ -139,12 +139,12 @@ fn guard_orders(before: State, after: State, edit tx: Tx) {
 
   tx.guard_rule("only its buyer confirms an order", by_buyer)
 
-  undisputed = after.ledger.all_allocations()
+  none_held = after.ledger.all_allocations()
     .all_changes(before.ledger.all_allocations(), (id, was, _) => {
-      was is not none or (orders.get(id) is some(order) and not after.is_disputed(order))
+      was is not none or (orders.get(id) is some(order) and not after.evidence_falls_short(order))
     })
 
-  tx.guard_rule("no order becomes confirmed while it's held", undisputed)
+  tx.guard_rule("no order becomes confirmed while it's held", none_held)
 
   within_quota = orders.count_by(it => it.factory, member) <= 100_000
   tx.guard_rule(

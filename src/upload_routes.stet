@@ -108,11 +108,11 @@ fn create(caller: SignedIn<Text>, edit out: http.Stream, request: Request, state
 // several were, a saved file stays with its own or one that's united with it, and a new file joins
 // an alias if it can.
 fn certificate_named(state: State, issuer: Label, number: Label, sha256: Str) -> Text {
-  claim if state.is_united() { is_id_of(result, issuer, number) }
+  claim if state.is_consistent() { is_id_of(result, issuer, number) }
 
   id = certificate.id_for(issuer, number)
   named = state.uploads.all_with_key(it => it.labels, id).values().map(first => first.certificate)
-  prove if state.is_united() {
+  prove if state.is_consistent() {
     every one in named { is_id_of(one, issuer, number) }
   }
 
@@ -156,7 +156,9 @@ pub fn save(edit state: State, id: Str, upload: Upload) {
     state.ledger.certificates.row(upload.certificate)?.terms == upload.terms
   }
 
-  claim if (old state).is_united() and (old state).can_file(upload) { state.is_united() }
+  claim if (old state).is_consistent() and (old state).has_right_certificate(upload) {
+    state.is_consistent()
+  }
 
   state.ledger.register(upload.certificate, upload.issuer, upload.number, upload.terms)
   state.uploads.insert(id, upload)

@@ -17,7 +17,7 @@ fn upload_as(certificate: Str, file: Str, number: Label = "1") -> Upload {
 }
 
 // The certificate that a file belongs to if it's sent under this name, or none if it's refused.
-fn filed_as(state: State, named: Str, file: Str) -> Text? {
+fn certificate_of(state: State, named: Str, file: Str) -> Text? {
   certificate_for(state, attachments.fake_file(file).sha256, named) catch e {
     expect e.code == "document_reused"
     return none
@@ -30,15 +30,15 @@ test "a file that an earlier release saved as two is accepted as either, and no 
   for id in ["a", "b", "c"] { save(edit state, id, upload_as(id, "file {id}")) }
   state.ledger.unite(alias, kept, [])
   save(edit state, "repeat", upload_as("b", "file a"))
-  for id in ["a", "b"] { expect filed_as(state, id, "file a") == id }
+  for id in ["a", "b"] { expect certificate_of(state, id, "file a") == id }
 
   state.ledger.separate(alias, [])
-  for id in ["a", "b"] { expect filed_as(state, id, "file a") == id }
-  for id in ["c", "new"] { expect filed_as(state, id, "file a") is none }
-  expect filed_as(state, "a", "file b") is none
+  for id in ["a", "b"] { expect certificate_of(state, id, "file a") == id }
+  for id in ["c", "new"] { expect certificate_of(state, id, "file a") is none }
+  expect certificate_of(state, "a", "file b") is none
 
   state.ledger.unite("c", kept, [])
-  expect filed_as(state, "c", "file a") == kept
+  expect certificate_of(state, "c", "file a") == kept
 }
 
 test "a file stays with its own one of a saved pair, whatever else it's been saved as" {

@@ -14,7 +14,7 @@ data Token is Json { token: Text }
 pub data Created is Json { id: Text }
 
 // An upload's id, and its certificate's.
-pub data Filed is Json { id: Text, certificate: Text }
+pub data Uploaded is Json { id: Text, certificate: Text }
 
 pub fn start() -> exec.Child {
   program = settings.program("PROGRAM") else panic("PROGRAM isn't set")
@@ -52,10 +52,10 @@ pub fn stop(edit server: exec.Child) {
 }
 
 // Uploads a certificate for all of 2027, with a file of its own.
-pub fn certify(factory: web.Client, issuer: Str, number: Str, kilograms: Int) -> Filed {
+pub fn certify(factory: web.Client, issuer: Str, number: Str, kilograms: Int) -> Uploaded {
   path: Url = "/uploads?issuer={issuer}&number={number}&kilograms={kilograms}&valid_from=2027-01-01&valid_until=2027-12-31"
   file = "%PDF-1.7\n{issuer} {number}"
-  factory.post(path, :bytes("application/pdf", file)).parse_json<Filed>()
+  factory.post(path, :bytes("application/pdf", file)).parse_json<Uploaded>()
 }
 
 pub fn place(factory: web.Client, kilograms: Int, uploads: [Text], name: Str = "shirts") -> Text {

@@ -17,8 +17,8 @@ pub fn try_report(factory_count: Int, orders_each: Int) {
   for at in 0..factory_count {
     factory = admit(auditor, "mill{at}", "factory")
     _ = in_bulk(orders_each, number => {
-      filed = certify(factory, "CU{padding}", "{at * orders_each + number}{padding}", 1)
-      place(factory, 2, [filed.id], name: "x{padding}")
+      uploaded = certify(factory, "CU{padding}", "{at * orders_each + number}{padding}", 1)
+      place(factory, 2, [uploaded.id], name: "x{padding}")
     })
   }
 
