@@ -171,7 +171,7 @@ ledger tests what it proposes, and if that's wrong, the request gets 500 and not
 - Orders that cite the same file, byte for byte, compete for one weight, whatever is united or
   separated.
 - Orders that cite the same issuer and number compete for one weight too, unless one's file has also
-  been uploaded under another name or spelling. Which spellings count as the same is only tested.
+  been uploaded under another certificate's name. Which spellings count as the same is only tested.
 - An upload is accepted only for the certificate that it names, or one that's united with it. A
   saved file never gets another certificate.
 - United certificates stay united until a separation, which takes out only the alias that it names

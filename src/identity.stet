@@ -21,7 +21,8 @@ pub proof fn one_file_is_one_weight(state: State, one: Citation, other: Citation
     and if first.document.sha256 == second.document.sha256 { one.certificate == other.certificate }
 }
 
-// So do those that cite the same issuer and number, unless a file of theirs has another name too.
+// So do those that cite the same issuer and number, however they're spelled, unless a file of
+// theirs also went in under another certificate's name.
 pub proof fn one_name_is_one_weight(state: State, one: Citation, other: Citation) {
   require state.is_consistent(), state.has_citation(one), state.has_citation(other)
 
@@ -34,11 +35,11 @@ pub proof fn one_name_is_one_weight(state: State, one: Citation, other: Citation
         }
 }
 
-// Whether every upload of this one's file has its issuer and number.
+// Whether every upload of this one's file has its issuer and number, in any spelling.
 spec fn State.has_one_name(self, upload: Upload) -> Bool {
   every id: Text {
     if @uploads.row(id) is some(other) and other.document.sha256 == upload.document.sha256 {
-      other.issuer == upload.issuer and other.number == upload.number
+      id_for(other.issuer, other.number) == id_for(upload.issuer, upload.number)
     }
   }
 }
