@@ -185,7 +185,8 @@ ledger tests what it proposes, and if that's wrong, the request gets 500 and not
 - A first upload sets its certificate's terms, and a repeat changes neither those nor any order's
   shares (src/upload_routes.stet).
 - A new file belongs to the certificate that it names. An upload gets `document_reused` only if its
-  file is already saved, and never if it's saved as that certificate or one that's united with it.
+  file is already saved, and never if it's saved as that certificate or one that's united with it
+  (src/recognition.stet).
 - Revoking one order changes no other's status or shares (src/ledger.stet).
 - A buyer who looks up or lists orders gets only their own, and none of the shares. Keeping buyers
   out of the other routes, which would tell them how much cotton is taken, is only tested.

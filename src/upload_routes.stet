@@ -10,7 +10,8 @@ import ./access
 import ./certificate { Label, Terms, Weight }
 import ./ids
 import ./paging { Page, PageSize }
-import ./state { database, is_id_of, State }
+import ./recognition { certificate_for }
+import ./state { database, State }
 import ./upload { Party, Upload }
 
 const max_document_bytes = 10_000_000
@@ -82,8 +83,7 @@ fn create(caller: SignedIn<Text>, edit out: http.Stream, request: Request, state
     (state, _) => access.permit(state, caller, :upload).id,
     (state, tx, document, file_type) => {
       factory = tx.members.get(tx.user_id) else panic("an account is never deleted")
-      named = certificate_named(state, stated.issuer, stated.number, document.sha256)
-      certificate_id = certificate_for(state, document.sha256, named)
+      certificate_id = certificate_for(state, stated.issuer, stated.number, document.sha256)
       upload = Upload {
         certificate: certificate_id,
         factory: Party { id: factory.id, name: factory.name },
@@ -103,51 +103,6 @@ fn create(caller: SignedIn<Text>, edit out: http.Stream, request: Request, state
   )
 }
 
-// The id of the certificate that has this issuer and number, or that a new one would get. The two
-// differ only for a certificate that was saved when `id_for` read its labels another way. If
-// several were, a saved file stays with its own or one that's united with it, and a new file joins
-// an alias if it can.
-fn certificate_named(state: State, issuer: Label, number: Label, sha256: Str) -> Text {
-  claim if state.is_consistent() { is_id_of(result, issuer, number) }
-
-  id = certificate.id_for(issuer, number)
-  named = state.uploads.all_with_key(it => it.labels, id).values().map(first => first.certificate)
-  prove if state.is_consistent() {
-    every one in named { is_id_of(one, issuer, number) }
-  }
-
-  if is_saved(state, sha256) {
-    if named.first_where(one => is_saved_as(state, sha256, one)) is some(own) { return own }
-    if named.first_where(one => saved_in_union(state, sha256, one) is not none) is some(united) {
-      return united
-    }
-  }
-
-  named.first_where(one => state.ledger.aliases.has(one)) else named.first() else id
-}
-
-// The certificate that an upload belongs to, given the one that it names. A saved file stays with
-// its own. Otherwise one file could be given many numbers, and its weight would count for each.
-fn certificate_for(state: State, sha256: Str, named: Str) -> Text {
-  claim if state.ledger.is_sound() {
-    fails == (state.has_file(sha256) and not state.has_file_in_union(sha256, named))
-  }
-
-  claim if succeeds {
-    if state.has_file(sha256) { state.has_file_as(sha256, result) } else { result == named }
-  }
-
-  claim if succeeds and state.ledger.is_sound() {
-    state.ledger.stands_for(result) == state.ledger.stands_for(named)
-  }
-
-  if not is_saved(state, sha256) { return named }
-  saved_in_union(state, sha256, named) else fail error.conflict(
-    "this file was uploaded under another issuer or number",
-    code: "document_reused",
-  )
-}
-
 pub fn save(edit state: State, id: Str, upload: Upload) {
   claim identical(state.uploads.row(id), some(upload))
   claim if (old state.ledger.certificates).row(upload.certificate) is not none {
@@ -162,36 +117,6 @@ pub fn save(edit state: State, id: Str, upload: Upload) {
 
   state.ledger.register(upload.certificate, upload.issuer, upload.number, upload.terms)
   state.uploads.insert(id, upload)
-}
-
-fn is_saved(state: State, sha256: Str) -> Bool {
-  claim result == state.has_file(sha256)
-
-  state.uploads.count_by(it => it.sha256, sha256) > 0
-}
-
-fn is_saved_as(state: State, sha256: Str, certificate_id: Str) -> Bool {
-  claim result == state.has_file_as(sha256, certificate_id)
-
-  state.uploads.count_by(it => it.saved_as, (sha256, certificate_id)) > 0
-}
-
-// Which certificate of this one's union the file is saved as. An earlier release may have saved it
-// as several, so no one upload can stand for its others.
-fn saved_in_union(state: State, sha256: Str, certificate_id: Str) -> Text? {
-  claim if result is some(own) { state.has_file_as(sha256, own) }
-  claim if state.ledger.is_sound() {
-    if result is some(own) {
-      state.ledger.stands_for(own) == state.ledger.stands_for(certificate_id)
-    } else {
-      not state.has_file_in_union(sha256, certificate_id)
-    }
-  }
-
-  if is_saved_as(state, sha256, certificate_id) { return certificate_id }
-  kept = state.ledger.kept_id(certificate_id)
-  if is_saved_as(state, sha256, kept) { return kept }
-  state.ledger.aliases_of(kept).first_where(alias => is_saved_as(state, sha256, alias))
 }
 
 data Search is http.Query {
