@@ -8,7 +8,7 @@ limits src/main.stet
   may edit ($DATA or data) including $MORE_DATA
   // Routes reach an order only through src/access, which asks who is calling.
   only src/access, src/overclaims, src/planning, src/pool, src/privacy, src/state may use src/ledger.Ledger.all_orders, src/ledger.Ledger.all_allocations, src/ledger.Ledger.all_revocations
-  only src/overclaims, src/planning may use src/ledger.Ledger.tally, src/ledger.Ledger.rules_out_order, src/ledger.Ledger.case_against, src/ledger.Ledger.case_against_union, src/ledger.Ledger.case_against_separation, src/ledger.Ledger.as_if_united, src/ledger.Ledger.as_if_separated
+  only src/overclaims, src/planning may use src/ledger.Ledger.tally, src/ledger.Ledger.rules_out_order, src/ledger.Ledger.overclaim_by, src/ledger.Ledger.as_if_corrected, src/ledger.Ledger.as_if_united, src/ledger.Ledger.as_if_separated
   only src/audit_routes may use src/overclaims.find, src/lookalikes.find
   only src/overclaims, src/planning may use src/pool.stet
   nobody may use saved_state.Tx.skip_proof

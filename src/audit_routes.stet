@@ -167,7 +167,7 @@ fn separate(
   body: http.Body,
   stated: http.Later<Terms>,
 ) -> Response {
-  claim before ledger.Ledger.separate(_, alias, _, terms) {
+  claim before ledger.Ledger.separate(_, alias, terms, _) {
     alias == id and (terms is none) == body.bytes.is_empty()
   }
 

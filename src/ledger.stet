@@ -130,7 +130,7 @@ pub fn Ledger.correct(edit self, certificate_id: Str, terms: Terms, moves: [Move
   claim @has_same_certificates(old self)
   claim if (old self).is_sound() { @is_corrected_from(old self, certificate_id, terms) }
 
-  @certificates.put(certificate_id, Certificate { ..@certificate(certificate_id), terms })
+  @set_terms(certificate_id, terms)
   @make_moves(moves)
 
   if @is_overdrawn(certificate_id) { panic("a certificate would be overdrawn") }
@@ -154,17 +154,10 @@ pub fn Ledger.unite(edit self, alias: Str, kept: Str, moves: [Move]) {
   if @allocations.count_by(it => it.certificate, alias) > 0 { panic("an alias would hold cotton") }
 }
 
-// A copy to plan a union on. The alias's holders still have to be moved, so it can't be saved.
-pub fn Ledger.as_if_united(self, alias: Str, kept: Str) -> Ledger {
-  var united = copy self
-  united.add_alias(alias, kept)
-  united
-}
-
 // Makes an alias a certificate of its own again, with new terms if it's given any. The moves have
 // to find other room for each order that drew on the kept one only by citing the alias, and can't
 // confirm an order.
-pub fn Ledger.separate(edit self, alias: Str, moves: [Move], terms: Terms? = none) {
+pub fn Ledger.separate(edit self, alias: Str, terms: Terms?, moves: [Move]) {
   claim if (old self).is_sound() { @is_sound() and @is_separated_from(old self, alias, terms) }
   claim @keeps_confirmed(old self) and @has_same_certificates(old self)
   claim @has_separation(old self, alias, terms)
@@ -180,13 +173,6 @@ pub fn Ledger.separate(edit self, alias: Str, moves: [Move], terms: Terms? = non
   @make_moves(moves)
 
   if not @supports_holders(kept) { panic("an order would be short") }
-}
-
-// A copy to plan a separation on. Orders may still have to be moved, so it can't be saved.
-pub fn Ledger.as_if_separated(self, alias: Str, terms: Terms?) -> Ledger {
-  var separated = copy self
-  separated.remove_alias(alias, terms)
-  separated
 }
 
 // Whether these are two different certificates, and neither is an alias.
@@ -222,9 +208,11 @@ fn Ledger.remove_alias(edit self, alias: Str, terms: Terms?) {
 
   if not @aliases.has(alias) { panic("only an alias is separated") }
   @aliases.remove(alias)
-  if terms is some(given) {
-    @certificates.put(alias, Certificate { ..@certificate(alias), terms: given })
-  }
+  if terms is some(given) { @set_terms(alias, given) }
+}
+
+fn Ledger.set_terms(edit self, certificate_id: Str, terms: Terms) {
+  @certificates.put(certificate_id, Certificate { ..@certificate(certificate_id), terms })
 }
 
 fn Ledger.make_moves(edit self, moves: [Move]) {

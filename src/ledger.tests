@@ -104,10 +104,10 @@ test "a separation takes out just that alias, with the orders that cite it" {
   ledger.unite("b", "c", [move("confirmed", [("c", 50)])])
 
   // The order cites both, so it can stay until the second one leaves.
-  ledger.separate("b", [])
+  ledger.separate("b", none, [])
   expect ["a", "b", "c"].map(id => ledger.kept_id(id)) == ["c", "b", "c"]
   expect ledger.in_force("b") == terms(100, until: 20) and ledger.in_force("a") == terms(50)
-  ledger.separate("a", [move("confirmed", [("a", 50)])])
+  ledger.separate("a", none, [move("confirmed", [("a", 50)])])
   expect ["a", "b", "c"].map(id => ledger.certificate(id).allocated) == [50, 0, 0]
 }
 
@@ -122,28 +122,28 @@ test "a separation can't leave an order short or confirm one, and needs an alias
   moves = each<List<Move>>([], [move("late", [("a", 5)])], [move("late", [("b", 5)])])
   expect panics(ledger => {
     confirm_late(edit ledger)
-    ledger.separate("b", moves)
+    ledger.separate("b", none, moves)
   })
 
   expect panics(ledger => {
     ledger.unite("b", "a", [])
-    ledger.separate("b", [move("pending", [("a", 60)]), move("confirmed", [("b", 50)])])
+    ledger.separate("b", none, [move("pending", [("a", 60)]), move("confirmed", [("b", 50)])])
   })
 
-  expect panics(ledger => ledger.separate("a", []))
+  expect panics(ledger => ledger.separate("a", none, []))
 }
 
 test "a separation's new terms are the alias's alone, and its moves have to keep within them" {
   var ledger = sample()
   confirm_late(edit ledger)
   moves = [move("late", [("b", 5)])]
-  ledger.separate("b", moves, terms(5))
+  ledger.separate("b", terms(5), moves)
   expect ledger.in_force("b") == terms(5) and ledger.in_force("a") == terms(100)
 
   too_little = each(terms(4), terms(5, until: 20))
   expect panics(other => {
     confirm_late(edit other)
-    other.separate("b", moves, too_little)
+    other.separate("b", too_little, moves)
   })
 }
 
@@ -164,32 +164,32 @@ test "new terms are ruled out only if confirmed orders wouldn't fit" {
   var ledger = sample()
   ledger.place("rigid", order(41, ["a"]))
   ledger.rearrange([move("rigid", [("a", 41)])])
-  expect ledger.case_against("a", terms(40), ids(["rigid"]))?.shortfall() == 1
-  expect ledger.case_against("a", terms(100, until: 14), ids(["rigid"]))?.shortfall() == 41
-  expect ledger.case_against(
-    "a",
-    terms(41),
-    ids(each(["rigid"][..], ["rigid", "confirmed"], ["rigid", "pending"])),
-  ) is none
+  expect ledger.as_if_corrected("a", terms(40)).overclaim_by(ids(["rigid"]))?.shortfall() == 1
+  expect ledger.as_if_corrected("a", terms(100, until: 14))
+      .overclaim_by(ids(["rigid"]))
+      ?.shortfall()
+    == 41
+  rivals = ids(each(["rigid"][..], ["rigid", "confirmed"], ["rigid", "pending"]))
+  expect ledger.as_if_corrected("a", terms(41)).overclaim_by(rivals) is none
   expect ledger.certificate("a").terms == terms(100)
 }
 
 test "a union is ruled out only if confirmed orders wouldn't fit" {
   var ledger = sample()
   ledger.place("rigid", order(51, ["b"]))
-  expect ledger.case_against_union("a", "b", ids(["confirmed", "rigid"])) is none
+  expect ledger.as_if_united("a", "b").overclaim_by(ids(["confirmed", "rigid"])) is none
 
   ledger.rearrange([move("rigid", [("b", 51)])])
-  expect ledger.case_against_union("a", "b", ids(["confirmed", "rigid"]))?.shortfall() == 1
-  expect ledger.case_against_union("a", "b", ids(["rigid"])) is none
+  expect ledger.as_if_united("a", "b").overclaim_by(ids(["confirmed", "rigid"]))?.shortfall() == 1
+  expect ledger.as_if_united("a", "b").overclaim_by(ids(["rigid"])) is none
 }
 
 test "a separation is ruled out only if confirmed orders wouldn't fit" {
   var ledger = sample()
   ledger.unite("b", "a", [])
-  expect ledger.case_against_separation("b", ids(["late"])) is none
+  expect ledger.as_if_separated("b", none).overclaim_by(ids(["late"])) is none
 
   ledger.rearrange([move("late", [("a", 5)])])
-  expect ledger.case_against_separation("b", ids(["late"]))?.shortfall() == 5
-  expect ledger.case_against_separation("b", ids(["late", "confirmed"])) is none
+  expect ledger.as_if_separated("b", none).overclaim_by(ids(["late"]))?.shortfall() == 5
+  expect ledger.as_if_separated("b", none).overclaim_by(ids(["late", "confirmed"])) is none
 }

@@ -66,14 +66,9 @@ pub fn correct(edit ledger: Ledger, certificate_id: Str, terms: Terms) {
   claim if (old ledger).is_sound() { succeeds == (old ledger).can_correct(certificate_id, terms) }
   claim if fails { identical(ledger, old ledger) }
 
-  var pool = Pool.releasing(ledger, certificate_id, terms)
-  if fill(edit pool, ledger) is some(rivals) {
-    tally =
-      ledger.case_against(certificate_id, terms, rivals) else panic("the search gave up too soon")
-    fail Overclaimed { tally }
-  }
-
-  ledger.correct(certificate_id, terms, plan_from(pool, ledger).moves)
+  corrected = ledger.as_if_corrected(certificate_id, terms)
+  moves = moves_for(corrected, Pool.releasing(ledger, certificate_id, terms))
+  ledger.correct(certificate_id, terms, moves)
 }
 
 // Makes one certificate an alias of another and finds room again for the orders that hold it, or
@@ -91,12 +86,8 @@ pub fn unite(edit ledger: Ledger, alias: Str, kept: Str) {
   united = ledger.as_if_united(alias, kept)
   var pool = Pool()
   pool.add_holders(united, alias)
-  if fill(edit pool, united) is some(rivals) {
-    tally = ledger.case_against_union(alias, kept, rivals) else panic("the search gave up too soon")
-    fail Overclaimed { tally }
-  }
-
-  ledger.unite(alias, kept, plan_from(pool, ledger).moves)
+  moves = moves_for(united, pool)
+  ledger.unite(alias, kept, moves)
 }
 
 // Makes an alias a certificate of its own, with new terms if it's given any, and finds room again
@@ -113,14 +104,21 @@ pub fn separate(edit ledger: Ledger, alias: Str, terms: Terms? = none) {
   claim every id: Text { ledger.status(id) == (old ledger).status(id) }
 
   separated = ledger.as_if_separated(alias, terms)
-  var pool = Pool.stranded_on(separated, ledger.kept_id(alias))
-  if fill(edit pool, separated) is some(rivals) {
-    tally =
-      ledger.case_against_separation(alias, rivals, terms) else panic("the search gave up too soon")
+  moves = moves_for(separated, Pool.stranded_on(separated, ledger.kept_id(alias)))
+  ledger.separate(alias, terms, moves)
+}
+
+// The moves that a change needs, given a copy of the ledger that has it. It fails with
+// `Overclaimed` if no moves would do.
+fn moves_for(changed: Ledger, take pool: Pool) -> List<Move> {
+  claim if fails { not changed.can_rearrange() }
+
+  if fill(edit pool, changed) is some(rivals) {
+    tally = changed.overclaim_by(rivals) else panic("the search gave up too soon")
     fail Overclaimed { tally }
   }
 
-  ledger.separate(alias, plan_from(pool, ledger).moves, terms)
+  plan_from(pool, changed).moves
 }
 
 // Gives the pool's orders all that it can. If one is still short, returns the orders that together

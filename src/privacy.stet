@@ -81,10 +81,10 @@ pub fn a_separation_hides_its_moves(
   var one = copy state, other = copy state
 
   // allow(lost-edit): the copies are only compared.
-  one.ledger.separate(alias, moves, terms)
+  one.ledger.separate(alias, terms, moves)
 
   // allow(lost-edit): the copies are only compared.
-  other.ledger.separate(alias, other_moves, terms)
+  other.ledger.separate(alias, terms, other_moves)
   evidence.evidence_for(one, buyer, asked) == evidence.evidence_for(other, buyer, asked)
 }
 

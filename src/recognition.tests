@@ -40,7 +40,7 @@ test "a file that an earlier release saved as two is accepted as either, and no 
   save(edit state, "repeat", Upload { ..upload_as("b", "file a", number: "b"), is_repeat: true })
   for id in ["a", "b"] { expect certificate_of(state, id, "file a") == id }
 
-  state.ledger.separate(alias, [])
+  state.ledger.separate(alias, none, [])
   for id in ["a", "b"] { expect certificate_of(state, id, "file a") == id }
   for id in ["c", "new"] { expect certificate_of(state, id, "file a") is none }
   expect certificate_of(state, "a", "file b") is none
@@ -61,6 +61,6 @@ test "a file stays with its own one of a saved pair, whatever else it's been sav
   save(edit state, "0", upload_as(third, "file {own}", number: "2"))
 
   expect certificate_of(state, "1", "file {own}") == own
-  state.ledger.separate(own, [])
+  state.ledger.separate(own, none, [])
   expect certificate_of(state, "1", "file {own}") == own
 }

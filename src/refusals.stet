@@ -19,64 +19,54 @@ pub fn Ledger.rules_out_order(self, order_id: Str, rivals: Set<Text>) -> Bool {
   tally.shortfall() > 0
 }
 
-// If these rivals show that a certificate can't be given these terms, returns their tally under
-// those terms.
-pub fn Ledger.case_against(self, certificate_id: Str, terms: Terms, rivals: Set<Text>) -> Tally? {
-  claim if result is not none { not @can_correct(certificate_id, terms) }
+// A correction, a union or a separation is tried on one of these three copies. It has the change,
+// but no order has been moved yet, so it can't be saved. If the change can be made at all, there's
+// a way to rearrange the copy.
+pub fn Ledger.as_if_corrected(self, certificate_id: Str, terms: Terms) -> Ledger {
+  claim if @can_correct(certificate_id, terms) { result.can_rearrange() }
 
-  if not rivals.all(id => @is_confirmed(id)) { return none }
   var corrected = copy self
-
-  // allow(lost-edit): the new terms are only being tried.
-  corrected.certificates.put(certificate_id, Certificate { ..@certificate(certificate_id), terms })
-  tally = corrected.tally(rivals)
-  prove every other: Ledger {
-    if other.is_corrected_from(self, certificate_id, terms) { tally.claimed <= tally.available }
-  } by {
-    a_shortfall_is_final(corrected, tally, other)
-  }
-
-  if tally.shortfall() > 0 { tally } else { none }
+  corrected.set_terms(certificate_id, terms)
+  corrected
 }
 
-// If these rivals show that two certificates can't be united, returns their tally as if they were.
-pub fn Ledger.case_against_union(self, alias: Str, kept: Str, rivals: Set<Text>) -> Tally? {
-  claim if result is not none { not @can_unite(alias, kept) }
+pub fn Ledger.as_if_united(self, alias: Str, kept: Str) -> Ledger {
+  claim if @can_unite(alias, kept) { result.can_rearrange() }
 
-  if not rivals.all(id => @is_confirmed(id)) { return none }
-  united = @as_if_united(alias, kept)
-  tally = united.tally(rivals)
-  prove every other: Ledger {
-    if other.is_united_from(self, alias, kept) { tally.claimed <= tally.available }
-  } by {
-    a_shortfall_is_final(united, tally, other)
-  }
-
-  if tally.shortfall() > 0 { tally } else { none }
+  var united = copy self
+  united.add_alias(alias, kept)
+  united
 }
 
-// If these rivals show that an alias can't be separated, returns their tally as if it were.
-pub fn Ledger.case_against_separation(
-  self,
-  alias: Str,
-  rivals: Set<Text>,
-  terms: Terms? = none,
-) -> Tally? {
-  claim if result is not none { not @can_separate(alias, terms) }
+pub fn Ledger.as_if_separated(self, alias: Str, terms: Terms?) -> Ledger {
+  claim if @can_separate(alias, terms) { result.can_rearrange() }
+
+  var separated = copy self
+  separated.remove_alias(alias, terms)
+  separated
+}
+
+// If these rivals are all confirmed and claim more than exists, returns their tally. Asked of one
+// of the copies above, that shows that its change has to be refused.
+pub fn Ledger.overclaim_by(self, rivals: Set<Text>) -> Tally? {
+  claim if result is not none { not @can_rearrange() }
 
   if not rivals.all(id => @is_confirmed(id)) { return none }
-  separated = @as_if_separated(alias, terms)
-  tally = separated.tally(rivals)
+  tally = @tally(rivals)
   prove every other: Ledger {
-    if other.is_separated_from(self, alias, terms) { tally.claimed <= tally.available }
+    if other.is_rearranged_from(self) { tally.claimed <= tally.available }
   } by {
-    a_shortfall_is_final(separated, tally, other)
+    a_shortfall_is_final(self, tally, other)
   }
 
   if tally.shortfall() > 0 { tally } else { none }
 }
 
 // None of the rest runs.
+pub spec fn Ledger.can_rearrange(self) -> Bool {
+  any other: Ledger { other.is_rearranged_from(self) }
+}
+
 pub spec fn Ledger.can_confirm(self, order_id: Text) -> Bool {
   any other: Ledger {
     other.is_rearranged_from(self) and other.is_confirmed(order_id)

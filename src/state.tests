@@ -118,7 +118,7 @@ test "only an auditor unites or separates certificates" {
   })
 
   expect broken == expected
-  expect broken_rule(member, state => state.ledger.separate("alias", [])) == expected
+  expect broken_rule(member, state => state.ledger.separate("alias", none, [])) == expected
 }
 
 fn place_orders(edit state: State, count: Int) {
