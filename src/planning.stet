@@ -66,8 +66,8 @@ pub fn correct(edit ledger: Ledger, certificate_id: Str, terms: Terms) {
   claim if (old ledger).is_sound() { succeeds == (old ledger).can_correct(certificate_id, terms) }
   claim if fails { identical(ledger, old ledger) }
 
-  corrected = ledger.as_if_corrected(certificate_id, terms)
-  moves = moves_for(corrected, Pool.releasing(ledger, certificate_id, terms))
+  // The new weight or dates could rule out any share of it, so they're all given out again.
+  moves = moves_for(ledger.as_if_corrected(certificate_id, terms), certificate_id, _ => true)
   ledger.correct(certificate_id, terms, moves)
 }
 
@@ -83,10 +83,8 @@ pub fn unite(edit ledger: Ledger, alias: Str, kept: Str) {
 
   claim every id: Text { ledger.status(id) == (old ledger).status(id) }
 
-  united = ledger.as_if_united(alias, kept)
-  var pool = Pool()
-  pool.add_holders(united, alias)
-  moves = moves_for(united, pool)
+  // Every share of the alias has to move. The kept one's terms are the same, so its own can stay.
+  moves = moves_for(ledger.as_if_united(alias, kept), alias, _ => true)
   ledger.unite(alias, kept, moves)
 }
 
@@ -103,16 +101,26 @@ pub fn separate(edit ledger: Ledger, alias: Str, terms: Terms? = none) {
 
   claim every id: Text { ledger.status(id) == (old ledger).status(id) }
 
-  separated = ledger.as_if_separated(alias, terms)
-  moves = moves_for(separated, Pool.stranded_on(separated, ledger.kept_id(alias)))
+  // The alias has no shares yet, and the kept one's terms are the same. So only the orders that no
+  // longer cite the kept one have to move, which may be few of its many.
+  (separated, kept) = (ledger.as_if_separated(alias, terms), ledger.kept_id(alias))
+  union = Set.of(separated.aliases_of(kept) + [kept])
+  moves = moves_for(separated, kept, order_id => not cites_any(separated, order_id, union))
   ledger.separate(alias, terms, moves)
 }
 
-// The moves that a change needs, given a copy of the ledger that has it. It fails with
-// `Overclaimed` if no moves would do.
-fn moves_for(changed: Ledger, take pool: Pool) -> List<Move> {
+fn cites_any(ledger: Ledger, order_id: Str, certificate_ids: Set<Text>) -> Bool {
+  order = ledger.all_orders().get(order_id) else panic("only saved orders have shares")
+  order.citations.any(cited => certificate_ids.has(cited.certificate))
+}
+
+// The moves that a correction, a union or a separation needs, or `Overclaimed` if none would do.
+// `changed` is a copy of the ledger that has the change. The three differ only in which orders have
+// to give back their shares of which certificate. Others move only to make room for those.
+fn moves_for(changed: Ledger, certificate_id: Str, is_displaced: fn(Str) -> Bool) -> List<Move> {
   claim if fails { not changed.can_rearrange() }
 
+  var pool = Pool.displaced(changed, certificate_id, is_displaced)
   if fill(edit pool, changed) is some(rivals) {
     tally = changed.overclaim_by(rivals) else panic("the search gave up too soon")
     fail Overclaimed { tally }

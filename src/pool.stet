@@ -2,7 +2,7 @@
 // Confirmed orders that are outside the pool keep what they have.
 import time { Date }
 import ./allocation { Allocation, Share }
-import ./certificate { Certificate, Kilograms, Terms, Weight }
+import ./certificate { Certificate, Kilograms, Weight }
 import ./flow { Demand, Draw, Sharing }
 import ./ledger { Ledger }
 
@@ -20,46 +20,30 @@ pub type Pool {
 
 pub fn Pool.new() -> Pool { Pool {} }
 
-// A pool of the orders that hold a certificate, in which it has new terms, and they've all given
-// it back.
-pub fn Pool.releasing(ledger: Ledger, certificate_id: Str, terms: Terms) -> Pool {
+// A pool of the orders that have to look for room again after a change to a certificate, which the
+// ledger already has. `is_displaced` picks them from those that have a share of it, and they give
+// that share back. The others keep what they have.
+pub fn Pool.displaced(ledger: Ledger, certificate_id: Str, is_displaced: fn(Str) -> Bool) -> Pool {
   var pool = Pool {}
-  released = pool.add_supply(certificate_id, Certificate {
-    ..ledger.certificate(certificate_id),
-    terms,
-    allocated: 0,
-  })
 
-  pool.add_holders(ledger, certificate_id)
-  for edit demand in pool.sharing.demands {
-    for edit draw in demand.draws {
+  // An alias has no weight of its own, so what's given back to it is gone.
+  supply = if ledger.aliases.has(certificate_id) {
+    none
+  } else {
+    some(pool.add_supply(certificate_id, ledger.certificate(certificate_id)))
+  }
+
+  for holder in ledger.all_allocations().all_with_key(it => it.certificate, certificate_id) {
+    if not is_displaced(holder.key()) { continue }
+    pool.add(ledger, holder.key())
+    released = supply else continue
+    pool.sharing.spare[released] += holder.value().share_of(certificate_id)
+    for edit draw in pool.sharing.demands[pool.order_ids.size - 1].draws {
       if draw.supply == released { draw.kilograms = 0 }
     }
   }
 
   pool
-}
-
-// A pool of the orders that hold a certificate but no longer cite it, since an alias has left it.
-// They've given it back, and its other holders keep what they have.
-pub fn Pool.stranded_on(ledger: Ledger, certificate_id: Str) -> Pool {
-  var pool = Pool {}
-  released = pool.add_supply(certificate_id, ledger.certificate(certificate_id))
-  names = Set.of(ledger.aliases_of(certificate_id) + [certificate_id])
-  for holder in ledger.all_allocations().all_with_key(it => it.certificate, certificate_id) {
-    order = ledger.all_orders().get(holder.key()) else panic("only saved orders hold anything")
-    if order.citations.any(cited => names.has(cited.certificate)) { continue }
-    pool.add(ledger, holder.key())
-    pool.sharing.spare[released] += holder.value().share_of(certificate_id)
-  }
-
-  pool
-}
-
-pub fn Pool.add_holders(edit self, ledger: Ledger, certificate_id: Str) {
-  for holder in ledger.all_allocations().all_with_key(it => it.certificate, certificate_id) {
-    @add(ledger, holder.key())
-  }
 }
 
 // Adds an order with what it holds now, unless it's already here. A share of a certificate that
