@@ -1,7 +1,7 @@
 // Asks the built server for a report of nearly 200 MB.
 import json { Json }
 import web
-import ./driver { admit, certify, client, in_bulk, place, start, stop }
+import ./driver { Cast, admit, admit_cast, certify, in_bulk, place, start, stop }
 
 // JSON takes six bytes for each of these characters.
 const padding = "\u{1}".repeat(190)
@@ -12,8 +12,7 @@ data Report is Json { shortfall: F64, groups: List<Group> }
 // Each order is a group by itself, with labels that are as long as can be.
 pub fn try_report(factory_count: Int, orders_each: Int) {
   var server = start()
-  auditor = client("/login", "audra")
-  _ = admit(auditor, "bo", "buyer")
+  Cast { auditor, .. } = admit_cast()
   for at in 0..factory_count {
     factory = admit(auditor, "mill{at}", "factory")
     _ = in_bulk(orders_each, number => {
