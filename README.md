@@ -243,5 +243,5 @@ cite it only through the alias. Other writes wait for that too. It took 2 s to m
 of 50 citations, and 8 s for 700,000 of one, or under 1 s if none had to move.
 
 The scripts in slow/ try the 99,000 orders and the 1.5 GB report. They take minutes, so
-`stet test --scripts` leaves them out. Build one with `stet build`, and run it as test/driver.stet
+`stet test --scripts` leaves them out. Build one with `stet build`, and run it as test/helpers/driver.stet
 says.

@@ -1,4 +1,4 @@
 // Asks the built server for a report of 1.5 GB, for which it needs 5 GB of memory.
-import ../test/large_report
+import ../test/helpers/report { try_report }
 
-fn main() { large_report.try_report(4, 100_000) }
+fn main() { try_report(4, 100_000) }

@@ -2,7 +2,7 @@
 // server of its own.
 import io
 import web
-import ../test/driver {
+import ../test/helpers/driver {
   Cast, admit, admit_cast, certify, confirm, correct, in_bulk, place, start, stop,
 }
 

@@ -2,7 +2,7 @@
 import exec
 import tasks
 import web
-import ./driver {
+import ./helpers/driver {
   Cast, Uploaded, admit_cast, certify, confirm, correct, place, revoke, separate, start, stop,
   unite,
 }
