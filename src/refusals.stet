@@ -21,7 +21,7 @@ pub fn Ledger.rules_out_order(self, order_id: Str, rivals: Set<Text>) -> Bool {
 
 // A correction, a union or a separation is tried on one of these three copies. It has the change,
 // but no order has been moved yet, so it can't be saved. If the change can be made at all, there's
-// a way to rearrange the copy.
+// a way to rearrange the copy. Copying is cheap in the server, however many rows are saved.
 pub fn Ledger.as_if_corrected(self, certificate_id: Str, terms: Terms) -> Ledger {
   claim if @can_correct(certificate_id, terms) { result.can_rearrange() }
 
