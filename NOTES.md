@@ -24,8 +24,8 @@ None.
 ### Uploads
 - Two uploads name the same certificate if their issuers and numbers have the same letters and
   digits, ignoring case, accents, spaces, punctuation and the script of the digits. A number, but
-  not an issuer, also loses the zeros that begin a run of digits, though a run that's all zeros
-  keeps one. So "TC-000" is "TC-0" but not "TC".
+  not an issuer, then loses the zeros that begin a run of digits, though a run that's all zeros
+  keeps one. So "TC-008" is "TC-8", and "TC-000" is "TC-0" but not "TC".
 - A new file belongs to the certificate that it names, even an alias. A saved file stays with its
   own, and gets 409 `document_reused` unless it names that one or one that's united with it.
 - An earlier release may have saved one name, or one file, as several certificates. Every new file
@@ -54,7 +54,8 @@ None.
   that there would be after it if only confirmed orders counted.
 - United certificates are one in every rule, reply and request, with the kept one's id and terms.
   Only a separation's path takes an alias's id to mean the alias itself. An order that already cited
-  two of them has both documents and at most one share, and either upload can hold it.
+  two of them has both documents and at most one share, and either upload can hold it. An upload
+  still shows what it stated, and its download is named by the id of its own certificate.
 - A certificate that becomes an alias brings its own aliases along, and they stay behind if it's
   separated. The uploads that belong to it leave with it, even those made during the union, and
   orders go with their uploads.
