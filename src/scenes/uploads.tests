@@ -1,7 +1,10 @@
 import tasks
 import server/scenarios { kill, start, wait }
 import ../certificate { Kilograms }
-import ./steps { Cast, is_in_force, is_refused, is_repeat_of, pdf, post_upload, upload, with_cast }
+import ./steps {
+  Cast, admit, is_in_force, is_refused, is_repeat_of, log_in, pdf, post_upload, upload, with_cast,
+  with_server,
+}
 
 with scenarios
 
@@ -43,9 +46,11 @@ test "a file can't be passed off as a second certificate" {
   })
 }
 
+// This leaves out the rest of the cast, since a shorter scene is tried in more orders.
 test "of two factories that give one file different numbers at once, one is refused for good" {
-  with_cast((Cast { mill, loom, .. }) => {
-    factories = [mill, loom]
+  with_server(() => {
+    audra = log_in("audra")
+    factories = [admit(audra, "mill", "factory"), admit(audra, "loom", "factory")]
     numbers = ["0", "1"]
     statuses = simulate(only: [], () => {
       tasks.map_index(2, i => post_upload(factories[i], numbers[i], 5, file: pdf("a")).status())
